@@ -1,0 +1,87 @@
+// What a player can rely on in any cheese. The types' own claims are about the middles of bites.
+// These are about the hollows that a player sees.
+import ./cheese { Cheese, Exit, Worm }
+import ./cube { Hole, Point, distance_squared }
+import ./tunnel { Tunnel, are_clear }
+
+// Two tunnels can't look joined, however they're cut: any point in one is at least 60 units, or 3%
+// of the cube's side, from any point in the other.
+pub proof fn tunnels_never_look_joined(cheese: Cheese, one: Worm, other: Worm, p: Point, q: Point) {
+  require one != other and cheese.tunnel(one).holds(p) and cheese.tunnel(other).holds(q)
+  claim distance_squared(p, q) >= 60 * 60
+
+  wall_is_left(bite_holding(cheese.tunnel(one), p), p, q, bite_holding(cheese.tunnel(other), q))
+}
+
+// A tunnel is open at its entrance and its exit, and no other tunnel is.
+pub proof fn each_hole_has_one_tunnel(cheese: Cheese, owner: Worm, worm: Worm) {
+  claim cheese.tunnel(worm).holds(cheese.tunnel(owner).entrance.middle()) == (worm == owner)
+  claim cheese.tunnel(worm).holds(cheese.tunnel(owner).exit.middle()) == (worm == owner)
+}
+
+// Wherever a tunnel breaks the surface, that's part of its entrance or its exit, and never both.
+pub proof fn each_tunnel_has_two_holes(tunnel: Tunnel, point: Point) {
+  require point.depth() == 0 and tunnel.holds(point)
+  claim is_in_bite(tunnel.entrance.middle(), point) != is_in_bite(tunnel.exit.middle(), point)
+
+  bite = bite_holding(tunnel, point)
+  bite_fits_its_box(bite, point)
+  opens_only_at_hole(tunnel.entrance, bite, point)
+  opens_only_at_hole(tunnel.exit, bite, point)
+  wall_is_left(tunnel.entrance.middle(), point, point, tunnel.exit.middle())
+}
+
+// Each of the numbers 1 to 5 is the exit of exactly one worm.
+pub proof fn each_exit_has_one_worm(cheese: Cheese, exit: Exit) {
+  claim Worm.all.count(worm => cheese.exit_of(worm) == exit) == 1
+}
+
+spec fn is_in_bite(bite: Point, point: Point) -> Bool { distance_squared(bite, point) <= 100 * 100 }
+
+spec fn bite_holding(tunnel: Tunnel, point: Point) -> Point {
+  tunnel.bites.first_where(bite => is_in_bite(bite, point)) else point
+}
+
+proof fn bite_fits_its_box(bite: Point, point: Point) {
+  require is_in_bite(bite, point)
+  claim (bite.x - point.x).abs() <= 100
+  claim (bite.y - point.y).abs() <= 100
+  claim (bite.z - point.z).abs() <= 100
+}
+
+// A bite that's straight under a hole takes no more of the surface than the hole does.
+proof fn opens_only_at_hole(hole: Hole, bite: Point, point: Point) {
+  require point.depth() == 0 and is_in_bite(bite, point)
+  claim if bite == hole.point_at(bite.depth()) and bite.depth() <= 100 {
+    is_in_bite(hole.middle(), point)
+  }
+
+  bite_fits_its_box(bite, point)
+}
+
+// This is the triangle inequality, along the way from bite `a` through `p` and `q` to bite `b`.
+proof fn wall_is_left(a: Point, p: Point, q: Point, b: Point) {
+  claim if are_clear(a, b) and is_in_bite(a, p) and is_in_bite(b, q) {
+    distance_squared(p, q) >= 60 * 60
+  }
+
+  three_legs(a.x, p.x, q.x, b.x)
+  three_legs(a.y, p.y, q.y, b.y)
+  three_legs(a.z, p.z, q.z, b.z)
+}
+
+// The Cauchy-Schwarz inequality on one axis, for legs in the ratio 5 : 3 : 5, which is that of a
+// radius, a wall and a radius.
+proof fn three_legs(a: Int, p: Int, q: Int, b: Int) {
+  claim 15 * square(a - b) <= 39 * square(a - p) + 65 * square(p - q) + 39 * square(b - q)
+
+  (first, middle, last) = (a - p, p - q, q - b)
+  prove 39 * square(a - p) + 65 * square(p - q) + 39 * square(b - q) - 15 * square(a - b)
+    == square(3 * first - 5 * middle) + square(3 * last - 5 * middle) + 15 * square(first - last)
+}
+
+spec fn square(n: Int) -> Int {
+  claim result >= 0
+
+  n * n
+}
