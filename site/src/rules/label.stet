@@ -1,0 +1,29 @@
+// A label names a cheese, as "mature-42" does. The same label always gives the same tunnels.
+
+// A worm heads for a new place on each leg of its journey, before it makes for the outside.
+pub table Ripeness | title: Str | legs: Size | slices: Size {
+  mild             | "Mild"     | 2          | 6
+  mature           | "Mature"   | 3          | 5
+  pungent          | "Pungent"  | 4          | 4
+}
+
+pub const last_number = 9999
+
+pub type Number = Int where 1 <= it <= last_number
+
+pub data Label { ripeness: Ripeness, number: Number }
+
+pub fn Label.title(self) -> Text { "{@ripeness.title} No. {@number}" }
+
+pub fn Label.code(self) -> Text { "{@ripeness.name}-{@number}" }
+
+pub fn Label.parse(code: Str) -> Label? {
+  (name, some(digits)) = code.cut('-') else return none
+  Label { ripeness: try Ripeness.from_name(name), number: try Number.of(try digits.to_int()) }
+}
+
+test "a label's code reads back" (label: Label) { expect Label.parse(label.code()) == label }
+
+test "a mistyped code names no cheese" {
+  expect Label.parse(each("", "mild", "mild-", "mild-0", "mild-10000", "blue-1", "mild--1")) is none
+}
