@@ -1,5 +1,5 @@
 // A cheese is five tunnels that keep clear of each other. Nothing can change one once it's made.
-import ./cube { Hole, Point }
+import ./cube { Hole, Point, distance_squared }
 import ./tunnel { Tunnel }
 
 pub const worm_count = 5
@@ -48,7 +48,9 @@ pub fn Cheese.worm_leaving(self, exit: Exit) -> Worm {
 
 pub fn Cheese.exit_hole(self, exit: Exit) -> Hole { @tunnel(@worm_leaving(exit)).exit }
 
-// The worm that ate the cheese at a point, or none if the cheese is still there.
-pub fn Cheese.worm_at(self, point: Point) -> Worm? {
-  Worm.all.first_where(worm => @tunnel(worm).holds(point))
+// The worm whose tunnel passes closest to a point.
+pub fn Cheese.worm_nearest(self, point: Point) -> Worm {
+  Worm.all.min_by(
+    worm => @tunnel(worm).bites.map(bite => distance_squared(bite, point)).sorted()[0]
+  ) else panic("there are five worms")
 }

@@ -16,8 +16,8 @@ test "an exit's number leads back to its worm and its hole" {
   expect cheese.exit_hole(1) == Hole { face: :bottom, u: -300, v: 100 }
 }
 
-test "a point belongs to the worm that ate it" {
+test "a point belongs to the nearest tunnel" {
   cheese = five_shafts()
-  expect cheese.worm_at(Point { x: 100, y: 0, z: 200 }) == some(:cleo)
-  expect cheese.worm_at(Point { x: 101, y: 0, z: 200 }) is none
+  expect cheese.worm_nearest(Point { x: 101, y: 0, z: 200 }) == :cleo
+  expect cheese.worm_nearest(Point { x: 200, y: 0, z: 200 }) == :dot
 }

@@ -1,0 +1,34 @@
+// Where the cutting plane is.
+import ./bearing { Bearing }
+import ./plane { Plane }
+import ./space { half }
+
+pub type Turn = Int where -90 <= it <= 90
+pub type Tilt = Int where -90 <= it <= 90
+
+// How far through the cube the plane is, in percent. It stops short of the ends, so no cut misses.
+pub type Position = Int where 5 <= it <= 95
+
+// With a tilt of 90 degrees the plane is level, and with a tilt of 0 it's upright.
+pub data Cut { turn: Turn = 0, tilt: Tilt = 90, position: Position = 50 }
+
+pub fn Cut.bearing(self) -> Bearing { Bearing.of(F64(@turn), F64(@tilt)) }
+
+// How far the plane moves when its position changes by one.
+pub fn Cut.notch(self) -> F64 {
+  normal = @bearing().toward.abs()
+  half * (normal.x + normal.y + normal.z) / 50.0
+}
+
+pub fn Cut.plane(self) -> Plane {
+  Plane { normal: @bearing().toward, offset: F64(@position - 50) * @notch() }
+}
+
+// Different settings can give one plane. For example, turning a level cut changes nothing.
+pub fn Cut.is_same_plane(self, other: Cut) -> Bool {
+  are_alike(@plane(), other.plane()) or are_alike(@plane(), other.plane().flipped())
+}
+
+fn are_alike(a: Plane, b: Plane) -> Bool {
+  (a.normal - b.normal).length() < 0.0001 and a.offset.is_near(b.offset, 0.01)
+}

@@ -1,0 +1,20 @@
+expect Cut { turn: 40 }.is_same_plane(Cut {})
+expect Cut { tilt: -90, position: 30 }.is_same_plane(Cut { position: 70 })
+
+expect Cut { turn: -90, tilt: 0, position: 30 }.is_same_plane(Cut {
+  turn: 90,
+  tilt: 0,
+  position: 70,
+})
+
+expect not Cut { position: 51 }.is_same_plane(Cut {})
+expect not Cut { tilt: 89 }.is_same_plane(Cut {})
+
+test "every cut goes through the cube" (cut: Cut) {
+  corners = cut.plane().section()
+  expect corners.size >= 3
+  for corner in corners {
+    expect corner.max_abs_component().is_near(half, 0.001)
+    expect cut.plane().height_of(corner).is_near(0.0, 0.001)
+  }
+}

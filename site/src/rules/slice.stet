@@ -1,0 +1,56 @@
+// What a cut shows. A slice holds only shapes, so it can't give away whose tunnel an oval is.
+import vectors { vec2 }
+import ./cheese { Cheese, Worm }
+import ./cut { Cut }
+import ./outline { Disc, Spot }
+import ./plane { middle_of, trim_to_cube }
+import ./space { Vector, half, place_of }
+import ./tunnel
+
+// Where a tunnel goes through a slice. It's called an oval even where a bend makes it a bean.
+pub data Oval { edge: List<Vector>, middle: Vector }
+
+pub data Slice { cut: Cut, edge: List<Vector>, ovals: List<Oval> }
+
+// Narrower discs are left out, since a plane that barely grazed a tunnel would show a row of
+// specks.
+const least_radius = F64(tunnel.longest_step)
+
+pub fn Slice.of(cheese: Cheese, cut: Cut) -> Slice {
+  var ovals = outline.blots(discs(cheese, cut)).filter_map(blot => oval_of(blot, cut))
+
+  // They were found in the order of the worms, which mustn't show.
+  bearing = cut.bearing()
+  ovals.sort_by(oval => (oval.middle.dot(bearing.right), oval.middle.dot(bearing.up)))
+  Slice { cut, edge: cut.plane().section(), ovals }
+}
+
+// A plane meets each bite that it reaches in a disc.
+fn discs(cheese: Cheese, cut: Cut) -> List<Disc> {
+  (plane, bearing) = (cut.plane(), cut.bearing())
+  Worm.all.flat_map(worm => cheese.tunnel(worm).bites).filter_map(bite => {
+    place = place_of(bite)
+    radius_squared = F64(tunnel.radius).powi(2) - plane.height_of(place).powi(2)
+    if radius_squared < least_radius.powi(2) { return none }
+    middle = vec2(place.dot(bearing.right), place.dot(bearing.up))
+    some(Disc { middle, radius: radius_squared.sqrt() })
+  })
+}
+
+// A bite at a hole is partly in the open air, so its blot may be partly or wholly outside the cube.
+fn oval_of(blot: [Disc], cut: Cut) -> Oval? {
+  widest_first = blot.sorted_by(disc => -disc.radius).map(disc => disc.middle)
+  edge = trim_to_cube(lift(outline.trace_edge(blot, widest_first[0]), cut))
+  if edge.size < 3 { return none }
+
+  // The average of a bean's edge may not be in the bean, so that's only used for a sliver.
+  deepest = lift(widest_first, cut).first_where(place => place.max_abs_component() < half)
+  Oval { middle: deepest else middle_of(edge), edge }
+}
+
+// Where spots on the plane are in space.
+fn lift(spots: [Spot], cut: Cut) -> List<Vector> {
+  bearing = cut.bearing()
+  middle = bearing.toward * cut.plane().offset
+  spots.map(spot => middle + bearing.right * spot.x + bearing.up * spot.y)
+}

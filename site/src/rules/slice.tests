@@ -1,0 +1,91 @@
+import ./dairy
+import ./label { Label }
+import ./samples { five_shafts }
+import ./space { distance, nearest_point, vector }
+
+test "a level cut shows five shafts as five circles, in the right places" {
+  slice = Slice.of(five_shafts(), Cut { position: 75 })
+  expect slice.edge.size == 4 and slice.ovals.size == 5
+  for i, oval in slice.ovals {
+    middle = vector(300.0 * F64(i) - 600.0, 500.0, 100.0 * F64(i))
+    expect distance(oval.middle, middle) < 0.01
+    expect oval.edge.all(place => distance(place, middle).is_near(100.0, 1.0))
+  }
+}
+
+test "a cut at 60 degrees to level stretches a shaft to twice its width" {
+  oval = Slice.of(five_shafts(), Cut { tilt: 30 }).ovals[0]
+  radii = oval.edge.map(place => distance(place, vector(-600.0, 0.0, 0.0)))
+  expect radii.min() is some(shortest) and shortest.is_near(100.0, 2.0)
+  expect radii.max() is some(longest) and longest.is_near(200.0, 2.0)
+}
+
+expect Slice.of(five_shafts(), Cut { tilt: 0, position: 20 }).ovals.is_empty()
+
+test "a cut along a shaft opens it from the top of the cube to the bottom" {
+  slice = Slice.of(five_shafts(), Cut { turn: 90, tilt: 0 })
+  expect slice.ovals.size == 1
+  heights = slice.ovals[0].edge.map(place => place.y.round())
+  expect heights.min() == -1000.0 and heights.max() == 1000.0
+}
+
+expect Slice.of(five_shafts(), Cut { turn: 45, tilt: 35 }).edge.size == 6
+
+const sample_cheeses =
+  List.filled_by(4, i => dairy.make(Label { ripeness: :mature, number: i + 1 }))
+
+type SampleNumber = Int where 0 <= it < 4
+
+// The plain way to find what's at a place, which is to look at every bite.
+fn nearest_bite(cheese: Cheese, place: Vector) -> (F64, Worm) {
+  var nearest = (F64.infinity(), Worm.alfie)
+  for worm in Worm.all {
+    for bite in cheese.tunnel(worm).bites {
+      gap = distance(place_of(bite), place)
+      if gap < nearest.0 { nearest = (gap, worm) }
+    }
+  }
+
+  nearest
+}
+
+test "each oval follows the wall of just one tunnel" (sample: SampleNumber, cut: Cut) {
+  cheese = sample_cheeses[sample]
+  for oval in Slice.of(cheese, cut).ovals {
+    expect nearest_bite(cheese, oval.middle).0 <= 101.0
+    owner = cheese.worm_nearest(nearest_point(oval.middle))
+    for place in oval.edge {
+      (gap, worm) = nearest_bite(cheese, place)
+      expect owner == worm and gap <= 101.0
+      expect gap >= 95.0 or place.max_abs_component().is_near(half, 0.01)
+    }
+  }
+}
+
+// The edge goes once round a place that's inside it.
+fn surrounds(oval: Oval, place: Vector, normal: Vector) -> Bool {
+  var angle = 0.0
+  for i, corner in oval.edge {
+    (a, b) = (corner - place, oval.edge[(i + 1) % oval.edge.size] - place)
+    angle += a.cross(b).dot(normal).atan2(a.dot(b))
+  }
+
+  angle.abs() > 3.0
+}
+
+test "every tunnel that a plane reaches is shown, once" (sample: SampleNumber, cut: Cut) {
+  (cheese, plane) = (sample_cheeses[sample], cut.plane())
+  ovals = Slice.of(cheese, cut).ovals
+  for bite in Worm.all.flat_map(worm => cheese.tunnel(worm).bites) {
+    height = plane.height_of(place_of(bite))
+    place = place_of(bite) - plane.normal * height
+    if height.abs() < 95.0 and place.max_abs_component() < 990.0 {
+      expect ovals.count(oval => surrounds(oval, place, plane.normal)) == 1
+    }
+  }
+}
+
+test "a bean that runs off the slice still has its middle in its tunnel" {
+  ovals = Slice.of(sample_cheeses[0], Cut { turn: 17, tilt: 88, position: 59 }).ovals
+  expect ovals.all(oval => nearest_bite(sample_cheeses[0], oval.middle).0 <= 100.0)
+}
