@@ -46,7 +46,7 @@ fn dig_next(from: Face, to: Face, ripeness: Ripeness, dug: [Tunnel], edit rng: R
     entrance = any_hole(from, edit rng)
     if not has_room(entrance, holes) { continue }
     next = burrow.dig(entrance, to, ripeness.legs, dug, edit rng) else continue
-    if has_room(next.exit, holes + [entrance]) { return next }
+    if has_room(next.exit, holes) and has_room(next.exit, [entrance]) { return next }
   }
 
   none

@@ -1,0 +1,53 @@
+import ./samples { five_shafts }
+
+fn paired(exits: [Exit]) -> Round {
+  var round = Round(five_shafts(), 3)
+  for i, exit in exits { round.toggle_pair(Worm.all[i], exit) }
+  round
+}
+
+test "the slices run out, and a repeated cut costs none" {
+  var round = Round(five_shafts(), 2)
+  expect round.slice(Cut {})
+  expect round.refusal(Cut { turn: 30 }) == some(:already_cut)
+  expect not round.slice(Cut {})
+  expect round.slices_left() == 1
+  expect round.slice(Cut { position: 20 })
+  expect round.refusal(Cut { position: 80 }) == some(:out_of_slices)
+}
+
+test "a slice is the same whatever was cut before it" (first: Cut, second: Cut) {
+  var fresh = Round(five_shafts(), 2), used = Round(five_shafts(), 2)
+  fresh.slice(second)
+  used.slice(first)
+  if used.slice(second) { expect used.slices[1] == fresh.slices[0] }
+}
+
+test "an exit moves to the last worm that was given it" {
+  var round = paired([2, 2, 4])
+  expect Worm.all.map(worm => round.pairing.exit_of(worm)) == [none, 2, 4, none, none]
+  round.toggle_pair(:cleo, 4)
+  expect round.pairing.unpaired() == [:alfie, :cleo, :dot, :ezra]
+}
+
+test "the cheese melts once every hole is paired, and then the answer is fixed" {
+  var round = paired([3, 1, 4, 2])
+  round.melt()
+  expect not round.is_melted
+  round.toggle_pair(:ezra, 5)
+  round.melt()
+  expect round.is_melted and round.refusal(Cut {}) == some(:melted)
+  round.toggle_pair(:ezra, 2)
+  expect round.score() == 3
+}
+
+expect paired([3, 1, 4, 5, 2]).score() == 5
+expect paired([1, 2, 3, 4, 5]).score() == 0
+
+test "melting tells whose each oval is" {
+  var round = paired([1, 2, 3, 4, 5])
+  round.slice(Cut {})
+  expect round.true_worm(OvalId { slice: 0, oval: 3 }) is none
+  round.melt()
+  expect round.true_worm(OvalId { slice: 0, oval: 3 }) == some(:dot)
+}
