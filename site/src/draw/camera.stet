@@ -1,0 +1,46 @@
+// Where the player looks from, and where that puts things on a canvas.
+import vectors { vec2 }
+import ../rules/bearing { Bearing }
+import ../rules/outline { Spot }
+import ../rules/plane { Plane }
+import ../rules/space { Vector }
+
+const degrees_per_pixel = 0.4
+
+// The eye is far enough away that perspective hardly changes an oval's shape.
+const eye_distance = 10_000.0
+
+// This much of the world fits across the shorter side of the stage.
+const field_of_view = 3900.0
+
+// The angles are in degrees, as for a Bearing.
+pub data Camera { turn: F64 = 32.0, tilt: F64 = 24.0, zoom: F64 = 1.0 }
+
+pub fn Camera.drag(edit self, across: F64, down: F64) {
+  @turn -= across * degrees_per_pixel
+  @tilt = (@tilt + down * degrees_per_pixel).clamp(-90.0, 90.0)
+}
+
+pub fn Camera.zoom_by(edit self, factor: F64) { @zoom = (@zoom * factor).clamp(0.7, 1.8) }
+
+pub fn Camera.lens(self, size: Spot) -> Lens {
+  scale = @zoom * min(size.x, size.y) / field_of_view
+  Lens { bearing: Bearing.of(@turn, @tilt), middle: size / 2.0, scale }
+}
+
+// The cube's middle is drawn at `middle`, and a unit there is `scale` pixels long.
+pub data Lens { bearing: Bearing, middle: Spot, scale: F64 }
+
+pub fn Lens.eye(self) -> Vector { @bearing.toward * eye_distance }
+
+pub fn Lens.is_above(self, plane: Plane) -> Bool { plane.height_of(@eye()) > 0.0 }
+
+pub fn Lens.nearness(self, place: Vector) -> F64 { place.dot(@bearing.toward) }
+
+pub fn Lens.scale_at(self, place: Vector) -> F64 {
+  @scale * eye_distance / (eye_distance - @nearness(place))
+}
+
+pub fn Lens.project(self, place: Vector) -> Spot {
+  @middle + vec2(place.dot(@bearing.right), -place.dot(@bearing.up)) * @scale_at(place)
+}
