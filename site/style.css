@@ -1,6 +1,6 @@
 @import "stet/look";
 
-@palette { color: #f5c04a }
+@palette { color: #f5c04a; gray: cool }
 
 :root, .dark {
   --background: #101a1f;
@@ -8,6 +8,7 @@
   --card: #19272e;
   --popover: #19272e;
   --muted: #24363f;
+  --secondary: #24363f;
   --accent: #2b404b;
   --muted-foreground: #a9bcc2;
   --border: #2f444e;
@@ -29,3 +30,23 @@
   padding: 1rem;
   background: radial-gradient(ellipse 45% 65% at 36% 42%, #24404a, transparent) var(--background);
 }
+
+.panel {
+  display: flex;
+  flex-direction: column;
+  gap: 0.6rem;
+  padding: 0.85rem 1rem 1rem;
+  border: 1px solid var(--border);
+  border-radius: 14px;
+  background: var(--card);
+}
+
+.panel > header {
+  display: flex;
+  flex-wrap: wrap;
+  align-items: center;
+  gap: 0.5rem 1rem;
+  min-height: 2rem;
+}
+
+.panel h2 { margin: 0; font: 600 1.2rem var(--font-heading) }

@@ -1,8 +1,10 @@
+import ./views/bench { Bench }
 import ./views/stage { Stage }
 
 view Page() {
   <main class="game dark">
     <header><h1>"Worms in the Cheese"</h1></header>
     <Stage/>
+    <Bench/>
   </main>
 }

@@ -1,12 +1,17 @@
 // Draws shapes in space on a 2D canvas.
 import browser
 import math { tau }
+import vectors { vec2 }
 import ../rules/outline { Spot }
 import ../rules/space { Vector }
 import ./camera { Lens }
 import ./colors { Color }
 
 pub data Painter { pen: CanvasRenderingContext2D, lens: Lens }
+
+pub fn size_of(canvas: HTMLCanvasElement) -> Spot {
+  vec2(F64(canvas.client_width), F64(canvas.client_height))
+}
 
 // Wipes a canvas that's shown at this size, and gives it as many pixels as the screen has there.
 pub fn Painter.begin(canvas: HTMLCanvasElement, size: Spot, lens: Lens) -> Painter? {
@@ -77,6 +82,13 @@ pub fn Painter.dot(self, spot: Spot, radius: F64, color: Color) {
 pub fn Painter.square(self, middle: Spot, side: F64, color: Color) {
   @pen.begin_path()
   @pen.round_rect(middle.x - side / 2.0, middle.y - side / 2.0, side, side, side / 6.0)
+  @fill_path(color)
+}
+
+pub fn Painter.arrowhead(self, base: Spot, length: Spot, color: Color) {
+  wing = length.perpendicular() * 0.8
+  @pen.begin_path()
+  for spot in [base + length, base + wing, base - wing] { @pen.line_to(spot.x, spot.y) }
   @fill_path(color)
 }
 

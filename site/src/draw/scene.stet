@@ -1,17 +1,38 @@
 // Everything on the stage, from the back to the front.
 import ../rules/round { Round }
 import ./block
+import ./frame
 import ./holes { Pin }
+import ./knife
+import ./look { Look }
 import ./painter { Painter }
 
-pub fn draw(painter: Painter, round: Round) {
+pub fn draw(painter: Painter, round: Round, look: Look) {
   pins = holes.pins(round, painter.lens)
+  near_pins = pins.filter(pin => pin.is_facing(painter.lens))
+  far_pins = pins.filter(pin => not pin.is_facing(painter.lens))
+
   painter.faded(block.board_opacity(painter.lens), () => block.draw_board(painter))
-  draw_pins(painter, pins.filter(pin => not pin.is_facing(painter.lens)))
+  frame.draw_far_side(painter)
+  draw_pins(painter, far_pins)
+  if look.solidity < 1.0 { draw_inside(painter, round, look, far_pins) }
+  painter.faded(look.solidity, () => draw_outside(painter, near_pins))
+  if look.knife is some(cut) { knife.draw_wire(painter, cut) }
+  draw_pins(painter, near_pins)
+  if look.knife is some(cut) { knife.draw_grip(painter, cut) }
+}
+
+fn draw_inside(painter: Painter, round: Round, look: Look, far_pins: [Pin]) {
+  frame.draw_contents(painter, round, look)
+
+  // A pin that's behind a slice shows through it.
+  painter.faded(0.3, () => draw_pins(painter, far_pins))
+  frame.draw_near_side(painter)
+}
+
+fn draw_outside(painter: Painter, near_pins: [Pin]) {
   block.draw_solid(painter)
-  facing = pins.filter(pin => pin.is_facing(painter.lens))
-  for pin in facing { holes.draw_shaft(painter, pin.hole) }
-  draw_pins(painter, facing)
+  for pin in near_pins { holes.draw_shaft(painter, pin.hole) }
 }
 
 fn draw_pins(painter: Painter, pins: [Pin]) {

@@ -14,6 +14,19 @@ pub data Cut { turn: Turn = 0, tilt: Tilt = 90, position: Position = 50 }
 
 pub fn Cut.bearing(self) -> Bearing { Bearing.of(F64(@turn), F64(@tilt)) }
 
+// This cut, aimed squarely at someone who is looking from these angles. From behind the cube,
+// that's the same as aiming it straight away from them.
+pub fn Cut.facing(self, turn: F64, tilt: F64) -> Cut {
+  around = (turn + 90.0).floor_mod(360.0) - 90.0
+  if around <= 90.0 {
+    return Cut { ..self, turn: degrees(around), tilt: degrees(tilt) }
+  }
+
+  Cut { ..self, turn: degrees(around - 180.0), tilt: degrees(-tilt) }
+}
+
+fn degrees(angle: F64) -> Int { angle.round().to_int_clamped(-90, 90) }
+
 // How far the plane moves when its position changes by one.
 pub fn Cut.notch(self) -> F64 {
   normal = @bearing().toward.abs()

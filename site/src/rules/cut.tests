@@ -18,3 +18,8 @@ test "every cut goes through the cube" (cut: Cut) {
     expect cut.plane().height_of(corner).is_near(0.0, 0.001)
   }
 }
+
+test "a cut can face a player who is anywhere" (turn: i16, tilt: Tilt) {
+  normal = Cut {}.facing(F64(turn), F64(tilt)).plane().normal
+  expect normal.cross(Bearing.of(F64(turn), F64(tilt)).toward).length() < 0.0001
+}

@@ -1,7 +1,30 @@
-// The round that's being played.
+// The round that's being played, and what the player has in hand.
+import ../draw/look { Look }
+import ../rules/cut { Cut }
 import ../rules/dairy
 import ../rules/label { Label }
 import ../rules/round { Round }
+import ./effects
 
 pub var label = Label { ripeness: :mild, number: 1 }
 pub var round = Round(dairy.make(@label), @label.ripeness.slices)
+pub var knife = Cut {}
+pub var shown: Size = 0
+
+pub live has_knife = @round.slices_left() > 0
+
+pub live look = Look {
+  knife: if @has_knife { @knife } else { none },
+  shown: @shown,
+  solidity: effects.solidity,
+  sweep: effects.sweep,
+}
+
+pub fn place_knife(cut: Cut) { @knife = cut }
+
+pub fn slice() {
+  if not @round.slice(@knife) { return }
+  @shown = @round.slices.size - 1
+  effects.make_solid(false)
+  effects.pull_wire()
+}

@@ -13,3 +13,16 @@ canvas {
   touch-action: none;
   cursor: grab;
 }
+
+.segmented {
+  position: absolute;
+  inset: auto auto 0.75rem 0;
+}
+
+.hint {
+  position: absolute;
+  inset: auto 0.25rem 1rem auto;
+  color: var(--muted-foreground);
+  font-size: 0.8rem;
+  pointer-events: none;
+}

@@ -1,0 +1,57 @@
+// The cube as a frame, with the slices hanging in it.
+import ../rules/cube { Face }
+import ../rules/cut { Cut }
+import ../rules/plane { Plane }
+import ../rules/round { Round }
+import ../rules/slice { Slice }
+import ../rules/space { Vector, half }
+import ./block
+import ./colors
+import ./knife
+import ./layers { Piece }
+import ./look { Look }
+import ./painter { Painter }
+import ./sheet
+
+type Part = slice(Size) | knife(Cut)
+
+pub fn draw_far_side(painter: Painter) {
+  for face in Face.all.filter(face => not painter.lens.is_above(Plane.of_face(face))) {
+    painter.fill(block.corners(face), colors.ink.faded(0.45))
+    painter.outline(block.corners(face), colors.cheese_lit.faded(0.16), 1.0)
+  }
+}
+
+pub fn draw_near_side(painter: Painter) {
+  for face in Face.all.filter(face => painter.lens.is_above(Plane.of_face(face))) {
+    painter.outline(block.corners(face), colors.cheese_lit.faded(0.4), 1.25)
+  }
+}
+
+pub fn draw_contents(painter: Painter, round: Round, look: Look) {
+  var planes = round.slices.map(slice => slice.cut.plane())
+  var pieces = List<Piece<Part>>()
+  for i, slice in round.slices {
+    sweep = if i == round.slices.size - 1 { look.sweep } else { 1.0 }
+    pieces.push(Piece { of: :slice(i), shape: part_cut(slice, sweep) })
+  }
+
+  // On top of a slice, the knife's plane would only discolor it.
+  if look.knife is some(cut) and round.refusal(cut) is none {
+    planes.push(cut.plane())
+    pieces.push(Piece { of: :knife(cut), shape: cut.plane().section() })
+  }
+
+  for piece in layers.back_to_front(pieces, planes, painter.lens.eye()) {
+    match piece.of {
+      :slice(i) => painter.within(piece.shape, () => sheet.draw(painter, round, i, i != look.shown))
+      :knife(cut) => painter.within(piece.shape, () => knife.draw_plane(painter, cut))
+    }
+  }
+}
+
+// The part of a slice that the wire has passed.
+fn part_cut(slice: Slice, sweep: F64) -> List<Vector> {
+  reach = half * 3.0.sqrt()
+  Plane { normal: slice.cut.bearing().right, offset: reach * (2.0 * sweep - 1.0) }.trim(slice.edge)
+}

@@ -1,0 +1,44 @@
+// What the page tests do as a player, and how they read the canvases.
+import test_tabs { BrowserTab, TestColor, css, wait }
+import vectors { vec2 }
+import ./draw/camera { Camera, Lens }
+import ./draw/colors { Color }
+import ./rules/outline { Spot }
+import ./rules/space { Vector }
+
+pub const stage = css("#stage")
+
+pub fn cut_at(tab: BrowserTab, position: Int) {
+  tab.type("Slide", "{position}")
+  tab.click("Cut a slice")
+  wait(1s)
+}
+
+// The settings of Slide, Tilt and Turn.
+pub fn knife_settings(tab: BrowserTab) -> List<Text> { tab.texts(css(".setting")) }
+
+pub fn stage_lens(tab: BrowserTab, camera: Camera = Camera {}) -> Lens {
+  box = tab.bounding_box(stage)
+  camera.lens(vec2(box.width, box.height))
+}
+
+pub fn color_on_stage(tab: BrowserTab, place: Vector, camera: Camera = Camera {}) -> TestColor {
+  spot = stage_lens(tab, camera: camera).project(place)
+  tab.color_at(stage, spot.x, spot.y)
+}
+
+pub fn drag(tab: BrowserTab, from: Spot, travel: Spot) {
+  tab.point_at(stage, from.x, from.y)
+  tab.pointer_down()
+  tab.point_at(stage, from.x + travel.x, from.y + travel.y)
+  tab.pointer_up()
+}
+
+pub fn is_cheese(seen: TestColor) -> Bool {
+  seen.a > 220 and seen.r > 190 and seen.g > 130 and seen.b < 160
+}
+
+pub fn is_like(seen: TestColor, color: Color) -> Bool {
+  channels = [(seen.r, color.red), (seen.g, color.green), (seen.b, color.blue)]
+  seen.a > 220 and channels.all(((got, wanted)) => F64(got).is_near(wanted, 24.0))
+}

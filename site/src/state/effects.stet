@@ -1,0 +1,21 @@
+// The animations. They only change how a round looks, so it never has to wait for one.
+import ./tween { tween }
+
+pub var is_solid = true
+pub var solidity = 1.0
+pub var sweep = 1.0
+
+pub action make_solid(should_be_solid: Bool) {
+  restart if running
+
+  @is_solid = should_be_solid
+  (from, to) = (@solidity, if should_be_solid { 1.0 } else { 0.0 })
+  await tween(450ms, share => @solidity = from * (1.0 - share) + to * share)
+}
+
+pub action pull_wire() {
+  restart if running
+
+  @sweep = 0.0
+  await tween(900ms, share => @sweep = share)
+}
