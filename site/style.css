@@ -50,3 +50,10 @@
 }
 
 .panel h2 { margin: 0; font: 600 1.2rem var(--font-heading) }
+
+.sidebar {
+  grid-area: side;
+  display: flex;
+  flex-direction: column;
+  gap: 0.75rem;
+}

@@ -1,4 +1,5 @@
 import ./views/bench { Bench }
+import ./views/plate { Plate }
 import ./views/stage { Stage }
 
 view Page() {
@@ -6,5 +7,8 @@ view Page() {
     <header><h1>"Worms in the Cheese"</h1></header>
     <Stage/>
     <Bench/>
+    <div class="sidebar">
+      <Plate/>
+    </div>
   </main>
 }

@@ -1,16 +1,17 @@
-import test_tabs { css, open_tab, wait }
+import test_tabs { BrowserTab, css, open_tab, wait }
 import vectors { vec2 }
 import ./draw/camera { Camera }
 import ./draw/colors
 import ./draw/knife
 import ./player {
-  color_on_stage, cut_at, drag, is_cheese, is_like, knife_settings, stage, stage_lens,
+  click_stage, color_on_plate, plate, spot_on_plate, color_on_stage, cut_at, drag, is_cheese,
+  is_like, knife_settings, stage, stage_lens,
 }
 import ./rules/cheese { Worm }
 import ./rules/cut { Cut }
 import ./rules/dairy
 import ./rules/label { Label }
-import ./rules/space { Vector, place_of, vector }
+import ./rules/space { Vector, distance, place_of, vector }
 
 with test_tabs
 
@@ -82,4 +83,63 @@ test "a touch that's interrupted lets go of the grip" {
   tab.cancel_touch()
   drag(tab, grip, vec2(0.0, 300.0))
   expect knife_settings(tab) == ["5%", "90°", "0°"]
+}
+
+// Compares the plate, at a grid of places, with how far each of them is from the nearest bite.
+fn expect_level_slice(tab: BrowserTab, height: Int) {
+  bites = Worm.all.flat_map(worm => first_cheese.tunnel(worm).bites).map(place_of)
+  for place in crossings(height) { expect is_like(color_on_plate(tab, place), colors.hollow) }
+  for x in -900..=900 by 200 {
+    for z in -900..=900 by 200 {
+      place = vector(F64(x), F64(height), F64(z))
+      gap = bites.map(bite => distance(bite, place)).sorted()[0]
+      if gap < 80.0 { expect is_like(color_on_plate(tab, place), colors.hollow) }
+      if gap > 120.0 { expect is_cheese(color_on_plate(tab, place)) }
+    }
+  }
+}
+
+test "the plate shows the newest slice, and an earlier one is just as it was" {
+  tab = open_tab("/")
+  cut_at(tab, 45)
+  cut_at(tab, 75)
+  expect_level_slice(tab, 500)
+  tab.click("Slice 1")
+  expect_level_slice(tab, -100)
+}
+
+test "clicking an opening in the frame puts its slice on the plate" {
+  tab = open_tab("/")
+  cut_at(tab, 45)
+  cut_at(tab, 5)
+  expect tab.has_text(css(".reading"), "Solid cheese.")
+  click_stage(tab, crossings(-100)[0])
+  expect tab.attribute("Slice 1", "aria-selected") == "true"
+}
+
+test "an opening is read by pointer or by keyboard" {
+  tab = open_tab("/")
+
+  // Just under the top, there are only the two tunnels that go straight up to it.
+  cut_at(tab, 95)
+  expect tab.has_text(css(".reading"), "2 openings.")
+  spot = spot_on_plate(tab, place_of(first_cheese.exit_hole(2).middle()))
+  tab.point_at(plate, spot.x, spot.y)
+  expect tab.texts(css(".reading")) == ["Round: the tunnel goes almost straight through."]
+  tab.hover("Level")
+  expect tab.has_text(css(".reading"), "2 openings.")
+  tab.focus("Opening 2")
+  expect tab.has_text(css(".reading"), "Round:")
+}
+
+test "Face it turns the frame squarely to the slice" {
+  tab = open_tab("/")
+  tab.type("Tilt", "-20")
+  tab.type("Turn", "70")
+  cut_at(tab, 50)
+  tab.click("Level")
+  tab.click("Face it")
+  wait(1s)
+  tab.click("Facing me")
+  expect knife_settings(tab) == ["50%", "-20°", "70°"]
 }

@@ -42,3 +42,22 @@ pub fn is_like(seen: TestColor, color: Color) -> Bool {
   channels = [(seen.r, color.red), (seen.g, color.green), (seen.b, color.blue)]
   seen.a > 220 and channels.all(((got, wanted)) => F64(got).is_near(wanted, 24.0))
 }
+
+pub const plate = css("#plate")
+
+// Where a place on a level slice is on the plate, which has the back at its top. This is worked
+// out without the plate's lens.
+pub fn spot_on_plate(tab: BrowserTab, place: Vector) -> Spot {
+  box = tab.bounding_box(plate)
+  scale = min(box.width - 84.0, box.height - 40.0) / 2000.0
+  vec2(box.width, box.height) / 2.0 + vec2(place.x, place.z) * scale
+}
+
+pub fn color_on_plate(tab: BrowserTab, place: Vector) -> TestColor {
+  spot = spot_on_plate(tab, place)
+  tab.color_at(plate, spot.x, spot.y)
+}
+
+pub fn click_stage(tab: BrowserTab, place: Vector) {
+  drag(tab, stage_lens(tab).project(place), vec2(0.0, 0.0))
+}

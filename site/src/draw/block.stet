@@ -29,6 +29,14 @@ pub fn draw_board(painter: Painter) {
   })
 
   painter.outline(rim, colors.cream.faded(0.14), 1.5)
+  for face in [Face.front, :right, :back, :left] {
+    painter.engrave(
+      face.name.upper_ascii(),
+      middle + outward(face) * 1330.0,
+      -outward(face),
+      colors.cream.faded(0.4),
+    )
+  }
 }
 
 pub fn draw_solid(painter: Painter) {

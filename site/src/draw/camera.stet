@@ -23,6 +23,15 @@ pub fn Camera.drag(edit self, across: F64, down: F64) {
 
 pub fn Camera.zoom_by(edit self, factor: F64) { @zoom = (@zoom * factor).clamp(0.7, 1.8) }
 
+// Part of the way to another camera, by the shorter way round.
+pub fn Camera.toward(self, goal: Camera, share: F64) -> Camera {
+  Camera {
+    turn: @turn + ((goal.turn - @turn + 180.0).floor_mod(360.0) - 180.0) * share,
+    tilt: @tilt + (goal.tilt - @tilt) * share,
+    zoom: @zoom + (goal.zoom - @zoom) * share,
+  }
+}
+
 pub fn Camera.lens(self, size: Spot) -> Lens {
   scale = @zoom * min(size.x, size.y) / field_of_view
   Lens { bearing: Bearing.of(@turn, @tilt), middle: size / 2.0, scale }

@@ -19,3 +19,5 @@ test "the camera never goes over the top" {
   camera.drag(100.0, 5000.0)
   expect camera == Camera { turn: -8.0, tilt: 90.0 }
 }
+
+expect Camera { turn: 350.0 }.toward(Camera { turn: 30.0 }, 0.5).turn == 370.0

@@ -12,6 +12,7 @@ pub const cheese_shaded = rgb(222, 152, 44)
 pub const rind = rgb(176, 106, 22)
 pub const hollow = rgb(52, 28, 10)
 pub const cream = rgb(255, 247, 226)
+pub const caption = rgb(169, 188, 194)
 pub const ink = rgb(16, 26, 31)
 pub const steel = rgb(160, 232, 255)
 pub const wood = rgb(112, 72, 44)

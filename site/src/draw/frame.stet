@@ -43,10 +43,17 @@ pub fn draw_contents(painter: Painter, round: Round, look: Look) {
   }
 
   for piece in layers.back_to_front(pieces, planes, painter.lens.eye()) {
-    match piece.of {
-      :slice(i) => painter.within(piece.shape, () => sheet.draw(painter, round, i, i != look.shown))
-      :knife(cut) => painter.within(piece.shape, () => knife.draw_plane(painter, cut))
+    draw_piece(painter, piece, round, look)
+  }
+}
+
+fn draw_piece(painter: Painter, piece: Piece<Part>, round: Round, look: Look) {
+  match piece.of {
+    :slice(i) => {
+      opacity = if i == look.shown { 0.86 } else { 0.26 }
+      painter.within(piece.shape, () => sheet.draw(painter, round, i, look, opacity: opacity))
     }
+    :knife(cut) => painter.within(piece.shape, () => knife.draw_plane(painter, cut))
   }
 }
 

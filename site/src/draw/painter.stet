@@ -3,7 +3,7 @@ import browser
 import math { tau }
 import vectors { vec2 }
 import ../rules/outline { Spot }
-import ../rules/space { Vector }
+import ../rules/space { Vector, outward }
 import ./camera { Lens }
 import ./colors { Color }
 
@@ -108,6 +108,17 @@ pub fn Painter.write(self, text: Str, middle: Spot, height: F64, color: Color) {
   @pen.text_align = :center
   @pen.fill_style = color.css()
   @pen.fill_text(text, middle.x, middle.y + 0.36 * height)
+}
+
+// Writes on a level surface, with the tops of the letters pointing `ahead`.
+pub fn Painter.engrave(self, text: Str, place: Vector, ahead: Vector, color: Color) {
+  middle = @lens.project(place)
+  across = @lens.project(place + ahead.cross(outward(:top))) - middle
+  down = @lens.project(place - ahead) - middle
+  @pen.save()
+  @pen.transform(across.x, across.y, down.x, down.y, middle.x, middle.y)
+  @write(text, vec2(0.0, 0.0), 140.0, color)
+  @pen.restore()
 }
 
 // Only what falls inside the shape is drawn.

@@ -6,6 +6,7 @@ import ./holes { Pin }
 import ./knife
 import ./look { Look }
 import ./painter { Painter }
+import ./sheet
 
 pub fn draw(painter: Painter, round: Round, look: Look) {
   pins = holes.pins(round, painter.lens)
@@ -14,7 +15,7 @@ pub fn draw(painter: Painter, round: Round, look: Look) {
 
   painter.faded(block.board_opacity(painter.lens), () => block.draw_board(painter))
   frame.draw_far_side(painter)
-  draw_pins(painter, far_pins)
+  painter.faded(0.45 + 0.55 * look.solidity, () => draw_pins(painter, far_pins))
   if look.solidity < 1.0 { draw_inside(painter, round, look, far_pins) }
   painter.faded(look.solidity, () => draw_outside(painter, near_pins))
   if look.knife is some(cut) { knife.draw_wire(painter, cut) }
@@ -26,8 +27,9 @@ fn draw_inside(painter: Painter, round: Round, look: Look, far_pins: [Pin]) {
   frame.draw_contents(painter, round, look)
 
   // A pin that's behind a slice shows through it.
-  painter.faded(0.3, () => draw_pins(painter, far_pins))
+  painter.faded(0.5, () => draw_pins(painter, far_pins))
   frame.draw_near_side(painter)
+  if look.pointed is some(id) { sheet.draw_needles(painter, round, id) }
 }
 
 fn draw_outside(painter: Painter, near_pins: [Pin]) {

@@ -1,10 +1,20 @@
 // The camera, and the ways that it moves.
 import extra/gestures
 import ../draw/camera { Camera }
+import ./tween { tween }
 
 pub var camera = Camera {}
 
+// The player's hand always wins over a glide.
 pub fn follow(motion: gestures.Motion) {
+  glide_to.stop()
   @camera.drag(motion.dx, motion.dy)
   @camera.zoom_by(motion.scale)
+}
+
+pub action glide_to(turn: F64, tilt: F64, duration: Duration = 700ms) {
+  restart if running
+
+  start = @camera
+  await tween(duration, share => @camera = start.toward(Camera { turn, tilt }, share))
 }

@@ -26,3 +26,5 @@ canvas {
   font-size: 0.8rem;
   pointer-events: none;
 }
+
+.pointing { cursor: pointer }

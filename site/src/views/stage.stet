@@ -5,6 +5,7 @@ import extra/gestures
 import ../draw/knife
 import ../draw/painter { Painter, size_of }
 import ../draw/scene
+import ../draw/picking { Target }
 import ../rules/cut { Cut }
 import ../rules/outline { Spot }
 import ../state/effects
@@ -17,17 +18,26 @@ data Hold { pointer: Int, start: Spot, cut: Cut }
 var size = vec2(0.0, 0.0)
 var pointers = gestures.Pointers()
 var hold: Hold? = none
+var hovered = Target.nothing
 
 live lens = viewpoint.camera.lens(@size)
 
-fn is_on_grip(spot: Spot) -> Bool {
-  game.has_knife and (knife.grip(game.knife, @lens) - spot).length() <= knife.grip_radius + 6.0
+fn target_at(spot: Spot) -> Target { picking.target_at(spot, @lens, game.round, game.look) }
+
+fn hover(target: Target) {
+  @hovered = target
+  game.point_at(if target is :oval(id) { id } else { none })
+}
+
+fn tap(target: Target) {
+  if target is :oval(id) { game.show(id.slice) }
+  hover(target)
 }
 
 fn press(event: PointerEvent) {
   if event.button != 0 or @hold is not none { return }
   spot = vec2(event.x, event.y)
-  if @pointers.count() == 0 and is_on_grip(spot) {
+  if @pointers.count() == 0 and target_at(spot) == :grip {
     @hold = Hold { pointer: event.id, start: spot, cut: game.knife }
   } else {
     @pointers.press(event)
@@ -40,12 +50,14 @@ fn move(event: PointerEvent) {
     game.place_knife(knife.dragged(hold.cut, spot - hold.start, @lens))
   } else if @pointers.move(event) is some(motion) {
     viewpoint.follow(motion)
+  } else if @pointers.count() == 0 {
+    hover(target_at(spot))
   }
 }
 
 fn lift(event: PointerEvent) {
   if @hold?.pointer == event.id { @hold = none }
-  @pointers.lift(event)
+  if @pointers.lift(event) { tap(target_at(vec2(event.x, event.y))) }
 }
 
 fn cancel(event: PointerEvent) {
@@ -75,11 +87,13 @@ pub view Stage() {
       role="img"
       tabindex="0"
       aria-label="The cheese. Drag it or use the arrow keys to turn it."
+      class.pointing={@hovered != :nothing}
       on.mount={ResizeObserver(_ => @size = size_of(element)).observe(element)}
       on.pointerdown={press(event)}
       on.pointermove={move(event)}
       on.pointerup={lift(event)}
       on.pointercancel={cancel(event)}
+      on.pointerleave={if not event.touch { hover(:nothing) }}
       on.wheel.prevent={viewpoint.follow(gestures.wheel(event, always_zooms: true))}
       on.keydown={press_key(event)}
     ></canvas>

@@ -1,0 +1,53 @@
+// Finds what the pointer is on.
+import ../rules/outline { Spot }
+import ../rules/round { OvalId, Round }
+import ../rules/slice { Oval }
+import ./camera { Lens }
+import ./knife
+import ./look { Look }
+
+// A finger may miss by this many pixels.
+const slack = 8.0
+
+// The oval that's under a spot, in one of these slices. On a tie, the earliest slice listed wins.
+pub fn oval_at(spot: Spot, lens: Lens, round: Round, slices: [Size]) -> OvalId? {
+  var best: OvalId? = none, least_gap = slack
+  for slice in slices {
+    for i, oval in round.slices[slice].ovals {
+      gap = gap_to(oval, spot, lens)
+      if gap < least_gap { (best, least_gap) = (some(OvalId { slice, oval: i }), gap) }
+    }
+  }
+
+  best
+}
+
+// It's zero inside the oval, where a line from the spot to the right crosses its edge an odd number
+// of times.
+fn gap_to(oval: Oval, spot: Spot, lens: Lens) -> F64 {
+  edge = oval.edge.map(place => lens.project(place) - spot)
+  var is_inside = false, gap = F64.infinity()
+  for i, a in edge {
+    b = edge[(i + 1) % edge.size]
+    if (a.y > 0.0) != (b.y > 0.0) and a.mix(b, a.y / (a.y - b.y)).x > 0.0 {
+      is_inside = not is_inside
+    }
+
+    gap = min(gap, a.length())
+  }
+
+  if is_inside { 0.0 } else { gap }
+}
+
+pub type Target = grip | oval(OvalId) | nothing
+
+pub fn target_at(spot: Spot, lens: Lens, round: Round, look: Look) -> Target {
+  if look.knife is some(cut)
+      and (knife.grip(cut, lens) - spot).length() <= knife.grip_radius + slack {
+    return :grip
+  }
+
+  if look.solidity > 0.5 { return :nothing }
+  shown_first = List.filled_by(round.slices.size, i => Size(i)).sorted_by(i => i != look.shown)
+  :oval(oval_at(spot, lens, round, shown_first) else return :nothing)
+}

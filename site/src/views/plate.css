@@ -1,0 +1,73 @@
+.plate { flex: 1 }
+.plate > header { flex-wrap: nowrap }
+
+.plate :global([role="tablist"]) {
+  gap: 0.25rem;
+  margin: 0 0 0 auto;
+  padding: 0;
+  border: 0;
+  box-shadow: none;
+}
+
+.plate :global([role="tab"]) {
+  justify-content: center;
+  width: 1.9rem;
+  height: 1.9rem;
+  min-height: 0;
+  padding: 0;
+  border: 0;
+  border-radius: 6px;
+  background: var(--muted);
+  box-shadow: none;
+}
+
+.plate :global([role="tab"][aria-selected="true"]) {
+  background: var(--primary);
+  color: var(--primary-foreground);
+}
+
+.study {
+  display: flex;
+  flex: 1;
+  flex-direction: column;
+  gap: 0.25rem;
+  margin: 0;
+  padding: 0;
+}
+
+.picture {
+  position: relative;
+  flex: 1;
+  min-height: 11rem;
+}
+
+canvas {
+  position: absolute;
+  width: 100%;
+  height: 100%;
+}
+
+.pointing { cursor: pointer }
+
+.oval {
+  position: absolute;
+  width: 2.5rem;
+  height: 2.5rem;
+  border-radius: 50%;
+  translate: -50% -50%;
+  pointer-events: none;
+}
+
+.under {
+  display: flex;
+  align-items: center;
+  gap: 0.5rem;
+  height: 3.3rem;
+}
+
+.reading {
+  flex: 1;
+  color: var(--muted-foreground);
+  font-size: 0.82rem;
+  line-height: 1.3;
+}

@@ -1,0 +1,115 @@
+// The panel where one slice at a time lies flat, to be studied.
+import browser
+import icons { Icon }
+import vectors { vec2 }
+import widgets/tabs
+import ../draw/flat
+import ../draw/painter { Painter, size_of }
+import ../draw/picking
+import ../rules/reading { Reading }
+import ../rules/round { OvalId }
+import ../rules/slice { Slice }
+import ../state/effects
+import ../state/game
+import ../state/viewpoint
+import ./primer { Primer }
+
+var size = vec2(0.0, 0.0)
+
+live lens = game.round.slices.get(game.shown).map(slice => flat.lens_for(slice, @size))
+
+fn oval_under(event: PointerEvent) -> OvalId? {
+  picking.oval_at(vec2(event.x, event.y), try @lens, game.round, [game.shown])
+}
+
+fn face(slice: Slice) {
+  effects.make_solid(false)
+  viewpoint.glide_to(F64(slice.cut.turn), F64(slice.cut.tilt))
+}
+
+fn caption(slice: Slice) -> Text {
+  if game.pointed is some(id) and game.round.oval(id) is some(oval) {
+    return Reading.of(oval, game.round.slices[id.slice].cut.plane().normal).sentence()
+  }
+
+  if slice.ovals.is_empty() {
+    return "Solid cheese. No worm crossed this plane, which is a clue too."
+  }
+
+  "{slice.ovals.size.with_noun("opening")}. Point at one to read its slant."
+}
+
+pub view Plate() {
+  indexes = List.filled_by(game.round.slices.size, i => Size(i))
+
+  <section class="panel plate" aria-labelledby="plate-title">
+    <header>
+      <h2 id="plate-title">"Read"</h2>
+      if not indexes.is_empty() {
+        <tabs.Tabs
+          id="slices"
+          aria-label="Slices"
+          items={indexes}
+          selected={game.shown}
+          on.select={game.show(value)}
+        >
+          view label(index) { <span class="sr-only">"Slice "</span> "{index + 1}" }
+        </tabs.Tabs>
+      }
+    </header>
+    if game.round.slices.get(game.shown) is some(slice) {
+      <tabs.Panel id="slices" class="study">
+        <Picture slice={slice}/>
+        <div class="under">
+          <p class="reading" aria-live="polite">{caption(slice)}</p>
+          <button class="small" on.click={face(slice)}><Icon name={icons.eye}/>"Face it"</button>
+        </div>
+      </tabs.Panel>
+    } else {
+      <Primer/>
+    }
+  </section>
+}
+
+view Picture(slice: Slice) {
+  task paint {
+    restart on @lens, game.round, game.look
+
+    await next_draw()
+    fitted = @lens else return
+    painter = Painter.begin(document.element("canvas#plate"), @size, fitted) else return
+    flat.draw(painter, game.round, game.look)
+  }
+
+  <div class="picture">
+    <canvas
+      id="plate"
+      role="img"
+      aria-label="Slice {game.shown + 1}, laid flat"
+      class.pointing={game.pointed is not none}
+      on.mount={ResizeObserver(_ => @size = size_of(element)).observe(element)}
+      on.pointermove={game.point_at(oval_under(event))}
+      on.pointerleave={if not event.touch { game.point_at(none) }}
+      on.click={game.point_at(oval_under(event))}
+    ></canvas>
+    <OvalButtons slice={slice}/>
+  </div>
+}
+
+// These lie unseen on the ovals, for the keyboard.
+view OvalButtons(slice: Slice) {
+  fitted = @lens else return
+
+  for i, oval in slice.ovals key i {
+    id = OvalId { slice: game.shown, oval: i }
+    spot = fitted.project(oval.middle)
+    <button
+      class="plain oval"
+      aria-label="Opening {i + 1}"
+      style.left="{spot.x}px"
+      style.top="{spot.y}px"
+      on.focus={game.point_at(id)}
+      on.blur={game.point_at(none)}
+    ></button>
+  }
+}
