@@ -57,3 +57,12 @@
   flex-direction: column;
   gap: 0.75rem;
 }
+
+/* src/draw/colors.stet gives the worms the same colors. */
+.worm-alfie { --worm: rgb(250 100 82) }
+.worm-bea { --worm: rgb(74 163 250) }
+.worm-cleo { --worm: rgb(56 196 126) }
+.worm-dot { --worm: rgb(170 126 246) }
+.worm-ezra { --worm: rgb(255 160 210) }
+
+.toasts { --toasts-inset: 4.5rem auto auto 1rem }

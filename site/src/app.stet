@@ -1,4 +1,6 @@
+import widgets/toasts
 import ./views/bench { Bench }
+import ./views/pairs { Pairs }
 import ./views/plate { Plate }
 import ./views/stage { Stage }
 
@@ -9,6 +11,8 @@ view Page() {
     <Bench/>
     <div class="sidebar">
       <Plate/>
+      <Pairs/>
     </div>
+    <toasts.ToastList/>
   </main>
 }

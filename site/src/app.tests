@@ -4,24 +4,14 @@ import ./draw/camera { Camera }
 import ./draw/colors
 import ./draw/knife
 import ./player {
-  click_stage, color_on_plate, plate, spot_on_plate, color_on_stage, cut_at, drag, is_cheese,
-  is_like, knife_settings, stage, stage_lens,
+  click_stage, crossings, first_cheese, color_on_plate, plate, spot_on_plate, color_on_stage,
+  cut_at, drag, is_cheese, is_like, knife_settings, stage, stage_lens,
 }
 import ./rules/cheese { Worm }
 import ./rules/cut { Cut }
-import ./rules/dairy
-import ./rules/label { Label }
 import ./rules/space { Vector, distance, place_of, vector }
 
 with test_tabs
-
-const first_cheese = dairy.make(Label { ripeness: :mild, number: 1 })
-
-// Where the tunnels pass through a height. This goes by the bites, and not by a Slice.
-fn crossings(height: Int) -> List<Vector> {
-  bites = Worm.all.flat_map(worm => first_cheese.tunnel(worm).bites)
-  bites.filter(bite => (bite.y - height).abs() <= 12 and bite.depth() > 200).map(place_of)
-}
 
 test "the page opens on a solid cheese, which can be seen through" {
   tab = open_tab("/")

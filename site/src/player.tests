@@ -3,10 +3,22 @@ import test_tabs { BrowserTab, TestColor, css, wait }
 import vectors { vec2 }
 import ./draw/camera { Camera, Lens }
 import ./draw/colors { Color }
+import ./rules/cheese { Worm }
+import ./rules/cube { Hole }
+import ./rules/dairy
+import ./rules/label { Label }
 import ./rules/outline { Spot }
-import ./rules/space { Vector }
+import ./rules/space { Vector, outward, place_of }
 
 pub const stage = css("#stage")
+
+pub const first_cheese = dairy.make(Label { ripeness: :mild, number: 1 })
+
+// Where the tunnels pass through a height. This goes by the bites, and not by a Slice.
+pub fn crossings(height: Int) -> List<Vector> {
+  bites = Worm.all.flat_map(worm => first_cheese.tunnel(worm).bites)
+  bites.filter(bite => (bite.y - height).abs() <= 12 and bite.depth() > 200).map(place_of)
+}
 
 pub fn cut_at(tab: BrowserTab, position: Int) {
   tab.type("Slide", "{position}")
@@ -60,4 +72,19 @@ pub fn color_on_plate(tab: BrowserTab, place: Vector) -> TestColor {
 
 pub fn click_stage(tab: BrowserTab, place: Vector) {
   drag(tab, stage_lens(tab).project(place), vec2(0.0, 0.0))
+}
+
+pub fn pin_head(hole: Hole) -> Vector { place_of(hole.middle()) + outward(hole.face) * 250.0 }
+
+// The color of a pin's head, beside its letter or number.
+pub fn pin_color(tab: BrowserTab, hole: Hole) -> TestColor {
+  spot = stage_lens(tab).project(pin_head(hole))
+  tab.color_at(stage, spot.x + 8.0, spot.y)
+}
+
+// The exit that each worm has been given, with a dash for none.
+pub fn answer(tab: BrowserTab) -> Text {
+  Worm.all
+    .map(worm => tab.texts(css(".worm-{worm.name} .exit[aria-pressed=true]")).first() else "-")
+    .join("")
 }

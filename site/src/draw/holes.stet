@@ -8,6 +8,7 @@ import ../rules/space { Vector, outward, place_of }
 import ../rules/tunnel
 import ./camera { Lens }
 import ./colors { Color }
+import ./look { Look }
 import ./painter { Painter }
 
 const pin_length = 250.0
@@ -21,13 +22,13 @@ fn HoleName.symbol(self) -> Text {
   }
 }
 
-pub data Pin { name: HoleName, hole: Hole, color: Color }
+pub data Pin { name: HoleName, hole: Hole, color: Color, is_chosen: Bool = false }
 
 // The furthest pin comes first.
-pub fn pins(round: Round, lens: Lens) -> List<Pin> {
+pub fn pins(round: Round, lens: Lens, look: Look) -> List<Pin> {
   var all = Worm.all.map(worm => {
     hole = round.cheese.tunnel(worm).entrance
-    Pin { name: :entrance(worm), hole, color: colors.of_worm(worm) }
+    Pin { name: :entrance(worm), hole, color: colors.of_worm(worm), is_chosen: look.worm == worm }
   })
 
   for exit in 1..=worm_count {
@@ -66,6 +67,11 @@ pub fn draw_rim(painter: Painter, pin: Pin) {
 
 pub fn draw_head(painter: Painter, pin: Pin) {
   (spot, radius) = (painter.lens.project(pin.head()), pin.radius(painter.lens))
+  if pin.is_chosen {
+    painter.dot(spot, radius + 6.0, pin.color.faded(0.35))
+    painter.stroke_path(colors.cream, 2.0)
+  }
+
   match pin.name {
     :entrance(_) => painter.dot(spot, radius, pin.color)
     :exit(_) => painter.square(spot, 1.8 * radius, pin.color)

@@ -1,3 +1,4 @@
+import ../rules/cheese { Worm }
 import ../rules/cut { Cut }
 import ../rules/round { OvalId }
 
@@ -7,6 +8,8 @@ pub data Look {
   // The slice that's being studied, which stands out from the others.
   shown: Size,
   pointed: OvalId?,
+  // The worm that the player is following.
+  worm: Worm?,
   // At 1 the cheese is solid, and at 0 only its frame is left.
   solidity: F64,
   // How far the wire has got through the newest slice.

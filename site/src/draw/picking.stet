@@ -2,7 +2,9 @@
 import ../rules/outline { Spot }
 import ../rules/round { OvalId, Round }
 import ../rules/slice { Oval }
+import ../rules/space { place_of }
 import ./camera { Lens }
+import ./holes { HoleName }
 import ./knife
 import ./look { Look }
 
@@ -39,7 +41,7 @@ fn gap_to(oval: Oval, spot: Spot, lens: Lens) -> F64 {
   if is_inside { 0.0 } else { gap }
 }
 
-pub type Target = grip | oval(OvalId) | nothing
+pub type Target = grip | hole(HoleName) | oval(OvalId) | nothing
 
 pub fn target_at(spot: Spot, lens: Lens, round: Round, look: Look) -> Target {
   if look.knife is some(cut)
@@ -47,7 +49,23 @@ pub fn target_at(spot: Spot, lens: Lens, round: Round, look: Look) -> Target {
     return :grip
   }
 
+  if pin_at(spot, lens, round, look) is some(name) { return :hole(name) }
   if look.solidity > 0.5 { return :nothing }
   shown_first = List.filled_by(round.slices.size, i => Size(i)).sorted_by(i => i != look.shown)
   :oval(oval_at(spot, lens, round, shown_first) else return :nothing)
+}
+
+// In the frame, every pin's head can be tapped. On a solid cheese only those on the near side can,
+// but so can their holes.
+fn pin_at(spot: Spot, lens: Lens, round: Round, look: Look) -> HoleName? {
+  is_solid = look.solidity > 0.5
+  for pin in holes.pins(round, lens, look).reversed() {
+    if is_solid and not pin.is_facing(lens) { continue }
+    reach = pin.radius(lens) + 3.0
+    is_on_head = (lens.project(pin.head()) - spot).length() <= reach
+    is_on_hole = (lens.project(place_of(pin.hole.middle())) - spot).length() <= reach
+    if is_on_head or (is_solid and is_on_hole) { return pin.name }
+  }
+
+  none
 }

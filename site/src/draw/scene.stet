@@ -9,7 +9,7 @@ import ./painter { Painter }
 import ./sheet
 
 pub fn draw(painter: Painter, round: Round, look: Look) {
-  pins = holes.pins(round, painter.lens)
+  pins = holes.pins(round, painter.lens, look)
   near_pins = pins.filter(pin => pin.is_facing(painter.lens))
   far_pins = pins.filter(pin => not pin.is_facing(painter.lens))
 

@@ -1,5 +1,7 @@
 // The round that's being played, and what the player has in hand.
+import widgets/toasts
 import ../draw/look { Look }
+import ../rules/cheese { Exit, Worm }
 import ../rules/cut { Cut }
 import ../rules/dairy
 import ../rules/label { Label }
@@ -12,12 +14,16 @@ pub var knife = Cut {}
 pub var shown: Size = 0
 pub var pointed: OvalId? = none
 
+// The worm that the player is following.
+pub var worm: Worm? = none
+
 pub live has_knife = @round.slices_left() > 0
 
 pub live look = Look {
   knife: if @has_knife { @knife } else { none },
   shown: @shown,
   pointed: @pointed,
+  worm: @worm,
   solidity: effects.solidity,
   sweep: effects.sweep,
 }
@@ -37,3 +43,18 @@ pub fn show(slice: Size) {
 }
 
 pub fn point_at(oval: OvalId?) { @pointed = oval }
+
+pub fn toggle_worm(chosen: Worm) {
+  @worm = if @worm == chosen { none } else { chosen }
+}
+
+pub fn toggle_pair(chosen: Worm, exit: Exit) { @round.toggle_pair(chosen, exit) }
+
+// A tap on an exit's pin gives it to the worm that's being followed.
+pub fn tap_exit(exit: Exit) {
+  if @worm is some(chosen) {
+    toggle_pair(chosen, exit)
+  } else {
+    toasts.show("Choose a lettered entrance first, and then its exit.")
+  }
+}

@@ -30,7 +30,13 @@ fn hover(target: Target) {
 }
 
 fn tap(target: Target) {
-  if target is :oval(id) { game.show(id.slice) }
+  match target {
+    :hole(:entrance(worm)) => game.toggle_worm(worm)
+    :hole(:exit(exit)) => game.tap_exit(exit)
+    :oval(id) => game.show(id.slice)
+    :grip | :nothing => {}
+  }
+
   hover(target)
 }
 

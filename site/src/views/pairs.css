@@ -1,0 +1,53 @@
+.tally { margin-inline-start: auto }
+
+ul {
+  display: grid;
+  margin: 0 -0.4rem;
+  padding: 0;
+  list-style: none;
+}
+
+li {
+  display: flex;
+  align-items: center;
+  gap: 0.25rem;
+  height: 2.5rem;
+  margin: 0;
+  padding: 0 0.4rem;
+  border-radius: var(--radius);
+}
+
+.chosen {
+  background: color-mix(in srgb, var(--worm) 16%, transparent);
+  box-shadow: inset 0 0 0 1px var(--worm);
+}
+
+.name {
+  display: flex;
+  flex: 1;
+  align-items: center;
+  gap: 0.5rem;
+  height: 100%;
+  font-weight: 600;
+}
+
+.name small { color: var(--muted-foreground); font-weight: 400 }
+
+.letter, .exit {
+  display: grid;
+  flex: none;
+  place-items: center;
+  width: 1.9rem;
+  height: 1.9rem;
+  font-weight: 700;
+}
+
+.letter { border-radius: 50% }
+.exit { border-radius: 6px; background: var(--muted) }
+.exit:hover { box-shadow: inset 0 0 0 2px var(--worm) }
+.taken { background: none; color: var(--input); font-weight: 400 }
+
+.letter, .exit[aria-pressed="true"] {
+  background: var(--worm);
+  color: var(--background);
+}

@@ -1,0 +1,47 @@
+// The panel where each worm is given an exit.
+import ../rules/cheese { Exit, Worm, worm_count }
+import ../state/game
+
+pub view Pairs() {
+  unpaired = game.round.pairing.unpaired().size
+
+  <section class="panel" aria-labelledby="pairs-title">
+    <header>
+      <h2 id="pairs-title">"Pair the holes"</h2>
+      <p class="tally muted">"{worm_count - unpaired} of {worm_count} paired"</p>
+    </header>
+    <ul>
+      for worm in Worm.all { <Row worm={worm}/> }
+    </ul>
+  </section>
+}
+
+view Row(worm: Worm) {
+  <li class="worm-{worm.name}" class.chosen={game.worm == worm}>
+    <button
+      class="plain name"
+      aria-label={worm.title}
+      aria-pressed={game.worm == worm}
+      on.click={game.toggle_worm(worm)}
+    >
+      <span class="letter">{worm.letter}</span>
+      {worm.title}
+      <small>{game.round.cheese.tunnel(worm).entrance.face.name}</small>
+    </button>
+    for exit in 1..=worm_count { <ExitButton worm={worm} exit={exit}/> }
+  </li>
+}
+
+view ExitButton(worm: Worm, exit: Exit) {
+  owner = game.round.pairing.worm_leaving(exit)
+
+  <button
+    class="plain exit"
+    class.taken={owner is not none and owner != worm}
+    aria-label="{worm.title} to exit {exit}"
+    aria-pressed={owner == worm}
+    on.click={game.toggle_pair(worm, exit)}
+  >
+    "{exit}"
+  </button>
+}
