@@ -4,8 +4,8 @@ import ./draw/camera { Camera }
 import ./draw/colors
 import ./draw/knife
 import ./player {
-  click_stage, crossings, first_cheese, color_on_plate, plate, spot_on_plate, color_on_stage,
-  cut_at, drag, is_cheese, is_like, knife_settings, stage, stage_lens,
+  click_plate, click_stage, crossings, first_cheese, color_on_plate, plate, spot_on_plate,
+  color_on_stage, cut_at, drag, is_cheese, is_like, knife_settings, stage, stage_lens,
 }
 import ./rules/cheese { Worm }
 import ./rules/cut { Cut }
@@ -132,4 +132,29 @@ test "Face it turns the frame squarely to the slice" {
   wait(1s)
   tab.click("Facing me")
   expect knife_settings(tab) == ["50%", "-20°", "70°"]
+}
+
+test "an opening takes the color of the worm that's being followed, until it's tapped again" {
+  tab = open_tab("/")
+  cut_at(tab, 95)
+  place = place_of(first_cheese.exit_hole(2).point_at(50)) + vector(65.0, 0.0, 0.0)
+  click_plate(tab, place)
+  expect is_like(color_on_plate(tab, place), colors.hollow)
+  tab.click("Cleo")
+  click_plate(tab, place)
+  expect is_like(color_on_plate(tab, place), colors.of_worm(:cleo))
+  tab.press_in("Opening 1, marked as Cleo's", "enter")
+  expect is_like(color_on_plate(tab, place), colors.hollow)
+}
+
+test "a thread joins a worm's entrance to the exit that it's given" {
+  tab = open_tab("/")
+  tab.click("Frame")
+  wait(1s)
+  (from, to) = (first_cheese.tunnel(:bea).entrance, first_cheese.exit_hole(5))
+  halfway = place_of(from.middle()).mix(place_of(to.middle()), 0.5)
+  expect not is_like(color_on_stage(tab, halfway), colors.of_worm(:bea))
+  tab.click("Bea")
+  tab.click("Bea to exit 5")
+  expect is_like(color_on_stage(tab, halfway), colors.of_worm(:bea))
 }

@@ -70,6 +70,13 @@ pub fn color_on_plate(tab: BrowserTab, place: Vector) -> TestColor {
   tab.color_at(plate, spot.x, spot.y)
 }
 
+pub fn click_plate(tab: BrowserTab, place: Vector) {
+  spot = spot_on_plate(tab, place)
+  tab.point_at(plate, spot.x, spot.y)
+  tab.pointer_down()
+  tab.pointer_up()
+}
+
 pub fn click_stage(tab: BrowserTab, place: Vector) {
   drag(tab, stage_lens(tab).project(place), vec2(0.0, 0.0))
 }

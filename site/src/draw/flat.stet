@@ -3,7 +3,7 @@ import vectors { vec2 }
 import ../rules/cube { Face }
 import ../rules/outline { Spot }
 import ../rules/plane { Plane, middle_of }
-import ../rules/round { Round }
+import ../rules/round { OvalId, Round }
 import ../rules/slice { Slice }
 import ../rules/space { distance, outward }
 import ./camera { Lens }
@@ -31,6 +31,10 @@ pub fn lens_for(slice: Slice, size: Spot) -> Lens {
 pub fn draw(painter: Painter, round: Round, look: Look) {
   sheet.draw(painter, round, look.shown, look)
   for face in Face.all { name_edge(painter, round.slices[look.shown], face) }
+  for i, oval in round.slices[look.shown].ovals {
+    worm = round.mark_on(OvalId { slice: look.shown, oval: i }) else continue
+    painter.write(worm.letter, painter.lens.project(oval.middle), 13.0, colors.ink)
+  }
 }
 
 fn name_edge(painter: Painter, slice: Slice, face: Face) {

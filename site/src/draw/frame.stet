@@ -1,10 +1,12 @@
 // The cube as a frame, with the slices hanging in it.
+import ../rules/cheese { Worm }
 import ../rules/cube { Face }
 import ../rules/cut { Cut }
 import ../rules/plane { Plane }
 import ../rules/round { Round }
 import ../rules/slice { Slice }
 import ../rules/space { Vector, half }
+import ../rules/thread
 import ./block
 import ./colors
 import ./knife
@@ -13,7 +15,7 @@ import ./look { Look }
 import ./painter { Painter }
 import ./sheet
 
-type Part = slice(Size) | knife(Cut)
+type Part = slice(Size) | knife(Cut) | thread(Worm)
 
 pub fn draw_far_side(painter: Painter) {
   for face in Face.all.filter(face => not painter.lens.is_above(Plane.of_face(face))) {
@@ -36,6 +38,13 @@ pub fn draw_contents(painter: Painter, round: Round, look: Look) {
     pieces.push(Piece { of: :slice(i), shape: part_cut(slice, sweep) })
   }
 
+  for worm in Worm.all {
+    curve = thread.curve(thread.stops(round, worm))
+    for i in 1..curve.size {
+      pieces.push(Piece { of: :thread(worm), shape: curve[i - 1..i + 1] })
+    }
+  }
+
   // On top of a slice, the knife's plane would only discolor it.
   if look.knife is some(cut) and round.refusal(cut) is none {
     planes.push(cut.plane())
@@ -54,6 +63,8 @@ fn draw_piece(painter: Painter, piece: Piece<Part>, round: Round, look: Look) {
       painter.within(piece.shape, () => sheet.draw(painter, round, i, look, opacity: opacity))
     }
     :knife(cut) => painter.within(piece.shape, () => knife.draw_plane(painter, cut))
+    :thread(worm) =>
+      painter.line(piece.shape, colors.of_worm(worm), if look.worm == worm { 5.0 } else { 2.5 })
   }
 }
 

@@ -15,8 +15,14 @@ pub fn draw(painter: Painter, round: Round, index: Size, look: Look, opacity: F6
   draw_cheese(painter, slice, opacity)
   for i, oval in slice.ovals {
     id = OvalId { slice: index, oval: i }
-    painter.fill(oval.edge, colors.hollow.faded(min(0.4 + opacity, 1.0)))
-    painter.outline(oval.edge, colors.cheese_shaded, 1.5)
+    if round.mark_on(id) is some(worm) {
+      painter.fill(oval.edge, colors.of_worm(worm).faded(min(0.5 + opacity, 1.0)))
+      painter.outline(oval.edge, colors.hollow, 1.5)
+    } else {
+      painter.fill(oval.edge, colors.hollow.faded(min(0.5 + opacity, 1.0)))
+      painter.outline(oval.edge, colors.cheese_shaded, 1.5)
+    }
+
     if look.pointed == id { painter.outline(oval.edge, colors.cream, 3.0) }
   }
 }

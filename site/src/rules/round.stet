@@ -10,10 +10,14 @@ pub type Refusal = melted | out_of_slices | already_cut
 // An oval, by its slice's place in the round and its own place in the slice.
 pub data OvalId { slice: Size, oval: Size }
 
+// The player's guess that an oval is part of a worm's tunnel.
+pub data Mark { id: OvalId, worm: Worm }
+
 pub type Round {
   pub readonly cheese: Cheese,
   pub readonly slice_limit: Size,
   pub readonly slices: List<Slice> = [],
+  pub readonly marks: List<Mark> = [],
   pub readonly pairing: Pairing = Pairing(),
   pub readonly is_melted: Bool = false,
 }
@@ -56,6 +60,19 @@ pub fn Round.toggle_pair(edit self, worm: Worm, exit: Exit) {
   claim if old @is_melted { identical(self, old self) }
 
   if not @is_melted { @pairing.toggle(worm, exit) }
+}
+
+pub fn Round.mark_on(self, id: OvalId) -> Worm? { @marks.first_where(mark => mark.id == id)?.worm }
+
+// Marks an oval as this worm's, in place of any other. If it's this worm's already, it's wiped.
+pub fn Round.toggle_mark(edit self, id: OvalId, worm: Worm) {
+  claim identical(self, Round { ..old self, marks: @marks })
+  claim if old @is_melted { identical(self, old self) }
+
+  if @is_melted or @oval(id) is none { return }
+  was_marked = @mark_on(id) == worm
+  @marks.retain(mark => mark.id != id)
+  if not was_marked { @marks.push(Mark { id, worm }) }
 }
 
 pub fn Round.melt(edit self) {

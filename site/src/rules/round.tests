@@ -51,3 +51,16 @@ test "melting tells whose each oval is" {
   round.melt()
   expect round.true_worm(OvalId { slice: 0, oval: 3 }) == some(:dot)
 }
+
+test "an oval has one mark at most, and one that isn't there has none" {
+  var round = paired([])
+  id = OvalId { slice: 0, oval: 4 }
+  round.toggle_mark(id, :bea)
+  expect round.marks.is_empty()
+  round.slice(Cut {})
+  round.toggle_mark(id, :bea)
+  round.toggle_mark(id, :dot)
+  expect round.marks == [Mark { id, worm: :dot }]
+  round.toggle_mark(id, :dot)
+  expect round.marks.is_empty()
+}

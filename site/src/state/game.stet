@@ -58,3 +58,10 @@ pub fn tap_exit(exit: Exit) {
     toasts.show("Choose a lettered entrance first, and then its exit.")
   }
 }
+
+// A tap on an oval puts its slice on the plate, and marks it for the worm that's being followed.
+pub fn tap_oval(id: OvalId) {
+  @shown = id.slice
+  @pointed = id
+  if @worm is some(chosen) { @round.toggle_mark(id, chosen) }
+}

@@ -39,6 +39,11 @@ fn caption(slice: Slice) -> Text {
   "{slice.ovals.size.with_noun("opening")}. Point at one to read its slant."
 }
 
+fn oval_name(id: OvalId) -> Text {
+  worm = game.round.mark_on(id) else return "Opening {id.oval + 1}"
+  "Opening {id.oval + 1}, marked as {worm.title}'s"
+}
+
 pub view Plate() {
   indexes = List.filled_by(game.round.slices.size, i => Size(i))
 
@@ -90,7 +95,7 @@ view Picture(slice: Slice) {
       on.mount={ResizeObserver(_ => @size = size_of(element)).observe(element)}
       on.pointermove={game.point_at(oval_under(event))}
       on.pointerleave={if not event.touch { game.point_at(none) }}
-      on.click={game.point_at(oval_under(event))}
+      on.click={if oval_under(event) is some(id) { game.tap_oval(id) } else { game.point_at(none) }}
     ></canvas>
     <OvalButtons slice={slice}/>
   </div>
@@ -105,10 +110,11 @@ view OvalButtons(slice: Slice) {
     spot = fitted.project(oval.middle)
     <button
       class="plain oval"
-      aria-label="Opening {i + 1}"
+      aria-label={oval_name(id)}
       style.left="{spot.x}px"
       style.top="{spot.y}px"
       on.focus={game.point_at(id)}
+      on.click={game.tap_oval(id)}
       on.blur={game.point_at(none)}
     ></button>
   }

@@ -21,9 +21,13 @@ canvas {
 
 .hint {
   position: absolute;
-  inset: auto 0.25rem 1rem auto;
+  inset: auto 0.25rem 0.75rem auto;
   color: var(--muted-foreground);
-  font-size: 0.8rem;
+  max-width: 12.5rem;
+  font-size: 0.85rem;
+  line-height: 1.35;
+  text-align: end;
+  text-wrap: balance;
   pointer-events: none;
 }
 

@@ -33,7 +33,7 @@ fn tap(target: Target) {
   match target {
     :hole(:entrance(worm)) => game.toggle_worm(worm)
     :hole(:exit(exit)) => game.tap_exit(exit)
-    :oval(id) => game.show(id.slice)
+    :oval(id) => game.tap_oval(id)
     :grip | :nothing => {}
   }
 
@@ -78,6 +78,12 @@ fn press_key(event: KeyEvent) {
   viewpoint.follow(motion)
 }
 
+fn hint() -> Text {
+  if game.round.slices.is_empty() { return "Drag the cheese to look round it, then cut a slice." }
+  worm = game.worm else return "Tap a lettered pin to follow its worm."
+  "Tap the openings that you think are {worm.title}'s, then a numbered exit."
+}
+
 pub view Stage() {
   task paint {
     restart on @lens, game.round, game.look
@@ -115,6 +121,6 @@ pub view Stage() {
         "Frame"
       </button>
     </div>
-    <p class="hint">"Drag to turn"</p>
+    <p class="hint">{hint()}</p>
   </div>
 }
