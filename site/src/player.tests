@@ -95,3 +95,14 @@ pub fn answer(tab: BrowserTab) -> Text {
     .map(worm => tab.texts(css(".worm-{worm.name} .exit[aria-pressed=true]")).first() else "-")
     .join("")
 }
+
+// The first cheese's true exits are 5, 1, 2, 3 and 4.
+pub fn pair_all(tab: BrowserTab, exits: [Int]) {
+  for i, exit in exits { tab.click("{Worm.all[i].title} to exit {exit}") }
+}
+
+pub fn melt(tab: BrowserTab) {
+  tab.set_frame_rate(4)
+  tab.click("Melt the cheese")
+  wait(7s)
+}

@@ -41,9 +41,7 @@ pub fn draw_board(painter: Painter) {
 
 pub fn draw_solid(painter: Painter) {
   draw_shadow(painter)
-  for face in Face.all.filter(face => painter.lens.is_above(Plane.of_face(face))) {
-    draw_face(painter, face)
-  }
+  for face in Face.all.filter(face => painter.lens.sees(face)) { draw_face(painter, face) }
 }
 
 fn draw_shadow(painter: Painter) {

@@ -1,6 +1,7 @@
 // Where the player looks from, and where that puts things on a canvas.
 import vectors { vec2 }
 import ../rules/bearing { Bearing }
+import ../rules/cube { Face }
 import ../rules/outline { Spot }
 import ../rules/plane { Plane }
 import ../rules/space { Vector }
@@ -43,6 +44,8 @@ pub data Lens { bearing: Bearing, middle: Spot, scale: F64 }
 pub fn Lens.eye(self) -> Vector { @bearing.toward * eye_distance }
 
 pub fn Lens.is_above(self, plane: Plane) -> Bool { plane.height_of(@eye()) > 0.0 }
+
+pub fn Lens.sees(self, face: Face) -> Bool { @is_above(Plane.of_face(face)) }
 
 pub fn Lens.nearness(self, place: Vector) -> F64 { place.dot(@bearing.toward) }
 

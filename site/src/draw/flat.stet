@@ -32,7 +32,7 @@ pub fn draw(painter: Painter, round: Round, look: Look) {
   sheet.draw(painter, round, look.shown, look)
   for face in Face.all { name_edge(painter, round.slices[look.shown], face) }
   for i, oval in round.slices[look.shown].ovals {
-    worm = round.mark_on(OvalId { slice: look.shown, oval: i }) else continue
+    worm = look.worm_of(round, OvalId { slice: look.shown, oval: i }) else continue
     painter.write(worm.letter, painter.lens.project(oval.middle), 13.0, colors.ink)
   }
 }

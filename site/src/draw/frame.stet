@@ -18,14 +18,21 @@ import ./sheet
 type Part = slice(Size) | knife(Cut) | thread(Worm)
 
 pub fn draw_far_side(painter: Painter) {
-  for face in Face.all.filter(face => not painter.lens.is_above(Plane.of_face(face))) {
+  for face in Face.all.filter(face => not painter.lens.sees(face)) {
     painter.fill(block.corners(face), colors.ink.faded(0.45))
+  }
+
+  draw_far_edges(painter)
+}
+
+pub fn draw_far_edges(painter: Painter) {
+  for face in Face.all.filter(face => not painter.lens.sees(face)) {
     painter.outline(block.corners(face), colors.cheese_lit.faded(0.16), 1.0)
   }
 }
 
-pub fn draw_near_side(painter: Painter) {
-  for face in Face.all.filter(face => painter.lens.is_above(Plane.of_face(face))) {
+pub fn draw_near_edges(painter: Painter) {
+  for face in Face.all.filter(face => painter.lens.sees(face)) {
     painter.outline(block.corners(face), colors.cheese_lit.faded(0.4), 1.25)
   }
 }

@@ -22,29 +22,40 @@ fn HoleName.symbol(self) -> Text {
   }
 }
 
-pub data Pin { name: HoleName, hole: Hole, color: Color, is_chosen: Bool = false }
+pub data Pin { name: HoleName, hole: Hole, head: Vector, color: Color, is_chosen: Bool = false }
 
 // The furthest pin comes first.
 pub fn pins(round: Round, lens: Lens, look: Look) -> List<Pin> {
-  var all = Worm.all.map(worm => {
-    hole = round.cheese.tunnel(worm).entrance
-    Pin { name: :entrance(worm), hole, color: colors.of_worm(worm), is_chosen: look.worm == worm }
-  })
-
-  for exit in 1..=worm_count {
-    color = round.pairing.worm_leaving(exit).map(colors.of_worm) else colors.cream
-    all.push(Pin { name: :exit(exit), hole: round.cheese.exit_hole(exit), color })
-  }
-
-  all.sorted_by(pin => lens.nearness(pin.head()))
+  entrances = Worm.all.map(worm => entrance_pin(round, worm, look))
+  exits = List.filled_by(worm_count, i => exit_pin(round, i + 1, lens, look))
+  (entrances + exits).sorted_by(pin => lens.nearness(pin.head))
 }
 
-pub fn Pin.head(self) -> Vector { place_of(@hole.middle()) + outward(@hole.face) * pin_length }
+// As the cheese melts, this pin sinks onto the worm's tail.
+fn entrance_pin(round: Round, worm: Worm, look: Look) -> Pin {
+  hole = round.cheese.tunnel(worm).entrance
+  head = place_of(hole.middle()) + outward(hole.face) * (pin_length * (1.0 - look.melt))
+  Pin {
+    name: :entrance(worm),
+    hole,
+    head,
+    color: colors.of_worm(worm),
+    is_chosen: look.worm == worm,
+  }
+}
 
-pub fn Pin.is_facing(self, lens: Lens) -> Bool { lens.is_above(Plane.of_face(@hole.face)) }
+// As the cheese melts, this pin floats up over the worm's head.
+fn exit_pin(round: Round, exit: Exit, lens: Lens, look: Look) -> Pin {
+  hole = round.cheese.exit_hole(exit)
+  head = place_of(hole.middle()) + outward(hole.face).mix(lens.bearing.up, look.melt) * pin_length
+  color = round.pairing.worm_leaving(exit).map(colors.of_worm) else colors.cream
+  Pin { name: :exit(exit), hole, head, color }
+}
+
+pub fn Pin.is_facing(self, lens: Lens) -> Bool { lens.sees(@hole.face) }
 
 // In pixels. A pin stays readable on a small screen.
-pub fn Pin.radius(self, lens: Lens) -> F64 { (80.0 * lens.scale_at(@head())).clamp(9.5, 18.0) }
+pub fn Pin.radius(self, lens: Lens) -> F64 { (80.0 * lens.scale_at(@head)).clamp(9.5, 18.0) }
 
 fn rim(hole: Hole, depth: cube.Depth) -> List<Vector> {
   ring(place_of(hole.point_at(depth)), outward(hole.face), F64(tunnel.radius))
@@ -62,11 +73,11 @@ pub fn draw_shaft(painter: Painter, hole: Hole) {
 pub fn draw_rim(painter: Painter, pin: Pin) {
   painter.fill(rim(pin.hole, 0), pin.color.faded(0.12))
   painter.outline(rim(pin.hole, 0), pin.color, 2.0)
-  painter.line([place_of(pin.hole.middle()), pin.head()], pin.color, 2.0)
+  painter.line([place_of(pin.hole.middle()), pin.head], pin.color, 2.0)
 }
 
 pub fn draw_head(painter: Painter, pin: Pin) {
-  (spot, radius) = (painter.lens.project(pin.head()), pin.radius(painter.lens))
+  (spot, radius) = (painter.lens.project(pin.head), pin.radius(painter.lens))
   if pin.is_chosen {
     painter.dot(spot, radius + 6.0, pin.color.faded(0.35))
     painter.stroke_path(colors.cream, 2.0)

@@ -8,7 +8,7 @@ pub data Piece<T> { of: T, shape: List<Vector> }
 
 pub fn back_to_front<T: Copy>(pieces: [Piece<T>], planes: [Plane], eye: Vector) -> List<Piece<T>> {
   first = planes.first() else return pieces
-  plane = if first.height_of(eye) < 0.0 { first.flipped() } else { first }
+  plane = first.facing(eye)
   var behind = List<Piece<T>>(), within = List<Piece<T>>(), in_front = List<Piece<T>>()
   for piece in pieces {
     is_behind = piece.shape.any(corner => plane.height_of(corner) < -0.01)

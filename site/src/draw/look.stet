@@ -1,6 +1,6 @@
 import ../rules/cheese { Worm }
 import ../rules/cut { Cut }
-import ../rules/round { OvalId }
+import ../rules/round { OvalId, Round }
 
 // How a round is being shown. Each F64 runs from 0 to 1.
 pub data Look {
@@ -14,4 +14,11 @@ pub data Look {
   solidity: F64,
   // How far the wire has got through the newest slice.
   sweep: F64,
+  // How much of the cheese has melted.
+  melt: F64,
+}
+
+// The worm whose color an oval has. That's the player's guess, until the cheese has gone.
+pub fn Look.worm_of(self, round: Round, id: OvalId) -> Worm? {
+  if @melt == 1.0 { round.true_worm(id) } else { round.mark_on(id) }
 }

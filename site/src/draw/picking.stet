@@ -52,17 +52,18 @@ pub fn target_at(spot: Spot, lens: Lens, round: Round, look: Look) -> Target {
   if pin_at(spot, lens, round, look) is some(name) { return :hole(name) }
   if look.solidity > 0.5 { return :nothing }
   shown_first = List.filled_by(round.slices.size, i => Size(i)).sorted_by(i => i != look.shown)
-  :oval(oval_at(spot, lens, round, shown_first) else return :nothing)
+  hanging = shown_first.filter(i => i == look.shown or not round.is_melted)
+  :oval(oval_at(spot, lens, round, hanging) else return :nothing)
 }
 
 // In the frame, every pin's head can be tapped. On a solid cheese only those on the near side can,
 // but so can their holes.
 fn pin_at(spot: Spot, lens: Lens, round: Round, look: Look) -> HoleName? {
-  is_solid = look.solidity > 0.5
+  is_solid = look.solidity > 0.5 and not round.is_melted
   for pin in holes.pins(round, lens, look).reversed() {
     if is_solid and not pin.is_facing(lens) { continue }
     reach = pin.radius(lens) + 3.0
-    is_on_head = (lens.project(pin.head()) - spot).length() <= reach
+    is_on_head = (lens.project(pin.head) - spot).length() <= reach
     is_on_hole = (lens.project(place_of(pin.hole.middle())) - spot).length() <= reach
     if is_on_head or (is_solid and is_on_hole) { return pin.name }
   }

@@ -7,13 +7,18 @@ import ./knife
 import ./look { Look }
 import ./painter { Painter }
 import ./sheet
+import ./truth
 
 pub fn draw(painter: Painter, round: Round, look: Look) {
+  painter.faded(block.board_opacity(painter.lens), () => block.draw_board(painter))
+  if look.melt > 0.0 { truth.draw(painter, round, look) } else { draw_puzzle(painter, round, look) }
+}
+
+fn draw_puzzle(painter: Painter, round: Round, look: Look) {
   pins = holes.pins(round, painter.lens, look)
   near_pins = pins.filter(pin => pin.is_facing(painter.lens))
   far_pins = pins.filter(pin => not pin.is_facing(painter.lens))
 
-  painter.faded(block.board_opacity(painter.lens), () => block.draw_board(painter))
   frame.draw_far_side(painter)
   painter.faded(0.45 + 0.55 * look.solidity, () => draw_pins(painter, far_pins))
   if look.solidity < 1.0 { draw_inside(painter, round, look, far_pins) }
@@ -28,7 +33,7 @@ fn draw_inside(painter: Painter, round: Round, look: Look, far_pins: [Pin]) {
 
   // A pin that's behind a slice shows through it.
   painter.faded(0.5, () => draw_pins(painter, far_pins))
-  frame.draw_near_side(painter)
+  frame.draw_near_edges(painter)
   if look.pointed is some(id) { sheet.draw_needles(painter, round, id) }
 }
 

@@ -15,7 +15,7 @@ pub fn draw(painter: Painter, round: Round, index: Size, look: Look, opacity: F6
   draw_cheese(painter, slice, opacity)
   for i, oval in slice.ovals {
     id = OvalId { slice: index, oval: i }
-    if round.mark_on(id) is some(worm) {
+    if look.worm_of(round, id) is some(worm) {
       painter.fill(oval.edge, colors.of_worm(worm).faded(min(0.5 + opacity, 1.0)))
       painter.outline(oval.edge, colors.hollow, 1.5)
     } else {

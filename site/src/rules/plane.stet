@@ -10,6 +10,11 @@ pub fn Plane.of_face(face: Face) -> Plane { Plane { normal: outward(face), offse
 
 pub fn Plane.flipped(self) -> Plane { Plane { normal: -@normal, offset: -@offset } }
 
+// The same plane, with its normal on the side where the eye is.
+pub fn Plane.facing(self, eye: Vector) -> Plane {
+  if @height_of(eye) < 0.0 { @flipped() } else { self }
+}
+
 // How far a place is above the plane, where the normal points up.
 pub fn Plane.height_of(self, place: Vector) -> F64 { place.dot(@normal) - @offset }
 

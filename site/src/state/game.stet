@@ -17,7 +17,9 @@ pub var pointed: OvalId? = none
 // The worm that the player is following.
 pub var worm: Worm? = none
 
-pub live has_knife = @round.slices_left() > 0
+pub live has_knife = @round.slices_left() > 0 and not @round.is_melted
+
+pub live is_revealed = @look.melt == 1.0
 
 pub live look = Look {
   knife: if @has_knife { @knife } else { none },
@@ -26,6 +28,7 @@ pub live look = Look {
   worm: @worm,
   solidity: effects.solidity,
   sweep: effects.sweep,
+  melt: if @round.is_melted { 1.0 } else { 0.0 },
 }
 
 pub fn place_knife(cut: Cut) { @knife = cut }
@@ -50,9 +53,12 @@ pub fn toggle_worm(chosen: Worm) {
 
 pub fn toggle_pair(chosen: Worm, exit: Exit) { @round.toggle_pair(chosen, exit) }
 
-// A tap on an exit's pin gives it to the worm that's being followed.
+// A tap on an exit's pin gives it to the worm that's being followed. After the melt, it picks out
+// the worm that's really there.
 pub fn tap_exit(exit: Exit) {
-  if @worm is some(chosen) {
+  if @round.is_melted {
+    toggle_worm(@round.cheese.worm_leaving(exit))
+  } else if @worm is some(chosen) {
     toggle_pair(chosen, exit)
   } else {
     toasts.show("Choose a lettered entrance first, and then its exit.")
@@ -64,4 +70,11 @@ pub fn tap_oval(id: OvalId) {
   @shown = id.slice
   @pointed = id
   if @worm is some(chosen) { @round.toggle_mark(id, chosen) }
+}
+
+pub fn melt() {
+  if @round.is_melted or not @round.pairing.is_complete() { return }
+  @round.melt()
+  @worm = none
+  effects.make_solid(true)
 }

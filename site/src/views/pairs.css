@@ -25,6 +25,7 @@ li {
 .name {
   display: flex;
   flex: 1;
+  justify-content: start;
   align-items: center;
   gap: 0.5rem;
   height: 100%;
@@ -51,3 +52,9 @@ li {
   background: var(--worm);
   color: var(--background);
 }
+
+.melt { width: 100%; height: 2.75rem }
+
+.outcome { display: flex; align-items: center; gap: 0.4rem; font-weight: 600 }
+.right { color: #8be3b2 }
+.wrong { color: #ffa598 }

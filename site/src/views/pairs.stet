@@ -1,4 +1,5 @@
 // The panel where each worm is given an exit.
+import icons { Icon }
 import ../rules/cheese { Exit, Worm, worm_count }
 import ../state/game
 
@@ -13,6 +14,16 @@ pub view Pairs() {
     <ul>
       for worm in Worm.all { <Row worm={worm}/> }
     </ul>
+    if not game.round.is_melted {
+      <button
+        class="melt"
+        class.primary={unpaired == 0}
+        disabled={unpaired > 0}
+        on.click={game.melt()}
+      >
+        <Icon name={icons.flame}/>"Melt the cheese"
+      </button>
+    }
   </section>
 }
 
@@ -28,7 +39,11 @@ view Row(worm: Worm) {
       {worm.title}
       <small>{game.round.cheese.tunnel(worm).entrance.face.name}</small>
     </button>
-    for exit in 1..=worm_count { <ExitButton worm={worm} exit={exit}/> }
+    if game.is_revealed {
+      <Outcome worm={worm}/>
+    } else {
+      for exit in 1..=worm_count { <ExitButton worm={worm} exit={exit}/> }
+    }
   </li>
 }
 
@@ -40,8 +55,20 @@ view ExitButton(worm: Worm, exit: Exit) {
     class.taken={owner is not none and owner != worm}
     aria-label="{worm.title} to exit {exit}"
     aria-pressed={owner == worm}
+    disabled={game.round.is_melted}
     on.click={game.toggle_pair(worm, exit)}
   >
     "{exit}"
   </button>
+}
+
+view Outcome(worm: Worm) {
+  guess = game.round.pairing.exit_of(worm) else return
+  truth = game.round.cheese.exit_of(worm)
+
+  if game.round.is_right(worm) {
+    <span class="outcome right">"Exit {truth}" <Icon name={icons.check}/></span>
+  } else {
+    <span class="outcome wrong">"Exit {truth}, not {guess}" <Icon name={icons.x}/></span>
+  }
 }

@@ -66,6 +66,7 @@ canvas {
 }
 
 .reading {
+  margin: 0;
   flex: 1;
   color: var(--muted-foreground);
   font-size: 0.82rem;

@@ -40,8 +40,8 @@ fn caption(slice: Slice) -> Text {
 }
 
 fn oval_name(id: OvalId) -> Text {
-  worm = game.round.mark_on(id) else return "Opening {id.oval + 1}"
-  "Opening {id.oval + 1}, marked as {worm.title}'s"
+  worm = game.look.worm_of(game.round, id) else return "Opening {id.oval + 1}"
+  "Opening {id.oval + 1}, {if game.is_revealed { "really" } else { "marked as" }} {worm.title}'s"
 }
 
 pub view Plate() {

@@ -79,6 +79,7 @@ fn press_key(event: KeyEvent) {
 }
 
 fn hint() -> Text {
+  if game.round.is_melted { return "Tap a pin to pick out one worm." }
   if game.round.slices.is_empty() { return "Drag the cheese to look round it, then cut a slice." }
   worm = game.worm else return "Tap a lettered pin to follow its worm."
   "Tap the openings that you think are {worm.title}'s, then a numbered exit."
@@ -111,14 +112,15 @@ pub view Stage() {
     ></canvas>
     <div class="segmented" role="group" aria-label="How the cheese is shown">
       <button class="small" aria-pressed={effects.is_solid} on.click={effects.make_solid(true)}>
-        "Solid"
+        if game.round.is_melted { "Worms" } else { "Solid" }
       </button>
       <button
         class="small"
         aria-pressed={not effects.is_solid}
+        disabled={game.round.is_melted and game.round.slices.is_empty()}
         on.click={effects.make_solid(false)}
       >
-        "Frame"
+        if game.round.is_melted { "With slice" } else { "Frame" }
       </button>
     </div>
     <p class="hint">{hint()}</p>

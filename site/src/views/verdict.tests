@@ -1,0 +1,72 @@
+import test_tabs { TestColor, css, open_tab }
+import ../draw/colors
+import ../player {
+  color_on_plate, color_on_stage, cut_at, first_cheese, is_like, melt, pair_all, stage_lens,
+}
+import ../rules/cheese { Worm }
+import ../rules/space { place_of, vector }
+
+with test_tabs
+
+test "the cheese can't be melted until every hole is paired" {
+  tab = open_tab("/")
+  pair_all(tab, [5, 1, 2, 3])
+  expect tab.is_disabled("Melt the cheese")
+  tab.click("Ezra to exit 3")
+  expect tab.is_disabled("Melt the cheese")
+  tab.click("Dot to exit 4")
+  expect tab.is_enabled("Melt the cheese")
+}
+
+test "a right answer catches every worm" {
+  tab = open_tab("/")
+  cut_at(tab, 50)
+  pair_all(tab, [5, 1, 2, 3, 4])
+  melt(tab)
+  expect tab.is_visible("Caught, every one!")
+  expect tab.is_visible("You traced 5 of 5 worms with 1 slice.")
+}
+
+test "two swapped exits are shown beside the true ones" {
+  tab = open_tab("/")
+  pair_all(tab, [5, 3, 2, 1, 4])
+  melt(tab)
+  expect tab.is_visible("You traced 3 of 5 worms with 0 slices.")
+  expect tab.texts(css(".outcome"))
+    == ["Exit 5", "Exit 1, not 3", "Exit 2", "Exit 3, not 1", "Exit 4"]
+}
+
+// Whether this is the worm's color, in light or in shade.
+fn is_skin_of(seen: TestColor, worm: Worm) -> Bool {
+  skin = colors.of_worm(worm)
+  [0.0, 0.2, 0.4].any(share => {
+    is_like(seen, skin.mix(colors.cream, share)) or is_like(seen, skin.mix(colors.ink, share))
+  })
+}
+
+test "each worm is drawn along its true tunnel, whatever the answer was" {
+  tab = open_tab("/")
+  pair_all(tab, [1, 2, 3, 4, 5])
+  melt(tab)
+  for worm in Worm.all {
+    tab.click(worm.title)
+    places = first_cheese.tunnel(worm).bites.chunks(8).map(bites => place_of(bites[0]))
+
+    // The rest are behind a pin or another worm.
+    seen = places.count(place => is_skin_of(color_on_stage(tab, place), worm))
+    expect seen * 3 >= places.size * 2
+  }
+}
+
+test "the melt puts a wrong mark right" {
+  tab = open_tab("/")
+  cut_at(tab, 95)
+  tab.click("Bea")
+  tab.press_in("Opening 1", "enter")
+  place = place_of(first_cheese.exit_hole(2).point_at(50)) + vector(65.0, 0.0, 0.0)
+  expect is_like(color_on_plate(tab, place), colors.of_worm(:bea))
+  pair_all(tab, [1, 2, 3, 4, 5])
+  melt(tab)
+  expect is_like(color_on_plate(tab, place), colors.of_worm(:cleo))
+  expect tab.is_visible("Opening 1, really Cleo's")
+}
