@@ -1,25 +1,53 @@
-// The stage once the cheese is melted.
+// The stage while the cheese melts, and afterward.
 import ../rules/round { Round }
+import ./block
 import ./frame
-import ./holes
+import ./holes { Pin }
 import ./look { Look }
+import ./lump
 import ./painter { Painter }
 import ./sheet
 import ./tubes
 
 pub fn draw(painter: Painter, round: Round, look: Look) {
-  frame.draw_far_edges(painter)
-  draw_worms(painter, round, look)
-  painter.faded(0.5, () => frame.draw_near_edges(painter))
-  for pin in holes.pins(round, painter.lens, look) { holes.draw_head(painter, pin) }
+  pins = holes.pins(round, painter.lens, look)
+  surface = lump.surface(look.melt)
+  painter.faded(look.melt, () => frame.draw_far_edges(painter))
+  if painter.lens.is_above(surface) {
+    draw_cheese(painter, pins, look.melt)
+    draw_worms(painter, round, look)
+  } else {
+    draw_worms(painter, round, look)
+    draw_cheese(painter, pins, look.melt)
+  }
+
+  painter.faded(0.5 * look.melt, () => frame.draw_near_edges(painter))
+}
+
+fn draw_cheese(painter: Painter, pins: [Pin], melt: F64) {
+  // The puddle goes with the board, when the player looks from below.
+  opacity = if melt == 1.0 { block.board_opacity(painter.lens) } else { 1.0 }
+  painter.faded(opacity, () => lump.draw(painter, melt))
+
+  near_pins = pins.filter(pin => pin.is_facing(painter.lens))
+
+  // The holes close up as soon as the sides begin to run.
+  painter.faded(1.0 - 8.0 * melt, () => {
+    for pin in near_pins { holes.draw_shaft(painter, pin.hole) }
+  })
+
+  for pin in near_pins { holes.draw_head(painter, pin) }
 }
 
 // The slice that's on the plate can be hung among the worms, to show where it went through them.
 fn draw_worms(painter: Painter, round: Round, look: Look) {
-  dabs = tubes.dabs(round, painter.lens, look.worm)
-  slice = round.slices.get(look.shown) else return tubes.draw(painter, dabs)
-  if look.solidity == 1.0 { return tubes.draw(painter, dabs) }
-  plane = slice.cut.plane().facing(painter.lens.eye())
+  surface = lump.surface(look.melt)
+  dabs = tubes.dabs(round, painter.lens, look).filter(dab => dab.is_above(surface))
+  if round.slices.is_empty() or look.melt < 1.0 or look.solidity == 1.0 {
+    return tubes.draw(painter, dabs)
+  }
+
+  plane = round.slices[look.shown].cut.plane().facing(painter.lens.eye())
   tubes.draw(painter, dabs.filter(dab => not dab.is_above(plane)))
   painter.faded(
     1.0 - look.solidity,

@@ -7,6 +7,8 @@ import ../rules/tunnel { Tunnel }
 import ./camera { Lens }
 import ./colors { Color }
 import ./expression
+import ./holes { Pin }
+import ./look { Look }
 import ./painter { Painter }
 
 // A tube is painted in coats that get narrower and lighter. Each counts as a little nearer to the
@@ -26,16 +28,19 @@ const relief = 2.2
 
 const head_radius = 130.0
 
-type Paint = stroke(to: Vector, radius: F64, color: Color) | face(is_caught: Bool, radius: F64)
+type Paint =
+  | stroke(to: Vector, radius: F64, color: Color)
+  | face(is_caught: Bool, radius: F64)
+  | pin(Pin)
 
 pub type Dab { place: Vector, nearness: F64, paint: Paint }
 
-// The dabs that paint all five worms, from the back to the front. If one worm is chosen, the others
-// are drawn thin.
-pub fn dabs(round: Round, lens: Lens, chosen: Worm?) -> List<Dab> {
+// The dabs that paint all five worms and their pins, from the back to the front. If one worm is
+// chosen, the others are drawn thin.
+pub fn dabs(round: Round, lens: Lens, look: Look) -> List<Dab> {
   var all = List<Dab>()
   for worm in Worm.all {
-    girth = if chosen is none or chosen == worm { 1.0 } else { 0.22 }
+    girth = if look.worm is none or look.worm == worm { 1.0 } else { 0.22 }
     places = spine(round.cheese.tunnel(worm))
     color = colors.of_worm(worm)
     for i in 1..places.size {
@@ -48,6 +53,14 @@ pub fn dabs(round: Round, lens: Lens, chosen: Worm?) -> List<Dab> {
       place: head,
       nearness: lens.nearness(head) + radius * relief,
       paint: :face(round.is_right(worm), radius),
+    })
+  }
+
+  for pin in holes.pins(round, lens, look) {
+    all.push(Dab {
+      place: pin.head,
+      nearness: lens.nearness(pin.head) + head_radius * relief,
+      paint: :pin(pin),
     })
   }
 
@@ -82,6 +95,7 @@ pub fn draw(painter: Painter, all: [Dab]) {
     scale = painter.lens.scale_at(dab.place)
     match dab.paint {
       :stroke(to, radius, color) => painter.line([dab.place, to], color, 2.0 * radius * scale)
+      :pin(pin) => holes.draw_head(painter, pin)
       :face(is_caught, radius) =>
         expression.draw(painter, painter.lens.project(dab.place), radius * scale, is_caught)
     }

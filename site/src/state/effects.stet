@@ -5,6 +5,9 @@ pub var is_solid = true
 pub var solidity = 1.0
 pub var sweep = 1.0
 
+// This only shows in a round that has been melted.
+pub var melt = 1.0
+
 pub action make_solid(should_be_solid: Bool) {
   restart if running
 
@@ -18,4 +21,14 @@ pub action pull_wire() {
 
   @sweep = 0.0
   await tween(900ms, share => @sweep = share)
+}
+
+// The cheese closes up round its slices, and then it melts.
+pub action heat() {
+  restart if running
+
+  @melt = 0.0
+  make_solid(true)
+  await until not make_solid.running
+  await tween(4500ms, share => @melt = share)
 }

@@ -7,6 +7,7 @@ import ../rules/dairy
 import ../rules/label { Label }
 import ../rules/round { OvalId, Round }
 import ./effects
+import ./viewpoint
 
 pub var label = Label { ripeness: :mild, number: 1 }
 pub var round = Round(dairy.make(@label), @label.ripeness.slices)
@@ -28,7 +29,7 @@ pub live look = Look {
   worm: @worm,
   solidity: effects.solidity,
   sweep: effects.sweep,
-  melt: if @round.is_melted { 1.0 } else { 0.0 },
+  melt: if @round.is_melted { effects.melt } else { 0.0 },
 }
 
 pub fn place_knife(cut: Cut) { @knife = cut }
@@ -76,5 +77,6 @@ pub fn melt() {
   if @round.is_melted or not @round.pairing.is_complete() { return }
   @round.melt()
   @worm = none
-  effects.make_solid(true)
+  effects.heat()
+  viewpoint.glide_to(viewpoint.camera.turn + 50.0, 24.0, duration: 5500ms)
 }

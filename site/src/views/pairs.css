@@ -45,7 +45,7 @@ li {
 
 .letter { border-radius: 50% }
 .exit { border-radius: 6px; background: var(--muted) }
-.exit:hover { box-shadow: inset 0 0 0 2px var(--worm) }
+.exit:enabled:hover { box-shadow: inset 0 0 0 2px var(--worm) }
 .taken { background: none; color: var(--input); font-weight: 400 }
 
 .letter, .exit[aria-pressed="true"] {

@@ -15,10 +15,14 @@ pub view Verdict() {
 
   <section class="panel verdict" aria-label="Result">
     <div role="status">
-      <h2>{headline(score)}</h2>
-      <p>
-        "You traced {score} of {worm_count} worms with {game.round.slices.size.with_noun("slice")}."
-      </p>
+      if not game.is_revealed {
+        <h2>"Melting…"</h2>
+      } else {
+        <h2>{headline(score)}</h2>
+        <p>
+          "You traced {score} of {worm_count} worms with {game.round.slices.size.with_noun("slice")}."
+        </p>
+      }
     </div>
   </section>
 }

@@ -1,12 +1,16 @@
-import test_tabs { TestColor, css, open_tab }
+import test_tabs { TestColor, css, open_tab, wait }
+import ../draw/camera { Camera, Lens }
 import ../draw/colors
 import ../player {
-  color_on_plate, color_on_stage, cut_at, first_cheese, is_like, melt, pair_all, stage_lens,
+  color_on_plate, color_on_stage, cut_at, first_cheese, is_cheese, is_like, melt, stage_lens,
+  pair_all, stage_lens,
 }
 import ../rules/cheese { Worm }
-import ../rules/space { place_of, vector }
+import ../rules/space { Vector, place_of, vector }
 
 with test_tabs
+
+const after_melt = Camera { turn: 82.0 }
 
 test "the cheese can't be melted until every hole is paired" {
   tab = open_tab("/")
@@ -39,8 +43,23 @@ test "two swapped exits are shown beside the true ones" {
 // Whether this is the worm's color, in light or in shade.
 fn is_skin_of(seen: TestColor, worm: Worm) -> Bool {
   skin = colors.of_worm(worm)
-  [0.0, 0.2, 0.4].any(share => {
+  [0.0, 0.2, 0.4, 0.6].any(share => {
     is_like(seen, skin.mix(colors.cream, share)) or is_like(seen, skin.mix(colors.ink, share))
+  })
+}
+
+// Places along a worm that no other worm could be covering, and no pin.
+fn in_plain_view(worm: Worm, lens: Lens) -> List<Vector> {
+  tunnels = Worm.all.map(it => first_cheese.tunnel(it))
+  pins = tunnels.flat_map(it => [
+    place_of(it.entrance.middle()),
+    place_of(it.exit.middle()) + lens.bearing.up * 250.0,
+  ])
+  others =
+    Worm.all.filter(it => it != worm).flat_map(it => first_cheese.tunnel(it).bites).map(place_of)
+  first_cheese.tunnel(worm).bites.chunks(4).map(bites => place_of(bites[0])).filter(place => {
+    pins.all(pin => (lens.project(pin) - lens.project(place)).length() > 24.0)
+      and others.all(other => (lens.project(other) - lens.project(place)).length() > 8.0)
   })
 }
 
@@ -50,11 +69,11 @@ test "each worm is drawn along its true tunnel, whatever the answer was" {
   melt(tab)
   for worm in Worm.all {
     tab.click(worm.title)
-    places = first_cheese.tunnel(worm).bites.chunks(8).map(bites => place_of(bites[0]))
-
-    // The rest are behind a pin or another worm.
-    seen = places.count(place => is_skin_of(color_on_stage(tab, place), worm))
-    expect seen * 3 >= places.size * 2
+    places = in_plain_view(worm, stage_lens(tab, camera: after_melt))
+    expect places.size >= 3
+    for place in places {
+      expect is_skin_of(color_on_stage(tab, place, camera: after_melt), worm)
+    }
   }
 }
 
@@ -69,4 +88,26 @@ test "the melt puts a wrong mark right" {
   melt(tab)
   expect is_like(color_on_plate(tab, place), colors.of_worm(:cleo))
   expect tab.is_visible("Opening 1, really Cleo's")
+}
+
+test "the cheese melts from the top down, and the answer is fixed while it does" {
+  tab = open_tab("/")
+  tab.set_frame_rate(4)
+  pair_all(tab, [5, 1, 2, 3, 4])
+  tab.click("Melt the cheese")
+  wait(1s)
+  expect tab.is_visible("Melting…") and tab.count(css(".outcome")) == 0
+  expect tab.is_disabled("Alfie to exit 1")
+  expect is_cheese(color_on_stage(tab, vector(0.0, 700.0, 0.0)))
+  wait(6s)
+  expect tab.count(css(".outcome")) == 5
+  expect not is_cheese(color_on_stage(tab, vector(0.0, 700.0, 0.0)))
+}
+
+test "with less motion, the truth shows at once" {
+  tab = open_tab("/")
+  tab.set_reduced_motion(true)
+  pair_all(tab, [5, 1, 2, 3, 4])
+  tab.click("Melt the cheese")
+  expect tab.is_visible("Caught, every one!")
 }
