@@ -113,7 +113,7 @@ test "an opening is read by pointer or by keyboard" {
   // Just under the top, there are only the two tunnels that go straight up to it.
   cut_at(tab, 95)
   expect tab.has_text(css(".reading"), "2 openings.")
-  spot = spot_on_plate(tab, place_of(first_cheese.exit_hole(2).middle()))
+  spot = spot_on_plate(tab, place_of(first_cheese.tunnel(:ezra).entrance.middle()))
   tab.point_at(plate, spot.x, spot.y)
   expect tab.texts(css(".reading")) == ["Round: the tunnel goes almost straight through."]
   tab.hover("Level")
@@ -137,7 +137,7 @@ test "Face it turns the frame squarely to the slice" {
 test "an opening takes the color of the worm that's being followed, until it's tapped again" {
   tab = open_tab("/")
   cut_at(tab, 95)
-  place = place_of(first_cheese.exit_hole(2).point_at(50)) + vector(65.0, 0.0, 0.0)
+  place = place_of(first_cheese.tunnel(:ezra).entrance.point_at(50)) + vector(65.0, 0.0, 0.0)
   click_plate(tab, place)
   expect is_like(color_on_plate(tab, place), colors.hollow)
   tab.click("Cleo")

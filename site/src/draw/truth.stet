@@ -20,8 +20,6 @@ pub fn draw(painter: Painter, round: Round, look: Look) {
     draw_worms(painter, round, look)
     draw_cheese(painter, pins, look.melt)
   }
-
-  painter.faded(0.5 * look.melt, () => frame.draw_near_edges(painter))
 }
 
 fn draw_cheese(painter: Painter, pins: [Pin], melt: F64) {

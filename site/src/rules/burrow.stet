@@ -2,7 +2,7 @@
 // `Cheese.of` decide whether it keeps the rules.
 import random { Rng }
 import ./cube { Face, FaceCoordinate, Hole, Point }
-import ./space { Vector, distance, nearest_point, outward, place_of, vector }
+import ./space { Vector, distance, half, nearest_point, outward, place_of, vector }
 import ./tunnel { Tunnel, buried_depth, clearance, longest_step }
 
 const step = 25
@@ -15,6 +15,9 @@ const tries_for_leg = 5
 
 // Worms aim for places within this distance of the middle, so that they wind round each other.
 const roaming_range = 650
+
+// The last leg makes for the exit's side, and has to leave no longer a straight run than this.
+const longest_way_out = 450.0
 
 // A worm keeps clear of its own tunnel too, apart from these latest bites.
 const bites_just_behind = 14
@@ -44,7 +47,8 @@ fn Burrow.enter(hole: Hole, others: [Tunnel]) -> Burrow? {
 fn Burrow.wander(self, legs: Size, to: Face, others: [Tunnel], edit rng: Rng) -> List<Point>? {
   if legs == 0 { return @way_out(to, others) }
   for _ in 0..tries_for_leg {
-    goal = vector(roam(edit rng), roam(edit rng), roam(edit rng))
+    var goal = vector(roam(edit rng), roam(edit rng), roam(edit rng))
+    if legs == 1 { goal += outward(to) * F64(roaming_range) }
     longer = @with_leg(goal, others) else continue
     if longer.wander(legs - 1, to, others, edit rng) is some(bites) { return bites }
   }
@@ -73,6 +77,7 @@ fn Burrow.way_out(self, face: Face, others: [Tunnel]) -> List<Point>? {
     if bite.depth() < buried_depth or not longer.eat(bite, others) { return none }
   }
 
+  if longer.head.dot(outward(face)) < half - longest_way_out { return none }
   exit = try hole_over(nearest_point(longer.head), face)
   while longer.bites.last() != exit.middle() {
     if not longer.eat(longer.step_toward(outward(face)), others) { return none }

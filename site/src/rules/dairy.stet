@@ -24,6 +24,7 @@ pub fn make(label: Label) -> Cheese {
   rng.shuffle(edit exits)
   loop {
     tunnels = dig_all(label.ripeness, edit rng) else continue
+    if not fills_the_cube(tunnels) { continue }
     return Cheese.of(tunnels, exits) else panic("each worm keeps clear of those before it")
   }
 }
@@ -60,4 +61,15 @@ fn any_hole(face: Face, edit rng: Rng) -> Hole {
 
 fn has_room(hole: Hole, others: [Hole]) -> Bool {
   others.all(other => distance_squared(hole.middle(), other.middle()) >= hole_spacing.pow(2))
+}
+
+// Every eighth of the cube has at least a twentieth of the bites, so few cuts come up empty.
+fn fills_the_cube(tunnels: [Tunnel]) -> Bool {
+  bites = tunnels.flat_map(tunnel => tunnel.bites)
+  var counts = Map<(Bool, Bool, Bool), Int>()
+  for bite in bites {
+    counts.get_or_insert((bite.x > 0, bite.y > 0, bite.z > 0), 0) += 1
+  }
+
+  counts.count((_, count) => count * 20 >= bites.size) == 8
 }

@@ -2,9 +2,9 @@
 
 // A worm heads for a new place on each leg of its journey, before it makes for the outside.
 pub table Ripeness | title: Str | legs: Size | slices: Size {
-  mild             | "Mild"     | 2          | 6
-  mature           | "Mature"   | 3          | 5
-  pungent          | "Pungent"  | 4          | 4
+  mild             | "Mild"     | 3          | 6
+  mature           | "Mature"   | 4          | 5
+  pungent          | "Pungent"  | 5          | 5
 }
 
 pub const last_number = 9999

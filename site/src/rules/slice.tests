@@ -31,10 +31,11 @@ test "a cut along a shaft opens it from the top of the cube to the bottom" {
 
 expect Slice.of(five_shafts(), Cut { turn: 45, tilt: 35 }).edge.size == 6
 
-const sample_cheeses =
-  List.filled_by(4, i => dairy.make(Label { ripeness: :mature, number: i + 1 }))
-
 type SampleNumber = Int where 0 <= it < 4
+
+fn sample_cheese(sample: SampleNumber) -> Cheese {
+  dairy.make(Label { ripeness: :mild, number: sample + 1 })
+}
 
 // The plain way to find what's at a place, which is to look at every bite.
 fn nearest_bite(cheese: Cheese, place: Vector) -> (F64, Worm) {
@@ -50,7 +51,7 @@ fn nearest_bite(cheese: Cheese, place: Vector) -> (F64, Worm) {
 }
 
 test "each oval follows the wall of just one tunnel" (sample: SampleNumber, cut: Cut) {
-  cheese = sample_cheeses[sample]
+  cheese = sample_cheese(sample)
   for oval in Slice.of(cheese, cut).ovals {
     expect nearest_bite(cheese, oval.middle).0 <= 101.0
     owner = cheese.worm_nearest(nearest_point(oval.middle))
@@ -74,7 +75,7 @@ fn surrounds(oval: Oval, place: Vector, normal: Vector) -> Bool {
 }
 
 test "every tunnel that a plane reaches is shown, once" (sample: SampleNumber, cut: Cut) {
-  (cheese, plane) = (sample_cheeses[sample], cut.plane())
+  (cheese, plane) = (sample_cheese(sample), cut.plane())
   ovals = Slice.of(cheese, cut).ovals
   for bite in Worm.all.flat_map(worm => cheese.tunnel(worm).bites) {
     height = plane.height_of(place_of(bite))
@@ -86,6 +87,12 @@ test "every tunnel that a plane reaches is shown, once" (sample: SampleNumber, c
 }
 
 test "a bean that runs off the slice still has its middle in its tunnel" {
-  ovals = Slice.of(sample_cheeses[0], Cut { turn: 17, tilt: 88, position: 59 }).ovals
-  expect ovals.all(oval => nearest_bite(sample_cheeses[0], oval.middle).0 <= 100.0)
+  // The bean is a half circle, and its widest disc is just outside the right face.
+  bean = List.filled_by(40, i => {
+    angle = F64(i) * 0.08
+    Disc { middle: vec2(705.0 + 300.0 * angle.cos(), 300.0 * angle.sin()), radius: 90.0 - F64(i) }
+  })
+
+  oval = oval_of(bean, Cut { tilt: 0 }) else panic("the bean is mostly in the cube")
+  expect distance(oval.middle, vector(705.0, 0.0, 0.0)).is_near(300.0, 1.0)
 }

@@ -26,21 +26,21 @@ test "holes are paired by their pins, and the exit takes the worm's color" {
   click_stage(tab, pin_head(exit))
   expect tab.is_visible("Choose a lettered entrance first, and then its exit.")
   expect is_like(pin_color(tab, exit), colors.cream)
-  click_stage(tab, pin_head(first_cheese.tunnel(:dot).entrance))
+  click_stage(tab, pin_head(first_cheese.tunnel(:alfie).entrance))
   click_stage(tab, pin_head(exit))
-  expect answer(tab) == "---3-"
-  expect is_like(pin_color(tab, exit), colors.of_worm(:dot))
+  expect answer(tab) == "3----"
+  expect is_like(pin_color(tab, exit), colors.of_worm(:alfie))
 }
 
 test "a pin on the far side can only be tapped through the frame" {
   tab = open_tab("/")
-  far_pin = pin_head(first_cheese.tunnel(:bea).entrance)
+  far_pin = pin_head(first_cheese.tunnel(:dot).entrance)
   click_stage(tab, far_pin)
-  expect tab.attribute("Bea", "aria-pressed") == "false"
+  expect tab.attribute("Dot", "aria-pressed") == "false"
   tab.click("Frame")
   wait(1s)
   click_stage(tab, far_pin)
-  expect tab.attribute("Bea", "aria-pressed") == "true"
+  expect tab.attribute("Dot", "aria-pressed") == "true"
 }
 
 test "a drag that starts on a pin pairs nothing" {

@@ -48,11 +48,12 @@ fn is_skin_of(seen: TestColor, worm: Worm) -> Bool {
   })
 }
 
-// Places along a worm that no other worm could be covering, and no pin.
+// Places along a worm that no other worm could be covering, and no pin or face.
 fn in_plain_view(worm: Worm, lens: Lens) -> List<Vector> {
   tunnels = Worm.all.map(it => first_cheese.tunnel(it))
   pins = tunnels.flat_map(it => [
     place_of(it.entrance.middle()),
+    place_of(it.exit.middle()),
     place_of(it.exit.middle()) + lens.bearing.up * 250.0,
   ])
   others =
@@ -82,12 +83,12 @@ test "the melt puts a wrong mark right" {
   cut_at(tab, 95)
   tab.click("Bea")
   tab.press_in("Opening 1", "enter")
-  place = place_of(first_cheese.exit_hole(2).point_at(50)) + vector(65.0, 0.0, 0.0)
+  place = place_of(first_cheese.tunnel(:ezra).entrance.point_at(50)) + vector(65.0, 0.0, 0.0)
   expect is_like(color_on_plate(tab, place), colors.of_worm(:bea))
   pair_all(tab, [1, 2, 3, 4, 5])
   melt(tab)
-  expect is_like(color_on_plate(tab, place), colors.of_worm(:cleo))
-  expect tab.is_visible("Opening 1, really Cleo's")
+  expect is_like(color_on_plate(tab, place), colors.of_worm(:ezra))
+  expect tab.is_visible("Opening 1, really Ezra's")
 }
 
 test "the cheese melts from the top down, and the answer is fixed while it does" {
