@@ -31,6 +31,13 @@
   background: radial-gradient(ellipse 45% 65% at 36% 42%, #24404a, transparent) var(--background);
 }
 
+/* The stage runs up behind the header. */
+.game > header {
+  grid-area: header;
+  z-index: 1;
+  pointer-events: none;
+}
+
 .panel {
   display: flex;
   flex-direction: column;

@@ -9,6 +9,7 @@ import ./player {
 }
 import ./rules/cheese { Worm }
 import ./rules/cut { Cut }
+import ./rules/plane { ring }
 import ./rules/space { Vector, distance, place_of, vector }
 
 with test_tabs
@@ -91,11 +92,16 @@ fn expect_level_slice(tab: BrowserTab, height: Int) {
 
 test "the plate shows the newest slice, and an earlier one is just as it was" {
   tab = open_tab("/")
-  cut_at(tab, 45)
-  cut_at(tab, 75)
-  expect_level_slice(tab, 500)
-  tab.click("Slice 1")
-  expect_level_slice(tab, -100)
+  (position, height) = each((45, -100), (75, 500))
+  tab.click("Front")
+  cut_at(tab, 50)
+  tab.click("Level")
+  cut_at(tab, position)
+  expect_level_slice(tab, height)
+  tab.click("Side")
+  cut_at(tab, 50)
+  tab.click("Slice 2")
+  expect_level_slice(tab, height)
 }
 
 test "clicking an opening in the frame puts its slice on the plate" {
@@ -157,4 +163,30 @@ test "a thread joins a worm's entrance to the exit that it's given" {
   tab.click("Bea")
   tab.click("Bea to exit 5")
   expect is_like(color_on_stage(tab, halfway), colors.of_worm(:bea))
+}
+
+test "the plate traces the openings of the next parallel slice" {
+  tab = open_tab("/")
+  cut_at(tab, 5)
+  ezras_hole = place_of(first_cheese.tunnel(:ezra).entrance.middle())
+  rim = ring(ezras_hole, vector(0.0, 1.0, 0.0), 100.0)
+  expect rim.all(place => is_cheese(color_on_plate(tab, place)))
+  cut_at(tab, 95)
+  expect tab.texts(css(".legend")) == ["Slice 1, under it"]
+  tab.click("Slice 1")
+  expect tab.texts(css(".legend")) == ["Slice 2, over it"]
+
+  // The line is dashed.
+  expect rim.count(place => not is_cheese(color_on_plate(tab, place))) >= 10
+}
+
+test "a hole is pinned to the plate's edge only if the slice passes near it" {
+  tab = open_tab("/")
+
+  // Alfie goes in on the right, 90 above the middle. This is beside the letter on his pin.
+  pin = place_of(first_cheese.tunnel(:alfie).entrance.middle()) + vector(100.0, 0.0, -20.0)
+  cut_at(tab, 50)
+  expect is_like(color_on_plate(tab, pin), colors.of_worm(:alfie))
+  cut_at(tab, 40)
+  expect not is_like(color_on_plate(tab, pin), colors.of_worm(:alfie))
 }

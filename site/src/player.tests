@@ -61,7 +61,7 @@ pub const plate = css("#plate")
 // out without the plate's lens.
 pub fn spot_on_plate(tab: BrowserTab, place: Vector) -> Spot {
   box = tab.bounding_box(plate)
-  scale = min(box.width - 84.0, box.height - 40.0) / 2000.0
+  scale = min(box.width - 96.0, box.height - 60.0) / 2000.0
   vec2(box.width, box.height) / 2.0 + vec2(place.x, place.z) * scale
 }
 

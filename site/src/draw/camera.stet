@@ -14,6 +14,9 @@ const eye_distance = 10_000.0
 // This much of the world fits across the shorter side of the stage.
 const field_of_view = 3900.0
 
+// The cube is drawn this far above the middle of the stage, to leave room for its board.
+const lift = 100.0
+
 // The angles are in degrees, as for a Bearing.
 pub data Camera { turn: F64 = 32.0, tilt: F64 = 24.0, zoom: F64 = 1.0 }
 
@@ -35,7 +38,7 @@ pub fn Camera.toward(self, goal: Camera, share: F64) -> Camera {
 
 pub fn Camera.lens(self, size: Spot) -> Lens {
   scale = @zoom * min(size.x, size.y) / field_of_view
-  Lens { bearing: Bearing.of(@turn, @tilt), middle: size / 2.0, scale }
+  Lens { bearing: Bearing.of(@turn, @tilt), middle: size / 2.0 - vec2(0.0, lift * scale), scale }
 }
 
 // The cube's middle is drawn at `middle`, and a unit there is `scale` pixels long.
@@ -53,6 +56,10 @@ pub fn Lens.scale_at(self, place: Vector) -> F64 {
   @scale * eye_distance / (eye_distance - @nearness(place))
 }
 
+pub fn Lens.direction_of(self, direction: Vector) -> Spot {
+  vec2(direction.dot(@bearing.right), -direction.dot(@bearing.up))
+}
+
 pub fn Lens.project(self, place: Vector) -> Spot {
-  @middle + vec2(place.dot(@bearing.right), -place.dot(@bearing.up)) * @scale_at(place)
+  @middle + @direction_of(place) * @scale_at(place)
 }

@@ -5,13 +5,13 @@ fn seen_from(turn: F64, tilt: F64, place: Vector) -> Spot {
 }
 
 test "right is right, up is up, and what's nearer is larger" {
-  expect seen_from(0.0, 0.0, vector(1000.0, 500.0, 0.0)) == vec2(490.0, 145.0)
-  expect seen_from(0.0, 0.0, vector(900.0, 0.0, 1000.0)) == vec2(490.0, 195.0)
+  expect seen_from(0.0, 0.0, vector(1000.0, 500.0, 0.0)) == vec2(490.0, 135.0)
+  expect seen_from(0.0, 0.0, vector(900.0, 0.0, 1000.0)) == vec2(490.0, 185.0)
 }
 
 test "the front is on the left when seen from the right, and at the bottom from above" {
-  expect seen_from(90.0, 0.0, vector(0.0, 0.0, 1000.0)) == vec2(290.0, 195.0)
-  expect seen_from(0.0, 90.0, vector(0.0, 0.0, 1000.0)) == vec2(390.0, 295.0)
+  expect seen_from(90.0, 0.0, vector(0.0, 0.0, 1000.0)) == vec2(290.0, 185.0)
+  expect seen_from(0.0, 90.0, vector(0.0, 0.0, 1000.0)) == vec2(390.0, 285.0)
 }
 
 test "the camera never goes over the top" {

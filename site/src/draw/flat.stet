@@ -1,19 +1,24 @@
 // One slice, laid flat.
 import vectors { vec2 }
+import extra/space/shapes
 import ../rules/cube { Face }
+import ../rules/neighbors { Neighbors }
 import ../rules/outline { Spot }
 import ../rules/plane { Plane, middle_of }
 import ../rules/round { OvalId, Round }
 import ../rules/slice { Slice }
-import ../rules/space { distance, outward }
+import ../rules/space { distance, outward, place_of }
 import ./camera { Lens }
 import ./colors
+import ./holes { Pin }
 import ./look { Look }
 import ./painter { Painter }
 import ./sheet
 
 // The pixels that are left on each side for the names of the faces.
-const margin = vec2(42.0, 20.0)
+const margin = vec2(48.0, 30.0)
+
+const nearby = 200.0
 
 // A lens that looks squarely at the slice, and fits it into a canvas of this size.
 pub fn lens_for(slice: Slice, size: Spot) -> Lens {
@@ -29,29 +34,53 @@ pub fn lens_for(slice: Slice, size: Spot) -> Lens {
 }
 
 pub fn draw(painter: Painter, round: Round, look: Look) {
+  slice = round.slices[look.shown]
+  neighbors = Neighbors.of(round.slices, look.shown)
   sheet.draw(painter, round, look.shown, look)
-  for face in Face.all { name_edge(painter, round.slices[look.shown], face) }
-  for i, oval in round.slices[look.shown].ovals {
+  if neighbors.over is some(index) {
+    painter.dashed([6.0, 5.0], () => trace_over(painter, round, index, look))
+  }
+
+  if neighbors.under is some(index) {
+    painter.dashed([0.1, 4.0], () => trace_over(painter, round, index, look))
+  }
+
+  for i, oval in slice.ovals {
     worm = look.worm_of(round, OvalId { slice: look.shown, oval: i }) else continue
     painter.write(worm.letter, painter.lens.project(oval.middle), 13.0, colors.ink)
   }
+
+  for face in Face.all { name_edge(painter, slice, face) }
+  for pin in holes.pins(round, painter.lens, look) { draw_if_beside(painter, slice, pin) }
 }
+
+fn trace_over(painter: Painter, round: Round, index: Size, look: Look) {
+  plane = round.slices[look.shown].cut.plane()
+  for i, oval in round.slices[index].ovals {
+    color =
+      look.worm_of(round, OvalId { slice: index, oval: i }).map(colors.of_worm) else colors.rind
+    painter.outline(oval.edge.map(place => plane.foot_of(place)), color.mix(colors.ink, 0.2), 1.7)
+  }
+}
+
+// The way on the canvas that leads out through a face.
+fn way_out(lens: Lens, face: Face) -> Spot { lens.direction_of(outward(face)).normalize_or_zero() }
 
 fn name_edge(painter: Painter, slice: Slice, face: Face) {
-  ends = slice.edge.filter(corner => Plane.of_face(face).height_of(corner) > -0.01)
+  ends = Plane.of_face(face).corners_on(slice.edge)
   if not ends.any(end => distance(end, ends[0]) * painter.lens.scale > 40.0) { return }
-  middle = painter.lens.project(middle_of(ends))
-  away = (
-    painter.lens.project(middle_of(ends) + flatten(outward(face), painter.lens)) - middle
-  ).normalize_or_zero()
-  painter.write(
-    face.name,
-    middle + away.times(vec2(22.0, 11.0)) / away.max_abs_component(),
-    11.0,
-    colors.caption,
-  )
+  away = way_out(painter.lens, face)
+  offset = away.times(vec2(31.0, 22.0)) / away.max_abs_component()
+  painter.write(face.name, painter.lens.project(middle_of(ends)) + offset, 11.0, colors.caption)
 }
 
-fn flatten(direction: space.Vector, lens: Lens) -> space.Vector {
-  direction - lens.bearing.toward * lens.nearness(direction)
+// A hole that's near the slice's edge is pinned there, to show where a worm comes in or goes out.
+fn draw_if_beside(painter: Painter, slice: Slice, pin: Pin) {
+  (plane, hole) = (slice.cut.plane(), place_of(pin.hole.middle()))
+  [from, to, ..] = Plane.of_face(pin.hole.face).corners_on(slice.edge) else return
+  nearest = shapes.closest_point_on_segment(hole, from, to)
+  if distance(nearest, hole) > nearby { return }
+  away = (plane.foot_of(nearest + outward(pin.hole.face)) - nearest).normalize_or_zero()
+  head = nearest + away * (6.0 / painter.lens.scale)
+  holes.draw_head(painter, Pin { ..pin, head, is_chosen: false })
 }

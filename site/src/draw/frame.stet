@@ -66,7 +66,7 @@ pub fn draw_contents(painter: Painter, round: Round, look: Look) {
 fn draw_piece(painter: Painter, piece: Piece<Part>, round: Round, look: Look) {
   match piece.of {
     :slice(i) => {
-      opacity = if i == look.shown { 0.86 } else { 0.26 }
+      opacity = if i == look.shown { 0.8 } else { 0.16 }
       painter.within(piece.shape, () => sheet.draw(painter, round, i, look, opacity: opacity))
     }
     :knife(cut) => painter.within(piece.shape, () => knife.draw_plane(painter, cut))

@@ -31,8 +31,7 @@ pub fn grip(cut: Cut, lens: Lens) -> Spot { lens.project(stem(cut, lens)[1]) }
 // How far the grip is dragged to add one to the cut's position. A plane that faces the player
 // hardly moves on the screen as it slides, so there's a least distance.
 fn notch(cut: Cut, lens: Lens) -> Spot {
-  normal = cut.plane().normal
-  seen = vec2(normal.dot(lens.bearing.right), -normal.dot(lens.bearing.up))
+  seen = lens.direction_of(cut.plane().normal)
   direction = if seen.length() < 0.01 { vec2(0.0, -1.0) } else { seen.normalize_or_zero() }
   direction * (max(seen.length(), 0.5) * cut.notch() * lens.scale)
 }
@@ -53,7 +52,7 @@ pub fn draw_plane(painter: Painter, cut: Cut) {
 pub fn draw_wire(painter: Painter, cut: Cut) {
   section = cut.plane().section()
   for face in Face.all.map(Plane.of_face).filter(face => painter.lens.is_above(face)) {
-    wire = section.filter(corner => face.height_of(corner) > -0.01)
+    wire = face.corners_on(section)
     painter.line(wire, colors.ink.faded(0.55), 4.5)
     painter.line(wire, colors.steel, 2.0)
   }

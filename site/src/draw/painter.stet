@@ -138,3 +138,10 @@ pub fn Painter.faded(self, opacity: F64, draw: fn()) {
   draw()
   @pen.restore()
 }
+
+pub fn Painter.dashed(self, pattern: [F64], draw: fn()) {
+  @pen.save()
+  @pen.set_line_dash(pattern)
+  draw()
+  @pen.restore()
+}

@@ -18,8 +18,12 @@ pub fn draw(painter: Painter, round: Round, index: Size, look: Look, opacity: F6
     if look.worm_of(round, id) is some(worm) {
       painter.fill(oval.edge, colors.of_worm(worm).faded(min(0.5 + opacity, 1.0)))
       painter.outline(oval.edge, colors.hollow, 1.5)
+    } else if index != look.shown {
+      // If this were dark too, it would seem to belong to the shown slice wherever they overlap.
+      painter.fill(oval.edge, colors.hollow.faded(0.22))
+      painter.outline(oval.edge, colors.cheese_lit, 1.5)
     } else {
-      painter.fill(oval.edge, colors.hollow.faded(min(0.5 + opacity, 1.0)))
+      painter.fill(oval.edge, colors.hollow)
       painter.outline(oval.edge, colors.cheese_shaded, 1.5)
     }
 

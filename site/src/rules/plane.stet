@@ -18,6 +18,12 @@ pub fn Plane.facing(self, eye: Vector) -> Plane {
 // How far a place is above the plane, where the normal points up.
 pub fn Plane.height_of(self, place: Vector) -> F64 { place.dot(@normal) - @offset }
 
+pub fn Plane.foot_of(self, place: Vector) -> Vector { place - @normal * @height_of(place) }
+
+pub fn Plane.corners_on(self, shape: [Vector]) -> List<Vector> {
+  shape.filter(corner => @height_of(corner).abs() < 0.01)
+}
+
 // The part of a shape that's on or below the plane.
 pub fn Plane.trim(self, shape: [Vector]) -> List<Vector> {
   var kept = List<Vector>()

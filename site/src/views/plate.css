@@ -1,5 +1,5 @@
 .plate { flex: 1 }
-.plate > header { flex-wrap: nowrap }
+.plate > header { flex-wrap: nowrap; gap: 0.5rem; white-space: nowrap }
 
 .plate :global([role="tablist"]) {
   gap: 0.25rem;
@@ -11,7 +11,7 @@
 
 .plate :global([role="tab"]) {
   justify-content: center;
-  width: 1.9rem;
+  width: 1.75rem;
   height: 1.9rem;
   min-height: 0;
   padding: 0;
@@ -72,3 +72,16 @@ canvas {
   font-size: 0.82rem;
   line-height: 1.3;
 }
+
+.legend { display: flex; flex-wrap: wrap; gap: 0 0.6rem; font-size: 0.75rem }
+
+.legend ::before {
+  content: "";
+  display: inline-block;
+  width: 0.9rem;
+  margin-inline-end: 0.3rem;
+  border-top: 2px dashed var(--primary);
+  vertical-align: middle;
+}
+
+.legend .dotted::before { border-top-style: dotted }

@@ -6,6 +6,7 @@ import widgets/tabs
 import ../draw/flat
 import ../draw/painter { Painter, size_of }
 import ../draw/picking
+import ../rules/neighbors { Neighbors }
 import ../rules/reading { Reading }
 import ../rules/round { OvalId }
 import ../rules/slice { Slice }
@@ -49,7 +50,7 @@ pub view Plate() {
 
   <section class="panel plate" aria-labelledby="plate-title">
     <header>
-      <h2 id="plate-title">"Read"</h2>
+      <h2 id="plate-title">"Read a slice"</h2>
       if not indexes.is_empty() {
         <tabs.Tabs
           id="slices"
@@ -66,7 +67,9 @@ pub view Plate() {
       <tabs.Panel id="slices" class="study">
         <Picture slice={slice}/>
         <div class="under">
-          <p class="reading" aria-live="polite">{caption(slice)}</p>
+          <p class="reading" aria-live="polite">
+            {caption(slice)} if game.pointed is none { <Legend/> }
+          </p>
           <button class="small" on.click={face(slice)}><Icon name={icons.eye}/>"Face it"</button>
         </div>
       </tabs.Panel>
@@ -74,6 +77,15 @@ pub view Plate() {
       <Primer/>
     }
   </section>
+}
+
+view Legend() {
+  neighbors = Neighbors.of(game.round.slices, game.shown)
+
+  <span class="legend">
+    if neighbors.over is some(index) { <span class="dashed">"Slice {index + 1}, over it"</span> }
+    if neighbors.under is some(index) { <span class="dotted">"Slice {index + 1}, under it"</span> }
+  </span>
 }
 
 view Picture(slice: Slice) {

@@ -1,5 +1,5 @@
 .stage {
-  grid-area: stage;
+  grid-area: header / stage / stage;
   position: relative;
 }
 
