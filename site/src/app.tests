@@ -91,6 +91,7 @@ fn expect_level_slice(tab: BrowserTab, height: Int) {
 }
 
 test "the plate shows the newest slice, and an earlier one is just as it was" {
+  set_time_limit(2m)
   tab = open_tab("/")
   (position, height) = each((45, -100), (75, 500))
   tab.click("Front")

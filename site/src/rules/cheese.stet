@@ -1,4 +1,5 @@
 // A cheese is five tunnels that keep clear of each other. Nothing can change one once it's made.
+import json { Json }
 import ./cube { Hole, Point, distance_squared }
 import ./tunnel { Tunnel }
 
@@ -12,6 +13,8 @@ pub table Worm | letter: Str | title: Str {
   dot          | "D"         | "Dot"
   ezra         | "E"         | "Ezra"
 }
+
+pub Worm is Json
 
 // An exit is known by its number.
 pub type Exit = Int where 1 <= it <= worm_count

@@ -1,4 +1,5 @@
 // Where the cutting plane is.
+import json { Json }
 import ./bearing { Bearing }
 import ./plane { Plane }
 import ./space { half }
@@ -11,6 +12,7 @@ pub type Position = Int where 5 <= it <= 95
 
 // With a tilt of 90 degrees the plane is level, and with a tilt of 0 it's upright.
 pub data Cut { turn: Turn = 0, tilt: Tilt = 90, position: Position = 50 }
+pub Cut is Json
 
 pub fn Cut.bearing(self) -> Bearing { Bearing.of(F64(@turn), F64(@tilt)) }
 

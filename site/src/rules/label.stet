@@ -1,4 +1,5 @@
 // A label names a cheese, as "mature-42" does. The same label always gives the same tunnels.
+import json { Json }
 
 // A worm heads for a new place on each leg of its journey, before it makes for the outside.
 pub table Ripeness | title: Str | legs: Size | slices: Size {
@@ -7,11 +8,14 @@ pub table Ripeness | title: Str | legs: Size | slices: Size {
   pungent          | "Pungent"  | 5          | 5
 }
 
+pub Ripeness is Json
+
 pub const last_number = 9999
 
 pub type Number = Int where 1 <= it <= last_number
 
 pub data Label { ripeness: Ripeness, number: Number }
+pub Label is Json
 
 pub fn Label.title(self) -> Text { "{@ripeness.title} No. {@number}" }
 

@@ -1,4 +1,5 @@
 // One game, from the whole cheese to the melted one.
+import json { Json }
 import ./cheese { Cheese, Exit, Worm, worm_count }
 import ./cut { Cut }
 import ./pairing { Pairing }
@@ -9,9 +10,11 @@ pub type Refusal = melted | out_of_slices | already_cut
 
 // An oval, by its slice's place in the round and its own place in the slice.
 pub data OvalId { slice: Size, oval: Size }
+pub OvalId is Json
 
 // The player's guess that an oval is part of a worm's tunnel.
 pub data Mark { id: OvalId, worm: Worm }
+pub Mark is Json
 
 pub type Round {
   pub readonly cheese: Cheese,

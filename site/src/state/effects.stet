@@ -32,3 +32,14 @@ pub action heat() {
   await until not make_solid.running
   await tween(4500ms, share => @melt = share)
 }
+
+// Nothing that was under way for the last cheese carries over to the next.
+pub fn start_over(should_be_solid: Bool) {
+  heat.stop()
+  make_solid.stop()
+  pull_wire.stop()
+  @is_solid = should_be_solid
+  @solidity = if should_be_solid { 1.0 } else { 0.0 }
+  @sweep = 1.0
+  @melt = 1.0
+}

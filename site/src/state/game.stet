@@ -1,16 +1,21 @@
 // The round that's being played, and what the player has in hand.
+import router
+import storage
 import widgets/toasts
 import ../draw/look { Look }
 import ../rules/cheese { Exit, Worm }
 import ../rules/cut { Cut }
 import ../rules/dairy
+import ../rules/diary { Diary, Entry }
 import ../rules/label { Label }
 import ../rules/round { OvalId, Round }
 import ./effects
 import ./viewpoint
 
-pub var label = Label { ripeness: :mild, number: 1 }
-pub var round = Round(dairy.make(@label), @label.ripeness.slices)
+live saved = storage.slot("diary", Diary {}, on.outside_change: catch_up())
+
+pub var label = label_in_address() else @saved.value.latest()
+pub var round = @saved.value.entry_for(@label).replay(dairy.make(@label))
 pub var knife = Cut {}
 pub var shown: Size = 0
 pub var pointed: OvalId? = none
@@ -32,10 +37,51 @@ pub live look = Look {
   melt: if @round.is_melted { effects.melt } else { 0.0 },
 }
 
+fn label_in_address() -> Label? { Label.parse(try router.query("cheese")) }
+
+// The address always names the cheese, so it can be shared, and Back returns to the one before.
+task follow_address {
+  restart on router.url
+
+  if label_in_address() is some(named) { return open(named) }
+  if router.query("cheese") is not none {
+    toasts.show("That link doesn't name a cheese, so here's {@label.title()}.")
+  }
+
+  router.replace("?cheese={@label.code()}")
+}
+
+fn open(next: Label) {
+  if next != @label {
+    @round = @saved.value.entry_for(next).replay(dairy.make(next))
+  }
+
+  @label = next
+  @knife = Cut {}
+  @worm = none
+  show(0)
+  effects.start_over(@round.slices.is_empty() or @round.is_melted)
+  viewpoint.start_over()
+}
+
+fn save() {
+  entry = Entry.of(@label, @round)
+  @saved.change(it => it.write(entry))
+}
+
+// Another tab may have made a move in this round.
+fn catch_up() {
+  entry = @saved.value.entry_for(@label)
+  if entry == Entry.of(@label, @round) { return }
+  @round = entry.replay(@round.cheese)
+  show(if @shown < @round.slices.size { @shown } else { 0 })
+}
+
 pub fn place_knife(cut: Cut) { @knife = cut }
 
 pub fn slice() {
   if not @round.slice(@knife) { return }
+  save()
   show(@round.slices.size - 1)
   effects.make_solid(false)
   effects.pull_wire()
@@ -52,7 +98,10 @@ pub fn toggle_worm(chosen: Worm) {
   @worm = if @worm == chosen { none } else { chosen }
 }
 
-pub fn toggle_pair(chosen: Worm, exit: Exit) { @round.toggle_pair(chosen, exit) }
+pub fn toggle_pair(chosen: Worm, exit: Exit) {
+  @round.toggle_pair(chosen, exit)
+  save()
+}
 
 // A tap on an exit's pin gives it to the worm that's being followed. After the melt, it picks out
 // the worm that's really there.
@@ -70,12 +119,14 @@ pub fn tap_exit(exit: Exit) {
 pub fn tap_oval(id: OvalId) {
   @shown = id.slice
   @pointed = id
-  if @worm is some(chosen) { @round.toggle_mark(id, chosen) }
+  @round.toggle_mark(id, @worm else return)
+  save()
 }
 
 pub fn melt() {
   if @round.is_melted or not @round.pairing.is_complete() { return }
   @round.melt()
+  save()
   @worm = none
   effects.heat()
   viewpoint.glide_to(viewpoint.camera.turn + 50.0, 24.0, duration: 5500ms)

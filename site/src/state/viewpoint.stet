@@ -18,3 +18,8 @@ pub action glide_to(turn: F64, tilt: F64, duration: Duration = 700ms) {
   start = @camera
   await tween(duration, share => @camera = start.toward(Camera { turn, tilt }, share))
 }
+
+pub fn start_over() {
+  glide_to.stop()
+  @camera = Camera {}
+}

@@ -98,11 +98,10 @@ view Picture(slice: Slice) {
     flat.draw(painter, game.round, game.look)
   }
 
-  <div class="picture">
+  <div class="picture" role="group" aria-label="Slice {game.shown + 1}, laid flat">
     <canvas
       id="plate"
-      role="img"
-      aria-label="Slice {game.shown + 1}, laid flat"
+      role="presentation"
       class.pointing={game.pointed is not none}
       on.mount={ResizeObserver(_ => @size = size_of(element)).observe(element)}
       on.pointermove={game.point_at(oval_under(event))}

@@ -1,0 +1,78 @@
+import test_tabs { css, open_blank_tab, open_tab, wait }
+import ../player { answer, cut_at, pair_all }
+
+with test_tabs
+
+test "a reload keeps the slices, the marks and the pairs" {
+  tab = open_tab("/")
+  cut_at(tab, 95)
+  tab.click("Dot")
+  tab.press_in("Opening 2", "enter")
+  tab.reload()
+  expect tab.is_visible("Opening 2, marked as Dot's")
+  tab.click("Bea to exit 4")
+  tab.reload()
+  expect answer(tab) == "-4---"
+  cut_at(tab, 20)
+  tab.reload()
+  expect tab.texts(css(".supply")) == ["4 slices left"]
+}
+
+test "a reload in the middle of the melt doesn't give a second guess" {
+  tab = open_tab("/")
+  pair_all(tab, [1, 5, 2, 3, 4])
+  tab.click("Melt the cheese")
+  tab.reload()
+  expect tab.is_visible("You traced 3 of 5 worms with 0 slices.")
+}
+
+test "a link opens its cheese, and leaves the last one as it was" {
+  tab = open_tab("/")
+  expect tab.address() == "/?cheese=mild-1"
+  tab.click("Bea to exit 4")
+  tab.visit("/?cheese=mature-7")
+  expect answer(tab) == "-----" and tab.texts(css(".supply")) == ["5 slices left"]
+  tab.visit("/")
+  expect answer(tab) == "-4---"
+}
+
+test "a broken link says so" {
+  tab = open_tab("/?cheese=brie-0")
+  expect tab.is_visible("That link doesn't name a cheese, so here's Mild No. 1.")
+}
+
+test "two tabs take turns at one round, and neither undoes the other" {
+  (one, two) = (open_tab("/"), open_tab("/"))
+  cut_at(one, 30)
+  cut_at(two, 70)
+  pair_all(one, [5, 1, 2, 3])
+  two.click("Ezra to exit 4")
+  expect answer(one) == "51234" and one.texts(css(".supply")) == ["4 slices left"]
+  player.melt(one)
+  expect two.is_visible("You traced 5 of 5 worms with 2 slices.")
+}
+
+test "a diary that can't be read gives a fresh start" {
+  tab = open_blank_tab()
+  tab.store(:local, "diary", `{"entries":[{"label":7}]}`)
+  tab.visit("/")
+  cut_at(tab, 50)
+  expect tab.texts(css(".supply")) == ["5 slices left"]
+}
+
+test "a round can be played when nothing can be saved" {
+  tab = open_tab("/")
+  tab.set_storage_full(true)
+  cut_at(tab, 50)
+  cut_at(tab, 60)
+  expect tab.texts(css(".supply")) == ["4 slices left"]
+}
+
+test "the page carries on if its diary is cleared elsewhere" {
+  tab = open_tab("/")
+  cut_at(tab, 50)
+  cut_at(tab, 60)
+  tab.store(:local, "diary", none)
+  wait(1s)
+  expect tab.texts(css(".supply")) == ["6 slices left"]
+}
