@@ -35,8 +35,30 @@
 .game > header {
   grid-area: header;
   z-index: 1;
+  display: flex;
+  align-items: start;
+  justify-content: space-between;
+  gap: 0.5rem;
   pointer-events: none;
 }
+
+h1 { color: var(--primary) }
+
+hgroup p { max-width: 13rem; line-height: 1.35 }
+
+hgroup .label {
+  margin-top: 0.4rem;
+  color: var(--foreground);
+  font: italic 1.05rem var(--font-heading);
+}
+
+.actions {
+  display: flex;
+  gap: 0.4rem;
+  pointer-events: auto;
+}
+
+dialog h2 { font: 600 1.5rem var(--font-heading) }
 
 .panel {
   display: flex;
@@ -72,4 +94,4 @@
 .worm-dot { --worm: rgb(170 126 246) }
 .worm-ezra { --worm: rgb(255 160 210) }
 
-.toasts { --toasts-inset: 4.5rem auto auto 1rem }
+.toasts { --toasts-inset: 8.5rem auto auto 1rem }

@@ -1,9 +1,9 @@
 // What's saved of each round. Only the player's moves are kept, and they're played again through
 // a Round's own methods, so no saved text can make a round that breaks the rules.
 import json { Json }
-import ./cheese { Cheese, Exit, Worm }
+import ./cheese { Cheese, Exit, Worm, worm_count }
 import ./cut { Cut }
-import ./label { Label }
+import ./label { Label, Ripeness, last_number }
 import ./round { Mark, Round }
 
 pub data Pair { worm: Worm, exit: Exit }
@@ -61,4 +61,31 @@ pub fn Diary.write(edit self, entry: Entry) {
 
   @entries.retain(other => other.label != entry.label)
   @entries.push(entry)
+}
+
+// The first cheese of this ripeness that hasn't been played, and isn't the one in hand.
+pub fn Diary.fresh(self, ripeness: Ripeness, in_hand: Label) -> Label {
+  used = Set.of(@entries.map(entry => entry.label) + [in_hand])
+  var next = Label { ripeness, number: 1 }
+  while used.has(next) and next.number < last_number { next.number += 1 }
+  next
+}
+
+// The last three cheeses that were left unmelted, latest first, apart from the one in hand.
+pub fn Diary.unfinished(self, in_hand: Label) -> List<Label> {
+  var left = @entries.filter(entry => entry.score is none and entry.label != in_hand).reversed()
+  left.truncate(3)
+  left.map(entry => entry.label)
+}
+
+pub data Record { melted: Size, solved: Size, fewest_slices: Size? }
+
+pub fn Diary.record(self, ripeness: Ripeness) -> Record {
+  melted = @entries.filter(entry => entry.label.ripeness == ripeness and entry.score is not none)
+  solved = melted.filter(entry => entry.score == worm_count)
+  Record {
+    melted: melted.size,
+    solved: solved.size,
+    fewest_slices: solved.map(entry => entry.cuts.size).min(),
+  }
 }

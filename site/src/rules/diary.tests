@@ -29,3 +29,19 @@ test "a doctored entry gets no extra slices, and no look at the truth" {
   round = entry.replay(five_shafts())
   expect round.slices.size == 6 and not round.is_melted
 }
+
+fn mild(number: label.Number, slices: Size, score: Size?) -> Entry {
+  Entry { label: Label { ..first, number }, cuts: List.filled(slices, Cut {}), score }
+}
+
+const busy = Diary {
+  entries: [mild(1, 6, 5), mild(2, 1, 3), mild(3, 4, 5), mild(7, 0, none), mild(5, 2, none)],
+}
+
+expect busy.record(:mild) == Record { melted: 3, solved: 2, fewest_slices: 4 }
+expect busy.record(:mature) == Record { melted: 0, solved: 0, fewest_slices: none }
+expect busy.fresh(:mild, first).number == 4
+expect busy.fresh(:mild, Label { ..first, number: 4 }).number == 6
+expect busy.fresh(:mature, first).number == 1
+expect busy.unfinished(first).map(label => label.number) == [5, 7]
+expect busy.unfinished(busy.latest()).map(label => label.number) == [7]

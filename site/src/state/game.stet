@@ -13,9 +13,10 @@ import ./effects
 import ./viewpoint
 
 live saved = storage.slot("diary", Diary {}, on.outside_change: catch_up())
+pub live diary = @saved.value
 
-pub var label = label_in_address() else @saved.value.latest()
-pub var round = @saved.value.entry_for(@label).replay(dairy.make(@label))
+pub var label = label_in_address() else @diary.latest()
+pub var round = @diary.entry_for(@label).replay(dairy.make(@label))
 pub var knife = Cut {}
 pub var shown: Size = 0
 pub var pointed: OvalId? = none
@@ -51,10 +52,10 @@ task follow_address {
   router.replace("?cheese={@label.code()}")
 }
 
+pub fn go_to(next: Label) { router.push("?cheese={next.code()}") }
+
 fn open(next: Label) {
-  if next != @label {
-    @round = @saved.value.entry_for(next).replay(dairy.make(next))
-  }
+  if next != @label { @round = @diary.entry_for(next).replay(dairy.make(next)) }
 
   @label = next
   @knife = Cut {}
@@ -71,7 +72,7 @@ fn save() {
 
 // Another tab may have made a move in this round.
 fn catch_up() {
-  entry = @saved.value.entry_for(@label)
+  entry = @diary.entry_for(@label)
   if entry == Entry.of(@label, @round) { return }
   @round = entry.replay(@round.cheese)
   show(if @shown < @round.slices.size { @shown } else { 0 })

@@ -1,4 +1,7 @@
 // How the round went. This takes the place of the knife's controls.
+import browser
+import icons { Icon }
+import widgets/toasts
 import ../rules/cheese { worm_count }
 import ../state/game
 
@@ -10,19 +13,40 @@ table headline(score: Int) -> Str {
   else   => "Caught, every one!"
 }
 
-pub view Verdict() {
-  score = game.round.score()
+fn feat() -> Text {
+  slices = game.round.slices.size.with_noun("slice")
+  "traced {game.round.score()} of {worm_count} worms with {slices}."
+}
 
+action copy_challenge() {
+  skip if running
+
+  challenge = "Worms in the Cheese, {game.label.title()}: I {feat()} {window.location.href}"
+  if await Clipboard.write(challenge) {
+    toasts.show("Copied your score, and a link to this cheese.", kind: :success)
+  } else {
+    toasts.show("This browser wouldn't copy it. Send the page's address instead.", kind: :error)
+  }
+}
+
+pub view Verdict() {
   <section class="panel verdict" aria-label="Result">
     <div role="status">
-      if not game.is_revealed {
-        <h2>"Melting…"</h2>
-      } else {
-        <h2>{headline(score)}</h2>
-        <p>
-          "You traced {score} of {worm_count} worms with {game.round.slices.size.with_noun("slice")}."
-        </p>
-      }
+      <h2>
+        if game.is_revealed { {headline(game.round.score())} } else { "Melting…" }
+      </h2>
+      if game.is_revealed { <p>"You {feat()}"</p> }
     </div>
+    if game.is_revealed {
+      <div class="row">
+        <button
+          class="primary"
+          on.click={game.go_to(game.diary.fresh(game.label.ripeness, game.label))}
+        >
+          "Next cheese"
+        </button>
+        <button on.click={copy_challenge()}><Icon name={icons.link}/>"Challenge a friend"</button>
+      </div>
+    }
   </section>
 }

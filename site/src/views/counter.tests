@@ -1,0 +1,72 @@
+import test_tabs { BrowserTab, css, open_tab, wait }
+import ../player { answer, color_on_stage, cut_at, is_cheese, knife_settings, melt, pair_all }
+import ../rules/space { vector }
+
+with test_tabs
+
+fn choose(tab: BrowserTab, ripeness: Str) {
+  tab.click("New cheese")
+  tab.click(css(".choice", showing: ripeness))
+}
+
+test "a new cheese starts whole, and the one that was left can be gone back to" {
+  tab = open_tab("/")
+  cut_at(tab, 30)
+  cut_at(tab, 70)
+  tab.click("Cleo to exit 1")
+  choose(tab, "Pungent")
+  expect tab.texts(css(".label")) == ["Pungent No. 1"] and answer(tab) == "-----"
+  expect knife_settings(tab) == ["50%", "90°", "0°"]
+  if each(true, false) {
+    tab.back()
+  } else {
+    tab.click("New cheese")
+    tab.click("Mild No. 1")
+  }
+
+  expect answer(tab) == "--1--" and tab.texts(css(".supply")) == ["4 slices left"]
+}
+
+test "a new cheese isn't caught by the last one's melt" {
+  tab = open_tab("/")
+  tab.set_frame_rate(4)
+  pair_all(tab, [1, 2, 3, 4, 5])
+  tab.click("Melt the cheese")
+  wait(2s)
+  choose(tab, "Mild")
+  wait(6s)
+  expect tab.is_enabled("Cut a slice")
+  expect is_cheese(color_on_stage(tab, vector(940.0, 1000.0, 940.0)))
+}
+
+test "a result is copied without its answer, and goes on the record" {
+  tab = open_tab("/")
+  cut_at(tab, 50)
+  pair_all(tab, [5, 1, 2, 3, 4])
+  melt(tab)
+  tab.click("Challenge a friend")
+  copied = tab.copied() else ""
+  expect copied.starts_with(
+    "Worms in the Cheese, Mild No. 1: I traced 5 of 5 worms with 1 slice. http"
+  )
+  expect copied.ends_with("/?cheese=mild-1")
+  tab.click("Next cheese")
+  expect tab.texts(css(".label")) == ["Mild No. 2"]
+  tab.click("New cheese")
+  expect tab.texts(css(".record"))
+    == ["Solved 1 of 1, at best with 1 slice", "None melted yet", "None melted yet"]
+}
+
+test "a double click on Next cheese doesn't spend a slice of the new one" {
+  tab = open_tab("/")
+  pair_all(tab, [1, 2, 3, 4, 5])
+  melt(tab)
+  box = tab.bounding_box("Next cheese")
+  tab.point_at("Next cheese", box.width / 2.0, box.height - 3.0)
+  for _ in 0..2 {
+    tab.pointer_down()
+    tab.pointer_up()
+  }
+
+  expect tab.texts(css(".supply")) == ["6 slices left"]
+}
