@@ -3,17 +3,21 @@
 import icons { Icon }
 import widgets/toasts
 import ./state/game
+import ./state/keys
 import ./views/bench { Bench }
 import ./views/counter { Counter }
+import ./views/help { Help }
 import ./views/pairs { Pairs }
 import ./views/plate { Plate }
 import ./views/stage { Stage }
 import ./views/verdict { Verdict }
 
-var is_choosing = false
+type Overlay = nothing | counter | help
+
+var overlay = Overlay.nothing
 
 view Page() {
-  <main class="game dark">
+  <main class="game dark" on.keydown={keys.press(event)}>
     <Header/>
     <Stage/>
     if game.round.is_melted { <Verdict/> } else { <Bench/> }
@@ -21,7 +25,8 @@ view Page() {
       <Plate/>
       <Pairs/>
     </div>
-    if @is_choosing { <Counter on.close={@is_choosing = false}/> }
+    if @overlay == :counter { <Counter on.close={@overlay = :nothing}/> }
+    if @overlay == :help { <Help on.close={@overlay = :nothing}/> }
     <toasts.ToastList/>
   </main>
 }
@@ -34,7 +39,10 @@ view Header() {
       <p class="label">{game.label.title()}</p>
     </hgroup>
     <div class="actions">
-      <button on.click={@is_choosing = true}>
+      <button class="ghost" on.click={@overlay = :help}>
+        <Icon name={icons.circle_question_mark}/><span>"How to play"</span>
+      </button>
+      <button on.click={@overlay = :counter}>
         <Icon name={icons.box}/><span>"New cheese"</span>
       </button>
     </div>

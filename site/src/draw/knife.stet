@@ -38,8 +38,7 @@ fn notch(cut: Cut, lens: Lens) -> Spot {
 
 pub fn dragged(cut: Cut, travel: Spot, lens: Lens) -> Cut {
   step = notch(cut, lens)
-  position = F64(cut.position) + travel.dot(step) / step.length_squared()
-  Cut { ..cut, position: position.round().to_int_clamped(5, 95) }
+  cut.slid_by((travel.dot(step) / step.length_squared()).round().to_int_clamped(-100, 100))
 }
 
 pub fn draw_plane(painter: Painter, cut: Cut) {

@@ -16,6 +16,10 @@ pub Cut is Json
 
 pub fn Cut.bearing(self) -> Bearing { Bearing.of(F64(@turn), F64(@tilt)) }
 
+pub fn Cut.slid_by(self, notches: Int) -> Cut {
+  Cut { ..self, position: (@position + notches).clamp(5, 95) }
+}
+
 // This cut, aimed squarely at someone who is looking from these angles. From behind the cube,
 // that's the same as aiming it straight away from them.
 pub fn Cut.facing(self, turn: F64, tilt: F64) -> Cut {

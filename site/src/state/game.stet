@@ -28,6 +28,9 @@ pub live has_knife = @round.slices_left() > 0 and not @round.is_melted
 
 pub live is_revealed = @look.melt == 1.0
 
+// After the melt, the only thing to see besides the worms is a slice.
+pub live can_see_through = not @round.is_melted or (@is_revealed and not @round.slices.is_empty())
+
 pub live look = Look {
   knife: if @has_knife { @knife } else { none },
   shown: @shown,

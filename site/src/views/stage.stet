@@ -117,7 +117,7 @@ pub view Stage() {
       <button
         class="small"
         aria-pressed={not effects.is_solid}
-        disabled={game.round.is_melted and (game.round.slices.is_empty() or not game.is_revealed)}
+        disabled={not game.can_see_through}
         on.click={effects.make_solid(false)}
       >
         if game.round.is_melted { "With slice" } else { "Frame" }

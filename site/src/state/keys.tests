@@ -1,0 +1,27 @@
+import test_tabs { css, open_tab }
+import ../player { answer, knife_settings, melt, pair_all }
+
+with test_tabs
+
+test "a round can be played by its shortcuts" {
+  tab = open_tab("/")
+  for key in ["j", "j", "s", "k", "s", "b", "4", "e", "1", "f"] { tab.press(key) }
+  expect knife_settings(tab)[0] == "45%" and tab.texts(css(".supply")) == ["4 slices left"]
+  expect answer(tab) == "-4--1" and tab.attribute("Solid", "aria-pressed") == "true"
+}
+
+test "the shortcuts do nothing behind the help" {
+  tab = open_tab("/")
+  tab.click("How to play")
+  tab.press("s")
+  tab.click("Got it")
+  expect tab.texts(css(".supply")) == ["6 slices left"]
+}
+
+test "the shortcuts can't mend an answer after the melt" {
+  tab = open_tab("/")
+  pair_all(tab, [1, 5, 2, 3, 4])
+  melt(tab)
+  for key in ["a", "5", "b", "1", "s"] { tab.press(key) }
+  expect tab.is_visible("You traced 3 of 5 worms with 0 slices.")
+}
