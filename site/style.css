@@ -95,3 +95,27 @@ dialog h2 { font: 600 1.5rem var(--font-heading) }
 .worm-ezra { --worm: rgb(255 160 210) }
 
 .toasts { --toasts-inset: 8.5rem auto auto 1rem }
+
+/* On a short, wide screen the slice would be tiny over the pairs, so it goes beside them. */
+@media (height < 47rem) and (width >= 78rem) {
+  .game { grid-template-columns: minmax(0, 1fr) 40rem }
+  .sidebar { display: grid; grid-template-columns: repeat(2, minmax(0, 1fr)) }
+}
+
+@media (width < 58rem) {
+  .game {
+    grid-template: "header" auto "stage" min(100vw + 1.5rem, 68vh) "bench" auto "side" 1fr / minmax(0, 1fr);
+    padding: 0.75rem;
+    background: radial-gradient(circle 22rem at 50% 18rem, #24404a, transparent) var(--background);
+  }
+
+  h1 { font-size: 1.5rem }
+  hgroup p { max-width: none }
+  .sidebar { flex-flow: row wrap; margin-top: 0.75rem }
+  .game .sidebar > .panel { flex: 1 1 19rem; min-width: 0 }
+}
+
+@media (width < 36rem) {
+  /* Only the icons fit, but a screen reader still gets the words. */
+  .actions span { position: absolute; clip-path: inset(50%); width: 1px; overflow: hidden }
+}

@@ -5,7 +5,8 @@ import ./draw/colors
 import ./draw/knife
 import ./player {
   click_plate, click_stage, crossings, first_cheese, color_on_plate, plate, spot_on_plate,
-  color_on_stage, cut_at, drag, is_cheese, is_like, knife_settings, stage, stage_lens,
+  color_on_stage, cut_at, drag, is_cheese, is_like, knife_settings, melt, pair_all, stage,
+  stage_lens,
 }
 import ./rules/cheese { Worm }
 import ./rules/cut { Cut }
@@ -190,4 +191,31 @@ test "a hole is pinned to the plate's edge only if the slice passes near it" {
   expect is_like(color_on_plate(tab, pin), colors.of_worm(:alfie))
   cut_at(tab, 40)
   expect not is_like(color_on_plate(tab, pin), colors.of_worm(:alfie))
+}
+
+test "a whole round fits a phone" {
+  tab = open_tab("/")
+  tab.resize(340, 700, pixel_ratio: 2.0)
+  tab.set_frame_rate(4)
+  for position in 20..=70 by 10 { cut_at(tab, position) }
+  expect not tab.overflows_horizontally(css("html, .panel"))
+  pair_all(tab, [1, 2, 3, 4, 5])
+  melt(tab)
+  expect not tab.overflows_horizontally(css("html, .panel"))
+}
+
+test "random play breaks nothing" {
+  set_time_limit(2m)
+  tab = open_tab("/")
+  tab.set_frame_rate(4)
+  cut_at(tab, 40)
+  if each(false, true) { pair_all(tab, [1, 2, 3, 4, 5]) }
+  tab.run_random_steps(60)
+}
+
+test "a laptop shows every control without scrolling" {
+  tab = open_tab("/")
+  tab.resize(each(1000, 1280, 1366), 640)
+  cut_at(tab, 50)
+  expect tab.bounding_boxes(css(".panel")).all(box => box.y >= 0.0 and box.y + box.height <= 640.0)
 }

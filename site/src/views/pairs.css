@@ -53,8 +53,12 @@ li {
   color: var(--background);
 }
 
-.melt { width: 100%; height: 2.75rem }
+.melt { width: 100%; height: 2.75rem; margin-top: auto }
 
 .outcome { display: flex; align-items: center; gap: 0.4rem; font-weight: 600 }
 .right { color: #8be3b2 }
 .wrong { color: #ffa598 }
+
+@media (height < 47rem) and (58rem <= width < 78rem) {
+  li, .melt { height: 2rem }
+}

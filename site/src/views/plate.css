@@ -1,5 +1,5 @@
 .plate { flex: 1 }
-.plate > header { flex-wrap: nowrap; gap: 0.5rem; white-space: nowrap }
+.plate > header { gap: 0.5rem }
 
 .plate :global([role="tablist"]) {
   gap: 0.25rem;
@@ -85,3 +85,7 @@ canvas {
 }
 
 .legend .dotted::before { border-top-style: dotted }
+
+@media (width < 58rem) {
+  .picture { min-height: 18rem }
+}

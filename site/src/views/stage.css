@@ -32,3 +32,8 @@ canvas {
 }
 
 .pointing { cursor: pointer }
+
+@media (width < 58rem) {
+  .stage { grid-area: stage }
+  canvas { height: calc(100% - 2rem) }
+}
