@@ -68,9 +68,22 @@ fn open(next: Label) {
   viewpoint.start_over()
 }
 
-fn save() {
-  entry = Entry.of(@label, @round)
+// Makes a move and saves it. Returns false if the move changed nothing.
+fn play(move: fn(edit Round)) -> ignorable Bool {
+  // A tab that was frozen may not have heard of another's moves.
+  if not @saved.has_failed {
+    @saved.read_again()
+    catch_up()
+  }
+
+  before = Entry.of(@label, @round)
+  var next = @round
+  move(edit next)
+  entry = Entry.of(@label, next)
+  if entry == before { return false }
+  @round = next
   @saved.change(it => it.write(entry))
+  true
 }
 
 // Another tab may have made a move in this round.
@@ -84,8 +97,7 @@ fn catch_up() {
 pub fn place_knife(cut: Cut) { @knife = cut }
 
 pub fn slice() {
-  if not @round.slice(@knife) { return }
-  save()
+  if not play((edit it) => _ = it.slice(@knife)) { return }
   show(@round.slices.size - 1)
   effects.make_solid(false)
   effects.pull_wire()
@@ -102,10 +114,7 @@ pub fn toggle_worm(chosen: Worm) {
   @worm = if @worm == chosen { none } else { chosen }
 }
 
-pub fn toggle_pair(chosen: Worm, exit: Exit) {
-  @round.toggle_pair(chosen, exit)
-  save()
-}
+pub fn toggle_pair(chosen: Worm, exit: Exit) { play((edit it) => it.toggle_pair(chosen, exit)) }
 
 // A tap on an exit's pin gives it to the worm that's being followed. After the melt, it picks out
 // the worm that's really there.
@@ -123,14 +132,11 @@ pub fn tap_exit(exit: Exit) {
 pub fn tap_oval(id: OvalId) {
   @shown = id.slice
   @pointed = id
-  @round.toggle_mark(id, @worm else return)
-  save()
+  if @worm is some(chosen) { play((edit it) => it.toggle_mark(id, chosen)) }
 }
 
 pub fn melt() {
-  if @round.is_melted or not @round.pairing.is_complete() { return }
-  @round.melt()
-  save()
+  if not play((edit it) => it.melt()) { return }
   @worm = none
   effects.heat()
   viewpoint.glide_to(viewpoint.camera.turn + 50.0, 24.0, duration: 5500ms)

@@ -1,3 +1,4 @@
+import json
 import test_tabs { css, open_blank_tab, open_tab, wait }
 import ../player { answer, cut_at, pair_all }
 
@@ -75,4 +76,15 @@ test "the page carries on if its diary is cleared elsewhere" {
   tab.store(:local, "diary", none)
   wait(1s)
   expect tab.texts(css(".supply")) == ["6 slices left"]
+}
+
+test "a tab that missed another's melt can't undo it" {
+  tab = open_tab("/")
+  pair_all(tab, [1, 5, 2, 3, 4])
+  var elsewhere = json.decode<Diary>(tab.stored(:local, "diary") else "")
+  elsewhere.entries[0].score = 3
+  tab.store(:local, "diary", json.encode(elsewhere), is_heard: false)
+  tab.click("Alfie to exit 5")
+  tab.reload()
+  expect tab.is_visible("You traced 3 of 5 worms with 0 slices.")
 }
