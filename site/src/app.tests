@@ -41,7 +41,8 @@ test "the slices are counted down, and one place can't be cut twice" {
   expect tab.texts(css(".supply")) == ["6 slices left"]
   tab.double_click("Cut a slice")
   expect tab.texts(css(".supply")) == ["5 slices left"]
-  tab.type("Turn", "45")
+  expect tab.is_disabled("Turn")
+  tab.type("Tilt", "-90")
   expect tab.is_disabled("Move the knife")
   for position in [10, 20, 30, 40] { cut_at(tab, position) }
   expect tab.texts(css(".supply")) == ["1 slice left"]
@@ -218,4 +219,17 @@ test "a laptop shows every control without scrolling" {
   tab.resize(each(1000, 1280, 1366), 640)
   cut_at(tab, 50)
   expect tab.bounding_boxes(css(".panel")).all(box => box.y >= 0.0 and box.y + box.height <= 640.0)
+}
+
+test "pointing at an oval draws a needle along its tunnel" {
+  tab = open_tab("/")
+  tab.click("Front")
+  cut_at(tab, 5)
+
+  // Just inside the back, the tunnel to exit 4 runs straight toward the front.
+  along = place_of(first_cheese.exit_hole(4).point_at(250))
+  around = ring(along, vector(0.0, 0.0, 1.0), 10.0, corners: 8) + [along]
+  expect not around.any(place => is_like(color_on_stage(tab, place), colors.cream))
+  tab.focus("Opening 2")
+  expect around.any(place => is_like(color_on_stage(tab, place), colors.cream))
 }

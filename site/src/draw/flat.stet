@@ -18,6 +18,7 @@ import ./sheet
 // The pixels that are left on each side for the names of the faces.
 const margin = vec2(48.0, 30.0)
 
+// A hole is pinned to a slice if it's within this distance of the edge.
 const nearby = 200.0
 
 // A lens that looks squarely at the slice, and fits it into a canvas of this size.

@@ -1,5 +1,5 @@
 // The ten holes, and the pins that name them. An entrance has a round pin in its worm's color. An
-// exit has a square one, which only takes a color from the player's own answer.
+// exit has a square one, which takes its color from the player's answer until the cheese has gone.
 import ../rules/cheese { Exit, Worm, worm_count }
 import ../rules/cube { Hole }
 import ../rules/plane { Plane, ring }
@@ -48,7 +48,13 @@ fn entrance_pin(round: Round, worm: Worm, look: Look) -> Pin {
 fn exit_pin(round: Round, exit: Exit, lens: Lens, look: Look) -> Pin {
   hole = round.cheese.exit_hole(exit)
   head = place_of(hole.middle()) + outward(hole.face).mix(lens.bearing.up, look.melt) * pin_length
-  color = round.pairing.worm_leaving(exit).map(colors.of_worm) else colors.cream
+  worm = if look.melt == 1.0 {
+    some(round.cheese.worm_leaving(exit))
+  } else {
+    round.pairing.worm_leaving(exit)
+  }
+
+  color = worm.map(colors.of_worm) else colors.cream
   Pin { name: :exit(exit), hole, head, color }
 }
 

@@ -14,7 +14,12 @@ pub type Position = Int where 5 <= it <= 95
 pub data Cut { turn: Turn = 0, tilt: Tilt = 90, position: Position = 50 }
 pub Cut is Json
 
-pub fn Cut.bearing(self) -> Bearing { Bearing.of(F64(@turn), F64(@tilt)) }
+pub fn Cut.is_level(self) -> Bool { @tilt.abs() == 90 }
+
+// A level cut ignores its turn, so that every level slice lies square on the plate.
+pub fn Cut.bearing(self) -> Bearing {
+  Bearing.of(if @is_level() { 0.0 } else { F64(@turn) }, F64(@tilt))
+}
 
 pub fn Cut.slid_by(self, notches: Int) -> Cut {
   Cut { ..self, position: (@position + notches).clamp(5, 95) }

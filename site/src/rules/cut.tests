@@ -23,3 +23,5 @@ test "a cut can face a player who is anywhere" (turn: i16, tilt: Tilt) {
   normal = Cut {}.facing(F64(turn), F64(tilt)).plane().normal
   expect normal.cross(Bearing.of(F64(turn), F64(tilt)).toward).length() < 0.0001
 }
+
+expect Cut { turn: 40 }.bearing() == Cut {}.bearing()

@@ -32,3 +32,19 @@ test "an exit's number gives nothing away" {
   exits = List.filled_by(100, i => make(Label { ripeness: :mild, number: i + 1 }).exit_of(:alfie))
   for exit in 1..=5 { expect 10 <= exits.count(it => it == exit) <= 30 }
 }
+
+test "a tunnel never comes back close enough to itself to look forked" {
+  for tunnel in tunnels_of(Label { ripeness: :pungent, number: each(1..=5) }) {
+    for later in 15..tunnel.bites.size {
+      here = place_of(tunnel.bites[later])
+      expect tunnel.bites[..later - 14].all(bite => distance(place_of(bite), here) >= 260.0)
+    }
+  }
+}
+
+// Links and saved rounds hold only a label, so they'd be spoiled if its cheese changed.
+test "a label gives the cheese that it always has" {
+  tunnel = make(Label { ripeness: :mild, number: 1 }).tunnel(:ezra)
+  expect tunnel.entrance == Hole { face: :top, u: -562, v: -73 }
+  expect tunnel.exit == Hole { face: :back, u: 271, v: -271 }
+}

@@ -75,6 +75,7 @@ view Sliders() {
     unit="°"
     min="-90"
     max="90"
+    disabled={knife.is_level()}
     setting={knife.turn}
     on.move={game.place_knife(Cut { ..game.knife, turn: value })}
   />

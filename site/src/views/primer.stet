@@ -8,7 +8,7 @@ table Example | degrees: F64 | title: Str {
 
 pub view Primer() {
   <div class="primer">
-    <p>"A tunnel shows in a slice as an opening. The more it leans, the longer that is."</p>
+    <p>"A slice shows each tunnel as an oval. The more the tunnel leans, the longer the oval."</p>
     <div class="examples">
       for example in Example.all { <Diagram example={example}/> }
     </div>

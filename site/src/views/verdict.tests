@@ -78,6 +78,17 @@ test "each worm is drawn along its true tunnel, whatever the answer was" {
   }
 }
 
+test "an exit's pin ends up in its true worm's color" {
+  tab = open_tab("/")
+  pair_all(tab, [1, 2, 3, 4, 5])
+  melt(tab)
+  lens = stage_lens(tab, camera: after_melt)
+  beside_number = place_of(first_cheese.exit_hole(1).middle())
+    + lens.bearing.up * 250.0
+    + lens.bearing.right * 50.0
+  expect is_like(color_on_stage(tab, beside_number, camera: after_melt), colors.of_worm(:bea))
+}
+
 test "the melt puts a wrong mark right" {
   tab = open_tab("/")
   cut_at(tab, 95)
