@@ -31,6 +31,13 @@ pub proof fn each_tunnel_has_two_holes(tunnel: Tunnel, point: Point) {
   wall_is_left(tunnel.entrance.middle(), point, point, tunnel.exit.middle())
 }
 
+// A tunnel is open all the way from its entrance to its exit.
+pub proof fn each_tunnel_is_unbroken(tunnel: Tunnel) {
+  claim tunnel.bites.first() == tunnel.entrance.middle()
+  claim every i in 1..tunnel.bites.size { is_in_bite(tunnel.bites[i - 1], tunnel.bites[i]) }
+  claim tunnel.bites.last() == tunnel.exit.middle()
+}
+
 // Each of the numbers 1 to 5 is the exit of exactly one worm.
 pub proof fn each_exit_has_one_worm(cheese: Cheese, exit: Exit) {
   claim Worm.all.count(worm => cheese.exit_of(worm) == exit) == 1
