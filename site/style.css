@@ -2,7 +2,7 @@
 
 @palette { color: #f5c04a; gray: cool }
 
-:root, .dark {
+.game {
   --background: #101a1f;
   --foreground: #fff7e2;
   --card: #19272e;
@@ -12,14 +12,12 @@
   --accent: #2b404b;
   --muted-foreground: #a9bcc2;
   --border: #2f444e;
-  --input: #6c858f;
+  --input: #7d97a1;
   --primary: #ffd261;
   --primary-foreground: #241705;
   --radius: 10px;
   --font-heading: "Iowan Old Style", "Palatino Linotype", Palatino, Georgia, "Liberation Serif", serif;
-}
 
-.game {
   display: grid;
   grid-template:
     "header side" auto
