@@ -26,6 +26,8 @@ pub proof fn each_tunnel_has_two_holes(tunnel: Tunnel, point: Point) {
 
   bite = bite_holding(tunnel, point)
   bite_fits_its_box(bite, point)
+
+  // That bite is too near the surface to be buried, so it's under one hole or the other.
   opens_only_at_hole(tunnel.entrance, bite, point)
   opens_only_at_hole(tunnel.exit, bite, point)
   wall_is_left(tunnel.entrance.middle(), point, point, tunnel.exit.middle())
