@@ -96,8 +96,14 @@ dialog h2 { font: 600 1.5rem var(--font-heading) }
 
 /* On a short, wide screen the slice would be tiny over the pairs, so it goes beside them. */
 @media (height < 47rem) and (width >= 78rem) {
-  .game { grid-template-columns: minmax(0, 1fr) 40rem }
-  .sidebar { display: grid; grid-template-columns: repeat(2, minmax(0, 1fr)) }
+  .game {
+    grid-template: "header plate bench" auto "stage plate pairs" 1fr / minmax(0, 1fr) 22rem 20rem;
+    gap: 0.75rem;
+  }
+
+  .sidebar { display: contents }
+  .sidebar > :first-child { grid-area: plate }
+  .sidebar > :last-child { grid-area: pairs }
 }
 
 @media (width < 58rem) {

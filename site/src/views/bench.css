@@ -57,7 +57,7 @@ input { width: 100%; min-width: 0 }
 
 .cut { height: 2.75rem }
 
-@media (width < 36rem) {
+@media (width < 36rem), (height < 47rem) and (width >= 78rem) {
   .controls { grid-template-columns: repeat(3, minmax(0, 1fr)) }
   .cut { grid-column: 1 / -1; width: 100% }
   .presets { order: 1 }

@@ -9,7 +9,8 @@ canvas {
   width: 100%;
   height: 100%;
   border-radius: var(--radius);
-  outline-offset: -2px;
+  outline-color: var(--input);
+  outline-offset: 4px;
   touch-action: none;
   cursor: grab;
 }
