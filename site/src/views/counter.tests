@@ -14,7 +14,9 @@ test "a new cheese starts whole, and the one that was left can be gone back to" 
   cut_at(tab, 30)
   cut_at(tab, 70)
   tab.click("Cleo to exit 1")
+  tab.click("Cleo")
   choose(tab, "Pungent")
+  expect tab.attribute("Cleo", "aria-pressed") == "false"
   expect tab.texts(css(".label")) == ["Pungent No. 1"] and answer(tab) == "-----"
   expect knife_settings(tab) == ["50%", "90°", "0°"]
   if each(true, false) {

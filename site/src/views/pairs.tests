@@ -49,3 +49,7 @@ test "a drag that starts on a pin pairs nothing" {
   drag(tab, stage_lens(tab).project(pin_head(first_cheese.exit_hole(3))), vec2(12.0, 0.0))
   expect answer(tab) == "-----"
 }
+
+test "each worm's row says which face it went in by" {
+  expect open_tab("/").texts(css(".name small")) == ["right", "top", "left", "left", "top"]
+}

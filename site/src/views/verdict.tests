@@ -105,11 +105,12 @@ test "the melt puts a wrong mark right" {
 test "the cheese melts from the top down, and the answer is fixed while it does" {
   tab = open_tab("/")
   tab.set_frame_rate(4)
+  cut_at(tab, 95)
   pair_all(tab, [5, 1, 2, 3, 4])
   tab.click("Melt the cheese")
   wait(1s)
   expect tab.is_visible("Melting…") and tab.count(css(".outcome")) == 0
-  expect tab.is_disabled("Alfie to exit 1")
+  expect tab.is_disabled("Alfie to exit 1") and tab.is_visible("Opening 1")
   expect is_cheese(color_on_stage(tab, vector(0.0, 700.0, 0.0)))
   wait(6s)
   expect tab.count(css(".outcome")) == 5
