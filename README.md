@@ -33,7 +33,7 @@ A tunnel is a chain of overlapping balls at whole-number points. The generator o
 
 **Only tested:**
 
-- The generator finds a cheese for a label. The tests try about 140 labels, and all 29,997 were made once by hand. A tunnel also keeps clear of itself.
+- The generator finds a cheese for a label. The tests try about 140 labels, and all 29,997 were made in a one-off run. A tunnel also keeps clear of itself.
 - A slice shows each tunnel that the plane goes through, once and in the right place. A graze of less than 2% of a tunnel's width is left out on purpose.
 - When a slant is hinted, it's within 15° of the truth at least 19 times in 20. It's worked out from the oval alone, so a sharp bend can fool it.
 - Which cuts are refused, scores below 5, the threads, the record, and saving, including from two tabs.

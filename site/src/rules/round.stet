@@ -45,7 +45,7 @@ pub fn Round.refusal(self, cut: Cut) -> Refusal? {
 // Returns false if the cut is refused.
 pub fn Round.slice(edit self, cut: Cut) -> ignorable Bool {
   // Slicing changes nothing but the slices, and a new one depends only on the cheese and the cut.
-  claim identical(@cheese, old @cheese) and identical(@pairing, old @pairing)
+  claim identical(self, Round { ..old self, slices: @slices })
   claim result == (old @refusal(cut) is none)
   claim if result {
     identical(@slices, old @slices + [Slice.of(old @cheese, cut)])
