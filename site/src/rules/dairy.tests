@@ -1,5 +1,8 @@
 import ./cheese { Worm }
-import ./space { distance, place_of }
+import ./cut { Cut }
+import ./fingerprint { fingerprint }
+import ./slice { Slice }
+import ./space { distance, nearest_point, place_of }
 
 fn tunnels_of(label: Label) -> List<Tunnel> {
   cheese = make(label)
@@ -47,4 +50,37 @@ test "a label gives the cheese that it always has" {
   tunnel = make(Label { ripeness: :mild, number: 1 }).tunnel(:ezra)
   expect tunnel.entrance == Hole { face: :top, u: -562, v: -73 }
   expect tunnel.exit == Hole { face: :back, u: 271, v: -271 }
+}
+
+// This takes the cheeses that a player meets first, and a spread of the rest.
+fn fingerprint_some(ripeness: Ripeness) -> u32 {
+  var sum: u32 = 0
+  for number in List.filled_by(12, i => i + 1) + [255, 256, 1000, 2477, 4096, 6001, 8192, 9999] {
+    sum = fingerprint(make(Label { ripeness, number }), earlier: sum)
+  }
+
+  sum
+}
+
+// If one of these changes, mend the generator and not the number.
+test fingerprint_some {
+  :mild    => 2_092_880_537
+  :mature  => 2_657_870_258
+  :pungent => 1_383_230_902
+}
+
+// Whose each oval is, in the order that the slice lists them.
+fn owners(ripeness: Ripeness, cut: Cut) -> Text {
+  cheese = make(Label { ripeness, number: 7 })
+  ovals = Slice.of(cheese, cut).ovals
+  ovals.map(oval => cheese.worm_nearest(nearest_point(oval.middle)).letter).join("")
+}
+
+// A saved mark holds only its oval's place in the slice, so that order has to last too.
+test owners {
+  :mild, Cut {}                                       => "BED"
+  :mature, Cut { turn: 0, tilt: 0, position: 30 }     => "BAAE"
+  :mature, Cut { turn: 90, tilt: 0, position: 65 }    => "BECEA"
+  :pungent, Cut { turn: -40, tilt: 25, position: 55 } => "BACCADEA"
+  :pungent, Cut { turn: 70, tilt: -90, position: 20 } => "AAEDD"
 }
