@@ -15,6 +15,12 @@ pub fn distance_squared(a: Point, b: Point) -> Int {
   (a.x - b.x) * (a.x - b.x) + (a.y - b.y) * (a.y - b.y) + (a.z - b.z) * (a.z - b.z)
 }
 
+// The dot product of the way from `a` to `b` and the way from `c` to `d`. It's positive if they're
+// less than a right angle apart.
+pub fn alignment(a: Point, b: Point, c: Point, d: Point) -> Int {
+  (b.x - a.x) * (d.x - c.x) + (b.y - a.y) * (d.y - c.y) + (b.z - a.z) * (d.z - c.z)
+}
+
 // How far the point is from the nearest face.
 pub fn Point.depth(self) -> Int { half_side - max(@x.abs(), max(@y.abs(), @z.abs())) }
 

@@ -1,7 +1,7 @@
 // What a player can rely on in any cheese. The types' own claims are about the middles of bites.
 // These are about the hollows that a player sees.
 import ./cheese { Cheese, Exit, Worm }
-import ./cube { Hole, Point, distance_squared }
+import ./cube { Hole, Point, alignment, distance_squared }
 import ./tunnel { Tunnel, are_clear }
 
 // Two tunnels can't look joined, however they're cut: any point in one is at least 60 units, or 3%
@@ -40,6 +40,34 @@ pub proof fn each_tunnel_is_unbroken(tunnel: Tunnel) {
   claim tunnel.bites.last() == tunnel.exit.middle()
 }
 
+// A tunnel never forks by running into itself. The hollows of two bites that are more than 14 steps
+// apart have as thick a wall between them as two tunnels do.
+pub proof fn no_tunnel_touches_itself(
+  tunnel: Tunnel,
+  earlier: Size,
+  later: Size,
+  p: Point,
+  q: Point,
+) {
+  require earlier + 14 < later < tunnel.bites.size
+  require is_in_bite(tunnel.bites[earlier], p) and is_in_bite(tunnel.bites[later], q)
+  claim distance_squared(p, q) >= 60 * 60
+
+  wall_is_left(tunnel.bites[earlier], p, q, tunnel.bites[later])
+}
+
+// Nor has it a dead end, which the worm would have had to back out of. Of any three bites within 14
+// steps, the first and the last are the furthest apart.
+pub proof fn no_tunnel_doubles_back(tunnel: Tunnel, first: Size, middle: Size, last: Size) {
+  require first < middle < last < tunnel.bites.size and last <= first + 14
+
+  spec span = distance_squared(tunnel.bites[first], tunnel.bites[last])
+  claim distance_squared(tunnel.bites[first], tunnel.bites[middle]) < span
+  claim distance_squared(tunnel.bites[middle], tunnel.bites[last]) < span
+
+  runs_are_aligned(tunnel, first, middle, last)
+}
+
 // Each of the numbers 1 to 5 is the exit of exactly one worm.
 pub proof fn each_exit_has_one_worm(cheese: Cheese, exit: Exit) {
   claim Worm.all.count(worm => cheese.exit_of(worm) == exit) == 1
@@ -66,6 +94,28 @@ proof fn opens_only_at_hole(hole: Hole, bite: Point, point: Point) {
   }
 
   bite_fits_its_box(bite, point)
+}
+
+// Every two steps of a stretch are aligned, so a run of steps is aligned with any later step.
+proof fn run_is_aligned_with_step(tunnel: Tunnel, first: Size, middle: Size, last: Size) {
+  require first < middle < last < tunnel.bites.size and last <= first + 14
+
+  spec bites = tunnel.bites
+  claim alignment(bites[first], bites[middle], bites[last - 1], bites[last]) > 0
+
+  prove alignment(bites[middle - 1], bites[middle], bites[last - 1], bites[last]) > 0
+  if middle > first + 1 { run_is_aligned_with_step(tunnel, first, middle - 1, last) }
+}
+
+// So it's also aligned with the run that follows it.
+proof fn runs_are_aligned(tunnel: Tunnel, first: Size, middle: Size, last: Size) {
+  require first < middle < last < tunnel.bites.size and last <= first + 14
+
+  spec bites = tunnel.bites
+  claim alignment(bites[first], bites[middle], bites[middle], bites[last]) > 0
+
+  run_is_aligned_with_step(tunnel, first, middle, last)
+  if last > middle + 1 { runs_are_aligned(tunnel, first, middle, last - 1) }
 }
 
 // This is the triangle inequality, along the way from bite `a` through `p` and `q` to bite `b`.

@@ -1,6 +1,6 @@
 // A tunnel is a chain of bites. Each bite is a ball of cheese that a worm has eaten, and they
 // overlap so closely that together they make a smooth tube.
-import ./cube { Hole, Point, distance_squared }
+import ./cube { Hole, Point, alignment, distance_squared }
 
 pub const radius = 100
 
@@ -14,6 +14,9 @@ pub const wall = 60
 pub const clearance = 2 * radius + wall
 pub const buried_depth = radius + wall
 
+// Bites that are up to this many steps apart are in one stretch of their tunnel.
+const stretch = 14
+
 pub type Tunnel {
   pub readonly entrance: Hole,
   pub readonly exit: Hole,
@@ -22,13 +25,21 @@ pub type Tunnel {
   claim are_clear(@entrance.middle(), @exit.middle())
   claim joins(@bites, @entrance, @exit)
   claim every bite in @bites { is_covered(bite, @entrance, @exit) }
+  claim every later in 0..@bites.size {
+    every earlier in 0..later { leaves_behind(@bites, earlier, later) }
+  }
 
-// Returns none unless the bites make one unbroken tunnel, which opens at just these two holes.
+// Returns none unless the bites make one unbroken tunnel, which opens at just these two holes and
+// never runs into itself.
 pub fn Tunnel.of(entrance: Hole, exit: Hole, take bites: List<Point>) -> Tunnel? {
   if not are_clear(entrance.middle(), exit.middle()) { return none }
   if not joins(bites, entrance, exit) { return none }
   if not bites.all(bite => is_covered(bite, entrance, exit)) { return none }
-  Tunnel { entrance, exit, bites }
+  keeps_going = bites.size.all_below(later => later.all_below(earlier => {
+    leaves_behind(bites, earlier, later)
+  }))
+
+  if keeps_going { Tunnel { entrance, exit, bites } } else { none }
 }
 
 fn joins(bites: [Point], entrance: Hole, exit: Hole) -> Bool {
@@ -39,6 +50,15 @@ fn joins(bites: [Point], entrance: Hole, exit: Hole) -> Bool {
 }
 
 fn is_one_step(a: Point, b: Point) -> Bool { distance_squared(a, b) <= longest_step * longest_step }
+
+// Within one stretch, a tunnel turns by less than a right angle. Beyond that, it leaves a whole
+// wall between itself and where it has been.
+fn leaves_behind(bites: [Point], earlier: Int, later: Int) -> Bool {
+  require 0 <= earlier < later < bites.size
+
+  if later - earlier > stretch { return are_clear(bites[earlier], bites[later]) }
+  alignment(bites[earlier], bites[earlier + 1], bites[later - 1], bites[later]) > 0
+}
 
 // A bite may only come near the surface directly under one of the tunnel's own holes.
 fn is_covered(bite: Point, entrance: Hole, exit: Hole) -> Bool {
