@@ -29,13 +29,48 @@ pub type Round {
   claim if @is_melted {
     every worm: Worm { @pairing.exit_of(worm) is not none }
   }
+  // Each slice is what its cut shows of this cheese, and no plane is cut twice.
+  claim every slice in @slices { identical(slice, Slice.of(@cheese, slice.cut)) }
+  claim every later in 0..@slices.size {
+    every earlier in 0..later { not @slices[earlier].cut.is_same_plane(@slices[later].cut) }
+  }
+  // Each mark is on an oval that's there, and no oval has two.
+  claim every mark in @marks { has_oval(@slices, mark.id) }
+  claim every later in 0..@marks.size {
+    every earlier in 0..later { @marks[earlier].id != @marks[later].id }
+  }
+  // No move changes the tunnels, the limit or a slice that has been cut.
+  claim every method {
+    identical(@cheese, old @cheese) and @slice_limit == old @slice_limit
+  }
+  claim every method {
+    every i, slice in old @slices { i < @slices.size and identical(@slices[i], slice) }
+  }
+  // Only the player's own choice melts the cheese, and after that nothing changes at all.
+  claim every method except [melt] { @is_melted == old @is_melted }
+  claim every method {
+    if old @is_melted { identical(self, old self) }
+  }
 
-pub fn Round.new(take cheese: Cheese, slice_limit: Size) -> Round { Round { cheese, slice_limit } }
+pub spec fn has_oval(slices: [Slice], id: OvalId) -> Bool {
+  id.slice < slices.size and id.oval < slices[id.slice].ovals.size
+}
+
+pub fn Round.new(take cheese: Cheese, slice_limit: Size) -> Round {
+  claim identical(result.cheese, old cheese) and result.slice_limit == slice_limit
+  claim result.slices.is_empty() and result.marks.is_empty() and not result.is_melted
+  claim every worm: Worm { result.pairing.exit_of(worm) is none }
+
+  Round { cheese, slice_limit }
+}
 
 pub fn Round.slices_left(self) -> Size { @slice_limit - @slices.size }
 
 // Why this cut can't be made, or none if it can.
 pub fn Round.refusal(self, cut: Cut) -> Refusal? {
+  spec is_new = every slice in @slices { not slice.cut.is_same_plane(cut) }
+  claim (result is none) == (not @is_melted and @slices.size < @slice_limit and is_new)
+
   if @is_melted { return :melted }
   if @slices_left() == 0 { return :out_of_slices }
   if @slices.any(slice => slice.cut.is_same_plane(cut)) { return :already_cut }
@@ -58,9 +93,17 @@ pub fn Round.slice(edit self, cut: Cut) -> ignorable Bool {
   true
 }
 
+// Gives the exit to this worm and takes it from any other, or takes it back if the worm had it.
 pub fn Round.toggle_pair(edit self, worm: Worm, exit: Exit) {
-  claim identical(@cheese, old @cheese) and identical(@slices, old @slices)
-  claim if old @is_melted { identical(self, old self) }
+  claim identical(self, Round { ..old self, pairing: @pairing })
+  claim if not @is_melted {
+    @pairing.exit_of(worm) == if old @pairing.exit_of(worm) == exit { none } else { some(exit) }
+  }
+
+  claim every other: Worm {
+    had = (old @pairing).exit_of(other)
+    @is_melted or other == worm or @pairing.exit_of(other) == if had == exit { none } else { had }
+  }
 
   if not @is_melted { @pairing.toggle(worm, exit) }
 }
@@ -70,7 +113,12 @@ pub fn Round.mark_on(self, id: OvalId) -> Worm? { @marks.first_where(mark => mar
 // Marks an oval as this worm's, in place of any other. If it's this worm's already, it's wiped.
 pub fn Round.toggle_mark(edit self, id: OvalId, worm: Worm) {
   claim identical(self, Round { ..old self, marks: @marks })
-  claim if old @is_melted { identical(self, old self) }
+  claim if not @is_melted and has_oval(@slices, id) {
+    @marks.has(Mark { id, worm }) != old @marks.has(Mark { id, worm })
+  }
+
+  claim every mark in @marks { mark == Mark { id, worm } or (old @marks).has(mark) }
+  claim @marks.filter(mark => mark.id != id) == (old @marks).filter(mark => mark.id != id)
 
   if @is_melted or @oval(id) is none { return }
   was_marked = @mark_on(id) == worm
@@ -79,8 +127,8 @@ pub fn Round.toggle_mark(edit self, id: OvalId, worm: Worm) {
 }
 
 pub fn Round.melt(edit self) {
-  claim identical(@cheese, old @cheese) and identical(@pairing, old @pairing)
-  claim @is_melted == @pairing.is_complete()
+  claim identical(self, Round { ..old self, is_melted: @is_melted })
+  claim @is_melted == every worm: Worm { @pairing.exit_of(worm) is not none }
 
   if @pairing.is_complete() { @is_melted = true }
 }
@@ -88,6 +136,7 @@ pub fn Round.melt(edit self) {
 pub fn Round.is_right(self, worm: Worm) -> Bool { @pairing.exit_of(worm) == @cheese.exit_of(worm) }
 
 pub fn Round.score(self) -> Size {
+  claim result == Worm.all.count(worm => @pairing.exit_of(worm) == @cheese.exit_of(worm))
   claim result <= worm_count
   claim (result == worm_count)
     == every worm: Worm { @pairing.exit_of(worm) == @cheese.exit_of(worm) }
@@ -99,7 +148,7 @@ pub fn Round.oval(self, id: OvalId) -> read Oval? { (try @slices.get(id.slice)).
 
 // Whose tunnel an oval really is. It's none until the cheese has melted.
 pub fn Round.true_worm(self, id: OvalId) -> Worm? {
-  claim @is_melted or result is none
+  claim (result is not none) == (@is_melted and has_oval(@slices, id))
 
   if not @is_melted { return none }
   @cheese.worm_nearest(nearest_point((try @oval(id)).middle))
