@@ -4,7 +4,8 @@ import json { Json }
 import ./cheese { Cheese, Exit, Worm, worm_count }
 import ./cut { Cut }
 import ./label { Label, Ripeness, last_number }
-import ./round { Mark, Round }
+import ./pairing { Pairing }
+import ./round { Mark, Round, marks_fit }
 
 pub data Pair { worm: Worm, exit: Exit }
 pub Pair is Json
@@ -20,7 +21,37 @@ pub data Entry {
 
 pub Entry is Json
 
+// This entry has all the moves of that round, and no others.
+pub spec fn Entry.describes(self, round: Round) -> Bool {
+  @label.ripeness.slices == round.slice_limit
+    and @cuts == round.slices.map(slice => slice.cut)
+    and @marks == round.marks
+    and are_one_to_one(@pairs)
+    and lists_pairing(@pairs, round.pairing)
+    and (@score is not none) == round.is_melted
+}
+
+spec fn lists_pairing(pairs: [Pair], pairing: Pairing) -> Bool {
+  every worm: Worm {
+    every exit: Exit {
+      pairs.has(Pair { worm, exit }) == (pairing.exit_of(worm) == exit)
+    }
+  }
+}
+
+spec fn are_one_to_one(pairs: [Pair]) -> Bool {
+  every later, pair in pairs {
+    every earlier in 0..later {
+      pairs[earlier].worm != pair.worm and pairs[earlier].exit != pair.exit
+    }
+  }
+}
+
 pub fn Entry.of(label: Label, round: Round) -> Entry {
+  claim result.label == label
+  claim if round.slice_limit == label.ripeness.slices { result.describes(round) }
+  claim result.score == if round.is_melted { some(round.score()) } else { none }
+
   Entry {
     label,
     cuts: round.slices.map(slice => slice.cut),
@@ -33,21 +64,73 @@ pub fn Entry.of(label: Label, round: Round) -> Entry {
 
 // The cheese has to be the one that the label names.
 pub fn Entry.replay(self, take cheese: Cheese) -> Round {
-  claim identical(result.cheese, old cheese)
+  claim identical(result.cheese, old cheese) and result.slice_limit == @label.ripeness.slices
+  claim if result.is_melted { @score is not none }
+  claim every saved: Round {
+    if @describes(saved) and identical(saved.cheese, old cheese) { result.is_same_as(saved) }
+  }
 
   var round = Round(cheese, @label.ripeness.slices)
-  for cut in @cuts { round.slice(cut) }
-  for mark in @marks { round.toggle_mark(mark.id, mark.worm) }
-  for pair in @pairs { round.toggle_pair(pair.worm, pair.exit) }
+  for done, cut in @cuts {
+    invariant identical(round.cheese, old cheese) and round.slice_limit == @label.ripeness.slices
+    invariant round.marks.is_empty() and not round.is_melted
+    invariant every worm: Worm { round.pairing.exit_of(worm) is none }
+    invariant if @has_fair_cuts() { round.slices.map(slice => slice.cut) == @cuts[..done] }
+
+    round.slice(cut)
+  }
+
+  spec slices = round.slices
+  for done, mark in @marks {
+    invariant identical(round.cheese, old cheese) and round.slice_limit == @label.ripeness.slices
+    invariant identical(round.slices, slices) and not round.is_melted
+    invariant every worm: Worm { round.pairing.exit_of(worm) is none }
+    invariant if marks_fit(@marks, slices) { round.marks == @marks[..done] }
+
+    round.toggle_mark(mark.id, mark.worm)
+  }
+
+  spec marks = round.marks
+  for done, pair in @pairs {
+    invariant identical(round.cheese, old cheese) and round.slice_limit == @label.ripeness.slices
+    invariant identical(round.slices, slices) and round.marks == marks and not round.is_melted
+    invariant if are_one_to_one(@pairs) { lists_pairing(@pairs[..done], round.pairing) }
+
+    round.toggle_pair(pair.worm, pair.exit)
+  }
+
   if @score is not none { round.melt() }
   round
+}
+
+spec fn Entry.has_fair_cuts(self) -> Bool {
+  @cuts.size <= @label.ripeness.slices and every later in 0..@cuts.size {
+    every earlier in 0..later { not @cuts[earlier].is_same_plane(@cuts[later]) }
+  }
+}
+
+// A saved round comes back as it was, so a melted one stays melted, with the same answer.
+pub proof fn a_round_comes_back(label: Label, round: Round) {
+  require round.slice_limit == label.ripeness.slices
+  claim if Entry.of(label, round).replay(round.cheese) returns again { again.is_same_as(round) }
 }
 
 // The round that was played most recently comes last.
 pub data Diary { entries: List<Entry> = [] }
 pub Diary is Json
 
+pub proof fn a_diary_reads_back(diary: Diary) {
+  claim json.try_decode<Diary>(json.encode(diary)) == diary
+}
+
 pub fn Diary.entry_for(self, label: Label) -> Entry {
+  claim result.label == label
+  claim if @entries.any(entry => entry.label == label) {
+    @entries.has(result)
+  } else {
+    result == Entry { label }
+  }
+
   @entries.last_where(entry => entry.label == label) else Entry { label }
 }
 
@@ -56,7 +139,13 @@ pub fn Diary.latest(self) -> Label {
 }
 
 pub fn Diary.write(edit self, entry: Entry) {
-  // Saving one round never loses another.
+  claim @entry_for(entry.label) == entry and @latest() == entry.label
+
+  // Saving one round never loses or changes another.
+  claim every other: Label {
+    other == entry.label or @entry_for(other) == (old self).entry_for(other)
+  }
+
   claim every other in old @entries { other.label == entry.label or @entries.has(other) }
 
   @entries.retain(other => other.label != entry.label)

@@ -26,6 +26,8 @@ pub fn Label.parse(code: Str) -> Label? {
   Label { ripeness: try Ripeness.from_name(name), number: try Number.of(try digits.to_int()) }
 }
 
+pub proof fn a_link_names_its_cheese(label: Label) { claim Label.parse(label.code()) == label }
+
 test "a label's code reads back" (label: Label) { expect Label.parse(label.code()) == label }
 
 test "a mistyped code names no cheese" {

@@ -34,11 +34,7 @@ pub type Round {
   claim every later in 0..@slices.size {
     every earlier in 0..later { not @slices[earlier].cut.is_same_plane(@slices[later].cut) }
   }
-  // Each mark is on an oval that's there, and no oval has two.
-  claim every mark in @marks { has_oval(@slices, mark.id) }
-  claim every later in 0..@marks.size {
-    every earlier in 0..later { @marks[earlier].id != @marks[later].id }
-  }
+  claim marks_fit(@marks, @slices)
   // No move changes the tunnels, the limit or a slice that has been cut.
   claim every method {
     identical(@cheese, old @cheese) and @slice_limit == old @slice_limit
@@ -52,8 +48,25 @@ pub type Round {
     if old @is_melted { identical(self, old self) }
   }
 
-pub spec fn has_oval(slices: [Slice], id: OvalId) -> Bool {
+// Each mark is on an oval that's there, and no oval has two.
+pub spec fn marks_fit(marks: [Mark], slices: [Slice]) -> Bool {
+  every later, mark in marks {
+    has_oval(slices, mark.id) and every earlier in 0..later { marks[earlier].id != mark.id }
+  }
+}
+
+spec fn has_oval(slices: [Slice], id: OvalId) -> Bool {
   id.slice < slices.size and id.oval < slices[id.slice].ovals.size
+}
+
+// Two rounds differ at most in the order that their pairs were made in, which nothing shows.
+pub spec fn Round.is_same_as(self, other: Round) -> Bool {
+  identical(@cheese, other.cheese)
+    and @slice_limit == other.slice_limit
+    and identical(@slices, other.slices)
+    and @marks == other.marks
+    and (every worm: Worm { @pairing.exit_of(worm) == other.pairing.exit_of(worm) })
+    and @is_melted == other.is_melted
 }
 
 pub fn Round.new(take cheese: Cheese, slice_limit: Size) -> Round {

@@ -17,6 +17,8 @@ pub data Slice { cut: Cut, edge: List<Vector>, ovals: List<Oval> }
 const least_radius = F64(tunnel.longest_step)
 
 pub fn Slice.of(cheese: Cheese, cut: Cut) -> Slice {
+  claim result.cut == cut
+
   var ovals = outline.blots(discs(cheese, cut)).filter_map(blot => oval_of(blot, cut))
 
   // They were found in the order of the worms, which mustn't show.
