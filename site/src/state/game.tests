@@ -1,5 +1,5 @@
 import json
-import test_tabs { css, open_blank_tab, open_tab, wait }
+import test_tabs { BrowserTab, css, open_blank_tab, open_tab, wait }
 import ../player { answer, cut_at, pair_all }
 
 with test_tabs
@@ -101,4 +101,53 @@ test "a tab that missed another's melt can't undo it" {
   tab.click("Alfie to exit 5")
   tab.reload()
   expect tab.is_visible("You traced 3 of 5 worms with 0 slices.")
+}
+
+fn melted_but_not_saved() -> BrowserTab {
+  tab = open_tab("/")
+  pair_all(tab, [1, 5, 2, 3, 4])
+  tab.set_storage_full(true)
+  player.melt(tab)
+  tab.set_storage_full(false)
+  tab
+}
+
+test "a melt that couldn't be saved is saved with the next move" {
+  tab = melted_but_not_saved()
+  tab.click("Next cheese")
+  tab.click("Bea to exit 4")
+  tab.back()
+  expect tab.is_visible("You traced 3 of 5 worms with 0 slices.")
+  tab.reload()
+  expect tab.is_visible("You traced 3 of 5 worms with 0 slices.")
+}
+
+test "a melt that couldn't be saved isn't undone by another tab's move" {
+  tab = melted_but_not_saved()
+  open_tab("/?cheese=mild-2").click("Bea to exit 4")
+  wait(1s)
+  expect tab.is_visible("You traced 3 of 5 worms with 0 slices.")
+}
+
+test "a tab whose last save failed can't undo a melt that it missed" {
+  tab = open_tab("/")
+  pair_all(tab, [1, 5, 2, 3, 4])
+  var elsewhere = json.decode<Diary>(tab.stored(:local, "diary") else "")
+  elsewhere.entries[0].score = 3
+  tab.set_storage_full(true)
+  cut_at(tab, 50)
+  tab.set_storage_full(false)
+  tab.store(:local, "diary", json.encode(elsewhere), is_heard: false)
+  tab.click("Alfie to exit 5")
+  tab.reload()
+  expect tab.is_visible("You traced 3 of 5 worms with 0 slices.")
+}
+
+test "a tab that missed a round of another cheese doesn't lose it" {
+  tab = open_tab("/")
+  other = Entry { label: Label { ripeness: :mature, number: 7 }, cuts: [Cut {}] }
+  tab.store(:local, "diary", json.encode(Diary { entries: [other] }), is_heard: false)
+  tab.click("Bea to exit 4")
+  tab.visit("/?cheese=mature-7")
+  expect tab.texts(css(".supply")) == ["4 slices left"]
 }
