@@ -5,18 +5,20 @@ import widgets/toasts
 import ../draw/look { Look }
 import ../rules/cheese { Exit, Worm }
 import ../rules/cut { Cut }
-import ../rules/dairy
-import ../rules/diary { Diary, Entry }
+import ../rules/diary { Diary }
 import ../rules/label { Label }
-import ../rules/round { OvalId, Round }
+import ../rules/round { OvalId }
+import ../rules/serving { Move, Serving }
 import ./effects
 import ./viewpoint
 
 live saved = storage.slot("diary", Diary {}, on.outside_change: catch_up())
 pub live diary = @saved.value
 
-pub var label = label_in_address() else @diary.latest()
-pub var round = @diary.entry_for(@label).replay(dairy.make(@label))
+var in_hand = Serving.open(label_in_address() else @diary.latest(), @diary)
+pub live label = @in_hand.label
+pub live round = @in_hand.round
+
 pub var knife = Cut {}
 pub var shown: Size = 0
 pub var pointed: OvalId? = none
@@ -58,9 +60,8 @@ task follow_address {
 pub fn go_to(next: Label) { router.push("?cheese={next.code()}") }
 
 fn open(next: Label) {
-  if next != @label { @round = @diary.entry_for(next).replay(dairy.make(next)) }
+  if next != @label { @in_hand = Serving.open(next, @diary) }
 
-  @label = next
   @knife = Cut {}
   @worm = none
   show(0)
@@ -69,35 +70,29 @@ fn open(next: Label) {
 }
 
 // Makes a move and saves it. Returns false if the move changed nothing.
-fn play(move: fn(edit Round)) -> ignorable Bool {
+fn play(move: Move) -> ignorable Bool {
   // A tab that was frozen may not have heard of another's moves.
   if not @saved.has_failed {
     @saved.read_again()
     catch_up()
   }
 
-  before = Entry.of(@label, @round)
-  var next = @round
-  move(edit next)
-  entry = Entry.of(@label, next)
-  if entry == before { return false }
-  @round = next
+  if not @in_hand.play(move) { return false }
+  entry = @in_hand.entry()
   @saved.change(it => it.write(entry))
   true
 }
 
 // Another tab may have made a move in this round.
 fn catch_up() {
-  entry = @diary.entry_for(@label)
-  if entry == Entry.of(@label, @round) { return }
-  @round = entry.replay(@round.cheese)
+  if not @in_hand.catch_up(@diary) { return }
   show(if @shown < @round.slices.size { @shown } else { 0 })
 }
 
 pub fn place_knife(cut: Cut) { @knife = cut }
 
 pub fn slice() {
-  if not play((edit it) => _ = it.slice(@knife)) { return }
+  if not play(:slice(@knife)) { return }
   show(@round.slices.size - 1)
   effects.make_solid(false)
   effects.pull_wire()
@@ -114,7 +109,7 @@ pub fn toggle_worm(chosen: Worm) {
   @worm = if @worm == chosen { none } else { chosen }
 }
 
-pub fn toggle_pair(chosen: Worm, exit: Exit) { play((edit it) => it.toggle_pair(chosen, exit)) }
+pub fn toggle_pair(chosen: Worm, exit: Exit) { play(:pair(chosen, exit)) }
 
 // A tap on an exit's pin gives it to the worm that's being followed. After the melt, it picks out
 // the worm that's really there.
@@ -132,11 +127,11 @@ pub fn tap_exit(exit: Exit) {
 pub fn tap_oval(id: OvalId) {
   @shown = id.slice
   @pointed = id
-  if @worm is some(chosen) { play((edit it) => it.toggle_mark(id, chosen)) }
+  if @worm is some(chosen) { play(:mark(id, chosen)) }
 }
 
 pub fn melt() {
-  if not play((edit it) => it.melt()) { return }
+  if not play(:melt) { return }
   @worm = none
   effects.heat()
   viewpoint.glide_to(viewpoint.camera.turn + 50.0, 24.0, duration: 5500ms)

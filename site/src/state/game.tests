@@ -1,6 +1,7 @@
 import json
 import test_tabs { BrowserTab, css, open_blank_tab, open_tab, wait }
 import ../player { answer, cut_at, pair_all }
+import ../rules/diary { Entry }
 
 with test_tabs
 

@@ -29,6 +29,16 @@ test "a new cheese starts whole, and the one that was left can be gone back to" 
   expect answer(tab) == "--1--" and tab.texts(css(".supply")) == ["4 slices left"]
 }
 
+test "a cheese that's chosen is the one that its link opens" {
+  tab = open_tab("/")
+  first_faces = tab.texts(css(".name small"))
+  choose(tab, "Mature")
+  expect tab.address() == "/?cheese=mature-1"
+  friend = open_tab(tab.address(), browser: "friend")
+  expect tab.texts(css(".name small")) == friend.texts(css(".name small"))
+  expect tab.texts(css(".name small")) != first_faces
+}
+
 test "a new cheese isn't caught by the last one's melt" {
   tab = open_tab("/")
   tab.set_frame_rate(4)

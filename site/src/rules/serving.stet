@@ -1,0 +1,64 @@
+// A round, together with the label that it's shown, shared and saved under. The page keeps the two
+// in one value, so no handler can get them out of step.
+import ./cheese { Exit, Worm }
+import ./cut { Cut }
+import ./dairy
+import ./diary { Diary, Entry }
+import ./label { Label }
+import ./round { OvalId, Round }
+
+pub type Move = slice(Cut) | mark(OvalId, Worm) | pair(Worm, Exit) | melt
+
+pub type Serving { pub readonly label: Label, pub readonly round: Round }
+  claim identical(@round.cheese, dairy.make(@label))
+  claim @round.slice_limit == @label.ripeness.slices
+  claim every method { @label == old @label }
+
+// Takes up a cheese where the diary left it.
+pub fn Serving.open(label: Label, diary: Diary) -> Serving {
+  claim result.label == label and result.is_as_saved_in(diary)
+
+  Serving { label, round: diary.entry_for(label).replay(dairy.make(label)) }
+}
+
+// Takes in the moves that another tab has saved. Returns false if there were none.
+pub fn Serving.catch_up(edit self, diary: Diary) -> Bool {
+  claim @is_as_saved_in(diary)
+  claim if not result { identical(self, old self) }
+
+  entry = diary.entry_for(@label)
+  if entry == @entry() { return false }
+  @round = entry.replay(@round.cheese)
+  true
+}
+
+// Whichever round the diary's entry for this label was made from, this is the same round.
+spec fn Serving.is_as_saved_in(self, diary: Diary) -> Bool {
+  every saved: Serving {
+    if diary.entry_for(@label) == saved.entry() { @round.is_same_as(saved.round) }
+  }
+}
+
+pub fn Serving.entry(self) -> Entry {
+  claim result.label == @label and result.describes(@round)
+
+  Entry.of(@label, @round)
+}
+
+// Returns false if the move changed nothing, so there's nothing to save.
+pub fn Serving.play(edit self, move: Move) -> Bool {
+  claim if not result { @round.is_same_as(old @round) }
+  claim if old @round.is_melted { identical(self, old self) }
+  claim @round.is_melted
+    == if move == :melt { @round.pairing.is_complete() } else { old @round.is_melted }
+
+  before = @entry()
+  match move {
+    :slice(cut) => _ = @round.slice(cut)
+    :mark(id, worm) => @round.toggle_mark(id, worm)
+    :pair(worm, exit) => @round.toggle_pair(worm, exit)
+    :melt => @round.melt()
+  }
+
+  @entry() != before
+}
