@@ -2,6 +2,8 @@
 // canvases, and views/ has the controls.
 import icons { Icon }
 import widgets/toasts
+import ./rules/cheese { Cheese }
+import ./rules/round { Round }
 import ./state/game
 import ./state/keys
 import ./views/bench { Bench }
@@ -11,6 +13,18 @@ import ./views/pairs { Pairs }
 import ./views/plate { Plate }
 import ./views/stage { Stage }
 import ./views/verdict { Verdict }
+
+// The page as a whole learns of a cheese only its holes and the slices that have been cut. Each
+// `true_` method is proved to give nothing until the cheese has melted.
+claim never uses Cheese.exit_of except [Round.exit_hole, Round.true_exit]
+
+claim never uses Cheese.tunnel except [
+  Round.entrance_hole,
+  Round.exit_hole,
+  Round.slice,
+  Round.true_tunnel,
+  Round.true_worm,
+]
 
 type Overlay = nothing | counter | help
 

@@ -33,7 +33,7 @@ pub fn pins(round: Round, lens: Lens, look: Look) -> List<Pin> {
 
 // As the cheese melts, this pin sinks onto the worm's tail.
 fn entrance_pin(round: Round, worm: Worm, look: Look) -> Pin {
-  hole = round.cheese.tunnel(worm).entrance
+  hole = round.entrance_hole(worm)
   head = place_of(hole.middle()) + outward(hole.face) * (pin_length * (1.0 - look.melt))
   Pin {
     name: :entrance(worm),
@@ -46,10 +46,10 @@ fn entrance_pin(round: Round, worm: Worm, look: Look) -> Pin {
 
 // As the cheese melts, this pin floats up over the worm's head.
 fn exit_pin(round: Round, exit: Exit, lens: Lens, look: Look) -> Pin {
-  hole = round.cheese.exit_hole(exit)
+  hole = round.exit_hole(exit)
   head = place_of(hole.middle()) + outward(hole.face).mix(lens.bearing.up, look.melt) * pin_length
   worm = if look.melt == 1.0 {
-    some(round.cheese.worm_leaving(exit))
+    round.true_worm_leaving(exit)
   } else {
     round.pairing.worm_leaving(exit)
   }

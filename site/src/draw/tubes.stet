@@ -41,7 +41,7 @@ pub fn dabs(round: Round, lens: Lens, look: Look) -> List<Dab> {
   var all = List<Dab>()
   for worm in Worm.all {
     girth = if look.worm is none or look.worm == worm { 1.0 } else { 0.22 }
-    places = spine(round.cheese.tunnel(worm))
+    places = spine(round.true_tunnel(worm) else panic("worms are only drawn after the melt"))
     color = colors.of_worm(worm)
     for i in 1..places.size {
       all += coats(lens, places[i - 1], places[i], F64(tunnel.radius) * girth, color)

@@ -19,7 +19,8 @@ pub Worm is Json
 // An exit is known by its number.
 pub type Exit = Int where 1 <= it <= worm_count
 
-// Both lists are in the order of the worms.
+// Both lists are in the order of the worms. Read them only through `tunnel` and `exit_of`, which
+// are what app.stet's claims keep from the page.
 pub type Cheese { tunnels: List<Tunnel>, exits: List<Exit> }
   claim @tunnels.size == worm_count and @exits.size == worm_count
   claim every later in 0..worm_count {

@@ -50,7 +50,7 @@ spec fn are_one_to_one(pairs: [Pair]) -> Bool {
 pub fn Entry.of(label: Label, round: Round) -> Entry {
   claim result.label == label
   claim if round.slice_limit == label.ripeness.slices { result.describes(round) }
-  claim result.score == if round.is_melted { some(round.score()) } else { none }
+  claim result.score == round.score()
 
   Entry {
     label,
@@ -58,7 +58,7 @@ pub fn Entry.of(label: Label, round: Round) -> Entry {
     marks: round.marks,
     pairs: Worm.all.filter_map(worm => round.pairing.exit_of(worm)
       .map(exit => Pair { worm, exit })),
-    score: if round.is_melted { round.score() } else { none },
+    score: round.score(),
   }
 }
 

@@ -1,10 +1,12 @@
 // One game, from the whole cheese to the melted one.
 import json { Json }
 import ./cheese { Cheese, Exit, Worm, worm_count }
+import ./cube { Hole }
 import ./cut { Cut }
 import ./pairing { Pairing }
 import ./slice { Oval, Slice }
 import ./space { nearest_point }
+import ./tunnel { Tunnel }
 
 pub type Refusal = melted | out_of_slices | already_cut
 
@@ -17,7 +19,8 @@ pub data Mark { id: OvalId, worm: Worm }
 pub Mark is Json
 
 pub type Round {
-  pub readonly cheese: Cheese,
+  // This has the answer in it, so the page's state, drawing and views can't read it.
+  internal readonly cheese: Cheese,
   pub readonly slice_limit: Size,
   pub readonly slices: List<Slice> = [],
   pub readonly marks: List<Mark> = [],
@@ -146,23 +149,68 @@ pub fn Round.melt(edit self) {
   if @pairing.is_complete() { @is_melted = true }
 }
 
-pub fn Round.is_right(self, worm: Worm) -> Bool { @pairing.exit_of(worm) == @cheese.exit_of(worm) }
-
-pub fn Round.score(self) -> Size {
-  claim result == Worm.all.count(worm => @pairing.exit_of(worm) == @cheese.exit_of(worm))
-  claim result <= worm_count
-  claim (result == worm_count)
-    == every worm: Worm { @pairing.exit_of(worm) == @cheese.exit_of(worm) }
-
-  Worm.all.count(worm => @is_right(worm))
-}
-
 pub fn Round.oval(self, id: OvalId) -> read Oval? { (try @slices.get(id.slice)).ovals.get(id.oval) }
 
-// Whose tunnel an oval really is. It's none until the cheese has melted.
+// The holes can be seen from the start. An entrance is found by its letter and an exit by its
+// number, so neither says which leads to which.
+pub fn Round.entrance_hole(self, worm: Worm) -> Hole {
+  claim @cheese.tunnel(worm).bites.first() == result.middle()
+
+  @cheese.tunnel(worm).entrance
+}
+
+pub fn Round.exit_hole(self, exit: Exit) -> Hole {
+  claim every worm: Worm {
+    @cheese.exit_of(worm) != exit or result == @cheese.tunnel(worm).exit
+  }
+
+  @cheese.exit_hole(exit)
+}
+
+// This and the rest of the truth are none until the cheese has melted.
+pub fn Round.true_tunnel(self, worm: Worm) -> read Tunnel? {
+  claim if @is_melted { result == @cheese.tunnel(worm) } else { result is none }
+
+  if not @is_melted { return none }
+  @cheese.tunnel(worm)
+}
+
+pub fn Round.true_exit(self, worm: Worm) -> Exit? {
+  claim if @is_melted { result == @cheese.exit_of(worm) } else { result is none }
+
+  if not @is_melted { return none }
+  @cheese.exit_of(worm)
+}
+
+pub fn Round.true_worm_leaving(self, exit: Exit) -> Worm? {
+  claim every worm: Worm {
+    (result == worm) == (@is_melted and @cheese.exit_of(worm) == exit)
+  }
+
+  Worm.all.first_where(worm => @true_exit(worm) == exit)
+}
+
+// Whose tunnel an oval really is.
 pub fn Round.true_worm(self, id: OvalId) -> Worm? {
   claim (result is not none) == (@is_melted and has_oval(@slices, id))
 
   if not @is_melted { return none }
   @cheese.worm_nearest(nearest_point((try @oval(id)).middle))
+}
+
+pub fn Round.is_right(self, worm: Worm) -> Bool {
+  claim result == (@is_melted and @pairing.exit_of(worm) == @cheese.exit_of(worm))
+
+  @true_exit(worm) is some(exit) and @pairing.exit_of(worm) == exit
+}
+
+pub fn Round.score(self) -> Size? {
+  spec right = Worm.all.count(worm => @pairing.exit_of(worm) == @cheese.exit_of(worm))
+  claim (result is not none) == @is_melted
+  claim if result is some(points) { points == right and points <= worm_count }
+  claim (result == worm_count)
+    == (@is_melted and every worm: Worm { @pairing.exit_of(worm) == @cheese.exit_of(worm) })
+
+  if not @is_melted { return none }
+  Worm.all.count(worm => @is_right(worm))
 }

@@ -41,8 +41,15 @@ test "the cheese melts once every hole is paired, and then the answer is fixed" 
   expect round.score() == 3
 }
 
-expect paired([3, 1, 4, 5, 2]).score() == 5
-expect paired([1, 2, 3, 4, 5]).score() == 0
+fn melted(exits: [Exit]) -> Round {
+  var round = paired(exits)
+  round.melt()
+  round
+}
+
+expect melted([3, 1, 4, 5, 2]).score() == 5
+expect melted([1, 2, 3, 4, 5]).score() == 0
+expect paired([3, 1, 4, 5, 2]).score() is none
 
 test "melting tells whose each oval is" {
   var round = paired([1, 2, 3, 4, 5])

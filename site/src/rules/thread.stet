@@ -5,8 +5,8 @@ import ./round { Round }
 import ./space { Vector, distance, place_of }
 
 pub fn stops(round: Round, worm: Worm) -> List<Vector> {
-  entrance = place_of(round.cheese.tunnel(worm).entrance.middle())
-  exit = round.pairing.exit_of(worm).map(it => place_of(round.cheese.exit_hole(it).middle()))
+  entrance = place_of(round.entrance_hole(worm).middle())
+  exit = round.pairing.exit_of(worm).map(it => place_of(round.exit_hole(it).middle()))
   marks = round.marks.filter(mark => mark.worm == worm)
   string_together(entrance, marks.filter_map(mark => round.oval(mark.id)?.middle), exit)
 }

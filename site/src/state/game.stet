@@ -114,8 +114,8 @@ pub fn toggle_pair(chosen: Worm, exit: Exit) { play(:pair(chosen, exit)) }
 // A tap on an exit's pin gives it to the worm that's being followed. After the melt, it picks out
 // the worm that's really there.
 pub fn tap_exit(exit: Exit) {
-  if @round.is_melted {
-    toggle_worm(@round.cheese.worm_leaving(exit))
+  if @round.true_worm_leaving(exit) is some(leaving) {
+    toggle_worm(leaving)
   } else if @worm is some(chosen) {
     toggle_pair(chosen, exit)
   } else {

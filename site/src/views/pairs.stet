@@ -37,7 +37,7 @@ view Row(worm: Worm) {
     >
       <span class="letter">{worm.letter}</span>
       {worm.title}
-      <small>{game.round.cheese.tunnel(worm).entrance.face.name}</small>
+      <small>{game.round.entrance_hole(worm).face.name}</small>
     </button>
     if game.is_revealed {
       <Outcome worm={worm}/>
@@ -64,7 +64,7 @@ view ExitButton(worm: Worm, exit: Exit) {
 
 view Outcome(worm: Worm) {
   guess = game.round.pairing.exit_of(worm) else return
-  truth = game.round.cheese.exit_of(worm)
+  truth = game.round.true_exit(worm) else return
 
   if game.round.is_right(worm) {
     <span class="outcome right">"Exit {truth}" <Icon name={icons.check}/></span>

@@ -13,15 +13,15 @@ table headline(score: Int) -> Str {
   else   => "Caught, every one!"
 }
 
-fn feat() -> Text {
+fn feat(score: Size) -> Text {
   slices = game.round.slices.size.with_noun("slice")
-  "traced {game.round.score()} of {worm_count} worms with {slices}."
+  "traced {score} of {worm_count} worms with {slices}."
 }
 
-action copy_challenge() {
+action copy_challenge(score: Size) {
   skip if running
 
-  challenge = "Worms in the Cheese, {game.label.title()}: I {feat()} {window.location.href}"
+  challenge = "Worms in the Cheese, {game.label.title()}: I {feat(score)} {window.location.href}"
   if await Clipboard.write(challenge) {
     toasts.show("Copied your score, and a link to this cheese.", kind: :success)
   } else {
@@ -30,12 +30,14 @@ action copy_challenge() {
 }
 
 pub view Verdict() {
+  score = game.round.score() else return
+
   <section class="panel verdict" aria-label="Result">
     <div role="status">
       <h2>
-        if game.is_revealed { {headline(game.round.score())} } else { "Melting…" }
+        if game.is_revealed { {headline(score)} } else { "Melting…" }
       </h2>
-      if game.is_revealed { <p>"You {feat()}"</p> }
+      if game.is_revealed { <p>"You {feat(score)}"</p> }
     </div>
     if game.is_revealed {
       <div class="row">
@@ -45,7 +47,9 @@ pub view Verdict() {
         >
           "Next cheese"
         </button>
-        <button on.click={copy_challenge()}><Icon name={icons.link}/>"Challenge a friend"</button>
+        <button on.click={copy_challenge(score)}>
+          <Icon name={icons.link}/>"Challenge a friend"
+        </button>
       </div>
     }
   </section>

@@ -89,6 +89,16 @@ test "an exit's pin ends up in its true worm's color" {
   expect is_like(color_on_stage(tab, beside_number, camera: after_melt), colors.of_worm(:bea))
 }
 
+test "an exit picks out its true worm only after the melt" {
+  tab = open_tab("/")
+  pair_all(tab, [1, 2, 3, 4, 5])
+  tab.press("1")
+  expect tab.count(css(".chosen")) == 0
+  melt(tab)
+  tab.press("1")
+  expect tab.count(css(".chosen")) == 1 and tab.attribute("Bea", "aria-pressed") == "true"
+}
+
 test "the melt puts a wrong mark right" {
   tab = open_tab("/")
   cut_at(tab, 95)
