@@ -1,19 +1,26 @@
 import vectors { vec2 }
-import ../rules/samples { five_shafts }
+import ../rules/samples { five_shafts, twin_of_five_shafts }
 import ./camera { Camera }
 
-test "each pin has its own hole's letter or number" {
-  look = Look {
-    knife: none,
-    shown: 0,
-    pointed: none,
-    worm: none,
-    solidity: 1.0,
-    sweep: 1.0,
-    melt: 0.0,
-  }
+const at_rest = Look {
+  knife: none,
+  shown: 0,
+  pointed: none,
+  worm: none,
+  solidity: 1.0,
+  sweep: 1.0,
+  melt: 0.0,
+}
 
-  all = pins(Round(five_shafts(), 6), Camera {}.lens(vec2(600.0, 600.0)), look)
+test "each pin has its own hole's letter or number" {
+  all = pins(Round(five_shafts(), 6), Camera {}.lens(vec2(600.0, 600.0)), at_rest)
   along_each_shaft = all.sorted_by(pin => (pin.head.x, -pin.head.y))
   expect along_each_shaft.map(pin => pin.name.symbol()).join("") == "A3B1C4D5E2"
+}
+
+test "before the melt, the pins are the same whichever hole leads to which" {
+  lens = Camera {}.lens(vec2(600.0, 600.0))
+  any_look = Look { ..at_rest, worm: each(Worm.all), melt: each(0.0, 1.0) }
+  expect pins(Round(twin_of_five_shafts(), 6), lens, any_look)
+    == pins(Round(five_shafts(), 6), lens, any_look)
 }

@@ -36,6 +36,20 @@ test "an exit's number gives nothing away" {
   for exit in 1..=5 { expect 10 <= exits.count(it => it == exit) <= 30 }
 }
 
+// If the numbers were only rotated, one pair would give away the other four.
+test "the exits are shuffled for all five worms" {
+  answers = List.filled_by(60, i => {
+    cheese = make(Label { ripeness: Ripeness.all[i % 3], number: i + 1 })
+    Worm.all.map(worm => cheese.exit_of(worm))
+  })
+
+  // A fair shuffle gives about 47 different answers in 60.
+  expect Set.of(answers).size >= 40
+  for worm in Worm.all {
+    expect Set.of(answers.map(exits => exits[Int(worm)])).size == 5
+  }
+}
+
 test "a tunnel never comes back close enough to itself to look forked" {
   for tunnel in tunnels_of(Label { ripeness: :pungent, number: each(1..=5) }) {
     for later in 15..tunnel.bites.size {

@@ -1,6 +1,7 @@
+import random
 import ./dairy
 import ./label { Label }
-import ./samples { five_shafts }
+import ./samples { five_shafts, shaft }
 import ./space { distance, nearest_point, vector }
 
 test "a level cut shows five shafts as five circles, in the right places" {
@@ -61,6 +62,27 @@ test "each oval follows the wall of just one tunnel" (sample: SampleNumber, cut:
       expect gap >= 95.0 or place.max_abs_component().is_near(half, 0.01)
     }
   }
+}
+
+// The same tunnels, dealt out to other worms and given other numbers.
+fn dealt_again(cheese: Cheese, seed: u32) -> Cheese {
+  var tunnels: List<tunnel.Tunnel> = Worm.all.map(worm => cheese.tunnel(worm))
+  var exits = Worm.all.map(worm => cheese.exit_of(worm))
+  var rng = random.new(seed)
+  rng.shuffle(edit tunnels)
+  rng.shuffle(edit exits)
+  Cheese.of(tunnels, exits) else panic("they're the same tunnels")
+}
+
+test "a slice is the same whoever dug its tunnels" (sample: SampleNumber, cut: Cut, seed: u32) {
+  cheese = sample_cheese(sample)
+  expect Slice.of(dealt_again(cheese, seed), cut) == Slice.of(cheese, cut)
+}
+
+test "ovals that are in line aren't left in the worms' order" {
+  in_line = List.filled_by(5, i => shaft(0, 300 * i - 600))
+  cheese = Cheese.of(in_line, [1, 2, 3, 4, 5]) else panic("the shafts are far enough apart")
+  expect Slice.of(dealt_again(cheese, each(1, 2, 3)), Cut {}) == Slice.of(cheese, Cut {})
 }
 
 // The edge goes once round a place that's inside it.

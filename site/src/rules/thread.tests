@@ -1,6 +1,6 @@
 import ./cut { Cut }
 import ./round { OvalId }
-import ./samples { five_shafts }
+import ./samples { five_shafts, twin_of_five_shafts }
 import ./space { vector }
 
 // Three level slices, with the leftmost shaft marked as Alfie's in each.
@@ -25,6 +25,15 @@ test "a thread ends at the player's exit, even if that's wrong" {
   round.toggle_pair(:alfie, 2)
   expect stops(round, :alfie).size == 3
   expect stops(round, :alfie)[2] == vector(600.0, -1000.0, 400.0)
+}
+
+test "a thread is the same whichever hole leads to which" {
+  var one = Round(five_shafts(), 3), twin = Round(twin_of_five_shafts(), 3)
+  for exit in [3, 1, 1] {
+    one.toggle_pair(:alfie, exit)
+    twin.toggle_pair(:alfie, exit)
+    expect stops(one, :alfie) == stops(twin, :alfie)
+  }
 }
 
 test "the curve passes through every stop" {

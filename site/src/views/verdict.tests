@@ -1,4 +1,4 @@
-import test_tabs { TestColor, css, open_tab, wait }
+import test_tabs { BrowserTab, TestColor, css, open_tab, wait }
 import ../draw/camera { Camera, Lens }
 import ../draw/colors
 import ../player {
@@ -38,6 +38,40 @@ test "two swapped exits are shown beside the true ones" {
   expect tab.is_visible("You traced 3 of 5 worms with 0 slices.")
   expect tab.texts(css(".outcome"))
     == ["Exit 5", "Exit 1, not 3", "Exit 2", "Exit 3, not 1", "Exit 4"]
+}
+
+// All that a mild cheese's page says, marks and saves, apart from the cheese's number.
+fn all_that_shows(tab: BrowserTab, number: Int) -> List<Text> {
+  var found: List<Text> = [
+    tab.screen().replace("No. {number}", "").replace("mild-{number}", ""),
+    (tab.stored(:local, "diary") else "").replace(`"number":` + "{number}", ""),
+  ]
+
+  for worm in Worm.all {
+    for exit in 1..=5 {
+      found.push(tab.attribute("{worm.title} to exit {exit}", "class") else "")
+    }
+  }
+
+  found
+}
+
+// Their worms go in by the same faces. This answer is all right for No. 4, and all wrong for No. 6.
+test "two cheeses with different answers read alike until they have melted" {
+  set_time_limit(2m)
+  (right, wrong) = (open_tab("/?cheese=mild-4"), open_tab("/?cheese=mild-6", browser: "other"))
+  expect all_that_shows(right, 4) == all_that_shows(wrong, 6)
+  for tab in [right, wrong] {
+    cut_at(tab, 95)
+    tab.click("Bea")
+    tab.press_in("Opening 1", "enter")
+  }
+
+  expect all_that_shows(right, 4) == all_that_shows(wrong, 6)
+  for tab in [right, wrong] { pair_all(tab, [1, 3, 5, 4, 2]) }
+  expect all_that_shows(right, 4) == all_that_shows(wrong, 6)
+  for tab in [right, wrong] { melt(tab) }
+  expect right.is_visible("Caught, every one!") and wrong.is_visible("They all wriggled away.")
 }
 
 // Whether this is the worm's color, in light or in shade.
