@@ -154,10 +154,20 @@ pub fn Diary.write(edit self, entry: Entry) {
 
 // The first cheese of this ripeness that hasn't been played, and isn't the one in hand.
 pub fn Diary.fresh(self, ripeness: Ripeness, in_hand: Label) -> Label {
+  claim result.ripeness == ripeness
+
+  // Once all the others have been played, it's the last one again.
+  claim result.number == last_number or not @has_served(result, in_hand)
+  claim every number in 1..result.number { @has_served(Label { ripeness, number }, in_hand) }
+
   used = Set.of(@entries.map(entry => entry.label) + [in_hand])
   var next = Label { ripeness, number: 1 }
   while used.has(next) and next.number < last_number { next.number += 1 }
   next
+}
+
+spec fn Diary.has_served(self, label: Label, in_hand: Label) -> Bool {
+  label == in_hand or @entries.any(entry => entry.label == label)
 }
 
 // The last three cheeses that were left unmelted, latest first, apart from the one in hand.
