@@ -10,7 +10,9 @@ pub proof fn tunnels_never_look_joined(cheese: Cheese, one: Worm, other: Worm, p
   require one != other and cheese.tunnel(one).holds(p) and cheese.tunnel(other).holds(q)
   claim distance_squared(p, q) >= 60 * 60
 
-  wall_is_left(bite_holding(cheese.tunnel(one), p), p, q, bite_holding(cheese.tunnel(other), q))
+  (a, b) = (bite_holding(cheese.tunnel(one), p), bite_holding(cheese.tunnel(other), q))
+  bites_are_clear(cheese, one, other, a, b)
+  wall_is_left(a, p, q, b)
 }
 
 // A tunnel is open at its entrance and its exit, and no other tunnel is.
@@ -77,6 +79,14 @@ spec fn is_in_bite(bite: Point, point: Point) -> Bool { distance_squared(bite, p
 
 spec fn bite_holding(tunnel: Tunnel, point: Point) -> Point {
   tunnel.bites.first_where(bite => is_in_bite(bite, point)) else point
+}
+
+// A Cheese claims this of each two worms in one order only.
+proof fn bites_are_clear(cheese: Cheese, one: Worm, other: Worm, a: Point, b: Point) {
+  require one != other and cheese.tunnel(one).bites.has(a) and cheese.tunnel(other).bites.has(b)
+  claim are_clear(a, b)
+
+  prove are_clear(a, b) == are_clear(b, a)
 }
 
 proof fn bite_fits_its_box(bite: Point, point: Point) {
