@@ -85,8 +85,6 @@ spec fn bite_holding(tunnel: Tunnel, point: Point) -> Point {
 proof fn bites_are_clear(cheese: Cheese, one: Worm, other: Worm, a: Point, b: Point) {
   require one != other and cheese.tunnel(one).bites.has(a) and cheese.tunnel(other).bites.has(b)
   claim are_clear(a, b)
-
-  prove are_clear(a, b) == are_clear(b, a)
 }
 
 proof fn bite_fits_its_box(bite: Point, point: Point) {
@@ -113,7 +111,6 @@ proof fn run_is_aligned_with_step(tunnel: Tunnel, first: Size, middle: Size, las
   spec bites = tunnel.bites
   claim alignment(bites[first], bites[middle], bites[last - 1], bites[last]) > 0
 
-  prove alignment(bites[middle - 1], bites[middle], bites[last - 1], bites[last]) > 0
   if middle > first + 1 { run_is_aligned_with_step(tunnel, first, middle - 1, last) }
 }
 
