@@ -22,27 +22,41 @@ It's a web page that draws on a 2D canvas, written in Stet. Stet's pages are exp
 
 A tunnel is a chain of overlapping balls at whole-number points. The generator only proposes tunnels, and reroutes any that come too close. Each cheese is checked as it's made, and the proofs are about every cheese that can pass that check.
 
-**Proved**, in site/src/rules, and mostly in guarantees.stet:
+**Proved**, in site/src/rules. The proofs about rounds assume that making a cheese and tracing a slice both finish.
 
-- Every hole belongs to exactly one tunnel, and each exit's number to exactly one worm.
-- A tunnel is open from end to end, and breaks the surface at its two holes and nowhere else.
-- Two tunnels are everywhere at least 3% of the cube's side apart, so no plane can find them joined.
-- Slicing never changes the tunnels or an earlier slice, and a new slice depends only on the cheese and the cut. This assumes that tracing a slice finishes. Marking, pairing and melting don't change the tunnels either.
-- A round never has more slices than its limit, and no exit is given to two worms.
-- The cheese melts only when every worm has an exit, and the answer can't change afterward. It scores 5 exactly when every pair is right.
+| The rule | Where its proof stops |
+|-|-|
+| Every hole belongs to exactly one tunnel, and each exit's number to exactly one worm. A tunnel is open from end to end, and breaks the surface at its two holes and nowhere else. | That the generator finds such a cheese for a label is only tested. |
+| Two tunnels are everywhere at least 3% of the cube's side apart, so no plane can find them joined. | It's about whole-number points. Tracing the ovals is only tested. |
+| A tunnel never forks or comes to a dead end. For 14 steps from any of its balls it only gets further away, and beyond that it keeps as far from itself as from another tunnel. | It's about the chain of balls. A slice along a bend can still show one tunnel as two ovals that are close together. |
+| No move changes the tunnels, the limit on slices or an earlier slice. Each slice depends only on the cheese and its cut. | What's in a slice is only tested. |
+| A cut is made exactly when the cheese is unmelted, a slice is left and the plane is new. | Whether two settings give one plane is only tested. |
+| Pairing gives an exit to a worm, or takes it back, and no exit has two worms. Marking does the like for an oval. Each changes nothing else. | That a control makes the right move is only tested. |
+| Only melting melts the cheese, and it does so exactly when every worm has an exit. It keeps the slices, marks and pairs, and no move changes anything afterward. The score is the number of right pairs. | Showing them, and the record of past rounds, are only tested. |
+| The page's round is of the cheese that its label names, with that label's limit on slices. A label's code reads back as that label. A new cheese is the first one not yet played, or else No. 9999. | That the address picks the label is only tested, and so is that a label's cheese stays the same from one version to the next. |
+| A saved round comes back with the same slices, marks and pairs, and a melted one comes back melted. Saving one round changes no other, and the diary reads back from its JSON. | Using the browser's storage is only tested, including from two tabs and when it's full. Clearing it starts every cheese afresh, and a reload loses moves that couldn't be saved. |
+| Until the melt, a round gives no score, no true exit, no tunnel and no oval's worm. | The next paragraph covers the rest of the page. Finding an oval's worm after the melt is only tested. |
 
-**Only tested:**
+**Checked by the compiler:** the page as a whole learns nothing of an unmelted cheese but its holes and the slices that were cut. Only rules/ can read a round's cheese, two claims in app.stet list every way to its tunnels and exits, and package.stet stops a view or the drawing from cutting or melting a copy. This trusts state/game.stet to make only the player's moves, and cheese.stet to read its lists only through `tunnel` and `exit_of`.
 
-- The generator finds a cheese for a label. The tests try about 140 labels, and all 29,997 were made in a one-off run. A tunnel also keeps clear of itself.
+**Checked at run time:** that each new tunnel and cheese keeps the first three rules above, that the numbers in a link or a saved diary are in range, and that no worm is drawn before the melt.
+
+**Also only tested:**
+
+- A label gives the cheese that it always has. The tests pin every ball of 60 cheeses, 20 of each ripeness, and the order of the ovals in five slices, which saved marks rely on.
+- The holes and slices don't give the answer away. A slice is the same whoever dug its tunnels, and the exits are shuffled. Two cheeses with different answers get the same pins, threads, text and saved diary until they melt.
 - A slice shows each tunnel that the plane goes through, once and in the right place. A graze of less than 2% of a tunnel's width is left out on purpose.
 - When a slant is hinted, it's within 15° of the truth at least 19 times in 20. It's worked out from the oval alone, so a sharp bend can fool it.
-- Which cuts are refused, scores below 5, the threads, the record, and saving, including from two tabs.
-- The controls, and what the canvases show, which the tests sample pixel by pixel.
+- The threads, the controls, and what the canvases show, which the tests sample pixel by pixel.
 
-**Neither:** that a cheese's slices are always enough to be sure of the answer. A pungent one may take a guess.
+**Neither:** that a cheese's slices are always enough to be sure of the answer. A pungent one may take a guess. Nor does an oval always hide which way its worm was going. Where several balls are equally near the plane, its needles stand at the one that was dug first.
 
 ## The code
 
-In site/src, rules/ is the game, with no vars or views. state/ is what the page knows, draw/ paints the canvases, and views/ has the controls. Links and saved rounds hold only a cheese's label, so any change to the generator changes what they mean.
+In site/src, rules/ is the game, with no vars or views. state/ is what the page knows, draw/ paints the canvases, and views/ has the controls.
+
+Links and saved rounds name a cheese only by its label, so any change to the generator, or to what a tunnel may be, can change what they mean. After one, check all 29,997 cheeses, which takes a few minutes:
+
+    stet build slow/every_cheese.stet && tmp/every_cheese
 
 The page uses Stet's look, icons, dialog, tabs, toasts, shortcuts and extra/gestures. It leaves out extra/zoomable, which pans a flat picture and can't turn a camera, and extra/data_table, since the five rows of exits are toggles with nothing to sort or filter. An oval's reading is a caption and not a tooltip, which would cover the slice.
