@@ -152,3 +152,15 @@ test "a tab that missed a round of another cheese doesn't lose it" {
   tab.visit("/?cheese=mature-7")
   expect tab.texts(css(".supply")) == ["4 slices left"]
 }
+
+test "saving starts again once there's room, even if another tab saved first" {
+  tab = open_tab("/")
+  tab.set_storage_full(true)
+  cut_at(tab, 50)
+  tab.set_storage_full(false)
+  open_tab("/?cheese=mild-2").click("Bea to exit 4")
+  cut_at(tab, 60)
+  cut_at(tab, 70)
+  tab.reload()
+  expect tab.texts(css(".supply")) == ["3 slices left"]
+}
