@@ -1,4 +1,5 @@
 import json
+import random
 import test_tabs { BrowserTab, css, open_blank_tab, open_tab, wait }
 import ../player { answer, cut_at, pair_all }
 import ../rules/diary { Entry }
@@ -163,4 +164,41 @@ test "saving starts again once there's room, even if another tab saved first" {
   cut_at(tab, 70)
   tab.reload()
   expect tab.texts(css(".supply")) == ["3 slices left"]
+}
+
+fn exit_in_storage(tab: BrowserTab, number: Int) -> Exit? {
+  text = try tab.stored(:local, "diary")
+  json.decode<Diary>(text).entry_for(Label { ripeness: :mild, number }).pairs.first()?.exit
+}
+
+// Three tabs each play a cheese of their own, while the room in the storage comes and goes.
+test "a move is saved just when there's room for it, and no tab loses a move" {
+  set_time_limit(2m)
+  tabs = List.filled_by(3, i => open_tab("/?cheese=mild-{i + 1}"))
+  var rng = random.new(each(1, 2))
+  var played: List<Exit?> = [none, none, none], kept: List<Exit?> = [none, none, none]
+  for _ in 0..25 {
+    (mover, has_room) = (rng.below(3), rng.below(3) > 0)
+    exit: Exit = (played[mover] else 0) % 5 + 1
+    tabs[mover].set_storage_full(not has_room)
+    tabs[mover].click("Alfie to exit {exit}")
+    played[mover] = exit
+    if has_room { kept[mover] = exit }
+
+    expect List.filled_by(3, i => exit_in_storage(tabs[mover], i + 1)) == kept
+    expect tabs[mover].is_visible("Your changes couldn't be saved on this device.") != has_room
+    for i, tab in tabs {
+      expect tab.texts(css(".exit[aria-pressed=true]")).first() == played[i].map(it => "{it}")
+    }
+  }
+}
+
+test "a tab whose last save failed still shows another tab's melt" {
+  (one, two) = (open_tab("/"), open_tab("/"))
+  pair_all(one, [1, 5, 2, 3, 4])
+  one.set_storage_full(true)
+  cut_at(one, 50)
+  one.set_storage_full(false)
+  player.melt(two)
+  expect one.is_visible("You traced 3 of 5 worms with 0 slices.")
 }
