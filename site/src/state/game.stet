@@ -3,6 +3,7 @@ import router
 import storage
 import widgets/toasts
 import ../draw/look { Look }
+import ../rules/change { Change, with_changes }
 import ../rules/cheese { Exit, Worm }
 import ../rules/cut { Cut }
 import ../rules/diary { Diary }
@@ -12,8 +13,11 @@ import ../rules/serving { Move, Serving }
 import ./effects
 import ./viewpoint
 
+// A slot whose save has failed stops hearing other tabs. So one slot reads, and another writes.
 live saved = storage.slot("diary", Diary {}, on.outside_change: catch_up())
-pub live diary = @saved.value
+live writer = storage.slot("diary", Diary {})
+var unsaved = List<Change>()
+pub live diary = with_changes(@saved.value, @unsaved)
 
 var in_hand = Serving.open(label_in_address() else @diary.latest(), @diary)
 pub live label = @in_hand.label
@@ -72,15 +76,25 @@ fn open(next: Label) {
 // Makes a move and saves it. Returns false if the move changed nothing.
 fn play(move: Move) -> ignorable Bool {
   // A tab that was frozen may not have heard of another's moves.
-  if not @saved.has_failed {
-    @saved.read_again()
-    catch_up()
-  }
+  @saved.read_again()
+  catch_up()
 
+  from = @in_hand.entry()
   if not @in_hand.play(move) { return false }
-  entry = @in_hand.entry()
-  @saved.change(it => it.write(entry))
+  save(Change { from, to: @in_hand.entry() })
   true
+}
+
+// If there's no room, the change waits to be saved with the next.
+fn save(change: Change) {
+  @unsaved.push(change)
+
+  // A cut takes long enough for another tab to have saved meanwhile.
+  @saved.read_again()
+  @writer.set(@diary)
+  if @writer.has_failed { return }
+  @saved.read_again()
+  @unsaved.clear()
 }
 
 // Another tab may have made a move in this round.

@@ -75,6 +75,7 @@ test "a diary that can't be read gives a fresh start" {
   tab.visit("/")
   cut_at(tab, 50)
   expect tab.texts(css(".supply")) == ["5 slices left"]
+  expect tab.stored(:local, "diary.unread") == `{"entries":[{"label":7}]}`
 }
 
 test "a round can be played when nothing can be saved" {
@@ -201,4 +202,24 @@ test "a tab whose last save failed still shows another tab's melt" {
   one.set_storage_full(false)
   player.melt(two)
   expect one.is_visible("You traced 3 of 5 worms with 0 slices.")
+}
+
+test "a melt that couldn't be saved outlasts another tab's move in the same round" {
+  tab = melted_but_not_saved()
+  other = open_tab("/")
+  other.click("Alfie to exit 5")
+  expect tab.is_visible("You traced 3 of 5 worms with 0 slices.")
+  tab.click("Next cheese")
+  tab.click("Bea to exit 4")
+  expect other.is_visible("You traced 3 of 5 worms with 0 slices.")
+}
+
+test "a move that couldn't be saved gives way to another tab's in the same round" {
+  (one, two) = (open_tab("/"), open_tab("/"))
+  one.set_storage_full(true)
+  one.click("Alfie to exit 1")
+  one.set_storage_full(false)
+  two.click("Bea to exit 2")
+  one.click("Cleo to exit 3")
+  expect answer(one) == "-23--" and answer(two) == "-23--"
 }
