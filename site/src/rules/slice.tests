@@ -85,6 +85,22 @@ test "ovals that are in line aren't left in the worms' order" {
   expect Slice.of(dealt_again(cheese, each(1, 2, 3)), Cut {}) == Slice.of(cheese, Cut {})
 }
 
+// The same hollows, each dug from its other end.
+fn dug_backward(cheese: Cheese) -> Cheese {
+  tunnels = Worm.all.map(worm => cheese.tunnel(worm)).map(dug => {
+    tunnel.Tunnel.of(dug.exit, dug.entrance, dug.bites.reversed())
+      else panic("it's the same tunnel")
+  })
+
+  Cheese.of(tunnels, [1, 2, 3, 4, 5]) else panic("they're the same tunnels")
+}
+
+test "an oval's middle doesn't tell which end of a shaft its worm came from" {
+  along = Cut { turn: 90, tilt: 0 }
+  expect Slice.of(dug_backward(five_shafts()), along).ovals[0].middle
+    == Slice.of(five_shafts(), along).ovals[0].middle
+}
+
 // The edge goes once round a place that's inside it.
 fn surrounds(oval: Oval, place: Vector, normal: Vector) -> Bool {
   var angle = 0.0
