@@ -101,6 +101,17 @@ test "an oval's middle doesn't tell which end of a shaft its worm came from" {
     == Slice.of(five_shafts(), along).ovals[0].middle
 }
 
+// Bites are most often equally near a plane that's square to the cube.
+test "each oval is the same whichever way its tunnel was dug" (sample: SampleNumber, any_cut: Cut) {
+  cheese = sample_cheese(sample)
+  backward = dug_backward(cheese)
+  for (turn, tilt) in [(any_cut.turn, any_cut.tilt), (0, 90), (0, 0), (90, 0)] {
+    cut = Cut { ..any_cut, turn, tilt }
+    (ovals, others) = (Slice.of(cheese, cut).ovals, Slice.of(backward, cut).ovals)
+    expect ovals.size == others.size and ovals.all(oval => others.has(oval))
+  }
+}
+
 // The edge goes once round a place that's inside it.
 fn surrounds(oval: Oval, place: Vector, normal: Vector) -> Bool {
   var angle = 0.0
