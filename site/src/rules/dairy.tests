@@ -97,4 +97,7 @@ test owners {
   :mature, Cut { turn: 90, tilt: 0, position: 65 }    => "BECEA"
   :pungent, Cut { turn: -40, tilt: 25, position: 55 } => "BACCADEA"
   :pungent, Cut { turn: 70, tilt: -90, position: 20 } => "AAEDD"
+  // In these two, the order hangs on a tie for an oval's deepest bite.
+  :pungent, Cut { turn: 0, tilt: 90, position: 33 }   => "BCDEB"
+  :pungent, Cut { turn: 0, tilt: 0, position: 27 }    => "BDDEE"
 }

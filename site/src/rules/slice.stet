@@ -19,12 +19,18 @@ const least_radius = F64(tunnel.longest_step)
 pub fn Slice.of(cheese: Cheese, cut: Cut) -> Slice {
   claim result.cut == cut
 
-  var ovals = outline.blots(discs(cheese, cut)).filter_map(blot => oval_of(blot, cut))
+  var listed = List<(Oval, Vector)>()
+  for blot in outline.blots(discs(cheese, cut)) {
+    oval = oval_of(blot, cut) else continue
+
+    // Saved marks rely on the order, so here a tie for deepest goes to the bite that was dug first.
+    listed.push((oval, deepest(blot, cut) else oval.middle))
+  }
 
   // They were found in the order of the worms, which mustn't show.
   bearing = cut.bearing()
-  ovals.sort_by(oval => (oval.middle.dot(bearing.right), oval.middle.dot(bearing.up)))
-  Slice { cut, edge: cut.plane().section(), ovals }
+  listed.sort_by(((_, place)) => (place.dot(bearing.right), place.dot(bearing.up)))
+  Slice { cut, edge: cut.plane().section(), ovals: listed.map(((oval, _)) => oval) }
 }
 
 // A plane meets each bite that it reaches in a disc.
@@ -41,13 +47,19 @@ fn discs(cheese: Cheese, cut: Cut) -> List<Disc> {
 
 // A bite at a hole is partly in the open air, so its blot may be partly or wholly outside the cube.
 fn oval_of(blot: [Disc], cut: Cut) -> Oval? {
-  widest_first = blot.sorted_by(disc => -disc.radius).map(disc => disc.middle)
-  edge = trim_to_cube(lift(outline.trace_edge(blot, widest_first[0]), cut))
+  // Ties go by place, so that the order in which the bites were dug doesn't show.
+  widest_first = blot.sorted_by(disc => (-disc.radius, disc.middle.x, disc.middle.y))
+  edge = trim_to_cube(lift(outline.trace_edge(blot, widest_first[0].middle), cut))
   if edge.size < 3 { return none }
 
   // The average of a bean's edge may not be in the bean, so that's only used for a sliver.
-  deepest = lift(widest_first, cut).first_where(place => place.max_abs_component() < half)
-  Oval { middle: deepest else middle_of(edge), edge }
+  Oval { middle: deepest(widest_first, cut) else middle_of(edge), edge }
+}
+
+// The middle of the first of the widest discs whose middles are in the cube.
+fn deepest(blot: [Disc], cut: Cut) -> Vector? {
+  middles = blot.sorted_by(disc => -disc.radius).map(disc => disc.middle)
+  lift(middles, cut).first_where(place => place.max_abs_component() < half)
 }
 
 // Where spots on the plane are in space.
