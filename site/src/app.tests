@@ -205,6 +205,14 @@ test "a whole round fits a phone" {
   expect not tab.overflows_horizontally(css("html, .panel"))
 }
 
+test "a phone shows the cheese melting" {
+  tab = open_tab("/")
+  tab.resize(390, 750)
+  pair_all(tab, [1, 2, 3, 4, 5])
+  tab.click("Melt the cheese")
+  expect tab.bounding_box(stage).y.round() >= 0.0
+}
+
 test "random play breaks nothing" {
   set_time_limit(2m)
   tab = open_tab("/")
