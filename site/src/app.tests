@@ -213,6 +213,22 @@ test "a phone shows the cheese melting" {
   expect tab.bounding_box(stage).y.round() >= 0.0
 }
 
+test "whatever moves the cheese leaves all of it on the screen" {
+  set_time_limit(2m)
+  (width, height) = each((340, 600), (750, 340), (820, 1100), (1000, 500))
+  tab = open_tab("/")
+  tab.resize(width, height)
+  tab.set_frame_rate(4)
+  cut_at(tab, 50)
+  pair_all(tab, [1, 2, 3, 4, 5])
+  for control in ["Face it", "Melt the cheese"] {
+    tab.hover("Melt the cheese")
+    tab.click(control)
+    box = tab.bounding_box(stage)
+    expect box.y.round() >= 0.0 and (box.y + box.height).round() <= F64(height)
+  }
+}
+
 test "random play breaks nothing" {
   set_time_limit(2m)
   tab = open_tab("/")
