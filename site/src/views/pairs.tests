@@ -1,5 +1,6 @@
 import test_tabs { css, open_tab, wait }
 import vectors { vec2 }
+import ../draw/camera { Camera }
 import ../draw/colors
 import ../player {
   answer, click_stage, drag, first_cheese, is_like, pin_color, pin_head, stage_lens,
@@ -40,6 +41,14 @@ test "a pin on the far side can only be tapped through the frame" {
   tab.click("Frame")
   wait(1s)
   click_stage(tab, far_pin)
+  expect tab.attribute("Dot", "aria-pressed") == "true"
+}
+
+test "a pin that sticks out past the side of a solid cheese can be tapped" {
+  tab = open_tab("/")
+  drag(tab, vec2(100.0, 200.0), vec2(80.0, 0.0))
+  from_the_front = stage_lens(tab, camera: Camera { turn: 0.0 })
+  drag(tab, from_the_front.project(pin_head(first_cheese.tunnel(:dot).entrance)), vec2(0.0, 0.0))
   expect tab.attribute("Dot", "aria-pressed") == "true"
 }
 
