@@ -2,7 +2,7 @@ import vectors { vec2 }
 import ../rules/samples { five_shafts, twin_of_five_shafts }
 import ./camera { Camera }
 
-const at_rest = Look {
+pub const at_rest = Look {
   knife: none,
   shown: 0,
   pointed: none,
