@@ -1,8 +1,9 @@
 // Finds what the pointer is on.
+import ../rules/cube { Face }
 import ../rules/outline { Spot }
 import ../rules/round { OvalId, Round }
-import ../rules/slice { Oval }
-import ../rules/space { place_of }
+import ../rules/space { Vector, place_of }
+import ./block
 import ./camera { Lens }
 import ./holes { HoleName }
 import ./knife
@@ -16,7 +17,7 @@ pub fn oval_at(spot: Spot, lens: Lens, round: Round, slices: [Size]) -> OvalId? 
   var best: OvalId? = none, least_gap = slack
   for slice in slices {
     for i, oval in round.slices[slice].ovals {
-      gap = gap_to(oval, spot, lens)
+      gap = gap_to(oval.edge, spot, lens)
       if gap < least_gap { (best, least_gap) = (some(OvalId { slice, oval: i }), gap) }
     }
   }
@@ -24,10 +25,10 @@ pub fn oval_at(spot: Spot, lens: Lens, round: Round, slices: [Size]) -> OvalId? 
   best
 }
 
-// It's zero inside the oval, where a line from the spot to the right crosses its edge an odd number
-// of times.
-fn gap_to(oval: Oval, spot: Spot, lens: Lens) -> F64 {
-  edge = oval.edge.map(place => lens.project(place) - spot)
+// It's zero inside the shape, where a line from the spot to the right crosses its edge an odd
+// number of times.
+fn gap_to(shape: [Vector], spot: Spot, lens: Lens) -> F64 {
+  edge = shape.map(place => lens.project(place) - spot)
   var is_inside = false, gap = F64.infinity()
   for i, a in edge {
     b = edge[(i + 1) % edge.size]
@@ -56,16 +57,17 @@ pub fn target_at(spot: Spot, lens: Lens, round: Round, look: Look) -> Target {
   :oval(oval_at(spot, lens, round, hanging) else return :nothing)
 }
 
-// In the frame, every pin's head can be tapped. On a solid cheese only those on the near side can,
-// but so can their holes.
+// In the frame, every pin's head can be tapped. A solid cheese covers some of those on its far
+// side, but the holes on its near side can be tapped too.
 fn pin_at(spot: Spot, lens: Lens, round: Round, look: Look) -> HoleName? {
   is_solid = look.solidity > 0.5 and not round.is_melted
+  is_on_cheese = is_solid and Face.all.any(face => gap_to(block.corners(face), spot, lens) == 0.0)
   for pin in holes.pins(round, lens, look).reversed() {
-    if is_solid and not pin.is_facing(lens) { continue }
+    if is_on_cheese and not pin.is_facing(lens) { continue }
     reach = pin.radius(lens) + 3.0
     is_on_head = (lens.project(pin.head) - spot).length() <= reach
     is_on_hole = (lens.project(place_of(pin.hole.middle())) - spot).length() <= reach
-    if is_on_head or (is_solid and is_on_hole) { return pin.name }
+    if is_on_head or (is_solid and pin.is_facing(lens) and is_on_hole) { return pin.name }
   }
 
   none
