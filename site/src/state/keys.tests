@@ -25,3 +25,12 @@ test "the shortcuts can't mend an answer after the melt" {
   for key in ["a", "5", "b", "1", "s"] { tab.press(key) }
   expect tab.is_visible("You traced 3 of 5 worms with 0 slices.")
 }
+
+test "a number that's held down doesn't take its exit back" {
+  tab = open_tab("/")
+  tab.press("b")
+  tab.key_down("4")
+  tab.key_repeat("4")
+  tab.key_up("4")
+  expect answer(tab) == "-4---"
+}
