@@ -34,3 +34,16 @@ test "a number that's held down doesn't take its exit back" {
   tab.key_up("4")
   expect answer(tab) == "-4---"
 }
+
+test "a held key counts once, unless it slides the knife" {
+  set_time_limit(2m)
+  (held, pressed) = (open_tab("/"), open_tab("/", browser: "other"))
+  for key in "s j k f a 1 b 2 c 3 d 4 e 5".words() {
+    held.key_down(key)
+    held.key_repeat(key)
+    held.key_up(key)
+    pressed.press(key)
+    if key == "j" or key == "k" { pressed.press(key) }
+    expect held.screen() == pressed.screen()
+  }
+}
