@@ -28,6 +28,9 @@ fn give(exit: Exit) -> Command<Shortcut> {
 
 pub fn press(event: KeyEvent) {
   shortcut = @listener.press(event, @all) else return
+
+  // A held key would keep undoing itself.
+  if event.repeat and shortcut is not :slide(_) { return }
   match shortcut {
     :slice => game.slice()
     :slide(notches) => if game.has_knife { game.place_knife(game.knife.slid_by(notches)) }
