@@ -143,6 +143,17 @@ test "Face it turns the frame squarely to the slice" {
   expect knife_settings(tab) == ["50%", "-20°", "70°"]
 }
 
+test "Face it shows a level slice the same way up as the plate does" {
+  tab = open_tab("/")
+  tab.click("Side")
+  tab.type("Tilt", "90")
+  cut_at(tab, 45)
+  tab.click("Face it")
+  wait(1s)
+  tab.click("Facing me")
+  expect knife_settings(tab) == ["45%", "90°", "0°"]
+}
+
 test "an opening takes the color of the worm that's being followed, until it's tapped again" {
   tab = open_tab("/")
   cut_at(tab, 95)
