@@ -2,6 +2,7 @@
 import router
 import storage
 import widgets/toasts
+import ../draw/camera { Camera }
 import ../draw/look { Look }
 import ../rules/change { Change, with_changes }
 import ../rules/cheese { Exit, Worm }
@@ -148,5 +149,5 @@ pub fn melt() {
   if not play(:melt) { return }
   @worm = none
   effects.heat()
-  viewpoint.glide_to(viewpoint.camera.turn + 50.0, 24.0, duration: 5500ms)
+  viewpoint.glide_to(Camera { turn: viewpoint.camera.turn + 50.0 }, duration: 5500ms)
 }

@@ -12,13 +12,13 @@ pub fn follow(motion: gestures.Motion) {
   @camera.zoom_by(motion.scale)
 }
 
-pub action glide_to(turn: F64, tilt: F64, duration: Duration = 700ms) {
+pub action glide_to(goal: Camera, duration: Duration = 700ms) {
   restart if running
 
   // On a small screen, the control that asked for this is far below the stage.
   Window.scroll_into_view("stage")
   start = @camera
-  await tween(duration, share => @camera = start.toward(Camera { turn, tilt }, share))
+  await tween(duration, share => @camera = start.toward(goal, share))
 }
 
 pub fn start_over() {

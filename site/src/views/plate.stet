@@ -3,6 +3,7 @@ import browser
 import icons { Icon }
 import vectors { vec2 }
 import widgets/tabs
+import ../draw/camera { Camera }
 import ../draw/flat
 import ../draw/painter { Painter, size_of }
 import ../draw/picking
@@ -25,7 +26,7 @@ fn oval_under(event: PointerEvent) -> OvalId? {
 
 fn face(slice: Slice) {
   effects.make_solid(false)
-  viewpoint.glide_to(F64(slice.cut.turn), F64(slice.cut.tilt))
+  viewpoint.glide_to(Camera.facing(slice.cut))
 }
 
 fn caption(slice: Slice) -> Text {
