@@ -51,7 +51,10 @@ pub fn draw(painter: Painter, round: Round, look: Look) {
     painter.write(worm.letter, painter.lens.project(oval.middle), 13.0, colors.ink)
   }
 
-  for face in Face.all { name_edge(painter, slice, face) }
+  for name in names(slice, painter.lens) {
+    painter.write(name.face.name, name.middle, 11.0, colors.caption)
+  }
+
   for pin in holes.pins(round, painter.lens, look) { draw_if_beside(painter, slice, pin) }
 }
 
@@ -67,12 +70,19 @@ fn trace_over(painter: Painter, round: Round, index: Size, look: Look) {
 // The way on the canvas that leads out through a face.
 fn way_out(lens: Lens, face: Face) -> Spot { lens.direction_of(outward(face)).normalize_or_zero() }
 
-fn name_edge(painter: Painter, slice: Slice, face: Face) {
+// A face's name, which is written beside the slice's edge on that face.
+data Name { face: Face, middle: Spot }
+
+fn names(slice: Slice, lens: Lens) -> List<Name> {
+  Face.all.filter_map(face => name_of(face, slice, lens))
+}
+
+fn name_of(face: Face, slice: Slice, lens: Lens) -> Name? {
   ends = Plane.of_face(face).corners_on(slice.edge)
-  if not ends.any(end => distance(end, ends[0]) * painter.lens.scale > 40.0) { return }
-  away = way_out(painter.lens, face)
+  if not ends.any(end => distance(end, ends[0]) * lens.scale > 40.0) { return none }
+  away = way_out(lens, face)
   offset = away.times(vec2(31.0, 22.0)) / away.max_abs_component()
-  painter.write(face.name, painter.lens.project(middle_of(ends)) + offset, 11.0, colors.caption)
+  Name { face, middle: lens.project(middle_of(ends)) + offset }
 }
 
 // A hole that's near the slice's edge is pinned there, to show where a worm comes in or goes out.
