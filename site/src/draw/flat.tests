@@ -24,3 +24,15 @@ test "a slice through two of the cube's edges has six legible names" {
   slice = blank_slice(Cut { tilt: 45 })
   expect legible(names(slice, lens_for(slice, plate_size))) == Face.all
 }
+
+// Few drawn cuts go through the cube's edges, so each is also tried at a multiple of 45 degrees.
+test "every name on the plate is legible" (cut: Cut) {
+  for tried in [cut, Cut { turn: cut.turn / 31 * 45, tilt: cut.tilt / 31 * 45 }] {
+    slice = blank_slice(tried)
+    for size in [vec2(280.0, 176.0), plate_size, vec2(850.0, 700.0)] {
+      all = names(slice, lens_for(slice, size))
+      expect legible(all).size == all.size and all.size >= 2
+      expect all.all(name => 0.0 < name.middle.x < size.x and 0.0 < name.middle.y < size.y)
+    }
+  }
+}
