@@ -82,7 +82,13 @@ fn name_of(face: Face, slice: Slice, lens: Lens) -> Name? {
   if not ends.any(end => distance(end, ends[0]) * lens.scale > 40.0) { return none }
   away = way_out(lens, face)
   offset = away.times(vec2(31.0, 22.0)) / away.max_abs_component()
-  Name { face, middle: lens.project(middle_of(ends)) + offset }
+  middle = lens.project(middle_of(ends)) + offset
+
+  // An edge of the cube is on two faces, whose names stand side by side along it.
+  sharing = Face.all.filter(other => Plane.of_face(other).corners_on(ends) == ends)
+  if sharing.size == 1 { return Name { face, middle } }
+  along = away.perpendicular().abs().times(vec2(22.0, 7.0))
+  Name { face, middle: if face == sharing[0] { middle - along } else { middle + along } }
 }
 
 // A hole that's near the slice's edge is pinned there, to show where a worm comes in or goes out.
