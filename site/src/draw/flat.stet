@@ -1,13 +1,13 @@
 // One slice, laid flat.
 import vectors { vec2 }
 import extra/space/shapes
-import ../rules/cube { Face }
+import ../rules/cube { Face, Hole }
 import ../rules/neighbors { Neighbors }
 import ../rules/outline { Spot }
 import ../rules/plane { Plane, middle_of }
 import ../rules/round { OvalId, Round }
 import ../rules/slice { Slice }
-import ../rules/space { distance, outward, place_of }
+import ../rules/space { Vector, distance, outward, place_of }
 import ./camera { Lens }
 import ./colors
 import ./holes { Pin }
@@ -92,11 +92,16 @@ fn name_of(face: Face, slice: Slice, lens: Lens) -> Name? {
 }
 
 // A hole that's near the slice's edge is pinned there, to show where a worm comes in or goes out.
+fn place_beside(slice: Slice, hole: Hole) -> Vector? {
+  middle = place_of(hole.middle())
+  [from, to, ..] = Plane.of_face(hole.face).corners_on(slice.edge) else return none
+  nearest = shapes.closest_point_on_segment(middle, from, to)
+  if distance(nearest, middle) > nearby { none } else { nearest }
+}
+
 fn draw_if_beside(painter: Painter, slice: Slice, pin: Pin) {
-  (plane, hole) = (slice.cut.plane(), place_of(pin.hole.middle()))
-  [from, to, ..] = Plane.of_face(pin.hole.face).corners_on(slice.edge) else return
-  nearest = shapes.closest_point_on_segment(hole, from, to)
-  if distance(nearest, hole) > nearby { return }
+  nearest = place_beside(slice, pin.hole) else return
+  plane = slice.cut.plane()
   away = (plane.foot_of(nearest + outward(pin.hole.face)) - nearest).normalize_or_zero()
   head = nearest + away * (6.0 / painter.lens.scale)
   holes.draw_head(painter, Pin { ..pin, head, is_chosen: false })

@@ -36,3 +36,9 @@ test "every name on the plate is legible" (cut: Cut) {
     }
   }
 }
+
+test "a slice that only just clips a corner of the cube pins the hole that it goes through" {
+  (cut, hole) = (Cut { turn: 8, tilt: 17, position: 69 }, Hole { face: :left, u: 698, v: 0 })
+  expect cut.plane().height_of(place_of(hole.middle())).abs() < 10.0
+  expect place_beside(blank_slice(cut), hole) is not none
+}
