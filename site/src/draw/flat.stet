@@ -70,6 +70,14 @@ fn trace_over(painter: Painter, round: Round, index: Size, look: Look) {
 // The way on the canvas that leads out through a face.
 fn way_out(lens: Lens, face: Face) -> Spot { lens.direction_of(outward(face)).normalize_or_zero() }
 
+// The ends of the slice's side on a face. Where it just clips a corner of the cube, the slice has
+// several corners of its own at one end.
+fn side_on(face: Face, slice: Slice) -> [Vector; 2]? {
+  corners = Plane.of_face(face).corners_on(slice.edge)
+  from = try corners.first()
+  [from, try corners.max_by(corner => distance(from, corner))]
+}
+
 // A face's name, which is written beside the slice's edge on that face.
 data Name { face: Face, middle: Spot }
 
@@ -78,14 +86,14 @@ fn names(slice: Slice, lens: Lens) -> List<Name> {
 }
 
 fn name_of(face: Face, slice: Slice, lens: Lens) -> Name? {
-  ends = Plane.of_face(face).corners_on(slice.edge)
-  if not ends.any(end => distance(end, ends[0]) * lens.scale > 40.0) { return none }
+  ends = try side_on(face, slice)
+  if distance(ends[0], ends[1]) * lens.scale <= 40.0 { return none }
   away = way_out(lens, face)
   offset = away.times(vec2(31.0, 22.0)) / away.max_abs_component()
   middle = lens.project(middle_of(ends)) + offset
 
   // An edge of the cube is on two faces, whose names stand side by side along it.
-  sharing = Face.all.filter(other => Plane.of_face(other).corners_on(ends) == ends)
+  sharing = Face.all.filter(other => Plane.of_face(other).corners_on(ends).size == 2)
   if sharing.size == 1 { return Name { face, middle } }
   along = away.perpendicular().abs().times(vec2(22.0, 7.0))
   Name { face, middle: if face == sharing[0] { middle - along } else { middle + along } }
@@ -94,7 +102,7 @@ fn name_of(face: Face, slice: Slice, lens: Lens) -> Name? {
 // A hole that's near the slice's edge is pinned there, to show where a worm comes in or goes out.
 fn place_beside(slice: Slice, hole: Hole) -> Vector? {
   middle = place_of(hole.middle())
-  [from, to, ..] = Plane.of_face(hole.face).corners_on(slice.edge) else return none
+  [from, to] = try side_on(hole.face, slice)
   nearest = shapes.closest_point_on_segment(middle, from, to)
   if distance(nearest, middle) > nearby { none } else { nearest }
 }
