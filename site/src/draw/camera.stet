@@ -21,7 +21,9 @@ const lift = 100.0
 // The angles are in degrees, as for a Bearing.
 pub data Camera { turn: F64 = 32.0, tilt: F64 = 24.0, zoom: F64 = 1.0 }
 
-pub fn Camera.facing(cut: Cut) -> Camera { Camera { turn: cut.effective_turn(), tilt: F64(cut.tilt) } }
+pub fn Camera.facing(cut: Cut) -> Camera {
+  Camera { turn: cut.effective_turn(), tilt: F64(cut.tilt) }
+}
 
 pub fn Camera.drag(edit self, across: F64, down: F64) {
   @turn -= across * degrees_per_pixel

@@ -17,7 +17,9 @@ pub Cut is Json
 pub fn Cut.is_level(self) -> Bool { @tilt.abs() == 90 }
 
 // A level cut ignores its turn, so that every level slice lies square on the plate.
-pub fn Cut.effective_turn(self) -> F64 { if @is_level() { 0.0 } else { F64(@turn) } }
+pub fn Cut.effective_turn(self) -> F64 {
+  if @is_level() { 0.0 } else { F64(@turn) }
+}
 
 pub fn Cut.bearing(self) -> Bearing { Bearing.of(@effective_turn(), F64(@tilt)) }
 
