@@ -4,6 +4,7 @@ import icons { Icon }
 import widgets/toasts
 import ./rules/cheese { Cheese }
 import ./rules/round { Round }
+import ./rules/serving { Serving }
 import ./state/game
 import ./state/keys
 import ./views/bench { Bench }
@@ -25,6 +26,10 @@ claim never uses Cheese.tunnel except [
   Round.true_tunnel,
   Round.true_worm,
 ]
+
+// Nor can it peek through a helper that cuts or melts a copy of the round.
+claim never uses Round.slice except [Serving.open, Serving.catch_up, Serving.play]
+claim never uses Round.melt except [Serving.open, Serving.catch_up, Serving.play]
 
 type Overlay = nothing | counter | help
 
