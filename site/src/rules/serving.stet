@@ -5,7 +5,8 @@ import ./cut { Cut }
 import ./dairy
 import ./diary { Diary, Entry }
 import ./label { Label }
-import ./round { OvalId, Round }
+import ./round { Mark, OvalId, Round }
+import ./slice { Slice }
 
 pub type Move = slice(Cut) | mark(OvalId, Worm) | pair(Worm, Exit) | melt
 
@@ -51,6 +52,28 @@ pub fn Serving.play(edit self, move: Move) -> Bool {
   claim if old @round.is_melted { identical(self, old self) }
   claim @round.is_melted
     == if move == :melt { @round.pairing.is_complete() } else { old @round.is_melted }
+
+  // Each move is the one that was asked for, and leaves the other kinds alone.
+  claim if move is :slice(cut) and (old @round).refusal(cut) is none {
+    identical(@round.slices, old @round.slices + [Slice.of(old @round.cheese, cut)])
+  } else {
+    identical(@round.slices, old @round.slices)
+  }
+
+  claim if move is :mark(id, worm) {
+    @round.is_melted
+      or @round.oval(id) is none
+      or @round.marks.has(Mark { id, worm }) != (old @round).marks.has(Mark { id, worm })
+  } else {
+    @round.marks == old @round.marks
+  }
+
+  claim if move is :pair(worm, exit) {
+    @round.is_melted
+      or (@round.pairing.exit_of(worm) == exit) != ((old @round).pairing.exit_of(worm) == exit)
+  } else {
+    identical(@round.pairing, old @round.pairing)
+  }
 
   before = @entry()
   match move {
