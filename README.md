@@ -33,23 +33,24 @@ A tunnel is a chain of overlapping balls at whole-number points. The generator o
 | A cut is made exactly when the cheese is unmelted, a slice is left and the plane is new. | Whether two settings give one plane is only tested. |
 | Pairing gives an exit to a worm, or takes it back, and no exit has two worms. Marking does the like for an oval. Each changes nothing else. | That a control makes the right move is only tested. |
 | Only melting melts the cheese, and it does so exactly when every worm has an exit. It keeps the slices, marks and pairs, and no move changes anything afterward. The score is the number of right pairs. | Showing them, and the record of past rounds, are only tested. |
-| The page's round is of the cheese that its label names, with that label's limit on slices. A label's code reads back as that label. A new cheese is the first one not yet played, or else No. 9999. | That the address picks the label is only tested, and so is that a label's cheese stays the same from one version to the next. |
-| A saved round comes back with the same slices, marks and pairs, and a melted one comes back melted. Saving one round changes no other, and the diary reads back from its JSON. | Using the browser's storage is only tested, including from two tabs and when it's full. Clearing it starts every cheese afresh, and a reload loses moves that couldn't be saved. |
+| The page's round is of the cheese that its label names, with that label's limit on slices. A label's code reads back as that label. A new cheese is the first one that's neither played nor in hand, or else No. 9999. | That the address picks the label is only tested, and so is that a label's cheese stays the same from one version to the next. |
+| A saved round comes back with the same slices, marks and pairs, and a melted one comes back melted. Saving one round changes no other, and the diary reads back from its JSON. | Using the browser's storage is only tested, including from two tabs and when it's full. Clearing it starts every cheese afresh, and a browser that's killed may lose its last minute of moves. |
+| A move that's waiting to be saved changes no other round. It gives way to moves that another tab has saved in the same round, but a melt gives way only to another melt. | That such moves are kept, and saved with the next one that has room, is only tested. A reload before then loses them, though the page warns that they aren't saved. |
 | Until the melt, a round gives no score, no true exit, no tunnel and no oval's worm. | The next paragraph covers the rest of the page. Finding an oval's worm after the melt is only tested. |
 
-**Checked by the compiler:** the page as a whole learns nothing of an unmelted cheese but its holes and the slices that were cut. Only rules/ can read a round's cheese, two claims in app.stet list every way to its tunnels and exits, and package.stet stops a view or the drawing from cutting or melting a copy. This trusts state/game.stet to make only the player's moves, and cheese.stet to read its lists only through `tunnel` and `exit_of`.
+**Checked by the compiler:** the page as a whole learns nothing of an unmelted cheese but its holes and the slices that were cut. Only rules/ can read a round's cheese, and the claims in app.stet list every way to its tunnels and exits. They and package.stet stop a view or the drawing from cutting or melting a copy. This trusts state/game.stet and serving.stet to make only the player's moves, round.stet not to build a melted copy by hand, and cheese.stet to read its lists only through `tunnel` and `exit_of`.
 
 **Checked at run time:** that each new tunnel and cheese keeps the first three rules above, that the numbers in a link or a saved diary are in range, and that no worm is drawn before the melt.
 
 **Also only tested:**
 
-- A label gives the cheese that it always has. The tests pin every ball of 60 cheeses, 20 of each ripeness, and the order of the ovals in five slices, which saved marks rely on.
-- The holes and slices don't give the answer away. A slice is the same whoever dug its tunnels, and the exits are shuffled. Two cheeses with different answers get the same pins, threads, text and saved diary until they melt.
+- A label gives the cheese that it always has. The tests pin every ball of 60 cheeses, 20 of each ripeness, and the order of the ovals in seven slices, which saved marks rely on.
+- The holes and slices don't give the answer away. A slice is the same whoever dug its tunnels, an oval is the same whichever way its tunnel was dug, and the exits are shuffled. Two cheeses with different answers get the same pins, threads, text and saved diary until they melt.
 - A slice shows each tunnel that the plane goes through, once and in the right place. A graze of less than 2% of a tunnel's width is left out on purpose.
 - When a slant is hinted, it's within 15° of the truth at least 19 times in 20. It's worked out from the oval alone, so a sharp bend can fool it.
 - The threads, the controls, and what the canvases show, which the tests sample pixel by pixel.
 
-**Neither:** that a cheese's slices are always enough to be sure of the answer. A pungent one may take a guess. Nor does an oval always hide which way its worm was going. Where several balls are equally near the plane, its needles stand at the one that was dug first.
+**Neither:** that a cheese's slices are always enough to be sure of the answer. A pungent one may take a guess. Nor is the order of a slice's ovals, which Tab follows, always the same whichever way the worms went. Making it so would move saved marks in about one slice in 120.
 
 ## The code
 
