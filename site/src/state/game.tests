@@ -3,6 +3,7 @@ import random
 import test_tabs { BrowserTab, css, open_blank_tab, open_tab, wait }
 import ../player { answer, cut_at, pair_all }
 import ../rules/diary { Entry }
+import ../rules/round { Mark }
 
 with test_tabs
 
@@ -222,4 +223,20 @@ test "a move that couldn't be saved gives way to another tab's in the same round
   two.click("Bea to exit 2")
   one.click("Cleo to exit 3")
   expect answer(one) == "-23--" and answer(two) == "-23--"
+}
+
+test "a round can be played on though some of its saved moves couldn't be made" {
+  whole = Entry { label: Label { ripeness: :mild, number: 1 }, cuts: [Cut {}] }
+  damaged = each(
+    Entry { ..whole, cuts: [Cut {}, Cut {}] },
+    Entry { ..whole, marks: [Mark { id: OvalId { slice: 0, oval: 99 }, worm: :bea }] },
+    Entry { ..whole, score: 5 },
+  )
+
+  tab = open_blank_tab()
+  tab.store(:local, "diary", json.encode(Diary { entries: [damaged] }))
+  tab.visit("/")
+  pair_all(tab, [2, 1])
+  tab.reload()
+  expect answer(tab) == "21---" and tab.texts(css(".supply")) == ["5 slices left"]
 }
