@@ -80,9 +80,8 @@ fn play(move: Move) -> ignorable Bool {
   @saved.read_again()
   catch_up()
 
-  from = @in_hand.entry()
   if not @in_hand.play(move) { return false }
-  save(Change { from, to: @in_hand.entry() })
+  save(Change { from: @diary.entry_for(@label), to: @in_hand.entry() })
   true
 }
 
