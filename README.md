@@ -14,9 +14,32 @@ It's a web page that draws on a 2D canvas, written in Stet. Stet's pages are exp
 1. **Cut.** Drag the cheese to turn it. Place the knife by its grip or the sliders, and cut. You get six slices of a mild cheese, and five of a mature or pungent one.
 2. **Read.** The slices hang in the frame, and one lies flat beside it, with its parallel neighbors traced over it. Point at an oval to see how far its tunnel leans, and the two ways that it could be leaning.
 3. **Follow.** Choose a worm, and tap openings to thread them together. These are only your notes.
-4. **Melt.** Give each worm an exit, and melt the cheese.
+4. **Wire.** If the slices are gone and you're stuck, push a wire through a tunnel, at a cost to your record.
+5. **Melt.** Give each worm an exit, and melt the cheese.
 
 "How to play" on the page lists the keys. The address names the cheese, so a friend who opens your link gets the same one. Rounds are saved in the browser, and a melted cheese stays melted. The bottom has no holes, and each other face has two.
+
+## Wires
+
+An opening is a hole or a slice's oval. After the last slice and before the melt, wires take the place of the knife. You pick an opening and then confirm, so no stray tap or held key spends one.
+
+- **What it finds.** An oval lays open a stretch of tunnel, or rarely several, and a hole is the tunnel's very end. A wire fills all that its opening lays open, runs on from each end, and stops as soon as it's in another opening. It finds every other opening that it touches, including those that share its stretch and those tied at a stop.
+- **What's shown.** Wires are listed as they were pushed, and stay listed after the melt. Finds go entrance first, then exit, then by slice and opening. The frame joins the opening to each find by a straight line in no worm's color. The frame and the flat slice show the openings of the entry that you choose.
+- **Notes.** If openings that wires join, directly or in a chain, carry different worms by a letter, a mark or a chosen exit, a warning names those worms until it's put right or the cheese melts. Wires never change marks or pairs, or block the melt.
+- **Cost.** There's no limit, but each wire counts and can't be taken back. Choosing its opening again shows it for free. The score is still the number of right pairs. The result and the challenge count the wires, the record says how many solves used any, and "at best" leaves those out.
+- **Saving.** Wires are saved like other moves, and a round that was saved before there were wires has none.
+
+These must always hold:
+
+- A wire finds only openings of its own tunnel, and following wires from an entrance always reaches its true exit, whatever was cut.
+- Before the melt, a wire gives away nothing but its finds: not the tunnel's course, its worm, or which way the worm went.
+- No wire changes a tunnel or a slice. Every label keeps its cheese, and every saved mark its oval.
+
+## What the owner has settled
+
+- Slices alone needn't be enough to be sure of the answer.
+- The ovals keep today's order, though in about one slice in 120 it depends on which way a worm went.
+- A browser that's killed may lose its last minute of moves.
 
 ## The rules that it keeps
 
@@ -49,8 +72,6 @@ A tunnel is a chain of overlapping balls at whole-number points. The generator o
 - A slice shows each tunnel that the plane goes through, once and in the right place. A graze of less than 2% of a tunnel's width is left out on purpose.
 - When a slant is hinted, it's within 15° of the truth at least 19 times in 20. It's worked out from the oval alone, so a sharp bend can fool it.
 - The threads, the controls, and what the canvases show, which the tests sample pixel by pixel.
-
-**Neither:** that a cheese's slices are always enough to be sure of the answer. A pungent one may take a guess. Nor is the order of a slice's ovals, which Tab follows, always the same whichever way the worms went. Making it so would move saved marks in about one slice in 120.
 
 ## The code
 
