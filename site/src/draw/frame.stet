@@ -75,7 +75,7 @@ fn draw_piece(painter: Painter, piece: Piece<Part>, round: Round, look: Look) {
   }
 }
 
-// The part of a slice that the wire has passed.
+// The part of a slice that the knife has passed.
 fn part_cut(slice: Slice, sweep: F64) -> List<Vector> {
   reach = half * 3.0.sqrt()
   Plane { normal: slice.cut.bearing().right, offset: reach * (2.0 * sweep - 1.0) }.trim(slice.edge)

@@ -48,12 +48,12 @@ pub fn draw_plane(painter: Painter, cut: Cut) {
 }
 
 // The line that the cut makes on the faces that are in view.
-pub fn draw_wire(painter: Painter, cut: Cut) {
+pub fn draw_line(painter: Painter, cut: Cut) {
   section = cut.plane().section()
   for face in Face.all.map(Plane.of_face).filter(face => painter.lens.is_above(face)) {
-    wire = face.corners_on(section)
-    painter.line(wire, colors.ink.faded(0.55), 4.5)
-    painter.line(wire, colors.steel, 2.0)
+    line = face.corners_on(section)
+    painter.line(line, colors.ink.faded(0.55), 4.5)
+    painter.line(line, colors.steel, 2.0)
   }
 }
 

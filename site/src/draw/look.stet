@@ -12,7 +12,7 @@ pub data Look {
   worm: Worm?,
   // At 1 the cheese is solid, and at 0 only its frame is left.
   solidity: F64,
-  // How far the wire has got through the newest slice.
+  // How far the knife has got through the newest slice.
   sweep: F64,
   // How much of the cheese has melted.
   melt: F64,

@@ -23,7 +23,7 @@ fn draw_puzzle(painter: Painter, round: Round, look: Look) {
   painter.faded(0.45 + 0.55 * look.solidity, () => draw_pins(painter, far_pins))
   if look.solidity < 1.0 { draw_inside(painter, round, look, far_pins) }
   painter.faded(look.solidity, () => draw_outside(painter, near_pins))
-  if look.knife is some(cut) { knife.draw_wire(painter, cut) }
+  if look.knife is some(cut) { knife.draw_line(painter, cut) }
   draw_pins(painter, near_pins)
   if look.knife is some(cut) { knife.draw_grip(painter, cut) }
 }

@@ -16,7 +16,7 @@ pub action make_solid(should_be_solid: Bool) {
   await tween(450ms, share => @solidity = from * (1.0 - share) + to * share)
 }
 
-pub action pull_wire() {
+pub action sweep_knife() {
   restart if running
 
   @sweep = 0.0
@@ -37,7 +37,7 @@ pub action heat() {
 pub fn start_over(should_be_solid: Bool) {
   heat.stop()
   make_solid.stop()
-  pull_wire.stop()
+  sweep_knife.stop()
   @is_solid = should_be_solid
   @solidity = if should_be_solid { 1.0 } else { 0.0 }
   @sweep = 1.0

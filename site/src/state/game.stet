@@ -109,7 +109,7 @@ pub fn slice() {
   if not play(:slice(@knife)) { return }
   show(@round.slices.size - 1)
   effects.make_solid(false)
-  effects.pull_wire()
+  effects.sweep_knife()
 }
 
 pub fn show(slice: Size) {
