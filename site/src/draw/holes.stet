@@ -2,6 +2,7 @@
 // exit has a square one, which takes its color from the player's answer until the cheese has gone.
 import ../rules/cheese { Exit, Worm, worm_count }
 import ../rules/cube { Hole }
+import ../rules/opening { HoleName }
 import ../rules/plane { Plane, ring }
 import ../rules/round { Round }
 import ../rules/space { Vector, outward, place_of }
@@ -12,15 +13,6 @@ import ./look { Look }
 import ./painter { Painter }
 
 const pin_length = 250.0
-
-pub type HoleName = entrance(Worm) | exit(Exit)
-
-fn HoleName.symbol(self) -> Text {
-  match self {
-    :entrance(worm) => worm.letter
-    :exit(exit) => "{exit}"
-  }
-}
 
 pub data Pin { name: HoleName, hole: Hole, head: Vector, color: Color, is_chosen: Bool = false }
 

@@ -1,11 +1,12 @@
 // Finds what the pointer is on.
 import ../rules/cube { Face }
+import ../rules/opening { HoleName }
 import ../rules/outline { Spot }
 import ../rules/round { OvalId, Round }
 import ../rules/space { Vector, place_of }
 import ./block
 import ./camera { Lens }
-import ./holes { HoleName }
+import ./holes
 import ./knife
 import ./look { Look }
 

@@ -1,6 +1,7 @@
 // Tunnels and a cheese that are simple enough to work out by hand.
 import ./cheese { Cheese }
 import ./cube { Hole, Point }
+import ./cut { Cut, Position }
 import ./space { nearest_point, vector }
 import ./tunnel { Tunnel }
 
@@ -38,4 +39,8 @@ pub fn twin_of_five_shafts() -> Cheese {
   straight = List.filled_by(3, i => shaft(300 * i, 100 * i + 200))
   Cheese.of([-1.0, 1.0].map(twisted_shaft) + straight, [1, 3, 4, 5, 2])
     else panic("the shafts are far enough apart")
+}
+
+pub fn level_cuts(positions: [Position]) -> List<Cut> {
+  positions.map(position => Cut { position })
 }

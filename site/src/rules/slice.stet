@@ -1,10 +1,12 @@
 // What a cut shows. A slice holds only shapes, so it can't give away whose tunnel an oval is.
 import vectors { vec2 }
+import ./bearing { Bearing }
 import ./cheese { Cheese, Worm }
+import ./cube { Point }
 import ./cut { Cut }
 import ./outline { Disc, Spot }
-import ./plane { middle_of, trim_to_cube }
-import ./space { Vector, half, place_of }
+import ./plane { Plane, middle_of, trim_to_cube }
+import ./space { Vector, half, nearest_point, place_of }
 import ./tunnel
 
 // Where a tunnel goes through a slice. It's called an oval even where a bend makes it a bean.
@@ -19,30 +21,59 @@ const least_radius = F64(tunnel.longest_step)
 pub fn Slice.of(cheese: Cheese, cut: Cut) -> Slice {
   claim result.cut == cut
 
-  var listed = List<(Oval, Vector)>()
+  Slice { cut, edge: cut.plane().section(), ovals: traced(cheese, cut).map(((oval, _)) => oval) }
+}
+
+// The part of a worm's tunnel that an opening lays open, as the indexes of its bites. Rarely, it's
+// in several pieces.
+pub data Stretch { worm: Worm, bites: List<Size> }
+
+// What each of a slice's ovals lays open. This is kept out of the slice, which the page can read.
+pub fn stretches(cheese: Cheese, cut: Cut) -> List<Stretch> {
+  (plane, bearing) = (cut.plane(), cut.bearing())
+  traced(cheese, cut).map(((oval, blot)) => {
+    worm = cheese.worm_nearest(nearest_point(oval.middle))
+    bites = cheese.tunnel(worm).bites
+    indexes = List.filled_by(bites.size, at => Size(at))
+    Stretch {
+      worm,
+      bites: indexes.filter(
+        at => disc_of(bites[at], plane, bearing) is some(disc) and blot.has(disc)
+      ),
+    }
+  })
+}
+
+// The ovals in order, each with the blot that it's the outline of.
+fn traced(cheese: Cheese, cut: Cut) -> List<(Oval, List<Disc>)> {
+  var listed = List<(Oval, List<Disc>, Vector)>()
   for blot in outline.blots(discs(cheese, cut)) {
     oval = oval_of(blot, cut) else continue
 
     // Saved marks rely on the order, so here a tie for deepest goes to the bite that was dug first.
-    listed.push((oval, deepest(blot, cut) else oval.middle))
+    listed.push((oval, blot, deepest(blot, cut) else oval.middle))
   }
 
   // They were found in the order of the worms, which mustn't show.
   bearing = cut.bearing()
-  listed.sort_by(((_, place)) => (place.dot(bearing.right), place.dot(bearing.up)))
-  Slice { cut, edge: cut.plane().section(), ovals: listed.map(((oval, _)) => oval) }
+  listed.sort_by(((_, _, place)) => (place.dot(bearing.right), place.dot(bearing.up)))
+  listed.map(((oval, blot, _)) => (oval, blot))
+}
+
+fn discs(cheese: Cheese, cut: Cut) -> List<Disc> {
+  (plane, bearing) = (cut.plane(), cut.bearing())
+  Worm.all
+    .flat_map(worm => cheese.tunnel(worm).bites)
+    .filter_map(bite => disc_of(bite, plane, bearing))
 }
 
 // A plane meets each bite that it reaches in a disc.
-fn discs(cheese: Cheese, cut: Cut) -> List<Disc> {
-  (plane, bearing) = (cut.plane(), cut.bearing())
-  Worm.all.flat_map(worm => cheese.tunnel(worm).bites).filter_map(bite => {
-    place = place_of(bite)
-    radius_squared = F64(tunnel.radius).powi(2) - plane.height_of(place).powi(2)
-    if radius_squared < least_radius.powi(2) { return none }
-    middle = vec2(place.dot(bearing.right), place.dot(bearing.up))
-    some(Disc { middle, radius: radius_squared.sqrt() })
-  })
+fn disc_of(bite: Point, plane: Plane, bearing: Bearing) -> Disc? {
+  place = place_of(bite)
+  radius_squared = F64(tunnel.radius).powi(2) - plane.height_of(place).powi(2)
+  if radius_squared < least_radius.powi(2) { return none }
+  middle = vec2(place.dot(bearing.right), place.dot(bearing.up))
+  Disc { middle, radius: radius_squared.sqrt() }
 }
 
 // A bite at a hole is partly in the open air, so its blot may be partly or wholly outside the cube.

@@ -65,7 +65,7 @@ test "each oval follows the wall of just one tunnel" (sample: SampleNumber, cut:
 }
 
 // The same tunnels, dealt out to other worms and given other numbers.
-fn dealt_again(cheese: Cheese, seed: u32) -> Cheese {
+pub fn dealt_again(cheese: Cheese, seed: u32) -> Cheese {
   var tunnels: List<tunnel.Tunnel> = Worm.all.map(worm => cheese.tunnel(worm))
   var exits = Worm.all.map(worm => cheese.exit_of(worm))
   var rng = random.new(seed)
@@ -86,7 +86,7 @@ test "ovals that are in line aren't left in the worms' order" {
 }
 
 // The same hollows, each dug from its other end.
-fn dug_backward(cheese: Cheese) -> Cheese {
+pub fn dug_backward(cheese: Cheese) -> Cheese {
   tunnels = Worm.all.map(worm => cheese.tunnel(worm)).map(dug => {
     tunnel.Tunnel.of(dug.exit, dug.entrance, dug.bites.reversed())
       else panic("it's the same tunnel")
@@ -113,7 +113,7 @@ test "each oval is the same whichever way its tunnel was dug" (sample: SampleNum
 }
 
 // The edge goes once round a place that's inside it.
-fn surrounds(oval: Oval, place: Vector, normal: Vector) -> Bool {
+pub fn surrounds(oval: Oval, place: Vector, normal: Vector) -> Bool {
   var angle = 0.0
   for i, corner in oval.edge {
     (a, b) = (corner - place, oval.edge[(i + 1) % oval.edge.size] - place)
