@@ -4,10 +4,11 @@ stet 56 sha384:658c0ceddce032c2ec93ad0d6c2df790ca35b82e3f3ce2910de0543e517042ed5
 limits site
   may connect to self
 
-  // Nothing may peek at the answer by making a second round or cheese, and cutting or melting that.
+  // Nothing may peek at the answer by making a second round or cheese, and playing that.
   only site/src/state/game may use site/src/rules/serving.stet
   only site/src/rules/serving may use site/src/rules/dairy.make, site/src/rules/diary.Entry.replay
   only site/src/rules/serving, site/src/rules/diary may use site/src/rules/round.Round.slice
+  only site/src/rules/serving, site/src/rules/diary may use site/src/rules/round.Round.push_wires
   only site/src/rules/serving, site/src/rules/diary may use site/src/rules/round.Round.melt
 
 ui site/

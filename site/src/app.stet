@@ -15,20 +15,22 @@ import ./views/plate { Plate }
 import ./views/stage { Stage }
 import ./views/verdict { Verdict }
 
-// The page as a whole learns of a cheese only its holes and the slices that have been cut. Each
-// `true_` method is proved to give nothing until the cheese has melted.
-claim never uses Cheese.exit_of except [Round.exit_hole, Round.true_exit]
+// The page as a whole learns of a cheese only its holes, the slices that have been cut and what
+// wires have found. Each `true_` method is proved to give nothing until the cheese has melted.
+claim never uses Cheese.exit_of except [Round.exit_hole, Round.push_wires, Round.true_exit]
 
 claim never uses Cheese.tunnel except [
   Round.entrance_hole,
   Round.exit_hole,
   Round.slice,
+  Round.push_wires,
   Round.true_tunnel,
   Round.true_worm,
 ]
 
-// Nor can it peek through a helper that cuts or melts a copy of the round.
+// Nor can it peek through a helper that cuts, wires or melts a copy of the round.
 claim never uses Round.slice except [Serving.open, Serving.catch_up, Serving.play]
+claim never uses Round.push_wires except [Serving.open, Serving.catch_up, Serving.play]
 claim never uses Round.melt except [Serving.open, Serving.catch_up, Serving.play]
 
 type Overlay = nothing | counter | help

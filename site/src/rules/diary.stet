@@ -4,6 +4,7 @@ import json { Json }
 import ./cheese { Cheese, Exit, Worm, worm_count }
 import ./cut { Cut }
 import ./label { Label, Ripeness, last_number }
+import ./opening { Opening }
 import ./pairing { Pairing }
 import ./round { Mark, Round, marks_fit }
 
@@ -14,6 +15,7 @@ pub Pair is Json
 pub data Entry {
   label: Label,
   cuts: List<Cut> = [],
+  wires: List<Opening> = [],
   marks: List<Mark> = [],
   pairs: List<Pair> = [],
   score: Size? = none,
@@ -25,6 +27,7 @@ pub Entry is Json
 pub spec fn Entry.describes(self, round: Round) -> Bool {
   @label.ripeness.slices == round.slice_limit
     and @cuts == round.slices.map(slice => slice.cut)
+    and @wires == round.wires.map(wire => wire.from)
     and @marks == round.marks
     and are_one_to_one(@pairs)
     and lists_pairing(@pairs, round.pairing)
@@ -55,6 +58,7 @@ pub fn Entry.of(label: Label, round: Round) -> Entry {
   Entry {
     label,
     cuts: round.slices.map(slice => slice.cut),
+    wires: round.wires.map(wire => wire.from),
     marks: round.marks,
     pairs: Worm.all.filter_map(worm => round.pairing.exit_of(worm)
       .map(exit => Pair { worm, exit })),
@@ -99,6 +103,7 @@ pub fn Entry.replay(self, take cheese: Cheese) -> Round {
     round.toggle_pair(pair.worm, pair.exit)
   }
 
+  round.push_wires(@wires)
   if @score is not none { round.melt() }
   round
 }

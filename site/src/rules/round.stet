@@ -3,10 +3,13 @@ import json { Json }
 import ./cheese { Cheese, Exit, Worm, worm_count }
 import ./cube { Hole }
 import ./cut { Cut }
+import ./opening { Opening }
 import ./pairing { Pairing }
 import ./slice { Oval, Slice }
 import ./space { nearest_point }
+import ./survey { Survey }
 import ./tunnel { Tunnel }
+import ./wire { Wire }
 
 pub type Refusal = melted | out_of_slices | already_cut
 
@@ -23,6 +26,7 @@ pub type Round {
   internal readonly cheese: Cheese,
   pub readonly slice_limit: Size,
   pub readonly slices: List<Slice> = [],
+  pub readonly wires: List<Wire> = [],
   pub readonly marks: List<Mark> = [],
   pub readonly pairing: Pairing = Pairing(),
   pub readonly is_melted: Bool = false,
@@ -67,6 +71,7 @@ pub spec fn Round.is_same_as(self, other: Round) -> Bool {
   identical(@cheese, other.cheese)
     and @slice_limit == other.slice_limit
     and identical(@slices, other.slices)
+    and @wires == other.wires
     and @marks == other.marks
     and (every worm: Worm { @pairing.exit_of(worm) == other.pairing.exit_of(worm) })
     and @is_melted == other.is_melted
@@ -107,6 +112,22 @@ pub fn Round.slice(edit self, cut: Cut) -> ignorable Bool {
   if @refusal(cut) is not none { return false }
   @slices.push(Slice.of(@cheese, cut))
   true
+}
+
+pub fn Round.offers_wires(self) -> Bool { @slices_left() == 0 and not @is_melted }
+
+pub fn Round.wire_from(self, opening: Opening) -> read Wire? {
+  @wires.first_where(wire => wire.from == opening)
+}
+
+// Pushes a wire from each of these openings that's there and has none yet. It takes several because
+// a survey costs as much as cutting every slice again.
+pub fn Round.push_wires(edit self, openings: [Opening]) {
+  if not @offers_wires() or openings.is_empty() { return }
+  survey = Survey.of(@cheese, @slices.map(slice => slice.cut))
+  for from in openings {
+    if @wire_from(from) is none and survey.wire_from(from) is some(wire) { @wires.push(wire) }
+  }
 }
 
 // Gives the exit to this worm and takes it from any other, or takes it back if the worm had it.

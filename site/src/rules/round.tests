@@ -1,4 +1,4 @@
-import ./samples { five_shafts }
+import ./samples { five_shafts, twin_of_five_shafts }
 
 fn paired(exits: [Exit]) -> Round {
   var round = Round(five_shafts(), 3)
@@ -70,4 +70,32 @@ test "an oval has one mark at most, and one that isn't there has none" {
   expect round.marks == [Mark { id, worm: :dot }]
   round.toggle_mark(id, :dot)
   expect round.marks.is_empty()
+}
+
+test "a wire can be pushed only after the last slice and before the melt, and only once" {
+  var round = paired([1, 2, 3, 4, 5])
+  for position in [75, 50, 25] {
+    round.push_wires([:hole(:exit(2))])
+    round.slice(Cut { position })
+  }
+
+  round.push_wires([:hole(:exit(3)), :hole(:entrance(:bea))])
+  round.push_wires([:hole(:exit(3))])
+  round.melt()
+  round.push_wires([:hole(:exit(4))])
+  expect round.wires.map(wire => wire.sentence())
+    == ["From exit 3: slice 3 opening 1.", "From hole B: slice 1 opening 2."]
+}
+
+test "a wire that stops short of where two cheeses differ is the same in both" {
+  var plain = Round(five_shafts(), 2), twisted = Round(twin_of_five_shafts(), 2)
+  for position in [95, 5] {
+    plain.slice(Cut { position })
+    twisted.slice(Cut { position })
+  }
+
+  holes: List<Opening> = [:hole(:entrance(:alfie)), :hole(:exit(1)), :hole(:exit(3))]
+  plain.push_wires(holes)
+  twisted.push_wires(holes)
+  expect plain.wires.size == 3 and plain.wires == twisted.wires
 }

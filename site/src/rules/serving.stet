@@ -5,10 +5,11 @@ import ./cut { Cut }
 import ./dairy
 import ./diary { Diary, Entry }
 import ./label { Label }
+import ./opening { Opening }
 import ./round { Mark, OvalId, Round }
 import ./slice { Slice }
 
-pub type Move = slice(Cut) | mark(OvalId, Worm) | pair(Worm, Exit) | melt
+pub type Move = slice(Cut) | wire(Opening) | mark(OvalId, Worm) | pair(Worm, Exit) | melt
 
 pub type Serving { pub readonly label: Label, pub readonly round: Round }
   claim identical(@round.cheese, dairy.make(@label))
@@ -78,6 +79,7 @@ pub fn Serving.play(edit self, move: Move) -> Bool {
   before = @entry()
   match move {
     :slice(cut) => _ = @round.slice(cut)
+    :wire(from) => @round.push_wires([from])
     :mark(id, worm) => @round.toggle_mark(id, worm)
     :pair(worm, exit) => @round.toggle_pair(worm, exit)
     :melt => @round.melt()
