@@ -15,6 +15,7 @@
   --input: #7d97a1;
   --primary: #ffd261;
   --primary-foreground: #241705;
+  --wire: #e6eaed;
   --radius: 10px;
   --font-heading: "Iowan Old Style", "Palatino Linotype", Palatino, Georgia, "Liberation Serif", serif;
 

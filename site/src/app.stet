@@ -14,6 +14,7 @@ import ./views/pairs { Pairs }
 import ./views/plate { Plate }
 import ./views/stage { Stage }
 import ./views/verdict { Verdict }
+import ./views/wires { Wires }
 
 // The page as a whole learns of a cheese only its holes, the slices that have been cut and what
 // wires have found. Each `true_` method is proved to give nothing until the cheese has melted.
@@ -41,7 +42,7 @@ view Page() {
   <main class="game dark" on.keydown={keys.press(event)}>
     <Header/>
     <Stage/>
-    if game.round.is_melted { <Verdict/> } else { <Bench/> }
+    if game.round.is_melted { <Verdict/> } else if game.has_knife { <Bench/> } else { <Wires/> }
     <div class="sidebar">
       <Plate/>
       <Pairs/>

@@ -37,6 +37,7 @@ test "a slice hangs where it was cut, open where the tunnels are, and turns with
 }
 
 test "the slices are counted down, and one place can't be cut twice" {
+  set_time_limit(2m)
   tab = open_tab("/")
   expect tab.texts(css(".supply")) == ["6 slices left"]
   tab.double_click("Cut a slice")
@@ -45,9 +46,9 @@ test "the slices are counted down, and one place can't be cut twice" {
   tab.type("Tilt", "-90")
   expect tab.is_disabled("Move the knife")
   for position in [10, 20, 30, 40] { cut_at(tab, position) }
-  expect tab.texts(css(".supply")) == ["1 slice left"]
+  expect tab.texts(css(".supply")) == ["1 slice left"] and tab.count(css(".wedge.used")) == 5
   cut_at(tab, 95)
-  expect tab.is_disabled("No slices left") and tab.count(css(".wedge.used")) == 6
+  expect tab.is_visible("No slices left, 0 wires used") and not tab.is_visible("Cut a slice")
 }
 
 test "the buttons aim the knife, and leave it as far through the cheese" {

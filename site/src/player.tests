@@ -1,13 +1,17 @@
 // What the page tests do as a player, and how they read the canvases.
-import test_tabs { BrowserTab, TestColor, css, wait }
+import json
+import test_tabs { BrowserTab, TestColor, css, open_blank_tab, wait }
 import vectors { vec2 }
 import ./draw/camera { Camera, Lens }
 import ./draw/colors { Color }
 import ./rules/cheese { Worm }
 import ./rules/cube { Hole }
+import ./rules/cut { Position }
 import ./rules/dairy
+import ./rules/diary { Diary, Entry }
 import ./rules/label { Label }
 import ./rules/outline { Spot }
+import ./rules/samples { level_cuts }
 import ./rules/space { Vector, outward, place_of }
 
 pub const stage = css("#stage")
@@ -106,3 +110,23 @@ pub fn melt(tab: BrowserTab) {
   tab.click("Melt the cheese")
   wait(7s)
 }
+
+// Opens a cheese that was saved with these level slices, which is quicker than cutting them.
+pub fn open_cut(code: Str, positions: [Position]) -> BrowserTab {
+  entry = Entry { label: Label.parse(code) else panic("it's a label"), cuts: level_cuts(positions) }
+  tab = open_blank_tab()
+  tab.store(:local, "diary", json.encode(Diary { entries: [entry] }))
+  tab.visit("/?cheese={code}")
+  tab.set_frame_rate(4)
+  tab
+}
+
+// Its true exits are 1, 5, 3, 2 and 4.
+pub fn open_the_round() -> BrowserTab { open_cut("mild-7", [80, 68, 56, 44, 32, 20]) }
+
+pub fn push_wire(tab: BrowserTab, from: Str) {
+  tab.type("Opening to wire", from)
+  tab.click("Push the wire")
+}
+
+pub fn wires(tab: BrowserTab) -> List<Text> { tab.texts(css(".pushed li")) }

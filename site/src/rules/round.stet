@@ -172,6 +172,16 @@ pub fn Round.melt(edit self) {
 
 pub fn Round.oval(self, id: OvalId) -> read Oval? { (try @slices.get(id.slice)).ovals.get(id.oval) }
 
+pub fn Round.openings(self) -> List<Opening> {
+  var all = Worm.all.map(worm => Opening.hole(:entrance(worm)))
+  for exit in 1..=worm_count { all.push(:hole(:exit(exit))) }
+  for index, slice in @slices {
+    for oval in 0..slice.ovals.size { all.push(:oval(OvalId { slice: index, oval })) }
+  }
+
+  all
+}
+
 // The holes can be seen from the start. An entrance is found by its letter and an exit by its
 // number, so neither says which leads to which.
 pub fn Round.entrance_hole(self, worm: Worm) -> Hole {

@@ -9,8 +9,10 @@ import ../rules/cheese { Exit, Worm }
 import ../rules/cut { Cut }
 import ../rules/diary { Diary }
 import ../rules/label { Label }
+import ../rules/opening { Opening }
 import ../rules/round { OvalId }
 import ../rules/serving { Move, Serving }
+import ../rules/wire { Wire }
 import ./effects
 import ./viewpoint
 
@@ -30,6 +32,14 @@ pub var pointed: OvalId? = none
 
 // The worm that the player is following.
 pub var worm: Worm? = none
+
+// The opening that the next wire would start from, once the player confirms it.
+pub var picked: Opening? = none
+pub live can_push = @picked is some(from) and @round.wire_from(from) is none
+
+// The wire that's chosen in the list.
+var wire_start: Opening? = none
+pub live wire: Wire? = if @wire_start is some(from) { @round.wire_from(from) } else { none }
 
 pub live has_knife = @round.slices_left() > 0 and not @round.is_melted
 
@@ -69,6 +79,7 @@ fn open(next: Label) {
 
   @knife = Cut {}
   @worm = none
+  put_wires_down()
   show(0)
   effects.start_over(@round.slices.is_empty() or @round.is_melted)
   viewpoint.start_over()
@@ -99,7 +110,11 @@ fn save(change: Change) {
 
 // Another tab may have made a move in this round.
 fn catch_up() {
+  cuts = @in_hand.entry().cuts
   if not @in_hand.catch_up(@diary) { return }
+
+  // With other slices, an opening's name would mean another oval.
+  if @in_hand.entry().cuts != cuts or @round.is_melted { put_wires_down() }
   show(if @shown < @round.slices.size { @shown } else { 0 })
 }
 
@@ -144,9 +159,40 @@ pub fn tap_oval(id: OvalId) {
   if @worm is some(chosen) { play(:mark(id, chosen)) }
 }
 
+// An opening that has a wire already shows it, for free.
+pub fn pick(opening: Opening?) {
+  @picked = opening
+  if opening is some(from) and @round.wire_from(from) is some(pushed) { show_wire(pushed) }
+}
+
+// Returns false if no wire was spent.
+pub fn push_wire() -> Bool {
+  from = @picked else return false
+  if not play(:wire(from)) { return false }
+  put_wires_down()
+  show_wire(@round.wires[@round.wires.size - 1])
+  true
+}
+
+pub fn toggle_wire(chosen: Wire) {
+  if @wire == chosen { @wire_start = none } else { show_wire(chosen) }
+}
+
+fn show_wire(chosen: Wire) {
+  @wire_start = chosen.from
+  if chosen.ovals().first() is some(id) { show(id.slice) }
+  if not @round.is_melted { effects.make_solid(false) }
+}
+
+fn put_wires_down() {
+  @picked = none
+  @wire_start = none
+}
+
 pub fn melt() {
   if not play(:melt) { return }
   @worm = none
+  put_wires_down()
   effects.heat()
   viewpoint.glide_to(Camera { turn: viewpoint.camera.turn + 50.0 }, duration: 5500ms)
 }

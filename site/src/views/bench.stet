@@ -21,7 +21,7 @@ pub view Bench() {
       <Presets/>
       <Supply/>
     </header>
-    <fieldset class="controls" disabled={not game.has_knife}>
+    <fieldset class="controls">
       <Sliders/>
       <CutButton/>
     </fieldset>
@@ -29,7 +29,7 @@ pub view Bench() {
 }
 
 view Presets() {
-  <fieldset class="presets" aria-label="The knife's direction" disabled={not game.has_knife}>
+  <fieldset class="presets" aria-label="The knife's direction">
     <div class="segmented">
       for preset in Preset.all {
         aimed = Cut { ..game.knife, turn: preset.turn, tilt: preset.tilt }
@@ -93,10 +93,6 @@ view CutButton() {
 
   <button class="primary cut" disabled={refusal is not none} on.click={game.slice()}>
     <Icon name={icons.slice}/>
-    match refusal {
-      none => "Cut a slice"
-      some(:already_cut) => "Move the knife"
-      some(_) => "No slices left"
-    }
+    if refusal is none { "Cut a slice" } else { "Move the knife" }
   </button>
 }

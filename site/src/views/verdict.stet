@@ -4,6 +4,7 @@ import icons { Icon }
 import widgets/toasts
 import ../rules/cheese { worm_count }
 import ../state/game
+import ./wires { WireList }
 
 // Nobody can get exactly four, since the fifth worm would have only the right exit left.
 table headline(score: Int) -> Str {
@@ -39,6 +40,7 @@ pub view Verdict() {
       </h2>
       if game.is_revealed { <p>"You {feat(score)}"</p> }
     </div>
+    <WireList/>
     if game.is_revealed {
       <div class="row">
         <button

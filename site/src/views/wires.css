@@ -1,0 +1,49 @@
+.panel.wires {
+  grid-area: bench;
+  flex-flow: row wrap;
+  gap: 0.6rem 1.25rem;
+}
+
+.tools {
+  display: flex;
+  flex: 1 1 27rem;
+  flex-wrap: wrap;
+  align-content: space-between;
+  align-items: center;
+  gap: 0.5rem;
+  min-width: 0;
+}
+
+header {
+  display: flex;
+  flex-wrap: wrap;
+  align-items: baseline;
+  justify-content: space-between;
+  gap: 0 0.5rem;
+  width: 100%;
+}
+
+select { flex: 1 1 9rem; width: auto; min-width: 0 }
+.primary { flex: 1 1 8rem }
+
+p, .pushed { margin: 0; font-size: 0.85rem; line-height: 1.3 }
+
+/* The height is fixed, so that a new wire doesn't move the cheese or the button. */
+.offer, .pushed { flex: 1 1 17rem; height: 5.5rem }
+.offer { align-content: center }
+
+.pushed { padding: 0; overflow-y: auto; list-style: none }
+li { margin: 0 }
+
+li button {
+  display: block;
+  width: 100%;
+  padding: 0.25rem 0.5rem;
+  border-radius: 6px;
+  outline-offset: -2px;
+  text-align: start;
+  white-space: normal;
+}
+
+li button:hover { background: var(--muted) }
+li button[aria-pressed="true"] { background: var(--accent); box-shadow: inset 0 0 0 1px var(--wire) }

@@ -1,0 +1,79 @@
+// The controls that push a wire, which take the place of the spent knife's.
+import icons { Icon }
+import ../state/game
+
+fn push() {
+  if game.push_wire() { Window.focus("wire-{game.round.wires.size - 1}") }
+}
+
+// Enter would press a button again and again while it's held.
+fn ignore_repeat(event: KeyEvent) {
+  if event.repeat and event.key is "Enter" | " " { event.prevent_default() }
+}
+
+pub view Wires() {
+  <section class="panel wires" aria-labelledby="wires-title">
+    <div class="tools">
+      <header>
+        <h2 id="wires-title">"Push a wire"</h2>
+        <p class="spent muted" role="status">
+          "No slices left, {game.round.wires.size.with_noun("wire")} used"
+        </p>
+      </header>
+      <Picker/>
+      <button
+        class="primary"
+        disabled={not game.can_push}
+        on.keydown={ignore_repeat(event)}
+        on.click={push()}
+      >
+        <Icon name={icons.cable}/>"Push the wire"
+      </button>
+    </div>
+    if game.round.wires.is_empty() {
+      <p class="offer muted">
+        "Stuck? A wire runs along a tunnel to the next openings. "
+        "Each one goes on your record, and can't be taken back."
+      </p>
+    }
+    <WireList/>
+  </section>
+}
+
+view Picker() {
+  openings = game.round.openings()
+
+  <select
+    aria-label="Opening to wire"
+    value={game.picked.map(opening => opening.title()) else ""}
+    on.change={game.pick(openings.first_where(opening => opening.title() == value))}
+  >
+    <option value="">"Pick an opening"</option>
+    for title in openings.map(opening => opening.title()) { <option value={title}>{title}</option> }
+  </select>
+}
+
+pub view WireList() {
+  task show_chosen {
+    restart on game.wire
+
+    index = game.round.wires.find_where(wire => game.wire == wire) else return
+    Window.scroll_into_view("wire-{index}")
+  }
+
+  if game.round.wires.is_empty() { return }
+  <ol class="pushed" aria-label="Wires" on.keydown={ignore_repeat(event)}>
+    for i, wire in game.round.wires key i {
+      <li>
+        <button
+          id="wire-{i}"
+          class="plain"
+          aria-pressed={game.wire == wire}
+          on.click={game.toggle_wire(wire)}
+        >
+          {wire.sentence()}
+        </button>
+      </li>
+    }
+  </ol>
+}

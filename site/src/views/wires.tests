@@ -1,0 +1,83 @@
+import test_tabs { BrowserTab, css, open_blank_tab, open_tab, wait }
+import ../player { cut_at, melt, open_cut, open_the_round, pair_all, push_wire, wires }
+
+with test_tabs
+
+test "wires are offered after the last slice, and listed as pushed in every tab" {
+  set_time_limit(2m)
+  tab = open_cut("mild-7", [80, 68, 56, 44, 32])
+  expect not tab.is_visible("Push the wire") and not tab.is_visible("Opening to wire")
+  cut_at(tab, 20)
+  expect tab.is_disabled("Push the wire") and not tab.is_visible("Slide")
+  for from in ["slice 3 opening 4", "slice 5 opening 4", "exit 5"] { push_wire(tab, from) }
+  listed: List<Text> = [
+    "From slice 3 opening 4: exit 1, slice 2 opening 3.",
+    "From slice 5 opening 4: slice 4 opening 3, slice 4 opening 4.",
+    "From exit 5: slice 1 opening 2.",
+  ]
+
+  expect wires(tab) == listed
+  tab.reload()
+  expect wires(tab) == listed and wires(open_tab("/?cheese=mild-7")) == listed
+}
+
+test "choosing an opening again shows its wire for free" {
+  set_time_limit(2m)
+  tab = open_the_round()
+  for from in ["slice 2 opening 4", "exit 5"] { push_wire(tab, from) }
+  tab.type("Opening to wire", "slice 2 opening 4")
+  expect tab.is_disabled("Push the wire") and tab.is_visible("No slices left, 2 wires used")
+  expect tab.texts(css(".pushed [aria-pressed=true]"))
+    == ["From slice 2 opening 4: hole A, slice 2 opening 3."]
+  expect tab.attribute("Slice 2", "aria-selected") == "true"
+}
+
+test "two tabs that have each picked an opening lose no wire, and pay once for the same one" {
+  set_time_limit(2m)
+  (one, two) = (open_the_round(), open_tab("/?cheese=mild-7"))
+  two.type("Opening to wire", "exit 4")
+  push_wire(one, "exit 5")
+  two.click("Push the wire")
+  one.type("Opening to wire", "hole A")
+  push_wire(two, "hole A")
+  expect one.is_disabled("Push the wire")
+  expect wires(one).size == 3 and wires(one) == wires(two)
+}
+
+test "a key that's already held doesn't push a wire, but a fresh press does" {
+  set_time_limit(2m)
+  tab = open_the_round()
+  key = each("enter", "space")
+  tab.type("Opening to wire", "exit 5")
+  tab.focus("Frame")
+  tab.key_down(key)
+  tab.focus("Push the wire")
+  tab.key_repeat(key)
+  tab.key_up(key)
+  expect wires(tab).is_empty()
+  tab.press(key)
+  expect wires(tab).size == 1 and tab.is_focused("From exit 5: slice 1 opening 2.")
+}
+
+test "a round that was saved before there were wires opens with none, and keeps its mark" {
+  set_time_limit(2m)
+  cuts =
+    [80, 68, 56, 44, 32, 20].map(at => `{"turn":0,"tilt":90,"position":` + "{at}" + `}`).join(",")
+  tab = open_blank_tab()
+  tab.store(
+    :local,
+    "diary",
+    `{"entries":[{"label":{"ripeness":"mild","number":7},"cuts":[`
+      + cuts
+      + `],"marks":[{"id":{"slice":3,"oval":0},"worm":"bea"}],"pairs":[]}]}`,
+  )
+  tab.visit("/")
+  expect tab.count(css("[role=tab]")) == 6 and wires(tab).is_empty()
+  push_wire(tab, "slice 4 opening 1")
+  expect wires(tab) == ["From slice 4 opening 1: slice 3 opening 2, slice 5 opening 1."]
+  expect tab.is_visible("Opening 1, marked as Bea's")
+  for slice in 1..=6 {
+    tab.click("Slice {slice}")
+    expect tab.count(css(".oval[aria-label*=marked]")) == if slice == 4 { 1 } else { 0 }
+  }
+}
