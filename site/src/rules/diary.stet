@@ -182,14 +182,17 @@ pub fn Diary.unfinished(self, in_hand: Label) -> List<Label> {
   left.map(entry => entry.label)
 }
 
-pub data Record { melted: Size, solved: Size, fewest_slices: Size? }
+// `solved` includes the solves that used wires, and `fewest_slices` leaves them out.
+pub data Record { melted: Size, solved: Size, wired: Size, fewest_slices: Size? }
 
 pub fn Diary.record(self, ripeness: Ripeness) -> Record {
   melted = @entries.filter(entry => entry.label.ripeness == ripeness and entry.score is not none)
   solved = melted.filter(entry => entry.score == worm_count)
+  unwired = solved.filter(entry => entry.wires.is_empty())
   Record {
     melted: melted.size,
     solved: solved.size,
-    fewest_slices: solved.map(entry => entry.cuts.size).min(),
+    wired: solved.size - unwired.size,
+    fewest_slices: unwired.map(entry => entry.cuts.size).min(),
   }
 }

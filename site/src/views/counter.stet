@@ -12,7 +12,8 @@ table description(ripeness: Ripeness) -> Str {
 
 fn summary(record: Record) -> Text {
   if record.melted == 0 { return "None melted yet" }
-  tally = "Solved {record.solved} of {record.melted}"
+  var tally = "Solved {record.solved} of {record.melted}"
+  if record.wired > 0 { tally += " ({record.wired} with wires)" }
   fewest = record.fewest_slices else return tally
   "{tally}, at best with {fewest.with_noun("slice")}"
 }

@@ -15,8 +15,9 @@ table headline(score: Int) -> Str {
 }
 
 fn feat(score: Size) -> Text {
-  slices = game.round.slices.size.with_noun("slice")
-  "traced {score} of {worm_count} worms with {slices}."
+  var cost = game.round.slices.size.with_noun("slice")
+  if not game.round.wires.is_empty() { cost += " and {game.round.wires.size.with_noun("wire")}" }
+  "traced {score} of {worm_count} worms with {cost}."
 }
 
 action copy_challenge(score: Size) {

@@ -81,3 +81,31 @@ test "a round that was saved before there were wires opens with none, and keeps 
     expect tab.count(css(".oval[aria-label*=marked]")) == if slice == 4 { 1 } else { 0 }
   }
 }
+
+fn mild_record(tab: BrowserTab) -> Text {
+  tab.click("New cheese")
+  record = tab.texts(css(".record"))[0]
+  tab.click("Keep this one")
+  record
+}
+
+test "wires count in the result, the challenge and the record, and stay listed" {
+  set_time_limit(2m)
+  tab = open_the_round()
+  for from in ["slice 2 opening 4", "slice 3 opening 4"] { push_wire(tab, from) }
+  listed = wires(tab)
+  pair_all(tab, [1, 5, 3, 2, 4])
+  melt(tab)
+  expect tab.is_visible("You traced 5 of 5 worms with 6 slices and 2 wires.")
+  expect listed.size == 2 and wires(tab) == listed and not tab.is_visible("Push the wire")
+  tab.click("Challenge a friend")
+  expect (tab.copied() else "").contains("I traced 5 of 5 worms with 6 slices and 2 wires. ")
+  expect mild_record(tab) == "Solved 1 of 1 (1 with wires)"
+
+  tab.click("Next cheese")
+  for position in 20..=70 by 10 { cut_at(tab, position) }
+  pair_all(tab, [5, 1, 2, 3, 4])
+  melt(tab)
+  expect tab.is_visible("You traced 5 of 5 worms with 6 slices.") and wires(tab).is_empty()
+  expect mild_record(tab) == "Solved 2 of 2 (1 with wires), at best with 6 slices"
+}
