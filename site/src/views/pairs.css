@@ -1,5 +1,18 @@
 .tally { margin-inline-start: auto }
 
+/* It stays in the page while it's empty, so that a screen reader hears it fill. */
+.warnings { margin-block: -0.3rem }
+
+.warnings p {
+  display: flex;
+  align-items: center;
+  gap: 0.4rem;
+  margin: 0;
+  color: #ffa598;
+  font-size: 0.85rem;
+  line-height: 1.3;
+}
+
 ul {
   display: grid;
   margin: 0 -0.4rem;

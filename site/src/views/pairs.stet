@@ -1,7 +1,13 @@
 // The panel where each worm is given an exit.
 import icons { Icon }
 import ../rules/cheese { Exit, Worm, worm_count }
+import ../rules/clash { clashes }
 import ../state/game
+
+fn warning(worms: [Worm]) -> Text {
+  names = worms.map(worm => worm.title)
+  "Your notes put {names[..names.size - 1].join(", ")} and {names[names.size - 1]} in one wired tunnel."
+}
 
 pub view Pairs() {
   unpaired = game.round.pairing.unpaired().size
@@ -11,6 +17,7 @@ pub view Pairs() {
       <h2 id="pairs-title">"Pair the holes"</h2>
       <p class="tally muted">"{worm_count - unpaired} of {worm_count} paired"</p>
     </header>
+    <Warnings/>
     <ul>
       for worm in Worm.all { <Row worm={worm}/> }
     </ul>
@@ -25,6 +32,14 @@ pub view Pairs() {
       </button>
     }
   </section>
+}
+
+view Warnings() {
+  <div class="warnings" role="status">
+    for sentence in Set.of(clashes(game.round).map(warning)).keys() {
+      <p><Icon name={icons.triangle_alert}/>{sentence}</p>
+    }
+  </div>
 }
 
 view Row(worm: Worm) {

@@ -1,5 +1,5 @@
 import test_tabs { BrowserTab, css, open_blank_tab, open_tab, wait }
-import ../player { cut_at, melt, open_cut, open_the_round, pair_all, push_wire, wires }
+import ../player { answer, cut_at, melt, open_cut, open_the_round, pair_all, push_wire, wires }
 
 with test_tabs
 
@@ -108,4 +108,40 @@ test "wires count in the result, the challenge and the record, and stay listed" 
   melt(tab)
   expect tab.is_visible("You traced 5 of 5 worms with 6 slices.") and wires(tab).is_empty()
   expect mild_record(tab) == "Solved 2 of 2 (1 with wires), at best with 6 slices"
+}
+
+fn warnings(tab: BrowserTab) -> List<Text> { tab.texts(css(".warnings p")) }
+
+fn mark(tab: BrowserTab, worm: Str, slice: Int, opening: Int) {
+  tab.click("Slice {slice}")
+  tab.click(worm)
+  tab.press_in("Opening {opening}", "enter")
+}
+
+test "a warning names the worms that a chain of wires joins" {
+  set_time_limit(2m)
+  tab = open_the_round()
+  for from in ["slice 2 opening 4", "slice 3 opening 4"] { push_wire(tab, from) }
+  expect answer(tab) == "-----" and warnings(tab).is_empty()
+  tab.click("Bea to exit 1")
+  expect warnings(tab) == ["Your notes put Alfie and Bea in one wired tunnel."]
+  tab.click("Bea to exit 1")
+  mark(tab, "Dot", 1, 1)
+  expect tab.is_visible("Opening 1, marked as Dot's") and warnings(tab).is_empty()
+  mark(tab, "Cleo", 2, 3)
+  expect warnings(tab) == ["Your notes put Alfie and Cleo in one wired tunnel."]
+  tab.click("Bea to exit 1")
+  expect warnings(tab) == ["Your notes put Alfie, Bea and Cleo in one wired tunnel."]
+}
+
+test "a warning doesn't stop the melt, and goes with it" {
+  set_time_limit(2m)
+  tab = open_cut("mild-1", [5, 6, 7, 8, 9, 10])
+  push_wire(tab, "hole A")
+  expect wires(tab) == ["From hole A: exit 5."]
+  pair_all(tab, [1, 5, 2, 3, 4])
+  expect warnings(tab) == ["Your notes put Alfie and Bea in one wired tunnel."]
+  melt(tab)
+  expect tab.is_visible("You traced 3 of 5 worms with 6 slices and 1 wire.")
+  expect warnings(tab).is_empty() and mild_record(tab) == "Solved 0 of 1"
 }
