@@ -1,5 +1,5 @@
 // The ten holes, and the pins that name them. An entrance has a round pin in its worm's color. An
-// exit has a square one, which takes its color from the player's answer until the cheese has gone.
+// exit has a square one, which takes its color from the player's answer until the melt begins.
 import ../rules/cheese { Exit, Worm, worm_count }
 import ../rules/cube { Hole }
 import ../rules/opening { HoleName }
@@ -10,9 +10,13 @@ import ../rules/tunnel
 import ./camera { Lens }
 import ./colors { Color }
 import ./look { Look }
+import ./lump
 import ./painter { Painter }
 
 const pin_length = 250.0
+
+// A worm's head is at its exit.
+pub const head_radius = 130.0
 
 pub data Pin { name: HoleName, hole: Hole, head: Vector, color: Color, is_chosen: Bool = false }
 
@@ -40,14 +44,15 @@ fn entrance_pin(round: Round, worm: Worm, look: Look) -> Pin {
 fn exit_pin(round: Round, exit: Exit, lens: Lens, look: Look) -> Pin {
   hole = round.exit_hole(exit)
   head = place_of(hole.middle()) + outward(hole.face).mix(lens.bearing.up, look.melt) * pin_length
-  worm = if look.melt == 1.0 {
-    round.true_worm_leaving(exit)
-  } else {
-    round.pairing.worm_leaving(exit)
-  }
-
-  color = worm.map(colors.of_worm) else colors.cream
+  color = worm_at(round, exit, look).map(colors.of_worm) else colors.cream
   Pin { name: :exit(exit), hole, head, color }
+}
+
+// The guess goes as the melt begins, and the truth comes as the cheese sinks past the worm's head.
+fn worm_at(round: Round, exit: Exit, look: Look) -> Worm? {
+  if look.melt == 0.0 { return round.pairing.worm_leaving(exit) }
+  height = lump.surface(look.melt).height_of(place_of(round.exit_hole(exit).middle()))
+  if height > -head_radius { round.true_worm_leaving(exit) } else { none }
 }
 
 pub fn Pin.is_facing(self, lens: Lens) -> Bool { lens.sees(@hole.face) }

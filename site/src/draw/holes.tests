@@ -1,4 +1,5 @@
 import vectors { vec2 }
+import ../player { first_cheese }
 import ../rules/samples { five_shafts, twin_of_five_shafts }
 import ./camera { Camera }
 
@@ -23,4 +24,19 @@ test "before the melt, the pins are the same whichever hole leads to which" {
   any_look = Look { ..at_rest, worm: each(Worm.all), melt: each(0.0, 1.0) }
   expect pins(Round(twin_of_five_shafts(), 6), lens, any_look)
     == pins(Round(five_shafts(), 6), lens, any_look)
+}
+
+test "while the cheese melts, an exit's pin is never in another worm's color" {
+  var round = Round(first_cheese, 6)
+  for worm in Worm.all { round.toggle_pair(worm, Int(worm) + 1) }
+  round.melt()
+  for percent in 1..=100 {
+    look = Look { ..at_rest, melt: F64(percent) / 100.0 }
+    for pin in pins(round, Camera {}.lens(vec2(600.0, 600.0)), look) {
+      :exit(exit) = pin.name else continue
+      is_buried = lump.surface(look.melt).height_of(place_of(pin.hole.middle())) < 0.0
+      expect pin.color == colors.of_worm(first_cheese.worm_leaving(exit))
+        or (is_buried and pin.color == colors.cream)
+    }
+  }
 }

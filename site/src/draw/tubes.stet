@@ -7,7 +7,7 @@ import ../rules/tunnel { Tunnel }
 import ./camera { Lens }
 import ./colors { Color }
 import ./expression
-import ./holes { Pin }
+import ./holes { Pin, head_radius }
 import ./look { Look }
 import ./painter { Painter }
 
@@ -25,8 +25,6 @@ table Coat | width: F64 | light: F64 {
 // How much nearer the top coat is than the first, in radii. Much more would let it show through a
 // tube that passes in front.
 const relief = 2.2
-
-const head_radius = 130.0
 
 type Paint =
   | stroke(to: Vector, radius: F64, color: Color)
