@@ -42,7 +42,8 @@ pub fn Camera.toward(self, goal: Camera, share: F64) -> Camera {
 }
 
 pub fn Camera.lens(self, size: Spot) -> Lens {
-  scale = @zoom * min(size.x, size.y) / field_of_view
+  // The stage has no size until it's measured, and `place_at` divides by the scale.
+  scale = @zoom * max(min(size.x, size.y), 1.0) / field_of_view
   Lens { bearing: Bearing.of(@turn, @tilt), middle: size / 2.0 - vec2(0.0, lift * scale), scale }
 }
 
@@ -67,4 +68,10 @@ pub fn Lens.direction_of(self, direction: Vector) -> Spot {
 
 pub fn Lens.project(self, place: Vector) -> Spot {
   @middle + @direction_of(place) * @scale_at(place)
+}
+
+// The place that's drawn at a spot, and is as near to the eye as another.
+pub fn Lens.place_at(self, spot: Spot, beside: Vector) -> Vector {
+  shift = (spot - @project(beside)) / @scale_at(beside)
+  beside + @bearing.right * shift.x - @bearing.up * shift.y
 }

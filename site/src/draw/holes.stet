@@ -3,6 +3,7 @@
 import ../rules/cheese { Exit, Worm, worm_count }
 import ../rules/cube { Hole }
 import ../rules/opening { HoleName }
+import ../rules/outline { Disc }
 import ../rules/plane { Plane, ring }
 import ../rules/round { Round }
 import ../rules/space { Vector, outward, place_of }
@@ -12,6 +13,7 @@ import ./colors { Color }
 import ./look { Look }
 import ./lump
 import ./painter { Painter }
+import ./room
 
 const pin_length = 250.0
 
@@ -24,7 +26,34 @@ pub data Pin { name: HoleName, hole: Hole, head: Vector, color: Color, is_chosen
 pub fn pins(round: Round, lens: Lens, look: Look) -> List<Pin> {
   entrances = Worm.all.map(worm => entrance_pin(round, worm, look))
   exits = List.filled_by(worm_count, i => exit_pin(round, i + 1, lens, look))
-  (entrances + exits).sorted_by(pin => lens.nearness(pin.head))
+  spread(entrances + exits, lens, look).sorted_by(pin => lens.nearness(pin.head))
+}
+
+// Leans each pin aside from the other pins and their holes. Those on the near side go first.
+fn spread(upright: [Pin], lens: Lens, look: Look) -> List<Pin> {
+  var placed = List<Pin>()
+  for pin in upright.sorted_by(pin => not pin.is_facing(lens)) {
+    mouths = upright.map(other => mouth_to_avoid(pin, other, lens, look))
+    clear = room.clear_of(pin.disc(lens), mouths + placed.map(other => other.disc(lens)))
+    head = if clear == pin.disc(lens) { pin.head } else { lens.place_at(clear.middle, pin.head) }
+    placed.push(Pin { ..pin, head })
+  }
+
+  placed
+}
+
+// The hole or the worm's head under `other`, which `pin` keeps off. It counts for as much as it
+// shows, so that a pin eases aside as the cheese fades or melts.
+fn mouth_to_avoid(pin: Pin, other: Pin, lens: Lens, look: Look) -> Disc {
+  emerged = if other.name is :exit(_) { look.melt } else { 0.0 }
+  showing = if other.is_facing(lens) { 1.0 } else { max(1.0 - look.solidity, look.melt) }
+  share = if other.name == pin.name { emerged } else { showing }
+  middle = place_of(other.hole.middle())
+  radius = (F64(tunnel.radius) * (1.0 - emerged) + head_radius * emerged) * lens.scale_at(middle)
+  Disc {
+    middle: lens.project(middle),
+    radius: radius * share - pin.disc(lens).radius * (1.0 - share),
+  }
 }
 
 // As the cheese melts, this pin sinks onto the worm's tail.
@@ -59,6 +88,11 @@ pub fn Pin.is_facing(self, lens: Lens) -> Bool { lens.sees(@hole.face) }
 
 // In pixels. A pin stays readable on a small screen.
 pub fn Pin.radius(self, lens: Lens) -> F64 { (80.0 * lens.scale_at(@head)).clamp(9.5, 18.0) }
+
+// The room that a pin's head takes up, with its outline and most of a square one's corners.
+pub fn Pin.disc(self, lens: Lens) -> Disc {
+  Disc { middle: lens.project(@head), radius: 1.15 * @radius(lens) }
+}
 
 fn rim(hole: Hole, depth: cube.Depth) -> List<Vector> {
   ring(place_of(hole.point_at(depth)), outward(hole.face), F64(tunnel.radius))

@@ -1,5 +1,6 @@
 import vectors { vec2 }
 import ../player { first_cheese }
+import ../rules/cut { Tilt }
 import ../rules/samples { five_shafts, twin_of_five_shafts }
 import ./camera { Camera }
 
@@ -38,5 +39,33 @@ test "while the cheese melts, an exit's pin is never in another worm's color" {
       expect pin.color == colors.of_worm(first_cheese.worm_leaving(exit))
         or (is_buried and pin.color == colors.cream)
     }
+  }
+}
+
+fn expect_nothing_covered(lens: Lens, look: Look) {
+  all = pins(Round(first_cheese, 6), lens, look)
+  for pin in all {
+    for other in all.filter(it => it.name != pin.name) {
+      (spot, hole) = (lens.project(pin.head), place_of(other.hole.middle()))
+      expect (spot - lens.project(other.head)).length() > pin.radius(lens) + other.radius(lens)
+      if look == at_rest and not other.is_facing(lens) { continue }
+      width = if look.melt == 1.0 and other.name is :exit(_) { 130.0 } else { 100.0 }
+      expect (spot - lens.project(hole)).length() > pin.radius(lens) + width * lens.scale_at(hole)
+    }
+  }
+}
+
+test "B's pin doesn't cover hole E when the first cheese opens" {
+  expect_nothing_covered(Camera {}.lens(vec2(974.0, 640.0)), at_rest)
+}
+
+test "from any side, no pin covers another pin, or its hole or its worm's head" (
+  turn: i16,
+  tilt: Tilt,
+  size: u8,
+) {
+  lens = Camera { turn: F64(turn), tilt: F64(tilt) }.lens(vec2(900.0, 4.0 * F64(size)))
+  for look in [at_rest, Look { ..at_rest, solidity: 0.0 }, Look { ..at_rest, melt: 1.0 }] {
+    expect_nothing_covered(lens, look)
   }
 }

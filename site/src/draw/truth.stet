@@ -15,10 +15,22 @@ pub fn draw(painter: Painter, round: Round, look: Look) {
   painter.faded(look.melt, () => frame.draw_far_edges(painter))
   if painter.lens.is_above(surface) {
     draw_cheese(painter, pins, look.melt)
-    draw_worms(painter, round, look)
+    draw_uncovered(painter, round, look, pins)
   } else {
-    draw_worms(painter, round, look)
+    draw_uncovered(painter, round, look, pins)
     draw_cheese(painter, pins, look.melt)
+  }
+
+  for pin in pins.filter(pin => pin.is_facing(painter.lens)) { holes.draw_head(painter, pin) }
+}
+
+// The pins go over the worms, so that no worm hides a letter or a number.
+fn draw_uncovered(painter: Painter, round: Round, look: Look, pins: [Pin]) {
+  draw_worms(painter, round, look)
+  for pin in pins {
+    if lump.surface(look.melt).height_of(pin.head) > 0.0 or look.melt == 1.0 {
+      holes.draw_head(painter, pin)
+    }
   }
 }
 
@@ -33,8 +45,6 @@ fn draw_cheese(painter: Painter, pins: [Pin], melt: F64) {
   painter.faded(1.0 - 8.0 * melt, () => {
     for pin in near_pins { holes.draw_shaft(painter, pin.hole) }
   })
-
-  for pin in near_pins { holes.draw_head(painter, pin) }
 }
 
 // The slice that's on the plate can be hung among the worms, to show where it went through them.

@@ -7,7 +7,7 @@ import ../rules/tunnel { Tunnel }
 import ./camera { Lens }
 import ./colors { Color }
 import ./expression
-import ./holes { Pin, head_radius }
+import ./holes { head_radius }
 import ./look { Look }
 import ./painter { Painter }
 
@@ -26,15 +26,12 @@ table Coat | width: F64 | light: F64 {
 // tube that passes in front.
 const relief = 2.2
 
-type Paint =
-  | stroke(to: Vector, radius: F64, color: Color)
-  | face(is_caught: Bool, radius: F64)
-  | pin(Pin)
+type Paint = stroke(to: Vector, radius: F64, color: Color) | face(is_caught: Bool, radius: F64)
 
 pub type Dab { place: Vector, nearness: F64, paint: Paint }
 
-// The dabs that paint all five worms and their pins, from the back to the front. If one worm is
-// chosen, the others are drawn thin.
+// The dabs that paint all five worms, from the back to the front. If one worm is chosen, the
+// others are drawn thin.
 pub fn dabs(round: Round, lens: Lens, look: Look) -> List<Dab> {
   var all = List<Dab>()
   for worm in Worm.all {
@@ -51,14 +48,6 @@ pub fn dabs(round: Round, lens: Lens, look: Look) -> List<Dab> {
       place: head,
       nearness: lens.nearness(head) + radius * relief,
       paint: :face(round.is_right(worm), radius),
-    })
-  }
-
-  for pin in holes.pins(round, lens, look) {
-    all.push(Dab {
-      place: pin.head,
-      nearness: lens.nearness(pin.head) + head_radius * relief,
-      paint: :pin(pin),
     })
   }
 
@@ -93,7 +82,6 @@ pub fn draw(painter: Painter, all: [Dab]) {
     scale = painter.lens.scale_at(dab.place)
     match dab.paint {
       :stroke(to, radius, color) => painter.line([dab.place, to], color, 2.0 * radius * scale)
-      :pin(pin) => holes.draw_head(painter, pin)
       :face(is_caught, radius) =>
         expression.draw(painter, painter.lens.project(dab.place), radius * scale, is_caught)
     }

@@ -1,11 +1,16 @@
 import test_tabs { BrowserTab, TestColor, css, open_tab, wait }
 import ../draw/camera { Camera, Lens }
 import ../draw/colors
+import ../draw/holes
+import ../draw/look { Look }
 import ../player {
   color_on_plate, color_on_stage, cut_at, first_cheese, is_cheese, is_like, melt, stage_lens,
   pair_all, stage_lens,
 }
 import ../rules/cheese { Worm }
+import ../rules/dairy
+import ../rules/label { Label }
+import ../rules/round { Round }
 import ../rules/space { Vector, place_of, vector }
 
 with test_tabs
@@ -167,4 +172,22 @@ test "with less motion, the truth shows at once" {
   pair_all(tab, [5, 1, 2, 3, 4])
   tab.click("Melt the cheese")
   expect tab.is_visible("Caught, every one!")
+}
+
+test "no worm hides a pin, as Dot's head hid exit 3's" {
+  set_time_limit(2m)
+  tab = open_tab("/?cheese=mild-7")
+  pair_all(tab, [1, 5, 3, 2, 4])
+  melt(tab)
+  (seventh, lens) =
+    (dairy.make(Label { ripeness: :mild, number: 7 }), stage_lens(tab, camera: after_melt))
+  for pin in holes.pins(Round(seventh, 6), lens, Look { ..holes.at_rest, melt: 1.0 }) {
+    worm = match pin.name {
+      :entrance(entering) => entering
+      :exit(exit) => seventh.worm_leaving(exit)
+    }
+
+    beside_symbol = pin.head + lens.bearing.right * 52.0
+    expect is_like(color_on_stage(tab, beside_symbol, camera: after_melt), colors.of_worm(worm))
+  }
 }
