@@ -1,9 +1,10 @@
 // One slice, laid flat.
 import vectors { vec2 }
 import extra/space/shapes
+import ../rules/cheese { Worm }
 import ../rules/cube { Face, Hole }
 import ../rules/neighbors { Neighbors }
-import ../rules/outline { Spot }
+import ../rules/outline { Disc, Spot }
 import ../rules/plane { Plane, middle_of }
 import ../rules/round { OvalId, Round }
 import ../rules/slice { Slice }
@@ -13,6 +14,7 @@ import ./colors
 import ./holes { Pin }
 import ./look { Look }
 import ./painter { Painter }
+import ./room
 import ./sheet
 
 // The pixels that are left on each side for the names of the faces.
@@ -20,6 +22,10 @@ const margin = vec2(48.0, 30.0)
 
 // A hole is pinned to a slice if it's within this distance of the edge.
 const nearby = 200.0
+
+// In pixels. A larger pin would reach the names of the faces.
+const pin_radius = 10.5
+const letter_radius = 7.0
 
 // A lens that looks squarely at the slice, and fits it into a canvas of this size.
 pub fn lens_for(slice: Slice, size: Spot) -> Lens {
@@ -46,16 +52,46 @@ pub fn draw(painter: Painter, round: Round, look: Look) {
     painter.dashed([0.1, 4.0], () => trace_over(painter, round, index, look))
   }
 
-  for i, oval in slice.ovals {
-    worm = look.worm_of(round, OvalId { slice: look.shown, oval: i }) else continue
-    painter.write(worm.letter, painter.lens.project(oval.middle), 13.0, colors.ink)
-  }
-
   for name in names(slice, painter.lens) {
     painter.write(name.face.name, name.middle, 11.0, colors.caption)
   }
 
-  for pin in holes.pins(round, painter.lens, look) { draw_if_beside(painter, slice, pin) }
+  for tag in tags(round, painter.lens, look) {
+    match tag.sign {
+      :pin(pin) => holes.draw_head(painter, Pin {
+        ..pin,
+        head: painter.lens.place_at(tag.disc.middle, pin.head),
+      })
+      :letter(worm) => painter.write(worm.letter, tag.disc.middle, 13.0, colors.ink)
+    }
+  }
+}
+
+type Sign = pin(Pin) | letter(Worm)
+
+// A sign on the slice, and the room that it takes up.
+data Tag { sign: Sign, disc: Disc }
+
+fn tags(round: Round, lens: Lens, look: Look) -> List<Tag> {
+  slice = round.slices[look.shown]
+  var all = List<Tag>()
+  for pin in holes.pins(round, lens, look).filter_map(pin => pin_beside(slice, pin, lens)) {
+    add_clear(edit all, :pin(pin), pin.disc(lens))
+  }
+
+  for i, oval in slice.ovals {
+    worm = look.worm_of(round, OvalId { slice: look.shown, oval: i }) else continue
+    add_clear(edit all, :letter(worm), Disc {
+      middle: lens.project(oval.middle),
+      radius: letter_radius,
+    })
+  }
+
+  all
+}
+
+fn add_clear(edit all: List<Tag>, sign: Sign, wanted: Disc) {
+  all.push(Tag { sign, disc: room.clear_of(wanted, all.map(tag => tag.disc)) })
 }
 
 fn trace_over(painter: Painter, round: Round, index: Size, look: Look) {
@@ -107,10 +143,10 @@ fn place_beside(slice: Slice, hole: Hole) -> Vector? {
   if distance(nearest, middle) > nearby { none } else { nearest }
 }
 
-fn draw_if_beside(painter: Painter, slice: Slice, pin: Pin) {
-  nearest = place_beside(slice, pin.hole) else return
+fn pin_beside(slice: Slice, pin: Pin, lens: Lens) -> Pin? {
+  nearest = try place_beside(slice, pin.hole)
   plane = slice.cut.plane()
   away = (plane.foot_of(nearest + outward(pin.hole.face)) - nearest).normalize_or_zero()
-  head = nearest + away * (6.0 / painter.lens.scale)
-  holes.draw_head(painter, Pin { ..pin, head, is_chosen: false })
+  head = nearest + away * (6.0 / lens.scale)
+  Pin { ..pin, head, is_chosen: false, largest_radius: pin_radius }
 }

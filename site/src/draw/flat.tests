@@ -1,4 +1,6 @@
 import ../rules/cut { Cut }
+import ../rules/dairy
+import ../rules/label { Label }
 import ../rules/space { half, vector }
 import ./camera { Camera }
 
@@ -74,4 +76,32 @@ test "every slice that all but touches a corner pins the right holes" {
       if cut.plane().height_of(corner).abs() < 0.05 { expect_right_pins(cut) }
     }
   }
+}
+
+// The letters on a slice of Mild No. 7 that nothing covers once it has melted, and how many ovals
+// it has.
+fn clear_letters(cut: Cut, size: Spot) -> (Text, Size) {
+  var round = Round(dairy.make(Label { ripeness: :mild, number: 7 }), 1)
+  round.slice(cut)
+  for worm in Worm.all { round.toggle_pair(worm, Int(worm) + 1) }
+  round.melt()
+  all = tags(round, lens_for(round.slices[0], size), Look { ..holes.at_rest, melt: 1.0 })
+  var letters = ""
+  for tag in all {
+    :letter(worm) = tag.sign else continue
+    covers =
+      all.count(other => (other.disc.middle - tag.disc.middle).length() < other.disc.radius + 6.5)
+    if covers == 1 { letters.add(worm.letter) }
+  }
+
+  (letters, round.slices[0].ovals.size)
+}
+
+test "the pins of B and E don't cover the letters of their ovals" {
+  expect clear_letters(Cut { position: 32 }, plate_size) == ("BECD", 4)
+}
+
+test "nothing covers an oval's letter" (cut: Cut) {
+  (letters, ovals) = clear_letters(cut, each(vec2(280.0, 176.0), vec2(850.0, 700.0)))
+  expect letters.size == ovals
 }

@@ -20,7 +20,14 @@ const pin_length = 250.0
 // A worm's head is at its exit.
 pub const head_radius = 130.0
 
-pub data Pin { name: HoleName, hole: Hole, head: Vector, color: Color, is_chosen: Bool = false }
+pub data Pin {
+  name: HoleName,
+  hole: Hole,
+  head: Vector,
+  color: Color,
+  is_chosen: Bool = false,
+  largest_radius: F64 = 18.0,
+}
 
 // The furthest pin comes first.
 pub fn pins(round: Round, lens: Lens, look: Look) -> List<Pin> {
@@ -87,7 +94,9 @@ fn worm_at(round: Round, exit: Exit, look: Look) -> Worm? {
 pub fn Pin.is_facing(self, lens: Lens) -> Bool { lens.sees(@hole.face) }
 
 // In pixels. A pin stays readable on a small screen.
-pub fn Pin.radius(self, lens: Lens) -> F64 { (80.0 * lens.scale_at(@head)).clamp(9.5, 18.0) }
+pub fn Pin.radius(self, lens: Lens) -> F64 {
+  (80.0 * lens.scale_at(@head)).clamp(9.5, @largest_radius)
+}
 
 // The room that a pin's head takes up, with its outline and most of a square one's corners.
 pub fn Pin.disc(self, lens: Lens) -> Disc {
