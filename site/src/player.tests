@@ -11,6 +11,7 @@ import ./rules/dairy
 import ./rules/diary { Diary, Entry }
 import ./rules/label { Label }
 import ./rules/outline { Spot }
+import ./rules/round { Round }
 import ./rules/samples { level_cuts }
 import ./rules/space { Vector, outward, place_of }
 
@@ -121,8 +122,15 @@ pub fn open_cut(code: Str, positions: [Position]) -> BrowserTab {
   tab
 }
 
-// Its true exits are 1, 5, 3, 2 and 4.
-pub fn open_the_round() -> BrowserTab { open_cut("mild-7", [80, 68, 56, 44, 32, 20]) }
+const six_levels: List<Position> = [80, 68, 56, 44, 32, 20]
+
+// The round that wires are tried in. Its true exits are 1, 5, 3, 2 and 4.
+pub fn the_round() -> Round {
+  label = Label { ripeness: :mild, number: 7 }
+  Entry { label, cuts: level_cuts(six_levels) }.replay(dairy.make(label))
+}
+
+pub fn open_the_round() -> BrowserTab { open_cut("mild-7", six_levels) }
 
 pub fn push_wire(tab: BrowserTab, from: Str) {
   tab.type("Opening to wire", from)

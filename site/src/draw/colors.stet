@@ -15,6 +15,7 @@ pub const cream = rgb(255, 247, 226)
 pub const caption = rgb(169, 188, 194)
 pub const ink = rgb(16, 26, 31)
 pub const steel = rgb(160, 232, 255)
+pub const wire = rgb(230, 234, 237)
 pub const wood = rgb(112, 72, 44)
 
 // style.css gives the worms the same colors.

@@ -4,10 +4,11 @@ import extra/space/shapes
 import ../rules/cheese { Worm }
 import ../rules/cube { Face, Hole }
 import ../rules/neighbors { Neighbors }
+import ../rules/opening { Opening }
 import ../rules/outline { Disc, Spot }
-import ../rules/plane { Plane, middle_of }
+import ../rules/plane { Plane, middle_of, ring }
 import ../rules/round { OvalId, Round }
-import ../rules/slice { Slice }
+import ../rules/slice { Oval, Slice }
 import ../rules/space { Vector, distance, outward, place_of }
 import ./camera { Lens }
 import ./colors
@@ -16,6 +17,7 @@ import ./look { Look }
 import ./painter { Painter }
 import ./room
 import ./sheet
+import ./wires
 
 // The pixels that are left on each side for the names of the faces.
 const margin = vec2(48.0, 30.0)
@@ -52,22 +54,23 @@ pub fn draw(painter: Painter, round: Round, look: Look) {
     painter.dashed([0.1, 4.0], () => trace_over(painter, round, index, look))
   }
 
+  for index in [neighbors.over, neighbors.under, some(look.shown)].filter_map(it => it) {
+    for i, oval in round.slices[index].ovals {
+      opening = Opening.oval(OvalId { slice: index, oval: i })
+      if look.rings(opening) {
+        wires.draw_ring(painter, laid_on(slice, oval), opening, look)
+      }
+    }
+  }
+
   for name in names(slice, painter.lens) {
     painter.write(name.face.name, name.middle, 11.0, colors.caption)
   }
 
-  for tag in tags(round, painter.lens, look) {
-    match tag.sign {
-      :pin(pin) => holes.draw_head(painter, Pin {
-        ..pin,
-        head: painter.lens.place_at(tag.disc.middle, pin.head),
-      })
-      :letter(worm) => painter.write(worm.letter, tag.disc.middle, 13.0, colors.ink)
-    }
-  }
+  for tag in tags(round, painter.lens, look) { draw_tag(painter, tag, look) }
 }
 
-type Sign = pin(Pin) | letter(Worm)
+type Sign = pin(Pin) | letter(Worm) | number(Int)
 
 // A sign on the slice, and the room that it takes up.
 data Tag { sign: Sign, disc: Disc }
@@ -80,27 +83,54 @@ fn tags(round: Round, lens: Lens, look: Look) -> List<Tag> {
   }
 
   for i, oval in slice.ovals {
-    worm = look.worm_of(round, OvalId { slice: look.shown, oval: i }) else continue
-    add_clear(edit all, :letter(worm), Disc {
-      middle: lens.project(oval.middle),
-      radius: letter_radius,
-    })
+    wanted = Disc { middle: lens.project(oval.middle), radius: letter_radius }
+    if look.worm_of(round, OvalId { slice: look.shown, oval: i }) is some(worm) {
+      add_clear(edit all, :letter(worm), wanted)
+    }
+
+    // Wires name ovals by number. It stands beside an oval that's too small to hold it.
+    if round.offers_wires() or not round.wires.is_empty() {
+      edge =
+        oval.edge.chunks(3).map(places => Disc { middle: lens.project(places[0]), radius: 1.0 })
+      add_clear(edit all, :number(i + 1), wanted, edge)
+    }
   }
 
   all
 }
 
-fn add_clear(edit all: List<Tag>, sign: Sign, wanted: Disc) {
-  all.push(Tag { sign, disc: room.clear_of(wanted, all.map(tag => tag.disc)) })
+fn add_clear(edit all: List<Tag>, sign: Sign, wanted: Disc, also_avoid: [Disc] = []) {
+  all.push(Tag { sign, disc: room.clear_of(wanted, all.map(tag => tag.disc) + also_avoid) })
+}
+
+fn draw_tag(painter: Painter, tag: Tag, look: Look) {
+  (lens, spot) = (painter.lens, tag.disc.middle)
+  match tag.sign {
+    :pin(pin) => {
+      head = lens.place_at(spot, pin.head)
+      halo = ring(head, lens.bearing.toward, (tag.disc.radius + 2.0) / lens.scale_at(head))
+      wires.draw_ring(painter, halo, :hole(pin.name), look)
+      holes.draw_head(painter, Pin { ..pin, head })
+    }
+    :letter(worm) => painter.write(worm.letter, spot, 13.0, colors.ink)
+    :number(number) => {
+      painter.dot(spot, tag.disc.radius, colors.ink)
+      painter.write("{number}", spot, 11.0, colors.cream)
+    }
+  }
 }
 
 fn trace_over(painter: Painter, round: Round, index: Size, look: Look) {
-  plane = round.slices[look.shown].cut.plane()
   for i, oval in round.slices[index].ovals {
     color =
       look.worm_of(round, OvalId { slice: index, oval: i }).map(colors.of_worm) else colors.rind
-    painter.outline(oval.edge.map(place => plane.foot_of(place)), color.mix(colors.ink, 0.2), 1.7)
+    painter.outline(laid_on(round.slices[look.shown], oval), color.mix(colors.ink, 0.2), 1.7)
   }
+}
+
+fn laid_on(slice: Slice, oval: Oval) -> List<Vector> {
+  plane = slice.cut.plane()
+  oval.edge.map(place => plane.foot_of(place))
 }
 
 // The way on the canvas that leads out through a face.

@@ -1,3 +1,4 @@
+import ../player
 import ../rules/cut { Cut }
 import ../rules/dairy
 import ../rules/label { Label }
@@ -104,4 +105,15 @@ test "the pins of B and E don't cover the letters of their ovals" {
 test "nothing covers an oval's letter" (cut: Cut) {
   (letters, ovals) = clear_letters(cut, each(vec2(280.0, 176.0), vec2(850.0, 700.0)))
   expect letters.size == ovals
+}
+
+test "once wires are offered, each oval has its number in it or beside it" {
+  (round, shown) = (player.the_round(), each(0..6))
+  (ovals, lens) = (round.slices[shown].ovals, lens_for(round.slices[shown], plate_size))
+  numbers = tags(round, lens, Look { ..holes.at_rest, shown }).filter(tag => tag.sign is :number(_))
+  expect numbers.size == ovals.size
+  for i, tag in numbers {
+    expect tag.sign == :number(i + 1)
+      and (tag.disc.middle - lens.project(ovals[i].middle)).length() < 24.0
+  }
 }

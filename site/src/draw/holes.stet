@@ -103,7 +103,7 @@ pub fn Pin.disc(self, lens: Lens) -> Disc {
   Disc { middle: lens.project(@head), radius: 1.15 * @radius(lens) }
 }
 
-fn rim(hole: Hole, depth: cube.Depth) -> List<Vector> {
+pub fn rim(hole: Hole, depth: cube.Depth) -> List<Vector> {
   ring(place_of(hole.point_at(depth)), outward(hole.face), F64(tunnel.radius))
 }
 

@@ -1,6 +1,8 @@
 import ../rules/cheese { Worm }
 import ../rules/cut { Cut }
+import ../rules/opening { Opening }
 import ../rules/round { OvalId, Round }
+import ../rules/wire { Wire }
 
 // How a round is being shown. Each F64 runs from 0 to 1.
 pub data Look {
@@ -10,6 +12,9 @@ pub data Look {
   pointed: OvalId?,
   // The worm that the player is following.
   worm: Worm?,
+  // The wire that's chosen in the list, and the opening that's picked for the next.
+  wire: Wire? = none,
+  picked: Opening? = none,
   // At 1 the cheese is solid, and at 0 only its frame is left.
   solidity: F64,
   // How far the knife has got through the newest slice.
@@ -21,4 +26,8 @@ pub data Look {
 // The worm whose color an oval has. That's the player's guess, until the cheese has gone.
 pub fn Look.worm_of(self, round: Round, id: OvalId) -> Worm? {
   if @melt == 1.0 { round.true_worm(id) } else { round.mark_on(id) }
+}
+
+pub fn Look.rings(self, opening: Opening) -> Bool {
+  @picked == opening or (@wire is some(wire) and wire.openings().has(opening))
 }

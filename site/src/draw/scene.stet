@@ -8,6 +8,7 @@ import ./look { Look }
 import ./painter { Painter }
 import ./sheet
 import ./truth
+import ./wires
 
 pub fn draw(painter: Painter, round: Round, look: Look) {
   painter.faded(block.board_opacity(painter.lens), () => block.draw_board(painter))
@@ -34,6 +35,7 @@ fn draw_inside(painter: Painter, round: Round, look: Look, far_pins: [Pin]) {
   // A pin that's behind a slice shows through it.
   painter.faded(0.5, () => draw_pins(painter, far_pins))
   frame.draw_near_edges(painter)
+  wires.draw_all(painter, round, look)
   if look.pointed is some(id) { sheet.draw_needles(painter, round, id) }
 }
 

@@ -8,6 +8,7 @@ import ./lump
 import ./painter { Painter }
 import ./sheet
 import ./tubes
+import ./wires
 
 pub fn draw(painter: Painter, round: Round, look: Look) {
   pins = holes.pins(round, painter.lens, look)
@@ -27,6 +28,7 @@ pub fn draw(painter: Painter, round: Round, look: Look) {
 // The pins go over the worms, so that no worm hides a letter or a number.
 fn draw_uncovered(painter: Painter, round: Round, look: Look, pins: [Pin]) {
   draw_worms(painter, round, look)
+  wires.draw_chosen(painter, round, look)
   for pin in pins {
     if lump.surface(look.melt).height_of(pin.head) > 0.0 or look.melt == 1.0 {
       holes.draw_head(painter, pin)

@@ -3,7 +3,7 @@ import json { Json }
 import ./cheese { Cheese, Exit, Worm, worm_count }
 import ./cube { Hole }
 import ./cut { Cut }
-import ./opening { Opening }
+import ./opening { HoleName, Opening }
 import ./pairing { Pairing }
 import ./slice { Oval, Slice }
 import ./space { nearest_point }
@@ -196,6 +196,13 @@ pub fn Round.exit_hole(self, exit: Exit) -> Hole {
   }
 
   @cheese.exit_hole(exit)
+}
+
+pub fn Round.hole(self, name: HoleName) -> Hole {
+  match name {
+    :entrance(worm) => @entrance_hole(worm)
+    :exit(exit) => @exit_hole(exit)
+  }
 }
 
 // This and the rest of the truth are none until the cheese has melted.

@@ -2,6 +2,8 @@
 import ./cheese { Cheese }
 import ./cube { Hole, Point }
 import ./cut { Cut, Position }
+import ./opening { Opening }
+import ./round { OvalId }
 import ./space { nearest_point, vector }
 import ./tunnel { Tunnel }
 
@@ -43,4 +45,9 @@ pub fn twin_of_five_shafts() -> Cheese {
 
 pub fn level_cuts(positions: [Position]) -> List<Cut> {
   positions.map(position => Cut { position })
+}
+
+// An oval, by the numbers that the page gives it.
+pub fn oval(slice_number: Int, number: Int) -> Opening {
+  :oval(OvalId { slice: slice_number - 1, oval: number - 1 })
 }

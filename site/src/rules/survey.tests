@@ -1,12 +1,8 @@
 import ./dairy
 import ./label { Label }
-import ./samples { five_shafts, level_cuts }
+import ./samples { five_shafts, level_cuts, oval }
 import ./slice { Slice, dealt_again, dug_backward, surrounds }
 import ./space { nearest_point, place_of }
-
-fn oval(slice_number: Int, number: Int) -> Opening {
-  :oval(OvalId { slice: slice_number - 1, oval: number - 1 })
-}
 
 fn survey_of(code: Str, cuts: [Cut]) -> Survey {
   Survey.of(dairy.make(Label.parse(code) else panic("it's a label")), cuts)

@@ -53,6 +53,8 @@ pub live look = Look {
   shown: @shown,
   pointed: @pointed,
   worm: @worm,
+  wire: @wire,
+  picked: @picked,
   solidity: effects.solidity,
   sweep: effects.sweep,
   melt: if @round.is_melted { effects.melt } else { 0.0 },
@@ -162,7 +164,10 @@ pub fn tap_oval(id: OvalId) {
 // An opening that has a wire already shows it, for free.
 pub fn pick(opening: Opening?) {
   @picked = opening
-  if opening is some(from) and @round.wire_from(from) is some(pushed) { show_wire(pushed) }
+  from = opening else return
+  if @round.wire_from(from) is some(pushed) { return show_wire(pushed) }
+  if from is :oval(id) { show(id.slice) }
+  effects.make_solid(false)
 }
 
 // Returns false if no wire was spent.
