@@ -33,6 +33,9 @@ pub var pointed: OvalId? = none
 // The worm that the player is following.
 pub var worm: Worm? = none
 
+// While this is set, a tap picks an opening for a wire, and leaves the notes alone.
+pub var is_picking = false
+
 // The opening that the next wire would start from, once the player confirms it.
 pub var picked: Opening? = none
 pub live can_push = @picked is some(from) and @round.wire_from(from) is none
@@ -138,13 +141,23 @@ pub fn point_at(oval: OvalId?) { @pointed = oval }
 
 pub fn toggle_worm(chosen: Worm) {
   @worm = if @worm == chosen { none } else { chosen }
+  stop_picking()
 }
 
 pub fn toggle_pair(chosen: Worm, exit: Exit) { play(:pair(chosen, exit)) }
 
+pub fn tap(opening: Opening) {
+  if @is_picking { return pick(opening) }
+  match opening {
+    :hole(:entrance(entering)) => toggle_worm(entering)
+    :hole(:exit(exit)) => tap_exit(exit)
+    :oval(id) => tap_oval(id)
+  }
+}
+
 // A tap on an exit's pin gives it to the worm that's being followed. After the melt, it picks out
 // the worm that's really there.
-pub fn tap_exit(exit: Exit) {
+fn tap_exit(exit: Exit) {
   if @round.true_worm_leaving(exit) is some(leaving) {
     toggle_worm(leaving)
   } else if @worm is some(chosen) {
@@ -155,10 +168,21 @@ pub fn tap_exit(exit: Exit) {
 }
 
 // A tap on an oval puts its slice on the plate, and marks it for the worm that's being followed.
-pub fn tap_oval(id: OvalId) {
+fn tap_oval(id: OvalId) {
   @shown = id.slice
   @pointed = id
   if @worm is some(chosen) { play(:mark(id, chosen)) }
+}
+
+pub fn toggle_picking() {
+  if @is_picking { return stop_picking() }
+  @is_picking = true
+  @worm = none
+}
+
+fn stop_picking() {
+  @is_picking = false
+  @picked = none
 }
 
 // An opening that has a wire already shows it, for free.
@@ -190,7 +214,7 @@ fn show_wire(chosen: Wire) {
 }
 
 fn put_wires_down() {
-  @picked = none
+  stop_picking()
   @wire_start = none
 }
 

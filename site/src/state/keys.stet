@@ -35,7 +35,7 @@ pub fn press(event: KeyEvent) {
     :slice => game.slice()
     :slide(notches) => if game.has_knife { game.place_knife(game.knife.slid_by(notches)) }
     :see_through => if game.can_see_through { effects.make_solid(not effects.is_solid) }
-    :follow(worm) => game.toggle_worm(worm)
-    :give(exit) => game.tap_exit(exit)
+    :follow(worm) => game.tap(:hole(:entrance(worm)))
+    :give(exit) => game.tap(:hole(:exit(exit)))
   }
 }

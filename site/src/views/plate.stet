@@ -107,7 +107,7 @@ view Picture(slice: Slice) {
       on.mount={ResizeObserver(_ => @size = size_of(element)).observe(element)}
       on.pointermove={game.point_at(oval_under(event))}
       on.pointerleave={if not event.touch { game.point_at(none) }}
-      on.click={if oval_under(event) is some(id) { game.tap_oval(id) } else { game.point_at(none) }}
+      on.click={if oval_under(event) is some(id) { game.tap(:oval(id)) } else { game.point_at(none) }}
     ></canvas>
     <OvalButtons slice={slice}/>
   </div>
@@ -126,7 +126,7 @@ view OvalButtons(slice: Slice) {
       style.left="{spot.x}px"
       style.top="{spot.y}px"
       on.focus={game.point_at(id)}
-      on.click={game.tap_oval(id)}
+      on.click={game.tap(:oval(id))}
       on.blur={game.point_at(none)}
     ></button>
   }

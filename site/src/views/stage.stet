@@ -31,9 +31,8 @@ fn hover(target: Target) {
 
 fn tap(target: Target) {
   match target {
-    :hole(:entrance(worm)) => game.toggle_worm(worm)
-    :hole(:exit(exit)) => game.tap_exit(exit)
-    :oval(id) => game.tap_oval(id)
+    :hole(name) => game.tap(:hole(name))
+    :oval(id) => game.tap(:oval(id))
     :grip | :nothing => {}
   }
 
@@ -81,6 +80,7 @@ fn press_key(event: KeyEvent) {
 fn hint() -> Text {
   if game.round.is_melted { return "Tap a pin to pick out one worm." }
   if game.round.slices.is_empty() { return "Drag the cheese to look round it, then cut a slice." }
+  if game.is_picking { return "Tap a pin or an oval, then push the wire." }
   worm = game.worm else return "Tap a lettered pin to follow its worm."
   "Tap the openings that you think are {worm.title}'s, then a numbered exit."
 }

@@ -13,7 +13,7 @@ fn ignore_repeat(event: KeyEvent) {
 
 pub view Wires() {
   <section class="panel wires" aria-labelledby="wires-title">
-    <div class="tools">
+    <div class="tools" on.keydown={ignore_repeat(event)}>
       <header>
         <h2 id="wires-title">"Push a wire"</h2>
         <p class="spent muted" role="status">
@@ -21,12 +21,7 @@ pub view Wires() {
         </p>
       </header>
       <Picker/>
-      <button
-        class="primary"
-        disabled={not game.can_push}
-        on.keydown={ignore_repeat(event)}
-        on.click={push()}
-      >
+      <button class="primary" disabled={not game.can_push} on.click={push()}>
         <Icon name={icons.cable}/>"Push the wire"
       </button>
     </div>
@@ -43,6 +38,9 @@ pub view Wires() {
 view Picker() {
   openings = game.round.openings()
 
+  <button aria-pressed={game.is_picking} on.click={game.toggle_picking()}>
+    <Icon name={icons.pointer}/>"Tap to pick"
+  </button>
   <select
     aria-label="Opening to wire"
     value={game.picked.map(opening => opening.title()) else ""}

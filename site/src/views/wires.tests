@@ -1,5 +1,8 @@
 import test_tabs { BrowserTab, css, open_blank_tab, open_tab, wait }
-import ../player { answer, cut_at, melt, open_cut, open_the_round, pair_all, push_wire, wires }
+import ../player {
+  answer, click_plate, click_stage, pin_head, plate, spot_on_plate, the_round, cut_at, melt,
+  open_cut, open_the_round, pair_all, push_wire, wires,
+}
 
 with test_tabs
 
@@ -144,4 +147,43 @@ test "a warning doesn't stop the melt, and goes with it" {
   melt(tab)
   expect tab.is_visible("You traced 3 of 5 worms with 6 slices and 1 wire.")
   expect warnings(tab).is_empty() and mild_record(tab) == "Solved 0 of 1"
+}
+
+test "an opening is picked by mouse, touch or key, which spends nothing and changes no note" {
+  set_time_limit(2m)
+  (tab, round) = (open_the_round(), the_round())
+  tab.click("Bea")
+  tab.click("Tap to pick")
+  click_stage(tab, pin_head(round.exit_hole(1)))
+  expect tab.value("Opening to wire") == "exit 1"
+  for _ in 0..2 { click_plate(tab, round.slices[0].ovals[1].middle) }
+  expect tab.value("Opening to wire") == "slice 1 opening 2"
+  tab.press("c")
+  expect tab.value("Opening to wire") == "hole C"
+  spot = spot_on_plate(tab, round.slices[0].ovals[0].middle)
+  tab.finger_down(plate, spot.x, spot.y)
+  tab.finger_up()
+  expect tab.value("Opening to wire") == "slice 1 opening 1"
+  tab.press_in("Opening 2", "enter")
+  expect wires(tab).is_empty()
+  tab.double_click("Push the wire")
+  expect wires(tab).size == 1 and wires(tab)[0].starts_with("From slice 1 opening 2: exit 5, ")
+  expect answer(tab) == "-----" and tab.count(css(".oval[aria-label*=marked]")) == 0
+}
+
+test "a tap that wasn't meant for a wire doesn't make one ready" {
+  set_time_limit(2m)
+  tab = open_the_round()
+  tab.press_in("Opening 1", "enter")
+  expect tab.is_disabled("Push the wire")
+  for way_out in ["Tap to pick", "Bea"] {
+    tab.click("Tap to pick")
+    tab.press("5")
+    expect tab.is_enabled("Push the wire")
+    tab.click(way_out)
+    expect tab.is_disabled("Push the wire")
+  }
+
+  tab.press("5")
+  expect answer(tab) == "-5---" and tab.is_disabled("Push the wire")
 }
