@@ -3,7 +3,7 @@ import vectors { vec2 }
 import extra/space/shapes
 import ../rules/cheese { Worm }
 import ../rules/cube { Face, Hole }
-import ../rules/neighbors { Neighbors }
+import ../rules/neighbors { Neighbors, with_neighbors }
 import ../rules/opening { Opening }
 import ../rules/outline { Disc, Spot }
 import ../rules/plane { Plane, middle_of, ring }
@@ -54,7 +54,7 @@ pub fn draw(painter: Painter, round: Round, look: Look) {
     painter.dashed([0.1, 4.0], () => trace_over(painter, round, index, look))
   }
 
-  for index in [neighbors.over, neighbors.under, some(look.shown)].filter_map(it => it) {
+  for index in with_neighbors(round.slices, look.shown) {
     for i, oval in round.slices[index].ovals {
       opening = Opening.oval(OvalId { slice: index, oval: i })
       if look.rings(opening) {

@@ -41,11 +41,13 @@ pub fn draw_contents(painter: Painter, round: Round, look: Look) {
   var planes = round.slices.map(slice => slice.cut.plane())
   var pieces = List<Piece<Part>>()
   for i, slice in round.slices {
+    if not look.hangs(round, i) { continue }
     sweep = if i == round.slices.size - 1 { look.sweep } else { 1.0 }
     pieces.push(Piece { of: :slice(i), shape: part_cut(slice, sweep) })
   }
 
   for worm in Worm.all {
+    if look.is_nearby_only and look.worm != worm { continue }
     curve = thread.curve(thread.stops(round, worm))
     for i in 1..curve.size {
       pieces.push(Piece { of: :thread(worm), shape: curve[i - 1..i + 1] })

@@ -1,5 +1,6 @@
 import ../rules/cheese { Worm }
 import ../rules/cut { Cut }
+import ../rules/neighbors { with_neighbors }
 import ../rules/opening { Opening }
 import ../rules/round { OvalId, Round }
 import ../rules/wire { Wire }
@@ -15,6 +16,8 @@ pub data Look {
   // The wire that's chosen in the list, and the opening that's picked for the next.
   wire: Wire? = none,
   picked: Opening? = none,
+  // The frame leaves out all but the shown slice, its neighbors, and the chosen wire and worm.
+  is_nearby_only: Bool = false,
   // At 1 the cheese is solid, and at 0 only its frame is left.
   solidity: F64,
   // How far the knife has got through the newest slice.
@@ -30,4 +33,10 @@ pub fn Look.worm_of(self, round: Round, id: OvalId) -> Worm? {
 
 pub fn Look.rings(self, opening: Opening) -> Bool {
   @picked == opening or (@wire is some(wire) and wire.openings().has(opening))
+}
+
+// Whether a slice hangs in the frame. Among the worms, only the shown one does.
+pub fn Look.hangs(self, round: Round, slice: Size) -> Bool {
+  if @melt > 0.0 { return slice == @shown }
+  not @is_nearby_only or with_neighbors(round.slices, @shown).has(slice)
 }

@@ -13,14 +13,12 @@ import ./look { Look }
 // A finger may miss by this many pixels.
 const slack = 8.0
 
-// The oval that's under a spot, in one of these slices. On a tie, the earliest slice listed wins.
-pub fn oval_at(spot: Spot, lens: Lens, round: Round, slices: [Size]) -> OvalId? {
+// Which of these ovals is under a spot. On a tie, the earliest wins.
+pub fn oval_at(spot: Spot, lens: Lens, round: Round, ovals: [OvalId]) -> OvalId? {
   var best: OvalId? = none, least_gap = slack
-  for slice in slices {
-    for i, oval in round.slices[slice].ovals {
-      gap = gap_to(oval.edge, spot, lens)
-      if gap < least_gap { (best, least_gap) = (some(OvalId { slice, oval: i }), gap) }
-    }
+  for id in ovals {
+    gap = gap_to(round.slices[id.slice].ovals[id.oval].edge, spot, lens)
+    if gap < least_gap { (best, least_gap) = (some(id), gap) }
   }
 
   best
@@ -53,9 +51,9 @@ pub fn target_at(spot: Spot, lens: Lens, round: Round, look: Look) -> Target {
 
   if pin_at(spot, lens, round, look) is some(name) { return :hole(name) }
   if look.solidity > 0.5 { return :nothing }
-  shown_first = List.filled_by(round.slices.size, i => Size(i)).sorted_by(i => i != look.shown)
-  hanging = shown_first.filter(i => i == look.shown or not round.is_melted)
-  :oval(oval_at(spot, lens, round, hanging) else return :nothing)
+  seen = round.oval_ids().filter(id => look.hangs(round, id.slice) or look.rings(:oval(id)))
+  shown_first = seen.sorted_by(id => id.slice != look.shown)
+  :oval(oval_at(spot, lens, round, shown_first) else return :nothing)
 }
 
 // In the frame, every pin's head can be tapped. A solid cheese covers some of those on its far

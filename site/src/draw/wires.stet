@@ -11,7 +11,10 @@ import ./painter { Painter }
 
 // These go over the slices, so that none is lost behind one.
 pub fn draw_all(painter: Painter, round: Round, look: Look) {
-  for wire in round.wires { draw(painter, round, wire, 1.25) }
+  if not look.is_nearby_only {
+    for wire in round.wires { draw(painter, round, wire, 1.25) }
+  }
+
   draw_chosen(painter, round, look)
 }
 

@@ -1,6 +1,9 @@
-import test_tabs { BrowserTab, wait }
-import ../player { color_on_plate, color_on_stage, is_like, open_the_round, push_wire, the_round }
+import test_tabs { BrowserTab, TestColor, wait }
+import ../player {
+  click_stage, color_on_plate, color_on_stage, is_like, open_the_round, push_wire, the_round,
+}
 import ../rules/samples { oval }
+import ../rules/space { vector }
 import ./camera { Camera }
 
 with test_tabs
@@ -47,4 +50,29 @@ test "the flat slice and the frame ring the openings of the chosen entry, and no
   wait(1s)
   expect is_wire_on_plate(tab, around(oval(1, 2))) and not is_wire_on_plate(tab, around(oval(1, 1)))
   expect is_wire_on_stage(tab, around(oval(1, 2))) and not is_wire_on_stage(tab, around(oval(1, 1)))
+}
+
+// The color at each slice's front left corner, which sticks out past the others.
+fn corners(tab: BrowserTab) -> List<TestColor> {
+  the_round().slices.map(slice => color_on_stage(tab, vector(-990.0, slice.edge[0].y, 990.0)))
+}
+
+test "Nearby only leaves a slice, its neighbors and the chosen wire's openings" {
+  set_time_limit(2m)
+  tab = open_the_round()
+  for from in ["slice 2 opening 4", "exit 5"] { push_wire(tab, from) }
+  tab.click("Slice 4")
+  all = corners(tab)
+  tab.click("Nearby only")
+  expect corners(tab).map(seen => seen.r > 130) == [false, false, true, true, true, false]
+  expect is_wire_on_stage(tab, around(oval(1, 2)))
+
+  // Of the first slice, only the wire's opening is there to be tapped.
+  click_stage(tab, middle(the_round(), oval(1, 1)))
+  expect tab.attribute("Slice 4", "aria-selected") == "true"
+  click_stage(tab, middle(the_round(), oval(1, 2)))
+  expect tab.attribute("Slice 1", "aria-selected") == "true"
+  tab.click("Slice 4")
+  tab.click("Nearby only")
+  expect corners(tab) == all and all.all(seen => seen.r > 130)
 }

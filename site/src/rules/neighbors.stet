@@ -18,3 +18,9 @@ pub fn Neighbors.of(slices: [Slice], index: Size) -> Neighbors {
     under: heights.first_where(((_, height)) => height < 0.0).map(((i, _)) => i),
   }
 }
+
+// A slice's neighbors, and then the slice itself.
+pub fn with_neighbors(slices: [Slice], index: Size) -> List<Size> {
+  beside = Neighbors.of(slices, index)
+  [beside.over, beside.under, some(index)].filter_map(it => it)
+}

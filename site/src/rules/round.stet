@@ -173,10 +173,15 @@ pub fn Round.melt(edit self) {
 pub fn Round.oval(self, id: OvalId) -> read Oval? { (try @slices.get(id.slice)).ovals.get(id.oval) }
 
 pub fn Round.openings(self) -> List<Opening> {
-  var all = Worm.all.map(worm => Opening.hole(:entrance(worm)))
-  for exit in 1..=worm_count { all.push(:hole(:exit(exit))) }
+  Worm.all.map(worm => Opening.hole(:entrance(worm)))
+    + List.filled_by(worm_count, i => Opening.hole(:exit(i + 1)))
+    + @oval_ids().map(id => Opening.oval(id))
+}
+
+pub fn Round.oval_ids(self) -> List<OvalId> {
+  var all = List<OvalId>()
   for index, slice in @slices {
-    for oval in 0..slice.ovals.size { all.push(:oval(OvalId { slice: index, oval })) }
+    for oval in 0..slice.ovals.size { all.push(OvalId { slice: index, oval }) }
   }
 
   all

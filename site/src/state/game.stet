@@ -29,6 +29,7 @@ pub live round = @in_hand.round
 pub var knife = Cut {}
 pub var shown: Size = 0
 pub var pointed: OvalId? = none
+pub var is_nearby_only = false
 
 // The worm that the player is following.
 pub var worm: Worm? = none
@@ -58,6 +59,7 @@ pub live look = Look {
   worm: @worm,
   wire: @wire,
   picked: @picked,
+  is_nearby_only: @is_nearby_only,
   solidity: effects.solidity,
   sweep: effects.sweep,
   melt: if @round.is_melted { effects.melt } else { 0.0 },
@@ -83,6 +85,7 @@ fn open(next: Label) {
   if next != @label { @in_hand = Serving.open(next, @diary) }
 
   @knife = Cut {}
+  @is_nearby_only = false
   @worm = none
   put_wires_down()
   show(0)
@@ -135,6 +138,11 @@ pub fn slice() {
 pub fn show(slice: Size) {
   @shown = slice
   @pointed = none
+}
+
+pub fn toggle_nearby_only() {
+  @is_nearby_only = not @is_nearby_only
+  effects.make_solid(false)
 }
 
 pub fn point_at(oval: OvalId?) { @pointed = oval }

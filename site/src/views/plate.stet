@@ -21,7 +21,8 @@ var size = vec2(0.0, 0.0)
 live lens = game.round.slices.get(game.shown).map(slice => flat.lens_for(slice, @size))
 
 fn oval_under(event: PointerEvent) -> OvalId? {
-  picking.oval_at(vec2(event.x, event.y), try @lens, game.round, [game.shown])
+  on_plate = game.round.oval_ids().filter(id => id.slice == game.shown)
+  picking.oval_at(vec2(event.x, event.y), try @lens, game.round, on_plate)
 }
 
 fn face(slice: Slice) {

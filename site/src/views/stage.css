@@ -15,8 +15,10 @@ canvas {
   cursor: grab;
 }
 
-.segmented {
+.switches {
   position: absolute;
+  display: grid;
+  gap: 0.4rem;
   inset: auto auto 0.75rem 0;
 }
 

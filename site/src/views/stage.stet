@@ -1,5 +1,6 @@
 // The large canvas, where the cheese is turned and the knife is dragged.
 import browser
+import icons { Icon }
 import vectors { vec2 }
 import extra/gestures
 import ../draw/knife
@@ -110,6 +111,23 @@ pub view Stage() {
       on.wheel.prevent={viewpoint.follow(gestures.wheel(event, always_zooms: true))}
       on.keydown={press_key(event)}
     ></canvas>
+    <Switches/>
+    <p class="hint">{hint()}</p>
+  </div>
+}
+
+view Switches() {
+  <div class="switches">
+    if (game.round.slices.size > 1 or game.is_nearby_only) and not game.round.is_melted {
+      <button
+        class="small"
+        title="Show only the chosen slice, its parallel neighbors and the chosen wire"
+        aria-pressed={game.is_nearby_only}
+        on.click={game.toggle_nearby_only()}
+      >
+        <Icon name={icons.layers_2}/>"Nearby only"
+      </button>
+    }
     <div class="segmented" role="group" aria-label="How the cheese is shown">
       <button class="small" aria-pressed={effects.is_solid} on.click={effects.make_solid(true)}>
         if game.round.is_melted { "Worms" } else { "Solid" }
@@ -123,6 +141,5 @@ pub view Stage() {
         if game.round.is_melted { "With slice" } else { "Frame" }
       </button>
     </div>
-    <p class="hint">{hint()}</p>
   </div>
 }
