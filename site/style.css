@@ -57,6 +57,8 @@ hgroup .label {
   pointer-events: auto;
 }
 
+.game .toggle[aria-pressed="true"] { background: var(--wire); color: var(--background) }
+
 dialog h2 { font: 600 1.5rem var(--font-heading) }
 
 .panel {
@@ -118,6 +120,29 @@ dialog h2 { font: 600 1.5rem var(--font-heading) }
   hgroup p { max-width: none }
   .sidebar { flex-flow: row wrap; margin-top: 0.75rem }
   .game .sidebar > .panel { flex: 1 1 19rem; min-width: 0 }
+}
+
+/* An enlarged slice has a row to itself, or a column if that leaves room for the rest. */
+@media (width >= 40rem) {
+  .game.large-plate {
+    grid-template: "header header" auto "stage pairs" 22rem "bench bench" auto "plate plate" 1fr / minmax(0, 1fr) 20rem;
+    gap: 0.75rem;
+  }
+
+  .large-plate .sidebar { display: contents }
+  .large-plate .sidebar > :first-child { grid-area: plate }
+  .large-plate .sidebar > :last-child { grid-area: pairs }
+}
+
+@media (40rem <= width < 78rem) {
+  .game.large-plate > .stage { grid-area: stage }
+}
+
+@media (width >= 78rem) {
+  .game.large-plate {
+    grid-template: "header header plate" auto "stage stage plate" 1fr "bench pairs plate" auto / minmax(0, 1fr) minmax(20rem, 1fr) 620px;
+    padding-block: 0.25rem;
+  }
 }
 
 @media (width < 36rem) {

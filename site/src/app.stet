@@ -39,7 +39,7 @@ type Overlay = nothing | counter | help
 var overlay = Overlay.nothing
 
 view Page() {
-  <main class="game dark" on.keydown={keys.press(event)}>
+  <main class="game dark" class.large-plate={plate.is_large} on.keydown={keys.press(event)}>
     <Header/>
     <Stage/>
     if game.round.is_melted { <Verdict/> } else if game.has_knife { <Bench/> } else { <Wires/> }

@@ -269,3 +269,22 @@ test "pointing at an oval draws a needle along its tunnel" {
   tab.focus("Opening 2")
   expect around.any(place => is_like(color_on_stage(tab, place), colors.cream))
 }
+
+test "a laptop's flat slice can be enlarged to 480 pixels, and tapped there" {
+  set_time_limit(2m)
+  tab = open_tab("/")
+  (width, height) = each((1000, 640), (1280, 640), (1440, 790))
+  tab.resize(width, height)
+  cut_at(tab, 95)
+  small = tab.bounding_box(plate).width
+  tab.click("Enlarge")
+  (left, right) = (vector(-980.0, 900.0, 0.0), vector(980.0, 900.0, 0.0))
+  expect spot_on_plate(tab, right).x - spot_on_plate(tab, left).x >= 470.0
+  expect is_cheese(color_on_plate(tab, left)) and is_cheese(color_on_plate(tab, right))
+  expect not tab.overflows_horizontally(css("html, .panel"))
+  tab.press("c")
+  click_plate(tab, place_of(first_cheese.tunnel(:ezra).entrance.middle()))
+  expect tab.is_visible("Opening 1, marked as Cleo's")
+  tab.click("Enlarge")
+  expect tab.bounding_box(plate).width == small
+}

@@ -1,4 +1,4 @@
-.bench { grid-area: bench }
+.bench { grid-area: bench; container-type: inline-size }
 
 fieldset {
   min-width: 0;
@@ -57,7 +57,7 @@ input { width: 100%; min-width: 0 }
 
 .cut { height: 2.75rem }
 
-@media (width < 36rem), (height < 47rem) and (width >= 78rem) {
+@container (width < 31.5rem) {
   .controls { grid-template-columns: repeat(3, minmax(0, 1fr)) }
   .cut { grid-column: 1 / -1; width: 100% }
   .presets { order: 1 }

@@ -89,3 +89,19 @@ canvas {
 @media (width < 58rem) {
   .picture { min-height: 18rem }
 }
+
+.buttons { display: grid; gap: 0.2rem }
+.buttons button { height: 1.55rem; min-height: 0 }
+
+/* A phone's slice is as wide as it can be already. */
+@media (width < 40rem) {
+  .enlarge { display: none }
+}
+
+/* With its margins, this holds a square slice of 480 pixels. */
+@media (width >= 40rem) {
+  .panel.enlarged { gap: 0; padding-block: 0.3rem }
+  .enlarged .picture { min-height: 540px }
+  .enlarged .under { height: 2.2rem }
+  .enlarged .buttons { grid-auto-flow: column }
+}

@@ -17,6 +17,9 @@ import ../state/viewpoint
 import ./primer { Primer }
 
 var size = vec2(0.0, 0.0)
+var is_enlarged = false
+
+pub live is_large = @is_enlarged and not game.round.slices.is_empty()
 
 live lens = game.round.slices.get(game.shown).map(slice => flat.lens_for(slice, @size))
 
@@ -28,6 +31,11 @@ fn oval_under(event: PointerEvent) -> OvalId? {
 fn face(slice: Slice) {
   effects.make_solid(false)
   viewpoint.glide_to(Camera.facing(slice.cut))
+}
+
+fn toggle_size() {
+  @is_enlarged = not @is_enlarged
+  Window.scroll_into_view("plate")
 }
 
 fn caption(slice: Slice) -> Text {
@@ -50,7 +58,7 @@ fn oval_name(id: OvalId) -> Text {
 pub view Plate() {
   indexes = List.filled_by(game.round.slices.size, i => Size(i))
 
-  <section class="panel plate" aria-labelledby="plate-title">
+  <section class="panel plate" class.enlarged={@is_large} aria-labelledby="plate-title">
     <header>
       <h2 id="plate-title">"Read a slice"</h2>
       if not indexes.is_empty() {
@@ -72,7 +80,16 @@ pub view Plate() {
           <p class="reading" aria-live="polite">
             {caption(slice)} if game.pointed is none { <Legend/> }
           </p>
-          <button class="small" on.click={face(slice)}><Icon name={icons.eye}/>"Face it"</button>
+          <div class="buttons">
+            <button
+              class="small toggle enlarge"
+              aria-pressed={@is_enlarged}
+              on.click={toggle_size()}
+            >
+              <Icon name={icons.maximize_2}/>"Enlarge"
+            </button>
+            <button class="small" on.click={face(slice)}><Icon name={icons.eye}/>"Face it"</button>
+          </div>
         </div>
       </tabs.Panel>
     } else {
@@ -108,7 +125,9 @@ view Picture(slice: Slice) {
       on.mount={ResizeObserver(_ => @size = size_of(element)).observe(element)}
       on.pointermove={game.point_at(oval_under(event))}
       on.pointerleave={if not event.touch { game.point_at(none) }}
-      on.click={if oval_under(event) is some(id) { game.tap(:oval(id)) } else { game.point_at(none) }}
+      on.click={
+        if oval_under(event) is some(id) { game.tap(:oval(id)) } else { game.point_at(none) }
+      }
     ></canvas>
     <OvalButtons slice={slice}/>
   </div>

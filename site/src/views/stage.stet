@@ -120,7 +120,7 @@ view Switches() {
   <div class="switches">
     if (game.round.slices.size > 1 or game.is_nearby_only) and not game.round.is_melted {
       <button
-        class="small"
+        class="small toggle"
         title="Show only the chosen slice, its parallel neighbors and the chosen wire"
         aria-pressed={game.is_nearby_only}
         on.click={game.toggle_nearby_only()}

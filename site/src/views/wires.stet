@@ -38,7 +38,7 @@ pub view Wires() {
 view Picker() {
   openings = game.round.openings()
 
-  <button aria-pressed={game.is_picking} on.click={game.toggle_picking()}>
+  <button class="toggle" aria-pressed={game.is_picking} on.click={game.toggle_picking()}>
     <Icon name={icons.pointer}/>"Tap to pick"
   </button>
   <select
