@@ -70,7 +70,7 @@ pub fn draw(painter: Painter, round: Round, look: Look) {
   for tag in tags(round, painter.lens, look) { draw_tag(painter, tag, look) }
 }
 
-type Sign = pin(Pin) | letter(Worm) | number(Int)
+type Sign = pin(Pin) | letter(worm: Worm, is_ringed: Bool) | number(Int)
 
 // A sign on the slice, and the room that it takes up.
 data Tag { sign: Sign, disc: Disc }
@@ -78,21 +78,21 @@ data Tag { sign: Sign, disc: Disc }
 fn tags(round: Round, lens: Lens, look: Look) -> List<Tag> {
   slice = round.slices[look.shown]
   var all = List<Tag>()
-  for pin in holes.pins(round, lens, look).filter_map(pin => pin_beside(slice, pin, lens)) {
+  for pin in holes.pins(round, lens, look).filter_map(pin => pin_beside(slice, pin, lens, look)) {
     add_clear(edit all, :pin(pin), pin.disc(lens))
   }
 
   for i, oval in slice.ovals {
     wanted = Disc { middle: lens.project(oval.middle), radius: letter_radius }
-    if look.worm_of(round, OvalId { slice: look.shown, oval: i }) is some(worm) {
-      add_clear(edit all, :letter(worm), wanted)
+    id = OvalId { slice: look.shown, oval: i }
+    if look.worm_of(round, id) is some(worm) {
+      add_clear(edit all, :letter(worm, look.rings(:oval(id))), wanted)
     }
 
-    // Wires name ovals by number. It stands beside an oval that's too small to hold it.
+    // Wires name ovals by number. It stands beside a graze, which it would cover.
     if round.offers_wires() or not round.wires.is_empty() {
-      edge =
-        oval.edge.chunks(3).map(places => Disc { middle: lens.project(places[0]), radius: 1.0 })
-      add_clear(edit all, :number(i + 1), wanted, edge)
+      is_graze = oval.edge.all(place => distance(place, oval.middle) < 90.0)
+      add_clear(edit all, :number(i + 1), wanted, if is_graze { [wanted] } else { [] })
     }
   }
 
@@ -112,7 +112,10 @@ fn draw_tag(painter: Painter, tag: Tag, look: Look) {
       wires.draw_ring(painter, halo, :hole(pin.name), look)
       holes.draw_head(painter, Pin { ..pin, head })
     }
-    :letter(worm) => painter.write(worm.letter, spot, 13.0, colors.ink)
+    :letter(worm, is_ringed) => {
+      if is_ringed { painter.dot(spot, tag.disc.radius, colors.of_worm(worm)) }
+      painter.write(worm.letter, spot, 13.0, colors.ink)
+    }
     :number(number) => {
       painter.dot(spot, tag.disc.radius, colors.ink)
       painter.write("{number}", spot, 11.0, colors.cream)
@@ -173,10 +176,12 @@ fn place_beside(slice: Slice, hole: Hole) -> Vector? {
   if distance(nearest, middle) > nearby { none } else { nearest }
 }
 
-fn pin_beside(slice: Slice, pin: Pin, lens: Lens) -> Pin? {
+fn pin_beside(slice: Slice, pin: Pin, lens: Lens, look: Look) -> Pin? {
   nearest = try place_beside(slice, pin.hole)
   plane = slice.cut.plane()
   away = (plane.foot_of(nearest + outward(pin.hole.face)) - nearest).normalize_or_zero()
-  head = nearest + away * (6.0 / lens.scale)
+
+  // A ring would reach the face's name, if its pin stood out as far as the others do.
+  head = if look.rings(:hole(pin.name)) { nearest } else { nearest + away * (6.0 / lens.scale) }
   Pin { ..pin, head, is_chosen: false, largest_radius: pin_radius }
 }

@@ -89,7 +89,7 @@ fn clear_letters(cut: Cut, size: Spot) -> (Text, Size) {
   all = tags(round, lens_for(round.slices[0], size), Look { ..holes.at_rest, melt: 1.0 })
   var letters = ""
   for tag in all {
-    :letter(worm) = tag.sign else continue
+    :letter(worm, _) = tag.sign else continue
     covers =
       all.count(other => (other.disc.middle - tag.disc.middle).length() < other.disc.radius + 6.5)
     if covers == 1 { letters.add(worm.letter) }

@@ -52,7 +52,7 @@ fn spread(upright: [Pin], lens: Lens, look: Look) -> List<Pin> {
 // The hole or the worm's head under `other`, which `pin` keeps off. It counts for as much as it
 // shows, so that a pin eases aside as the cheese fades or melts.
 fn mouth_to_avoid(pin: Pin, other: Pin, lens: Lens, look: Look) -> Disc {
-  emerged = if other.name is :exit(_) { look.melt } else { 0.0 }
+  emerged = if other.name is :exit(_) { min(4.0 * look.melt, 1.0) } else { 0.0 }
   showing = if other.is_facing(lens) { 1.0 } else { max(1.0 - look.solidity, look.melt) }
   share = if other.name == pin.name { emerged } else { showing }
   middle = place_of(other.hole.middle())

@@ -13,22 +13,26 @@ const needle_length = 380.0
 pub fn draw(painter: Painter, round: Round, index: Size, look: Look, opacity: F64 = 1.0) {
   slice = round.slices[index]
   draw_cheese(painter, slice, opacity)
-  for i, oval in slice.ovals {
-    id = OvalId { slice: index, oval: i }
-    if look.worm_of(round, id) is some(worm) {
-      painter.fill(oval.edge, colors.of_worm(worm).faded(min(0.5 + opacity, 1.0)))
-      painter.outline(oval.edge, colors.hollow, 1.5)
-    } else if index != look.shown {
-      // If this were dark too, it would seem to belong to the shown slice wherever they overlap.
-      painter.fill(oval.edge, colors.hollow.faded(0.22))
-      painter.outline(oval.edge, colors.cheese_lit, 1.5)
-    } else {
-      painter.fill(oval.edge, colors.hollow)
-      painter.outline(oval.edge, colors.cheese_shaded, 1.5)
-    }
-
-    if look.pointed == id { painter.outline(oval.edge, colors.cream, 3.0) }
+  for oval in 0..slice.ovals.size {
+    draw_oval(painter, round, OvalId { slice: index, oval }, look, opacity)
   }
+}
+
+pub fn draw_oval(painter: Painter, round: Round, id: OvalId, look: Look, opacity: F64) {
+  oval = round.slices[id.slice].ovals[id.oval]
+  if look.worm_of(round, id) is some(worm) {
+    painter.fill(oval.edge, colors.of_worm(worm).faded(min(0.5 + opacity, 1.0)))
+    painter.outline(oval.edge, colors.hollow, 1.5)
+  } else if id.slice != look.shown {
+    // If this were dark too, it would seem to belong to the shown slice wherever they overlap.
+    painter.fill(oval.edge, colors.hollow.faded(0.22))
+    painter.outline(oval.edge, colors.cheese_lit, 1.5)
+  } else {
+    painter.fill(oval.edge, colors.hollow)
+    painter.outline(oval.edge, colors.cheese_shaded, 1.5)
+  }
+
+  if look.pointed == id { painter.outline(oval.edge, colors.cream, 3.0) }
 }
 
 fn draw_cheese(painter: Painter, slice: Slice, opacity: F64) {

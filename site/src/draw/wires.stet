@@ -8,9 +8,17 @@ import ./colors
 import ./holes
 import ./look { Look }
 import ./painter { Painter }
+import ./sheet
 
 // These go over the slices, so that none is lost behind one.
 pub fn draw_all(painter: Painter, round: Round, look: Look) {
+  // A ringed oval hangs by itself if its slice is left out.
+  for id in round.oval_ids() {
+    if look.rings(:oval(id)) and not look.hangs(round, id.slice) {
+      sheet.draw_oval(painter, round, id, look, 1.0)
+    }
+  }
+
   if not look.is_nearby_only {
     for wire in round.wires { draw(painter, round, wire, 1.25) }
   }

@@ -76,3 +76,16 @@ test "Nearby only leaves a slice, its neighbors and the chosen wire's openings" 
   tab.click("Nearby only")
   expect corners(tab) == all and all.all(seen => seen.r > 130)
 }
+
+test "a wire's opening keeps its mark's color when its slice is left out" {
+  set_time_limit(2m)
+  tab = open_the_round()
+  push_wire(tab, "slice 2 opening 4")
+  tab.click("Cleo")
+  tab.press_in("Opening 3", "enter")
+  for control in ["Cleo", "Slice 6", "Nearby only", "Face it"] { tab.click(control) }
+  wait(1s)
+  inside = around(oval(2, 3)).map(place => place.mix(middle(the_round(), oval(2, 3)), 0.5))
+  seen = inside.map(place => color_on_stage(tab, place, camera: Camera { turn: 0.0, tilt: 90.0 }))
+  expect seen.count(color => is_like(color, colors.of_worm(:cleo))) >= 6
+}

@@ -1,7 +1,12 @@
 .tally { margin-inline-start: auto }
 
+/* A warning takes the tally's place, so that nothing moves under the pointer. */
+.warnings { flex: 1 }
+.tally:has(+ .warnings p) { display: none }
+
 /* It stays in the page while it's empty, so that a screen reader hears it fill. */
-.warnings { margin-block: -0.3rem }
+.warnings:not(:has(p)) { position: absolute }
+.warnings:has(p + p) { flex-basis: 100% }
 
 .warnings p {
   display: flex;
@@ -9,8 +14,8 @@
   gap: 0.4rem;
   margin: 0;
   color: #ffa598;
-  font-size: 0.85rem;
-  line-height: 1.3;
+  font-size: 0.8rem;
+  line-height: 1.2;
 }
 
 ul {

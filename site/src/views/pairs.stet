@@ -6,7 +6,7 @@ import ../state/game
 
 fn warning(worms: [Worm]) -> Text {
   names = worms.map(worm => worm.title)
-  "Your notes put {names[..names.size - 1].join(", ")} and {names[names.size - 1]} in one wired tunnel."
+  "Wires put {names[..names.size - 1].join(", ")} and {names[names.size - 1]} in one tunnel."
 }
 
 pub view Pairs() {
@@ -16,8 +16,8 @@ pub view Pairs() {
     <header>
       <h2 id="pairs-title">"Pair the holes"</h2>
       <p class="tally muted">"{worm_count - unpaired} of {worm_count} paired"</p>
+      <Warnings/>
     </header>
-    <Warnings/>
     <ul>
       for worm in Worm.all { <Row worm={worm}/> }
     </ul>

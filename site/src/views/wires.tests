@@ -127,14 +127,14 @@ test "a warning names the worms that a chain of wires joins" {
   for from in ["slice 2 opening 4", "slice 3 opening 4"] { push_wire(tab, from) }
   expect answer(tab) == "-----" and warnings(tab).is_empty()
   tab.click("Bea to exit 1")
-  expect warnings(tab) == ["Your notes put Alfie and Bea in one wired tunnel."]
+  expect warnings(tab) == ["Wires put Alfie and Bea in one tunnel."]
   tab.click("Bea to exit 1")
   mark(tab, "Dot", 1, 1)
   expect tab.is_visible("Opening 1, marked as Dot's") and warnings(tab).is_empty()
   mark(tab, "Cleo", 2, 3)
-  expect warnings(tab) == ["Your notes put Alfie and Cleo in one wired tunnel."]
+  expect warnings(tab) == ["Wires put Alfie and Cleo in one tunnel."]
   tab.click("Bea to exit 1")
-  expect warnings(tab) == ["Your notes put Alfie, Bea and Cleo in one wired tunnel."]
+  expect warnings(tab) == ["Wires put Alfie, Bea and Cleo in one tunnel."]
 }
 
 test "a warning doesn't stop the melt, and goes with it" {
@@ -143,7 +143,7 @@ test "a warning doesn't stop the melt, and goes with it" {
   push_wire(tab, "hole A")
   expect wires(tab) == ["From hole A: exit 5."]
   pair_all(tab, [1, 5, 2, 3, 4])
-  expect warnings(tab) == ["Your notes put Alfie and Bea in one wired tunnel."]
+  expect warnings(tab) == ["Wires put Alfie and Bea in one tunnel."]
   melt(tab)
   expect tab.is_visible("You traced 3 of 5 worms with 6 slices and 1 wire.")
   expect warnings(tab).is_empty() and mild_record(tab) == "Solved 0 of 1"
@@ -186,4 +186,23 @@ test "a tap that wasn't meant for a wire doesn't make one ready" {
 
   tab.press("5")
   expect answer(tab) == "-5---" and tab.is_disabled("Push the wire")
+}
+
+test "the wires and a warning fit a laptop, before the melt and after" {
+  set_time_limit(2m)
+  tab = open_the_round()
+  for from in ["exit 5", "exit 4", "slice 2 opening 4", "slice 3 opening 4"] {
+    push_wire(tab, from)
+  }
+
+  pair_all(tab, [5, 1, 3, 2, 4])
+  expect warnings(tab).size == 1
+  for should_melt in [false, true] {
+    if should_melt { melt(tab) }
+    for width in [1000, 1280, 1366] {
+      tab.resize(width, 640)
+      expect tab.bounding_boxes(css(".panel"))
+        .all(box => box.y >= 0.0 and box.y + box.height <= 640.0)
+    }
+  }
 }
