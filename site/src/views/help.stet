@@ -12,7 +12,7 @@ pub view Help(on.close) {
         <Primer/>
         <div class="wide-only">
           <shortcuts.Sheet commands={keys.listed}/>
-          <p class="muted">"The keys A to E follow a worm, and 1 to 5 give it an exit."</p>
+          <p class="muted">"The keys A to E follow a worm, and 1 to 5 give it an exit. " "After Tap to pick, they pick a hole for a wire instead."</p>
         </div>
       </div>
     </div>
@@ -40,6 +40,13 @@ view Steps() {
         <strong>"Follow. "</strong>
         "Choose a worm, and tap openings to thread them together. Tap again to undo. "
         "Threads are only your notes, and aren't scored."
+      </li>
+      <li>
+        <strong>"Wire. "</strong>
+        "Out of slices, and stuck? Pick a hole or an oval, and push a wire. "
+        "It runs both ways along that tunnel, and finds the next openings. "
+        "You're warned if your notes disagree. "
+        "Each wire counts in your result and can't be taken back, and a wired solve is never your best."
       </li>
       <li>
         <strong>"Melt. "</strong>

@@ -1,4 +1,4 @@
-.tally { margin-inline-start: auto }
+.tally { margin-block: 0; margin-inline-start: auto }
 
 /* A warning takes the tally's place, so that nothing moves under the pointer. */
 .warnings { flex: 1 }

@@ -28,8 +28,8 @@ select { flex: 1 1 9rem; width: auto; min-width: 0 }
 
 p, .pushed { margin: 0; font-size: 0.85rem; line-height: 1.3 }
 
-/* The height is fixed, so that a new wire doesn't move the cheese or the button. */
-.offer, .pushed { flex: 1 1 17rem; height: 5.5rem }
+/* Its size ignores what's in it, so that a new wire doesn't move the cheese or the button. */
+.offer, .pushed { flex: 1 1 17rem; align-self: stretch; min-height: 5.5rem; contain: size }
 .offer { align-content: center }
 
 .pushed { padding: 0; overflow-y: auto; list-style: none }

@@ -206,3 +206,9 @@ test "the wires and a warning fit a laptop, before the melt and after" {
     }
   }
 }
+
+test "How to play explains wires" {
+  tab = open_tab("/")
+  tab.click("How to play")
+  expect tab.has_text(css("dialog"), "Pick a hole or an oval, and push a wire.")
+}
