@@ -27,7 +27,7 @@ pub Entry is Json
 pub spec fn Entry.describes(self, round: Round) -> Bool {
   @label.ripeness.slices == round.slice_limit
     and @cuts == round.slices.map(slice => slice.cut)
-    and @wires == round.wires.map(wire => wire.from)
+    and @wires == round.wire_starts()
     and @marks == round.marks
     and are_one_to_one(@pairs)
     and lists_pairing(@pairs, round.pairing)
@@ -58,7 +58,7 @@ pub fn Entry.of(label: Label, round: Round) -> Entry {
   Entry {
     label,
     cuts: round.slices.map(slice => slice.cut),
-    wires: round.wires.map(wire => wire.from),
+    wires: round.wire_starts(),
     marks: round.marks,
     pairs: Worm.all.filter_map(worm => round.pairing.exit_of(worm)
       .map(exit => Pair { worm, exit })),
@@ -186,6 +186,14 @@ pub fn Diary.unfinished(self, in_hand: Label) -> List<Label> {
 pub data Record { melted: Size, solved: Size, wired: Size, fewest_slices: Size? }
 
 pub fn Diary.record(self, ripeness: Ripeness) -> Record {
+  spec solves =
+    @entries.filter(entry => entry.label.ripeness == ripeness and entry.score == worm_count)
+
+  // A wired solve is never the best.
+  claim if result.fewest_slices is some(fewest) {
+    any entry in solves { entry.wires.is_empty() and entry.cuts.size == fewest }
+  }
+
   melted = @entries.filter(entry => entry.label.ripeness == ripeness and entry.score is not none)
   solved = melted.filter(entry => entry.score == worm_count)
   unwired = solved.filter(entry => entry.wires.is_empty())

@@ -2,6 +2,10 @@
 // These are about the hollows that a player sees.
 import ./cheese { Cheese, Exit, Worm }
 import ./cube { Hole, Point, alignment, distance_squared }
+import ./opening { Opening }
+import ./round { Round, has_opening }
+import ./survey { Survey, owner_of_oval, wires_bridge }
+import ./wire { Wire }
 import ./tunnel { Tunnel, are_clear }
 
 // Two tunnels can't look joined, however they're cut: any point in one is at least 60 units, or 3%
@@ -73,6 +77,42 @@ pub proof fn no_tunnel_doubles_back(tunnel: Tunnel, first: Size, middle: Size, l
 // Each of the numbers 1 to 5 is the exit of exactly one worm.
 pub proof fn each_exit_has_one_worm(cheese: Cheese, exit: Exit) {
   claim Worm.all.count(worm => cheese.exit_of(worm) == exit) == 1
+}
+
+// A wire finds only openings that are there, in its own tunnel.
+pub proof fn a_wire_stays_in_its_tunnel(round: Round, wire: Wire, find: Opening) {
+  require round.wires.has(wire) and wire.finds.has(find)
+  claim if Survey.of(round.cheese, round.slices) returns _ {
+    has_opening(round.slices, find) and owner_of(round, find) == owner_of(round, wire.from)
+  }
+}
+
+// Whatever was cut, a player who wires an entrance, and then all that's found, reaches its true
+// exit.
+pub proof fn wires_lead_to_the_true_exit(round: Round, worm: Worm, reached: [Opening]) {
+  require reached.has(:hole(:entrance(worm)))
+  require every from in reached {
+    any wire in round.wires {
+      wire.from == from and every find in wire.finds { reached.has(find) }
+    }
+  }
+
+  claim if Survey.of(round.cheese, round.slices) returns _ {
+    reached.has(:hole(:exit(round.cheese.exit_of(worm))))
+  }
+
+  (exit, last) = (round.cheese.exit_of(worm), round.cheese.tunnel(worm).bites.size - 1)
+  if Survey.of(round.cheese, round.slices) returns survey {
+    wires_bridge(survey, reached, :hole(:entrance(worm)), 0, :hole(:exit(exit)), last)
+  }
+}
+
+spec fn owner_of(round: Round, opening: Opening) -> Worm? {
+  match opening {
+    :hole(:entrance(worm)) => worm
+    :hole(:exit(exit)) => round.cheese.worm_leaving(exit)
+    :oval(id) => owner_of_oval(round.cheese, round.slices, id)
+  }
 }
 
 spec fn is_in_bite(bite: Point, point: Point) -> Bool { distance_squared(bite, point) <= 100 * 100 }

@@ -42,6 +42,19 @@ pub type Round {
     every earlier in 0..later { not @slices[earlier].cut.is_same_plane(@slices[later].cut) }
   }
   claim marks_fit(@marks, @slices)
+  // Wires come after the last slice. Each depends only on the cheese, the slices and its opening,
+  // and no opening is paid for twice.
+  claim @wires.is_empty() or @slices.size == @slice_limit
+  claim every wire in @wires { Survey.of(@cheese, @slices).wire_from(wire.from) == wire }
+  claim every later, wire in @wires {
+    has_opening(@slices, wire.from)
+      and every earlier in 0..later { @wires[earlier].from != wire.from }
+  }
+  // Only the player's own choice spends a wire, and nothing takes one back.
+  claim every method except [push_wires] { @wires == old @wires }
+  claim every method {
+    every i, wire in old @wires { i < @wires.size and @wires[i] == wire }
+  }
   // No move changes the tunnels, the limit or a slice that has been cut.
   claim every method {
     identical(@cheese, old @cheese) and @slice_limit == old @slice_limit
@@ -66,6 +79,17 @@ spec fn has_oval(slices: [Slice], id: OvalId) -> Bool {
   id.slice < slices.size and id.oval < slices[id.slice].ovals.size
 }
 
+pub spec fn has_opening(slices: [Slice], opening: Opening) -> Bool {
+  if opening is :oval(id) { has_oval(slices, id) } else { true }
+}
+
+// Each of these openings is there, and none comes twice.
+pub spec fn starts_fit(starts: [Opening], slices: [Slice]) -> Bool {
+  every later, from in starts {
+    has_opening(slices, from) and every earlier in 0..later { starts[earlier] != from }
+  }
+}
+
 // Two rounds differ at most in the order that their pairs were made in, which nothing shows.
 pub spec fn Round.is_same_as(self, other: Round) -> Bool {
   identical(@cheese, other.cheese)
@@ -79,7 +103,10 @@ pub spec fn Round.is_same_as(self, other: Round) -> Bool {
 
 pub fn Round.new(take cheese: Cheese, slice_limit: Size) -> Round {
   claim identical(result.cheese, old cheese) and result.slice_limit == slice_limit
-  claim result.slices.is_empty() and result.marks.is_empty() and not result.is_melted
+  claim result.slices.is_empty()
+    and result.wires.is_empty()
+    and result.marks.is_empty()
+    and not result.is_melted
   claim every worm: Worm { result.pairing.exit_of(worm) is none }
 
   Round { cheese, slice_limit }
@@ -116,6 +143,8 @@ pub fn Round.slice(edit self, cut: Cut) -> ignorable Bool {
 
 pub fn Round.offers_wires(self) -> Bool { @slices_left() == 0 and not @is_melted }
 
+pub fn Round.wire_starts(self) -> List<Opening> { @wires.map(wire => wire.from) }
+
 pub fn Round.wire_from(self, opening: Opening) -> read Wire? {
   @wires.first_where(wire => wire.from == opening)
 }
@@ -123,9 +152,33 @@ pub fn Round.wire_from(self, opening: Opening) -> read Wire? {
 // Pushes a wire from each of these openings that's there and has none yet. It takes several because
 // a survey costs as much as cutting every slice again.
 pub fn Round.push_wires(edit self, openings: [Opening]) {
+  claim identical(self, Round { ..old self, wires: @wires })
+  spec is_offered = old @slices.size == old @slice_limit and not old @is_melted
+  claim every from: Opening {
+    is_asked_for = is_offered and openings.has(from) and has_opening(@slices, from)
+    @wire_starts().has(from) == (is_asked_for or (old self).wire_starts().has(from))
+  }
+
+  claim if is_offered and old @wires.is_empty() and starts_fit(openings, @slices) {
+    @wire_starts() == openings
+  }
+
   if not @offers_wires() or openings.is_empty() { return }
-  survey = Survey.of(@cheese, @slices.map(slice => slice.cut))
-  for from in openings {
+  survey = Survey.of(@cheese, @slices)
+  prove every opening: Opening {
+    survey.stretches.has(opening) == has_opening(@slices, opening)
+  }
+
+  for done, from in openings {
+    invariant every opening: Opening {
+      is_done = openings[..done].has(opening) and has_opening(@slices, opening)
+      @wire_starts().has(opening) == (is_done or (old self).wire_starts().has(opening))
+    }
+
+    invariant if old @wires.is_empty() and starts_fit(openings, @slices) {
+      @wire_starts() == openings[..done]
+    }
+
     if @wire_from(from) is none and survey.wire_from(from) is some(wire) { @wires.push(wire) }
   }
 }

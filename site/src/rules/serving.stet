@@ -6,7 +6,7 @@ import ./dairy
 import ./diary { Diary, Entry }
 import ./label { Label }
 import ./opening { Opening }
-import ./round { Mark, OvalId, Round }
+import ./round { Mark, OvalId, Round, has_opening }
 import ./slice { Slice }
 
 pub type Move = slice(Cut) | wire(Opening) | mark(OvalId, Worm) | pair(Worm, Exit) | melt
@@ -59,6 +59,15 @@ pub fn Serving.play(edit self, move: Move) -> Bool {
     identical(@round.slices, old @round.slices + [Slice.of(old @round.cheese, cut)])
   } else {
     identical(@round.slices, old @round.slices)
+  }
+
+  claim if move is :wire(from) {
+    every opening: Opening {
+      is_pushed = opening == from and @round.offers_wires() and has_opening(@round.slices, from)
+      @round.wire_starts().has(opening) == (is_pushed or (old @round).wire_starts().has(opening))
+    }
+  } else {
+    @round.wires == old @round.wires
   }
 
   claim if move is :mark(id, worm) {

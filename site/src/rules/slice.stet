@@ -29,19 +29,24 @@ pub fn Slice.of(cheese: Cheese, cut: Cut) -> Slice {
 pub data Stretch { worm: Worm, bites: List<Size> }
 
 // What each of a slice's ovals lays open. This is kept out of the slice, which the page can read.
-pub fn stretches(cheese: Cheese, cut: Cut) -> List<Stretch> {
-  (plane, bearing) = (cut.plane(), cut.bearing())
-  traced(cheese, cut).map(((oval, blot)) => {
-    worm = cheese.worm_nearest(nearest_point(oval.middle))
-    bites = cheese.tunnel(worm).bites
-    indexes = List.filled_by(bites.size, at => Size(at))
-    Stretch {
-      worm,
-      bites: indexes.filter(
-        at => disc_of(bites[at], plane, bearing) is some(disc) and blot.has(disc)
-      ),
-    }
+pub fn stretches(cheese: Cheese, slice: Slice) -> List<Stretch> {
+  claim result.size == slice.ovals.size
+  claim every i, oval in slice.ovals {
+    result[i].worm == cheese.worm_nearest(nearest_point(oval.middle))
+  }
+
+  blots = traced(cheese, slice.cut).map(((_, blot)) => blot)
+  List.filled_by(slice.ovals.size, i => {
+    worm = cheese.worm_nearest(nearest_point(slice.ovals[i].middle))
+    Stretch { worm, bites: indexes_in(blots[i], cheese.tunnel(worm).bites, slice.cut) }
   })
+}
+
+// Which of these bites make up a blot.
+fn indexes_in(blot: [Disc], bites: [Point], cut: Cut) -> List<Size> {
+  (plane, bearing) = (cut.plane(), cut.bearing())
+  indexes = List.filled_by(bites.size, at => Size(at))
+  indexes.filter(at => disc_of(bites[at], plane, bearing) is some(disc) and blot.has(disc))
 }
 
 // The ovals in order, each with the blot that it's the outline of.

@@ -1,27 +1,47 @@
 // Where each opening lies along its tunnel, and so what a wire finds. This has the answer in it.
-import ./cheese { Cheese, Worm, worm_count }
-import ./cut { Cut }
+import ./cheese { Cheese, Exit, Worm, worm_count }
 import ./opening { Opening }
 import ./round { OvalId }
-import ./slice { Stretch }
+import ./slice { Slice, Stretch }
+import ./space { nearest_point }
 import ./wire { Wire }
 
 // The openings are in the order that finds are listed in, which says nothing about the tunnels.
 pub type Survey { pub readonly stretches: Map<Opening, Stretch> }
 
-pub fn Survey.of(cheese: Cheese, cuts: [Cut]) -> Survey {
+pub fn Survey.of(cheese: Cheese, slices: [Slice]) -> Survey {
+  claim every worm: Worm {
+    result.stretches.get(:hole(:entrance(worm))) == Stretch { worm, bites: [0] }
+  }
+
+  claim every exit: Exit {
+    result.stretches.get(:hole(:exit(exit))) == far_end(cheese, exit)
+  }
+
+  claim every id: OvalId {
+    result.stretches.get(:oval(id))?.worm == owner_of_oval(cheese, slices, id)
+  }
+
   var stretches = Map<Opening, Stretch>()
   for worm in Worm.all {
     stretches[:hole(:entrance(worm))] = Stretch { worm, bites: [0] }
   }
 
-  for exit in 1..=worm_count {
-    worm = cheese.worm_leaving(exit)
-    stretches[:hole(:exit(exit))] = Stretch { worm, bites: [cheese.tunnel(worm).bites.size - 1] }
-  }
+  for exit in 1..=worm_count { stretches[:hole(:exit(exit))] = far_end(cheese, exit) }
 
-  for index, cut in cuts {
-    for oval, stretch in slice.stretches(cheese, cut) {
+  for index, cut_slice in slices {
+    invariant every id: OvalId {
+      stretches.get(:oval(id))?.worm
+        == if id.slice < index { owner_of_oval(cheese, slices, id) } else { none }
+    }
+
+    for oval, stretch in slice.stretches(cheese, cut_slice) {
+      invariant every id: OvalId {
+        is_done = id.slice < index or (id.slice == index and id.oval < oval)
+        stretches.get(:oval(id))?.worm
+          == if is_done { owner_of_oval(cheese, slices, id) } else { none }
+      }
+
       stretches[:oval(OvalId { slice: index, oval })] = stretch
     }
   }
@@ -29,12 +49,35 @@ pub fn Survey.of(cheese: Cheese, cuts: [Cut]) -> Survey {
   Survey { stretches }
 }
 
+fn far_end(cheese: Cheese, exit: Exit) -> Stretch {
+  worm = cheese.worm_leaving(exit)
+  Stretch { worm, bites: [cheese.tunnel(worm).bites.size - 1] }
+}
+
+// An oval belongs to the tunnel that's nearest to its middle, as the melt shows.
+pub spec fn owner_of_oval(cheese: Cheese, slices: [Slice], id: OvalId) -> Worm? {
+  oval = try (try slices.get(id.slice)).ovals.get(id.oval)
+  cheese.worm_nearest(nearest_point(oval.middle))
+}
+
 // Returns none if there's no such opening.
 pub fn Survey.wire_from(self, from: Opening) -> Wire? {
+  claim (result is not none) == @stretches.has(from)
+  claim if result is some(wire) {
+    wire.from == from and every other: Opening { wire.finds.has(other) == @leads(from, other) }
+  }
+
   filled = try @stretches.get(from)
   finds =
     @stretches.keys().filter(other => other != from and @are_neighbors(filled, @stretches[other]))
   Wire { from, finds }
+}
+
+pub spec fn Survey.leads(self, from: Opening, to: Opening) -> Bool {
+  from != to
+    and @stretches.get(from) is some(one)
+    and @stretches.get(to) is some(other)
+    and @are_neighbors(one, other)
 }
 
 // A wire gets from one stretch to another if no opening comes between them to stop it. So it runs
@@ -48,4 +91,38 @@ fn Survey.are_neighbors(self, one: Stretch, other: Stretch) -> Bool {
 
 fn Survey.is_open_between(self, worm: Worm, low: Size, high: Size) -> Bool {
   @stretches.any((_, stretch) => stretch.worm == worm and stretch.bites.any(at => low < at < high))
+}
+
+// No wire leads out of these openings.
+pub spec fn Survey.encloses(self, reached: [Opening]) -> Bool {
+  every from in reached {
+    every to: Opening { not @leads(from, to) or reached.has(to) }
+  }
+}
+
+// Wires lead from any bite of a tunnel that's open to any later one.
+pub proof fn wires_bridge(
+  survey: Survey,
+  reached: [Opening],
+  from: Opening,
+  low: Size,
+  to: Opening,
+  high: Size,
+) {
+  require survey.encloses(reached) and reached.has(from) and low <= high
+  require survey.stretches.has(from) and survey.stretches[from].bites.has(low)
+  require survey.stretches.has(to) and survey.stretches[to].bites.has(high)
+  require survey.stretches[from].worm == survey.stretches[to].worm
+  claim reached.has(to)
+  decreases high - low
+
+  // If an opening would stop the wire, go there first.
+  worm = survey.stretches[from].worm
+  stop = survey.stretches.keys().first_where(it => {
+    survey.stretches[it].worm == worm and survey.stretches[it].bites.any(at => low < at < high)
+  }) else return
+
+  middle = survey.stretches[stop].bites.first_where(at => low < at < high) else return
+  wires_bridge(survey, reached, from, low, stop, middle)
+  wires_bridge(survey, reached, stop, middle, to, high)
 }

@@ -1,11 +1,16 @@
+import ./cut { Cut }
 import ./dairy
 import ./label { Label }
 import ./samples { five_shafts, level_cuts, oval }
 import ./slice { Slice, dealt_again, dug_backward, surrounds }
 import ./space { nearest_point, place_of }
 
+fn surveyed(cheese: Cheese, cuts: [Cut]) -> Survey {
+  Survey.of(cheese, cuts.map(cut => Slice.of(cheese, cut)))
+}
+
 fn survey_of(code: Str, cuts: [Cut]) -> Survey {
-  Survey.of(dairy.make(Label.parse(code) else panic("it's a label")), cuts)
+  surveyed(dairy.make(Label.parse(code) else panic("it's a label")), cuts)
 }
 
 fn Survey.finds(self, from: Opening) -> List<Opening> {
@@ -39,7 +44,7 @@ test "a wire goes right through a tunnel that every slice missed" {
 
 // One tunnel, with an oval in each slice.
 fn one_tunnel(ovals: [List<Size>]) -> Survey {
-  var survey = Survey.of(five_shafts(), [])
+  var survey = surveyed(five_shafts(), [])
   for i, bites in ovals {
     survey.stretches[oval(i + 1, 1)] = Stretch { worm: :alfie, bites }
   }
@@ -92,7 +97,7 @@ fn place_in_list(opening: Opening) -> (Int, Int, Int) {
 
 test "a wire lists, in order, what one that's pushed by hand feels" (label: Label, cuts: [Cut; 4]) {
   cheese = dairy.make(label)
-  survey = Survey.of(cheese, cuts)
+  survey = surveyed(cheese, cuts)
   for from, _ in survey.stretches {
     expect survey.finds(from) == felt_by_hand(survey, from).keys().sorted_by(place_in_list)
   }
@@ -103,7 +108,7 @@ test "following wires from an entrance reaches its tunnel's openings, and no oth
   cuts: [Cut; 5],
 ) {
   cheese = dairy.make(label)
-  (survey, slices) = (Survey.of(cheese, cuts), cuts.map(cut => Slice.of(cheese, cut)))
+  (survey, slices) = (surveyed(cheese, cuts), cuts.map(cut => Slice.of(cheese, cut)))
   for worm in Worm.all {
     var reached: List<Opening> = [:hole(:entrance(worm))], done = 0
     while done < reached.size {
@@ -127,7 +132,7 @@ test "a bite is laid open by the one oval that it's in, if the knife goes throug
   cut: Cut,
 ) {
   cheese = dairy.make(label)
-  (ovals, stretches) = (Slice.of(cheese, cut).ovals, slice.stretches(cheese, cut))
+  (ovals, stretches) = (Slice.of(cheese, cut).ovals, slice.stretches(cheese, Slice.of(cheese, cut)))
   plane = cut.plane()
   for worm in Worm.all {
     for at, bite in cheese.tunnel(worm).bites {
@@ -145,7 +150,7 @@ test "a bite is laid open by the one oval that it's in, if the knife goes throug
 
 // What each oval's wire finds, with each opening given by its place, since its name may differ.
 fn joined_places(cheese: Cheese, cuts: [Cut]) -> List<List<Int>> {
-  (survey, slices) = (Survey.of(cheese, cuts), cuts.map(cut => Slice.of(cheese, cut)))
+  (survey, slices) = (surveyed(cheese, cuts), cuts.map(cut => Slice.of(cheese, cut)))
   survey.stretches.keys()
     .flat_map(from => survey.finds(from).map(find => {
       [from, find].flat_map(opening => {

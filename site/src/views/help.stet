@@ -12,7 +12,9 @@ pub view Help(on.close) {
         <Primer/>
         <div class="wide-only">
           <shortcuts.Sheet commands={keys.listed}/>
-          <p class="muted">"The keys A to E follow a worm, and 1 to 5 give it an exit. " "After Tap to pick, they pick a hole for a wire instead."</p>
+          <p class="muted">
+            "The keys A to E follow a worm, and 1 to 5 give it an exit. " "After Tap to pick, they pick a hole for a wire instead."
+          </p>
         </div>
       </div>
     </div>
