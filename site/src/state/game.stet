@@ -95,10 +95,7 @@ fn open(next: Label) {
 
 // Makes a move and saves it. Returns false if the move changed nothing.
 fn play(move: Move) -> ignorable Bool {
-  // A tab that was frozen may not have heard of another's moves.
-  @saved.read_again()
-  catch_up()
-
+  refresh()
   if not @in_hand.play(move) { return false }
   save(Change { from: @diary.entry_for(@label), to: @in_hand.entry() })
   true
@@ -114,6 +111,12 @@ fn save(change: Change) {
   if @writer.has_failed { return }
   @saved.read_again()
   @unsaved.clear()
+}
+
+// A tab that was frozen may not have heard of another's moves.
+fn refresh() {
+  @saved.read_again()
+  catch_up()
 }
 
 // Another tab may have made a move in this round.
@@ -202,13 +205,12 @@ pub fn pick(opening: Opening?) {
   effects.make_solid(false)
 }
 
-// Returns false if no wire was spent.
-pub fn push_wire() -> Bool {
-  from = @picked else return false
-  if not play(:wire(from)) { return false }
-  put_wires_down()
-  show_wire(@round.wires[@round.wires.size - 1])
-  true
+pub fn push_wire() {
+  refresh()
+  from = @picked else return
+  play(:wire(from))
+  stop_picking()
+  if @round.wire_from(from) is some(pushed) { show_wire(pushed) }
 }
 
 pub fn toggle_wire(chosen: Wire) {

@@ -2,8 +2,11 @@
 import icons { Icon }
 import ../state/game
 
+live chosen_index = game.round.wires.find_where(wire => game.wire == wire)
+
 fn push() {
-  if game.push_wire() { Window.focus("wire-{game.round.wires.size - 1}") }
+  game.push_wire()
+  if @chosen_index is some(index) { Window.focus("wire-{index}") }
 }
 
 // Enter would press a button again and again while it's held.
@@ -53,10 +56,9 @@ view Picker() {
 
 pub view WireList() {
   task show_chosen {
-    restart on game.wire
+    restart on @chosen_index
 
-    index = game.round.wires.find_where(wire => game.wire == wire) else return
-    Window.scroll_into_view("wire-{index}")
+    if @chosen_index is some(index) { Window.scroll_into_view("wire-{index}") }
   }
 
   if game.round.wires.is_empty() { return }

@@ -1,8 +1,10 @@
+import json
 import test_tabs { BrowserTab, css, open_blank_tab, open_tab, wait }
 import ../player {
   answer, click_plate, click_stage, pin_head, plate, spot_on_plate, the_round, cut_at, melt,
   open_cut, open_the_round, pair_all, push_wire, wires,
 }
+import ../rules/diary { Diary }
 
 with test_tabs
 
@@ -211,4 +213,24 @@ test "How to play explains wires" {
   tab = open_tab("/")
   tab.click("How to play")
   expect tab.has_text(css("dialog"), "Pick a hole or an oval, and push a wire.")
+}
+
+test "a tab that missed a change of slices doesn't spend a wire on another oval" {
+  set_time_limit(2m)
+  tab = open_the_round()
+  tab.type("Opening to wire", "slice 1 opening 1")
+  var elsewhere = json.decode<Diary>(tab.stored(:local, "diary") else "")
+  elsewhere.entries[0].cuts.reverse()
+  tab.store(:local, "diary", json.encode(elsewhere), is_heard: false)
+  tab.click("Push the wire")
+  expect wires(tab).is_empty() and tab.is_disabled("Push the wire")
+}
+
+test "random play with wires breaks nothing" {
+  set_time_limit(3m)
+  tab = open_the_round()
+  push_wire(tab, "slice 2 opening 4")
+  for control in ["Nearby only", "Enlarge", "Tap to pick"] { tab.click(control) }
+  if each(false, true) { tab.store(:local, "diary", none) }
+  tab.run_random_steps(40)
 }
