@@ -31,11 +31,11 @@ fn draw_puzzle(painter: Painter, round: Round, look: Look) {
 
 fn draw_inside(painter: Painter, round: Round, look: Look, far_pins: [Pin]) {
   frame.draw_contents(painter, round, look)
-
-  // A pin that's behind a slice shows through it.
-  painter.faded(0.5, () => draw_pins(painter, far_pins))
-  frame.draw_near_edges(painter)
   wires.draw_all(painter, round, look)
+
+  // A pin that's behind a slice shows through it, and more strongly if wires may cross its letter.
+  painter.faded(if round.wires.is_empty() { 0.5 } else { 0.85 }, () => draw_pins(painter, far_pins))
+  frame.draw_near_edges(painter)
   if look.pointed is some(id) { sheet.draw_needles(painter, round, id) }
 }
 
