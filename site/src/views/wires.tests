@@ -234,3 +234,10 @@ test "random play with wires breaks nothing" {
   if each(false, true) { tab.store(:local, "diary", none) }
   tab.run_random_steps(40)
 }
+
+test "typing an opening's name in the picker isn't taken for shortcuts" {
+  set_time_limit(2m)
+  tab = open_the_round()
+  for key in ["e", "1"] { tab.press_in("Opening to wire", key) }
+  expect answer(tab) == "-----" and tab.count(css(".chosen")) == 0
+}
