@@ -12,7 +12,7 @@ It's a web page that draws on a 2D canvas, written in Stet. Stet's pages are exp
 ## How to play
 
 1. **Cut.** Drag the cheese to turn it. Place the knife by its grip or the sliders, and cut. You get six slices of a mild cheese, and five of a mature or pungent one.
-2. **Read.** The slices hang in the frame, and one lies flat beside it, with its parallel neighbors traced over it. Point at an oval to see how far its tunnel leans, and the two ways that it could be leaning.
+2. **Read.** The slices hang in the frame, and one lies flat beside it, with its parallel neighbors traced over it. Point at an oval to see how far its tunnel leans, and the two ways that it could be leaning. Enlarge makes the flat slice about 480 pixels wide, on any screen but a phone's. Nearby only clears the frame of all but that slice, its parallel neighbors, the chosen wire and the thread of the worm that you're following.
 3. **Follow.** Choose a worm, and tap openings to thread them together. These are only your notes.
 4. **Wire.** If the slices are gone and you're stuck, push a wire through a tunnel, at a cost to your record.
 5. **Melt.** Give each worm an exit, and melt the cheese.
@@ -21,10 +21,10 @@ It's a web page that draws on a 2D canvas, written in Stet. Stet's pages are exp
 
 ## Wires
 
-An opening is a hole or a slice's oval. After the last slice and before the melt, wires take the place of the knife. You pick an opening and then confirm, so no stray tap or held key spends one.
+An opening is a hole or a slice's oval. After the last slice and before the melt, wires take the place of the knife. Pick an opening from the list, or press Tap to pick and then tap it, and confirm with Push the wire. No stray tap or held key spends one. Tap to pick lasts for one wire, and while it's on, taps leave your notes alone.
 
-- **What it finds.** An oval lays open a stretch of tunnel, or rarely several, and a hole is the tunnel's very end. A wire fills all that its opening lays open, runs on from each end, and stops as soon as it's in another opening. It finds every other opening that it touches, including those that share its stretch and those tied at a stop.
-- **What's shown.** Wires are listed as they were pushed, and stay listed after the melt. Finds go entrance first, then exit, then by slice and opening. The frame joins the opening to each find by a straight line in no worm's color. The frame and the flat slice show the openings of the entry that you choose.
+- **What it finds.** An oval lays open a stretch of tunnel, or rarely several, and a hole is the tunnel's very end. A wire fills all that its opening lays open, runs on from each end, and stops as soon as it's in another opening. It finds every other opening that it touches, including those that share its stretch and those tied at a stop. It always runs on by at least one of the tunnel's balls, or two ovals that end together would stop each other's wires short of the exit.
+- **What's shown.** Wires are listed as they were pushed, and stay listed after the melt. Finds go entrance first, then exit, then by slice and opening. The frame joins the opening to each find by a straight line in no worm's color. The frame and the flat slice ring the openings of the entry that you choose, and the flat slice numbers its ovals.
 - **Notes.** If openings that wires join, directly or in a chain, carry different worms by a letter, a mark or a chosen exit, a warning names those worms until it's put right or the cheese melts. Wires never change marks or pairs, or block the melt.
 - **Cost.** There's no limit, but each wire counts and can't be taken back. Choosing its opening again shows it for free. The score is still the number of right pairs. The result and the challenge count the wires, the record says how many solves used any, and "at best" leaves those out.
 - **Saving.** Wires are saved like other moves, and a round that was saved before there were wires has none.
@@ -45,7 +45,7 @@ These must always hold:
 
 A tunnel is a chain of overlapping balls at whole-number points. The generator only proposes tunnels, and reroutes any that come too close. Each cheese is checked as it's made, and the proofs are about every cheese that can pass that check.
 
-**Proved**, in site/src/rules. The proofs about rounds assume that making a cheese and tracing a slice both finish.
+**Proved**, in site/src/rules. The proofs about rounds assume that making a cheese, tracing a slice and finding what its ovals lay open all finish.
 
 | The rule | Where its proof stops |
 |-|-|
@@ -55,13 +55,15 @@ A tunnel is a chain of overlapping balls at whole-number points. The generator o
 | No move changes the tunnels, the limit on slices or an earlier slice. Each slice depends only on the cheese and its cut. | What's in a slice is only tested. |
 | A cut is made exactly when the cheese is unmelted, a slice is left and the plane is new. | Whether two settings give one plane is only tested. |
 | Pairing gives an exit to a worm, or takes it back, and no exit has two worms. Marking does the like for an oval. Each changes nothing else. | That a control makes the right move is only tested. |
-| Only melting melts the cheese, and it does so exactly when every worm has an exit. It keeps the slices, marks and pairs, and no move changes anything afterward. The score is the number of right pairs. | Showing them, and the record of past rounds, are only tested. |
+| A wire finds only openings that are there, in its own tunnel. Wiring an entrance, and then everything that's found, reaches its true exit, whatever was cut. | An oval's tunnel is taken to be the one nearest its middle. That this is right, which stretch the oval lays open, where a wire stops, and the order of the finds are only tested. |
+| A wire is pushed exactly when every slice is cut, the cheese is unmelted, and its opening is there and has no wire yet. It changes nothing else, and no move changes it or takes it back. The record's "at best" is always a solve without wires. | Picking and confirming, the warning and the record's counts are only tested. A wire that couldn't be saved can be lost like any other move. |
+| Only melting melts the cheese, and it does so exactly when every worm has an exit. It keeps the slices, wires, marks and pairs, and no move changes anything afterward. The score is the number of right pairs. | Showing them is only tested. |
 | The page's round is of the cheese that its label names, with that label's limit on slices. A label's code reads back as that label. A new cheese is the first one that's neither played nor in hand, or else No. 9999. | That the address picks the label is only tested, and so is that a label's cheese stays the same from one version to the next. |
-| A saved round comes back with the same slices, marks and pairs, and a melted one comes back melted. Saving one round changes no other, and the diary reads back from its JSON. | Using the browser's storage is only tested, including from two tabs and when it's full. Clearing it starts every cheese afresh, and a browser that's killed may lose its last minute of moves. |
+| A saved round comes back with the same slices, wires, marks and pairs, and a melted one comes back melted. Saving one round changes no other, and the diary reads back from its JSON. | Using the browser's storage is only tested, including from two tabs and when it's full. Clearing it starts every cheese afresh, and a browser that's killed may lose its last minute of moves. |
 | A move that's waiting to be saved changes no other round. It gives way to moves that another tab has saved in the same round, but a melt gives way only to another melt. | That such moves are kept, and saved with the next one that has room, is only tested. A reload before then loses them, though the page warns that they aren't saved. |
 | Until the melt, a round gives no score, no true exit, no tunnel and no oval's worm. | The next paragraph covers the rest of the page. Finding an oval's worm after the melt is only tested. |
 
-**Checked by the compiler:** the page as a whole learns nothing of an unmelted cheese but its holes and the slices that were cut. Only rules/ can read a round's cheese, and the claims in app.stet list every way to its tunnels and exits. They and package.stet stop a view or the drawing from cutting or melting a copy. This trusts state/game.stet and serving.stet to make only the player's moves, round.stet not to build a melted copy by hand, and cheese.stet to read its lists only through `tunnel` and `exit_of`.
+**Checked by the compiler:** the page as a whole learns nothing of an unmelted cheese but its holes, the slices that were cut and the names of the openings that wires found. Only rules/ can read a round's cheese, and the claims in app.stet list every way to its tunnels and exits. They and package.stet stop a view or the drawing from cutting, wiring or melting a copy. This trusts state/game.stet and serving.stet to make only the player's moves, round.stet not to build a melted copy by hand, survey.stet to put only its finds in a wire, and cheese.stet to read its lists only through `tunnel` and `exit_of`.
 
 **Checked at run time:** that each new tunnel and cheese keeps the first three rules above, that the numbers in a link or a saved diary are in range, and that no worm is drawn before the melt.
 
@@ -69,6 +71,8 @@ A tunnel is a chain of overlapping balls at whole-number points. The generator o
 
 - A label gives the cheese that it always has. The tests pin every ball of 60 cheeses, 20 of each ripeness, and the order of the ovals in seven slices, which saved marks rely on.
 - The holes and slices don't give the answer away. A slice is the same whoever dug its tunnels, an oval is the same whichever way its tunnel was dug, and the exits are shuffled. Two cheeses with different answers get the same pins, threads, text and saved diary until they melt.
+- Nor do wires give away more than their finds. They join the same places whoever dug the tunnels, and whichever way.
+- From any side, no pin covers another pin, its hole or its worm's head, and no pin covers an oval's letter on the flat slice. Once the melt begins, an exit's pin is blank until the cheese sinks to its worm, and then takes that worm's color.
 - A slice shows each tunnel that the plane goes through, once and in the right place. A graze of less than 2% of a tunnel's width is left out on purpose.
 - When a slant is hinted, it's within 15° of the truth at least 19 times in 20. It's worked out from the oval alone, so a sharp bend can fool it.
 - The threads, the controls, and what the canvases show, which the tests sample pixel by pixel.
@@ -81,4 +85,4 @@ Links and saved rounds name a cheese only by its label, so any change to the gen
 
     stet build slow/every_cheese.stet && tmp/every_cheese
 
-The page uses Stet's look, icons, dialog, tabs, toasts, shortcuts and extra/gestures. It leaves out extra/zoomable, which pans a flat picture and can't turn a camera, and extra/data_table, since the five rows of exits are toggles with nothing to sort or filter. An oval's reading is a caption and not a tooltip, which would cover the slice.
+The page uses Stet's look, icons, dialog, tabs, toasts, shortcuts and extra/gestures. It leaves out extra/zoomable, which pans a flat picture and can't turn a camera or make more room for the flat slice, extra/panes, since Enlarge rearranges the panels in one press, and extra/data_table, since the five rows of exits are toggles with nothing to sort or filter. An oval's reading is a caption and not a tooltip, which would cover the slice.
