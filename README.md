@@ -9,6 +9,10 @@ It's a web page that draws on a 2D canvas, written in Stet. Stet's pages are exp
     stet prove          # proves the claims
     stet release        # writes the site to site/dist
 
+## A question for the owner
+
+What should a link with slices do for someone who has already cut that cheese differently, or melted it? Showing just the link's slices would take back their slices, marks, wires or result, or else give them slices beyond the limit. So for now their own round is kept, and the page says so. They can see the link's slices in a private window.
+
 ## How to play
 
 1. **Cut.** Drag the cheese to turn it. Place the knife by its grip or the sliders, and cut. You get six slices of a mild cheese, and five of a mature or pungent one.
@@ -35,11 +39,27 @@ These must always hold:
 - Before the melt, a wire gives away nothing but its finds: not the tunnel's course, its worm, or which way the worm went.
 - No wire changes a tunnel or a slice. Every label keeps its cheese, and every saved mark its oval.
 
+## Sharing slices
+
+Once there's a slice, before or after the melt, Share slices copies a link that ends like `?cheese=mild-7&slices=80.90.0_68.90.0`. Each slice is its Slide, Tilt and Turn, and they come in the order that they were cut.
+
+- **Opening it** makes those cuts as if the friend had, and lays slice 1 flat, so "slice 3 opening 4" means the same to both players. They're saved like other moves. The address then becomes the plain `?cheese=mild-7`, whether or not the slices were used.
+- **A round that's under way** gets the rest of the link's slices if its own are the link's first ones, and keeps its marks and pairs. So a friend can cut another slice and send the link back. If the round has other slices or more of them, or melted without all the link's, it's left as it is, and the page says so.
+- **A link that can't be read** opens its cheese with none of its slices, and the page says so. That's one with a number that's missing, extra, not whole or beyond its slider, or one that no round could have made, with too many slices or one plane twice. An empty `slices=` is a plain link, and slices are never used without a cheese that the link names.
+
+These must always hold:
+
+- A link tells nothing but its cheese and its cuts: no marks, pairs, wires or result.
+- Opening a link takes back no slice, mark, pair, wire or melt, and gives no slice beyond the limit.
+- A plain link only opens its cheese, and Challenge a friend copies a plain link.
+
 ## What the owner has settled
 
 - Slices alone needn't be enough to be sure of the answer.
 - The ovals keep today's order, though in about one slice in 120 it depends on which way a worm went.
 - A browser that's killed may lose its last minute of moves.
+- A wire always runs on by at least one ball.
+- A wire that couldn't be saved may be lost.
 
 ## The rules that it keeps
 
