@@ -52,10 +52,15 @@ hgroup .label {
 }
 
 .actions {
-  display: flex;
+  display: grid;
+  grid-template-columns: auto auto;
   gap: 0.4rem;
-  pointer-events: auto;
 }
+
+.actions button { pointer-events: auto }
+
+/* It goes under the others, so that they stay put when it appears. */
+.actions .share { grid-column: 1 / -1; justify-self: end }
 
 .game .toggle[aria-pressed="true"] { background: var(--wire); color: var(--background) }
 

@@ -12,6 +12,7 @@ import ./views/counter { Counter }
 import ./views/help { Help }
 import ./views/pairs { Pairs }
 import ./views/plate { Plate }
+import ./views/share { BrowserCopier, Copier, Share }
 import ./views/stage { Stage }
 import ./views/verdict { Verdict }
 import ./views/wires { Wires }
@@ -33,6 +34,8 @@ claim never uses Cheese.tunnel except [
 claim never uses Round.slice except [Serving.open, Serving.catch_up, Serving.play]
 claim never uses Round.push_wires except [Serving.open, Serving.catch_up, Serving.play]
 claim never uses Round.melt except [Serving.open, Serving.catch_up, Serving.play]
+
+with Copier = BrowserCopier {}
 
 type Overlay = nothing | counter | help
 
@@ -67,6 +70,7 @@ view Header() {
       <button on.click={@overlay = :counter}>
         <Icon name={icons.box}/><span>"New cheese"</span>
       </button>
+      <Share/>
     </div>
   </header>
 }

@@ -1,7 +1,14 @@
 // The slices in a link, such as "80.90.0_68.90.0". Each is its Slide, Tilt and Turn.
 import ./cut { Cut, Position, Tilt, Turn }
+import ./label { Label }
+import ./round { Round }
 
-pub fn code_of(cuts: [Cut]) -> Text { cuts.map(settings_of).join("_") }
+// How a link to this round's slices ends.
+pub fn query_for(label: Label, round: Round) -> Text {
+  "?cheese={label.code()}&slices={code_of(round.slices.map(slice => slice.cut))}"
+}
+
+fn code_of(cuts: [Cut]) -> Text { cuts.map(settings_of).join("_") }
 
 fn settings_of(cut: Cut) -> Text { "{cut.position}.{cut.tilt}.{cut.turn}" }
 

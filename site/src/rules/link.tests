@@ -1,4 +1,3 @@
-import ./round { Round }
 import ./samples { five_shafts, level_cuts }
 
 const slanted: List<Cut> = [

@@ -55,5 +55,9 @@ view Steps() {
         "Give every worm an exit, and melt the cheese to see the truth."
       </li>
     </ol>
+    <p>
+      "Want a second opinion? Share slices copies a link that gives a friend this cheese and your cuts, "
+      "but none of your marks, pairs or wires."
+    </p>
   </div>
 }
