@@ -55,6 +55,11 @@ pub fn Cut.is_same_plane(self, other: Cut) -> Bool {
   are_alike(@plane(), other.plane()) or are_alike(@plane(), other.plane().flipped())
 }
 
+// Two cuts give one slice, the same way up and so with the same numbers on its ovals.
+pub fn Cut.is_same_slice(self, other: Cut) -> Bool {
+  @position == other.position and @tilt == other.tilt and (@is_level() or @turn == other.turn)
+}
+
 fn are_alike(a: Plane, b: Plane) -> Bool {
   (a.normal - b.normal).length() < 0.0001 and a.offset.is_near(b.offset, 0.01)
 }

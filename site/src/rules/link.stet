@@ -35,3 +35,16 @@ fn read_cut(settings: Str) -> Cut? {
     turn: try Turn.of(try turn.to_int()),
   }
 }
+
+// A link fits a round that has just its slices, or that can get them by cutting on.
+pub type Fit = fits | other_slices | more_slices | melted
+
+pub fn fit(cuts: [Cut], round: Round) -> Fit {
+  for i in 0..min(cuts.size, round.slices.size) {
+    if not round.slices[i].cut.is_same_slice(cuts[i]) { return :other_slices }
+  }
+
+  if round.slices.size > cuts.size { return :more_slices }
+  if round.slices.size < cuts.size and round.is_melted { return :melted }
+  :fits
+}

@@ -1,4 +1,5 @@
 import ./samples { five_shafts, level_cuts }
+import ./slice { Slice }
 
 const slanted: List<Cut> = [
   Cut { position: 40, tilt: -45, turn: 30 },
@@ -36,4 +37,30 @@ test "a link can't have more slices than its cheese allows" {
 
 test "a link can't have one plane twice, however it's written" {
   expect read_cuts("80.90.0_50.0.0_{each("80.90.0", "80.90.30", "20.-90.0")}", 6) is none
+}
+
+test "a link fits only a round whose slices are its first ones, the same way up" {
+  var round = Round(five_shafts(), 6)
+  for cut in [Cut { position: 80 }, slanted[0]] { round.slice(cut) }
+  (code, expected) = each(
+    ("80.90.0_40.-45.30", Fit.fits),
+    ("80.90.0_40.-45.30_20.90.0", Fit.fits),
+    ("80.90.55_40.-45.30", Fit.fits),
+    ("80.90.0", Fit.more_slices),
+    ("40.-45.30", Fit.other_slices),
+    ("40.-45.30_80.90.0", Fit.other_slices),
+    ("80.90.0_40.-45.31_20.90.0", Fit.other_slices),
+    ("80.90.0_41.-45.30", Fit.other_slices),
+    ("80.90.0_40.45.30", Fit.other_slices),
+    ("20.-90.0_40.-45.30", Fit.other_slices),
+  )
+
+  expect fit(read_cuts(code, 6) else panic("it's a link"), round) == expected
+}
+
+test "a level slice is the same whatever Turn was left at" (position: Position, turn: Turn) {
+  cut = Cut { position, tilt: each(90, -90) }
+  turned = Cut { ..cut, turn }
+  expect cut.is_same_slice(turned)
+  expect Slice.of(five_shafts(), cut).ovals == Slice.of(five_shafts(), turned).ovals
 }

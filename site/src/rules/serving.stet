@@ -5,11 +5,12 @@ import ./cut { Cut }
 import ./dairy
 import ./diary { Diary, Entry }
 import ./label { Label }
+import ./link
 import ./opening { Opening }
 import ./round { Mark, OvalId, Round, has_opening }
 import ./slice { Slice }
 
-pub type Move = slice(Cut) | wire(Opening) | mark(OvalId, Worm) | pair(Worm, Exit) | melt
+pub type Move = slice(Cut) | follow_link(List<Cut>) | wire(Opening) | mark(OvalId, Worm) | pair(Worm, Exit) | melt
 
 pub type Serving { pub readonly label: Label, pub readonly round: Round }
   claim identical(@round.cheese, dairy.make(@label))
@@ -88,6 +89,7 @@ pub fn Serving.play(edit self, move: Move) -> Bool {
   before = @entry()
   match move {
     :slice(cut) => _ = @round.slice(cut)
+    :follow_link(cuts) => cut_the_rest(edit @round, cuts)
     :wire(from) => @round.push_wires([from])
     :mark(id, worm) => @round.toggle_mark(id, worm)
     :pair(worm, exit) => @round.toggle_pair(worm, exit)
@@ -95,4 +97,11 @@ pub fn Serving.play(edit self, move: Move) -> Bool {
   }
 
   @entry() != before
+}
+
+// Makes those of a link's cuts that the round lacks. If the link doesn't fit, they'd get other
+// numbers than the sender's, so the player's slices aren't spent on them.
+fn cut_the_rest(edit round: Round, cuts: [Cut]) {
+  if link.fit(cuts, round) != :fits { return }
+  for i in round.slices.size..cuts.size { round.slice(cuts[i]) }
 }

@@ -9,6 +9,7 @@ import ../rules/cheese { Exit, Worm }
 import ../rules/cut { Cut }
 import ../rules/diary { Diary }
 import ../rules/label { Label }
+import ../rules/link
 import ../rules/opening { Opening }
 import ../rules/round { OvalId }
 import ../rules/serving { Move, Serving }
@@ -71,8 +72,11 @@ fn label_in_address() -> Label? { Label.parse(try router.query("cheese")) }
 task follow_address {
   restart on router.url
 
-  if label_in_address() is some(named) { return open(named) }
-  if router.query("cheese") is not none {
+  slices = router.query("slices")
+  if label_in_address() is some(named) {
+    open(named, slices else "")
+    if slices is none { return }
+  } else if router.query("cheese") is not none or (slices else "") != "" {
     toasts.show("That link doesn't name a cheese, so here's {@label.title()}.")
   }
 
@@ -81,8 +85,9 @@ task follow_address {
 
 pub fn go_to(next: Label) { router.push("?cheese={next.code()}") }
 
-fn open(next: Label) {
+fn open(next: Label, slices: Str) {
   if next != @label { @in_hand = Serving.open(next, @diary) }
+  if not slices.is_empty() { follow_link(slices) }
 
   @knife = Cut {}
   @is_nearby_only = false
@@ -92,6 +97,22 @@ fn open(next: Label) {
   effects.start_over(@round.slices.is_empty() or @round.is_melted)
   viewpoint.start_over()
 }
+
+fn follow_link(slices: Str) {
+  cuts = link.read_cuts(slices, @round.slice_limit)
+    else return warn("That link's slices couldn't be read.")
+
+  play(:follow_link(cuts))
+  match link.fit(cuts, @round) {
+    :fits => {}
+    :more_slices => toasts.show("You have that link's slices already, and your later ones too.")
+    :other_slices => warn("You've cut this cheese differently, so that link's slices weren't used.")
+    :melted => warn("You've melted this cheese already, so that link's slices weren't used.")
+  }
+}
+
+// It stays up for longer than most, since the player has only just arrived.
+fn warn(text: Str) { toasts.show(text, kind: :warning, duration: 15s) }
 
 // Makes a move and saves it. Returns false if the move changed nothing.
 fn play(move: Move) -> ignorable Bool {
