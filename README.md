@@ -28,8 +28,8 @@ What should a link with slices do for someone who has already cut that cheese di
 An opening is a hole or a slice's oval. After the last slice and before the melt, wires take the place of the knife. Pick an opening from the list, or press Tap to pick and then tap it, and confirm with Push the wire. No stray tap or held key spends one. Tap to pick lasts for one wire, and while it's on, taps leave your notes alone.
 
 - **What it finds.** An oval lays open a stretch of tunnel, or rarely several, and a hole is the tunnel's very end. A wire fills all that its opening lays open, runs on from each end, and stops as soon as it's in another opening. It finds every other opening that it touches, including those that share its stretch and those tied at a stop. It always runs on by at least one of the tunnel's balls, or two ovals that end together would stop each other's wires short of the exit.
-- **What's shown.** Wires are listed as they were pushed, and stay listed after the melt. Finds go entrance first, then exit, then by slice and opening. The frame joins the opening to each find by a straight line in no worm's color. The frame and the flat slice ring the openings of the entry that you choose, and the flat slice numbers its ovals.
-- **Notes.** If openings that wires join, directly or in a chain, carry different worms by a letter, a mark or a chosen exit, a warning names those worms until it's put right or the cheese melts. Wires never change marks or pairs, or block the melt.
+- **What's shown.** Wires are listed as they were pushed, and stay listed after the melt, under the heading "Wires". Finds go entrance first, then exit, then by slice and opening. The frame joins the opening to each find by a straight line in no worm's color. The frame and the flat slice ring the openings of the entry that you choose, and the flat slice numbers its ovals.
+- **Notes.** If openings that wires join, directly or in a chain, carry different worms by a letter, a mark or a chosen exit, a warning names those worms until it's put right or the cheese melts. Warnings never shrink the flat slice: where it's over the pairs, two or more stand beside their panel. Wires never change marks or pairs, or block the melt.
 - **Cost.** There's no limit, but each wire counts and can't be taken back. Choosing its opening again shows it for free. The score is still the number of right pairs. The result and the challenge count the wires, the record says how many solves used any, and "at best" leaves those out.
 - **Saving.** Wires are saved like other moves, and a round that was saved before there were wires has none.
 

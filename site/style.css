@@ -60,7 +60,7 @@ hgroup .label {
 .actions button { pointer-events: auto }
 
 /* It goes under the others, so that they stay put when it appears. */
-.actions .share { grid-column: 1 / -1; justify-self: end }
+.actions .share { grid-column: 2 }
 
 .game .toggle[aria-pressed="true"] { background: var(--wire); color: var(--background) }
 
@@ -108,6 +108,9 @@ dialog h2 { font: 600 1.5rem var(--font-heading) }
     grid-template: "header plate bench" auto "stage plate pairs" 1fr / minmax(0, 1fr) 22rem 20rem;
     gap: 0.75rem;
   }
+
+  /* After the melt, the wires get the room that the pairs don't need. */
+  .game:not(.large-plate):has(.verdict.wired) { grid-template-rows: 1fr auto }
 
   .sidebar { display: contents }
   .sidebar > :first-child { grid-area: plate }

@@ -114,10 +114,14 @@ pub fn melt(tab: BrowserTab) {
 
 // Opens a cheese that was saved with these level slices, which is quicker than cutting them.
 pub fn open_cut(code: Str, positions: [Position]) -> BrowserTab {
-  entry = Entry { label: Label.parse(code) else panic("it's a label"), cuts: level_cuts(positions) }
+  label = Label.parse(code) else panic("it's a label")
+  open_saved(Entry { label, cuts: level_cuts(positions) })
+}
+
+fn open_saved(entry: Entry) -> BrowserTab {
   tab = open_blank_tab()
   tab.store(:local, "diary", json.encode(Diary { entries: [entry] }))
-  tab.visit("/?cheese={code}")
+  tab.visit("/?cheese={entry.label.code()}")
   tab.set_frame_rate(4)
   tab
 }
@@ -131,6 +135,13 @@ pub fn the_round() -> Round {
 }
 
 pub fn open_the_round() -> BrowserTab { open_cut("mild-7", six_levels) }
+
+// Pungent No. 9999, with a wire from each of its 35 openings.
+pub fn open_fully_wired() -> BrowserTab {
+  label = Label { ripeness: :pungent, number: 9999 }
+  cut = Entry { label, cuts: level_cuts([80, 65, 50, 35, 20]) }
+  open_saved(Entry { ..cut, wires: cut.replay(dairy.make(label)).openings() })
+}
 
 pub fn push_wire(tab: BrowserTab, from: Str) {
   tab.type("Opening to wire", from)

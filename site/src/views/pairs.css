@@ -1,12 +1,30 @@
 .tally { margin-block: 0; margin-inline-start: auto }
 
 /* A warning takes the tally's place, so that nothing moves under the pointer. */
-.warnings { flex: 1 }
-.tally:has(+ .warnings p) { display: none }
+.warnings { flex: 1; margin-block: -0.5rem }
+.tally:has(+ .warnings p:only-child) { display: none }
 
 /* It stays in the page while it's empty, so that a screen reader hears it fill. */
 .warnings:not(:has(p)) { position: absolute }
-.warnings:has(p + p) { flex-basis: 100% }
+.warnings:has(p + p) { flex-basis: 100%; margin-block: 0 }
+
+/* Under the flat slice, several would take its room, so they stand beside the panel instead. */
+@media (width >= 58rem) and ((height >= 47rem) or (width < 78rem)) {
+  header { position: relative }
+
+  :global(.game:not(.large-plate)) .warnings:has(p + p) {
+    position: absolute;
+    inset: auto calc(100% + 2rem) 2.5rem auto;
+    display: grid;
+    gap: 0.4rem;
+    width: min(12.5rem, 17vw);
+    padding: 0.6rem;
+    border: 1px solid var(--border);
+    border-radius: var(--radius);
+    background: var(--card);
+    pointer-events: none;
+  }
+}
 
 .warnings p {
   display: flex;

@@ -4,7 +4,7 @@ import icons { Icon }
 import widgets/toasts
 import ../rules/cheese { worm_count }
 import ../state/game
-import ./wires { WireList }
+import ./wires { UsedWires }
 
 // Nobody can get exactly four, since the fifth worm would have only the right exit left.
 table headline(score: Int) -> Str {
@@ -34,26 +34,28 @@ action copy_challenge(score: Size) {
 pub view Verdict() {
   score = game.round.score() else return
 
-  <section class="panel verdict" aria-label="Result">
-    <div role="status">
-      <h2>
-        if game.is_revealed { {headline(score)} } else { "Melting…" }
-      </h2>
-      if game.is_revealed { <p>"You {feat(score)}"</p> }
-    </div>
-    <WireList/>
-    if game.is_revealed {
-      <div class="row">
-        <button
-          class="primary"
-          on.click={game.go_to(game.diary.fresh(game.label.ripeness, game.label))}
-        >
-          "Next cheese"
-        </button>
-        <button on.click={copy_challenge(score)}>
-          <Icon name={icons.link}/>"Challenge a friend"
-        </button>
+  <section class="panel verdict" class.wired={not game.round.wires.is_empty()} aria-label="Result">
+    <div class="result">
+      <div role="status">
+        <h2>
+          if game.is_revealed { {headline(score)} } else { "Melting…" }
+        </h2>
+        if game.is_revealed { <p>"You {feat(score)}"</p> }
       </div>
-    }
+      if game.is_revealed {
+        <div class="row">
+          <button
+            class="primary"
+            on.click={game.go_to(game.diary.fresh(game.label.ripeness, game.label))}
+          >
+            "Next cheese"
+          </button>
+          <button on.click={copy_challenge(score)}>
+            <Icon name={icons.link}/>"Challenge a friend"
+          </button>
+        </div>
+      }
+    </div>
+    <UsedWires/>
   </section>
 }

@@ -47,3 +47,19 @@ li button {
 
 li button:hover { background: var(--muted) }
 li button[aria-pressed="true"] { background: var(--accent); box-shadow: inset 0 0 0 1px var(--wire) }
+
+.used {
+  --line: 1.625rem;
+
+  display: grid;
+  flex: 1;
+  min-width: 14rem;
+  align-self: stretch;
+  grid-template-rows: auto minmax(calc(4 * var(--line)), 1fr);
+}
+
+h3 { margin: 0; padding-inline: 0.5rem; font: 600 1.2rem / 1.5rem var(--font-heading) }
+
+/* It takes all the room that there is for whole lines. */
+.used .pushed { height: round(down, 100%, var(--line)); min-height: 0; line-height: var(--line) }
+.used li button { padding-block: 0; line-height: inherit }

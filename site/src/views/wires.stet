@@ -54,7 +54,16 @@ view Picker() {
   </select>
 }
 
-pub view WireList() {
+// The list as it's shown after the melt.
+pub view UsedWires() {
+  if game.round.wires.is_empty() { return }
+  <div class="used">
+    <h3>"Wires"</h3>
+    <WireList/>
+  </div>
+}
+
+view WireList() {
   task show_chosen {
     restart on @chosen_index
 

@@ -1,8 +1,8 @@
 import json
-import test_tabs { BrowserTab, css, open_blank_tab, open_tab, wait }
+import test_tabs { BoundingBox, BrowserTab, css, open_blank_tab, open_tab, role, wait }
 import ../player {
   answer, click_plate, click_stage, pin_head, plate, spot_on_plate, the_round, cut_at, melt,
-  open_cut, open_the_round, pair_all, push_wire, wires,
+  open_cut, open_fully_wired, open_the_round, pair_all, push_wire, wires,
 }
 import ../rules/diary { Diary }
 
@@ -206,6 +206,82 @@ test "the wires and a warning fit a laptop, before the melt and after" {
       expect tab.bounding_boxes(css(".panel"))
         .all(box => box.y >= 0.0 and box.y + box.height <= 640.0)
     }
+  }
+}
+
+fn is_inside(inner: BoundingBox, outer: BoundingBox) -> Bool {
+  inner.x >= outer.x - 1.0
+    and inner.y >= outer.y - 1.0
+    and inner.x + inner.width <= outer.x + outer.width + 1.0
+    and inner.y + inner.height <= outer.y + outer.height + 1.0
+}
+
+fn overlap(a: BoundingBox, b: BoundingBox) -> Bool {
+  a.x < b.x + b.width and b.x < a.x + a.width and a.y < b.y + b.height and b.y < a.y + a.height
+}
+
+test "four warnings can all be read, and leave the flat slice and the pairs as they were" {
+  set_time_limit(3m)
+  (width, height) = each((1366, 768), (1000, 700))
+  tab = open_fully_wired()
+  tab.resize(width, height)
+  before = (tab.bounding_box(plate), tab.bounding_box("Melt the cheese"))
+  for i, worm in ["Alfie", "Bea", "Cleo", "Dot", "Ezra"] {
+    tab.click("{worm} to exit {i + 1}")
+    expect (tab.bounding_box(plate), tab.bounding_box("Melt the cheese")) == before
+  }
+
+  expect warnings(tab).size == 4
+  screen = BoundingBox { x: 0.0, y: 0.0, width: F64(width), height: F64(height) }
+  others = tab.bounding_boxes(css(".panel, .actions, .hint"))
+  for line in tab.bounding_boxes(css(".warnings p")) {
+    expect is_inside(line, tab.bounding_box(css(".warnings"))) and is_inside(line, screen)
+    expect not others.any(other => overlap(line, other))
+  }
+}
+
+test "after the melt the wires are headed, fill their panel in whole lines, and can all be reached" {
+  set_time_limit(3m)
+  tab = open_fully_wired()
+  pair_all(tab, [1, 2, 3, 4, 5])
+  expect not tab.is_visible(role(:heading, "Wires"))
+  melt(tab)
+  expect tab.is_visible(role(:heading, "Wires")) and wires(tab).size == 35
+  for (height, lines) in [(640, 5), (768, 4)] {
+    tab.resize(1366, height)
+    (panel, list) = (tab.bounding_box(css(".verdict")), tab.bounding_box(css(".pushed")))
+    shown = tab.bounding_boxes(css(".pushed li")).filter(item => overlap(item, list))
+    expect shown.size == lines and shown.all(item => is_inside(item, list))
+
+    // Under it there's the panel's margin of 17 pixels, and no room for another line.
+    expect is_inside(list, panel)
+      and panel.y + panel.height - (list.y + list.height) < 17.0 + shown[0].height
+  }
+
+  for i in 0..35 {
+    wire = css("#wire-{i}")
+    tab.click(wire)
+    expect tab.attribute(wire, "aria-pressed") == "true"
+    expect is_inside(tab.bounding_box(wire), tab.bounding_box(css(".pushed")))
+  }
+}
+
+test "after a wired round too, a double click on Next cheese can't land on Cut a slice" {
+  set_time_limit(2m)
+  tab = open_the_round()
+  push_wire(tab, "exit 5")
+  pair_all(tab, [1, 5, 3, 2, 4])
+  melt(tab)
+  screens = [(1366, 768), (1366, 640), (1000, 640), (820, 1100), (390, 1400)]
+  nexts = screens.map(((width, height)) => {
+    tab.resize(width, height)
+    tab.bounding_box("Next cheese")
+  })
+
+  tab.click("Next cheese")
+  for i, (width, height) in screens {
+    tab.resize(width, height)
+    expect not overlap(nexts[i], tab.bounding_box("Cut a slice"))
   }
 }
 
