@@ -10,7 +10,13 @@ import ./opening { Opening }
 import ./round { Mark, OvalId, Round, has_opening }
 import ./slice { Slice }
 
-pub type Move = slice(Cut) | follow_link(List<Cut>) | wire(Opening) | mark(OvalId, Worm) | pair(Worm, Exit) | melt
+pub type Move =
+  | slice(Cut)
+  | follow_link(List<Cut>)
+  | wire(Opening)
+  | mark(OvalId, Worm)
+  | pair(Worm, Exit)
+  | melt
 
 pub type Serving { pub readonly label: Label, pub readonly round: Round }
   claim identical(@round.cheese, dairy.make(@label))
@@ -58,8 +64,15 @@ pub fn Serving.play(edit self, move: Move) -> Bool {
   // Each move is the one that was asked for, and leaves the other kinds alone.
   claim if move is :slice(cut) and (old @round).refusal(cut) is none {
     identical(@round.slices, old @round.slices + [Slice.of(old @round.cheese, cut)])
+  } else if move is :follow_link(cuts) and link.fit(cuts, old @round) == :fits {
+    if link.can_be_cut(cuts, @round.slice_limit) { has_just(@round, cuts, old @round.slices.size) }
   } else {
     identical(@round.slices, old @round.slices)
+  }
+
+  // Whatever a link says, it costs the player none of the slices that they had.
+  claim every i, slice in old @round.slices {
+    i < @round.slices.size and identical(@round.slices[i], slice)
   }
 
   claim if move is :wire(from) {
@@ -99,9 +112,22 @@ pub fn Serving.play(edit self, move: Move) -> Bool {
   @entry() != before
 }
 
+// The round has just the slices of these cuts. Its own first ones may differ in an unused Turn.
+spec fn has_just(round: Round, cuts: [Cut], own: Size) -> Bool {
+  round.slices.size == cuts.size and every i, slice in round.slices {
+    if i < own { slice.cut.is_same_slice(cuts[i]) } else { slice.cut == cuts[i] }
+  }
+}
+
 // Makes those of a link's cuts that the round lacks. If the link doesn't fit, they'd get other
 // numbers than the sender's, so the player's slices aren't spent on them.
 fn cut_the_rest(edit round: Round, cuts: [Cut]) {
   if link.fit(cuts, round) != :fits { return }
-  for i in round.slices.size..cuts.size { round.slice(cuts[i]) }
+  for next in round.slices.size..cuts.size {
+    invariant if link.can_be_cut(cuts, round.slice_limit) {
+      has_just(round, cuts[..next], old round.slices.size)
+    }
+
+    round.slice(cuts[next])
+  }
 }
