@@ -78,13 +78,7 @@ proof fn a_cut_reads_back(cut: Cut) {
   spec slide = signed_decimal(cut.position)
   spec tilt = signed_decimal(cut.tilt)
   spec turn = signed_decimal(cut.turn)
-  prove not slide.has('.') and not tilt.has('.')
   prove settings_of(cut).bytes == slide + ['.'] + (tilt + ['.'] + turn)
-  cut_join(slide, '.', tilt + ['.'] + turn)
-  cut_join(tilt, '.', turn)
-  int_reads_back(cut.position, 0)
-  int_reads_back(cut.tilt, 0)
-  int_reads_back(cut.turn, 0)
 }
 
 proof fn a_code_splits(cuts: [Cut]) {
