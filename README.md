@@ -21,7 +21,7 @@ What should a link with slices do for someone who has already cut that cheese di
 4. **Wire.** If the slices are gone and you're stuck, push a wire through a tunnel, at a cost to your record.
 5. **Melt.** Give each worm an exit, and melt the cheese.
 
-"How to play" on the page lists the keys. The address names the cheese, so a friend who opens your link gets the same one. Rounds are saved in the browser, and a melted cheese stays melted. The bottom has no holes, and each other face has two.
+"How to play" on the page lists the keys. The address names the cheese, so a friend who opens your link gets the same one, and Share slices copies a link that has your cuts too. Rounds are saved in the browser, and a melted cheese stays melted. The bottom has no holes, and each other face has two.
 
 ## Wires
 
@@ -79,6 +79,8 @@ A tunnel is a chain of overlapping balls at whole-number points. The generator o
 | A wire is pushed exactly when every slice is cut, the cheese is unmelted, and its opening is there and has no wire yet. It changes nothing else, and no move changes it or takes it back. The record's "at best" is always a solve without wires. | Picking and confirming, the warning and the record's counts are only tested. A wire that couldn't be saved can be lost like any other move. |
 | Only melting melts the cheese, and it does so exactly when every worm has an exit. It keeps the slices, wires, marks and pairs, and no move changes anything afterward. The score is the number of right pairs. | Showing them is only tested. |
 | The page's round is of the cheese that its label names, with that label's limit on slices. A label's code reads back as that label. A new cheese is the first one that's neither played nor in hand, or else No. 9999. | That the address picks the label is only tested, and so is that a label's cheese stays the same from one version to the next. |
+| A link to a round's slices depends only on its label and its cuts, and any round's cuts read back from their text, in order. Text is read whole or not at all, and never as too many slices or one plane twice. | Which spellings of a number are refused, the rest of the address, and copying it are only tested. The proof of reading back assumes that writing and reading the text finish. |
+| Opening a link gives a round just the link's slices, in order, if it's unmelted and its own slices are the link's first ones. Otherwise it changes nothing. It never changes an earlier slice, a mark, a pair, a wire or the melt. | Whether two settings give one slice with the same numbers on its ovals is only tested. So are laying slice 1 flat, the messages and the plain address. |
 | A saved round comes back with the same slices, wires, marks and pairs, and a melted one comes back melted. Saving one round changes no other, and the diary reads back from its JSON. | Using the browser's storage is only tested, including from two tabs and when it's full. Clearing it starts every cheese afresh, and a browser that's killed may lose its last minute of moves. |
 | A move that's waiting to be saved changes no other round. It gives way to moves that another tab has saved in the same round, but a melt gives way only to another melt. | That such moves are kept, and saved with the next one that has room, is only tested. A reload before then loses them, though the page warns that they aren't saved. |
 | Until the melt, a round gives no score, no true exit, no tunnel and no oval's worm. | The next paragraph covers the rest of the page. Finding an oval's worm after the melt is only tested. |
