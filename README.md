@@ -9,9 +9,11 @@ It's a web page that draws on a 2D canvas, written in Stet. Stet's pages are exp
     stet prove          # proves the claims
     stet release        # writes the site to site/dist
 
-## A question for the owner
+## Questions for the owner
 
 What should a link with slices do for someone who has already cut that cheese differently, or melted it? Showing just the link's slices would take back their slices, marks, wires or result, or else give them slices beyond the limit. So for now their own round is kept, and the page says so. They can see the link's slices in a private window.
+
+Should the flat slice number its ovals from the first cut? It still does so only once wires are offered, so two players who share fewer slices have the same "opening 4", but can't see its number yet.
 
 ## How to play
 
