@@ -67,24 +67,27 @@ These must always hold:
 
 A tunnel is a chain of overlapping balls at whole-number points. The generator only proposes tunnels, and reroutes any that come too close. Each cheese is checked as it's made, and the proofs are about every cheese that can pass that check.
 
-**Proved**, in site/src/rules. The proofs about rounds assume that making a cheese, tracing a slice and finding what its ovals lay open all finish.
+**Proved**, in site/src/rules. Two gaps are shared by several rules:
+
+- The proofs cover one tab's own copy of a round, and of the diary that holds all the saved rounds. Keeping the diary in the browser is only tested, and **it has a known bug**: when two tabs save at nearly the same moment, as when a link with slices is opening, one can erase what the other saved, even a melt. REVIEWS.md has the steps.
+- They assume that the work finishes: making a cheese, tracing a slice, finding what its ovals lay open, and writing and reading a link.
 
 | The rule | Where its proof stops |
 |-|-|
 | Every hole belongs to exactly one tunnel, and each exit's number to exactly one worm. A tunnel is open from end to end, and breaks the surface at its two holes and nowhere else. | That the generator finds such a cheese for a label is only tested. |
 | Two tunnels are everywhere at least 3% of the cube's side apart, so no plane can find them joined. | It's about whole-number points. Tracing the ovals is only tested. |
-| A tunnel never forks or comes to a dead end. For 14 steps from any of its balls it only gets further away, and beyond that it keeps as far from itself as from another tunnel. | It's about the chain of balls. A slice along a bend can still show one tunnel as two ovals that are close together. |
+| A tunnel never forks or comes to a dead end. From any ball, each of the next 14 is further away than the last, and the rest keep as clear of it as another tunnel would. | It's about the chain of balls. A slice along a bend can still show one tunnel as two ovals that are close together. |
 | No move changes the tunnels, the limit on slices or an earlier slice. Each slice depends only on the cheese and its cut. | What's in a slice is only tested. |
 | A cut is made exactly when the cheese is unmelted, a slice is left and the plane is new. | Whether two settings give one plane is only tested. |
-| Pairing gives an exit to a worm, or takes it back, and no exit has two worms. Marking does the like for an oval. Each changes nothing else. | That a control makes the right move is only tested. |
+| Pairing gives an exit to a worm or takes it back, and no exit has two worms. Marking gives an oval to a worm or takes it back, and no oval has two worms. Neither changes anything else. | That a control makes the right move is only tested. |
 | A wire finds only openings that are there, in its own tunnel. Wiring an entrance, and then everything that's found, reaches its true exit, whatever was cut. | An oval's tunnel is taken to be the one nearest its middle. That this is right, which stretch the oval lays open, where a wire stops, and the order of the finds are only tested. |
-| A wire is pushed exactly when every slice is cut, the cheese is unmelted, and its opening is there and has no wire yet. It changes nothing else, and no move changes it or takes it back. The record's "at best" is always a solve without wires. | Picking and confirming, the warning and the record's counts are only tested. A wire that couldn't be saved can be lost like any other move. |
+| A wire is pushed exactly when every slice is cut, the cheese is unmelted, and its opening is there and has no wire yet. It changes nothing else, and no move changes it or takes it back. The record's "at best" is always a solve without wires. | Picking and confirming, the warning, the record's counts, and that "at best" is the fewest slices are only tested. |
 | Only melting melts the cheese, and it does so exactly when every worm has an exit. It keeps the slices, wires, marks and pairs, and no move changes anything afterward. The score is the number of right pairs. | Showing them is only tested. |
 | The page's round is of the cheese that its label names, with that label's limit on slices. A label's code reads back as that label. A new cheese is the first one that's neither played nor in hand, or else No. 9999. | That the address picks the label is only tested, and so is that a label's cheese stays the same from one version to the next. |
-| A link to a round's slices depends only on its label and its cuts, and any round's cuts read back from their text, in order. Text is read whole or not at all, and never as too many slices or one plane twice. | Which spellings of a number are refused, the rest of the address, and copying it are only tested. The proof of reading back assumes that writing and reading the text finish. |
-| Opening a link gives a round just the link's slices, in order, if it's unmelted and its own slices are the link's first ones. Otherwise it changes nothing. It never changes an earlier slice, a mark, a pair, a wire or the melt. | Whether two settings give one slice with the same numbers on its ovals is only tested. So are laying slice 1 flat, the messages and the plain address. |
-| A saved round comes back with the same slices, wires, marks and pairs, and a melted one comes back melted. Saving one round changes no other, and the diary reads back from its JSON. | Using the browser's storage is only tested, including from two tabs and when it's full. Clearing it starts every cheese afresh, and a browser that's killed may lose its last minute of moves. |
-| A move that's waiting to be saved changes no other round. It gives way to moves that another tab has saved in the same round, but a melt gives way only to another melt. | That such moves are kept, and saved with the next one that has room, is only tested. A reload before then loses them, though the page warns that they aren't saved. |
+| A link tells nothing but its cheese and its cuts. Cuts that are written for a link read back the same, in order. A link's slices are read all or not at all, and never as too many or as one plane twice. | Putting the cheese and the written cuts into the address, and copying it, are only tested. So is refusing a number that's missing, extra, not whole or beyond its slider. |
+| Opening a link gives a round just the link's slices, in order, if it's unmelted and its own slices are the link's first ones. Otherwise it changes nothing. It never changes that round's earlier slices, marks, pairs, wires or melt. | Saving the result can erase another tab's move, by the bug above. Whether two settings give one slice with the same numbers on its ovals is only tested. So are laying slice 1 flat, the messages and the plain address. |
+| A saved round comes back with the same slices, wires, marks and pairs, and a melted one comes back melted. Writing one round in the diary changes no other, and the diary reads back as it was written. | Clearing the browser's storage starts every cheese afresh, and a browser that's killed may lose its last minute of moves. |
+| If storage is full, a move waits to be saved, and changes no other round. It's dropped if another tab has saved other moves in the same round, but a melt is dropped only for another melt. | That waiting moves are kept, and saved in order with the next move once there's room, is only tested. A reload before then loses them, though the page warns that they aren't saved. |
 | Until the melt, a round gives no score, no true exit, no tunnel and no oval's worm. | The next paragraph covers the rest of the page. Finding an oval's worm after the melt is only tested. |
 
 **Checked by the compiler:** the page as a whole learns nothing of an unmelted cheese but its holes, the slices that were cut and the names of the openings that wires found. Only rules/ can read a round's cheese, and the claims in app.stet list every way to its tunnels and exits. They and package.stet stop a view or the drawing from cutting, wiring or melting a copy. This trusts state/game.stet and serving.stet to make only the player's moves, round.stet not to build a melted copy by hand, survey.stet to put only its finds in a wire, and cheese.stet to read its lists only through `tunnel` and `exit_of`.
