@@ -36,3 +36,39 @@ One bug found. The page was built with `stet build` and driven in headless Chrom
 - 21 odd links: stray dots and underscores, signs, leading zeros, escapes, huge numbers, 900 slices, one plane by two settings, and cuts at the corners. Also links into rounds with fewer, more or other slices, and into a melted one.
 - All 35 wires of Pungent No. 9999, and the melt. Up to four warnings at 13 window sizes, and a warning that names five worms at 10, never shrank the flat slice.
 - Back and Forward, three tabs taking turns at one round, keys behind a dialog, and double-clicking "Next cheese", which never cut a slice.
+
+## 2027-01-08, second review, at 755d9d3
+
+One small bug found. The one above wasn't tried again, and the code hasn't changed since. This review looked at touch, keys, small screens, double presses, wires and what's drawn on the flat slice. The built page was driven in headless Chromium. The counts come from a throwaway program that called the page's own code.
+
+### Bug: a marked oval's number can land on another worm's oval, and tapping it picks that one
+
+At 1366 by 768, with nothing saved, open this link. Show slice 3, choose Alfie, and mark opening 2. Then press Tap to pick, tap the middle of the "2", and push the wire.
+
+    ?cheese=mature-35&slices=80.45.0_65.45.0_50.45.0_35.45.0_20.45.0
+
+- **Right:** the "2" stays with opening 2, and tapping it picks opening 2. README.md says that the flat slice numbers its ovals, and wires name them only by those numbers. Opening 2 is Alfie's and opening 4 is Ezra's, and SPEC.md wants no two tunnels to look joined in a slice.
+- **Seen:** once opening 2 is marked, its number sits on opening 4, which then carries both "2" and "4". The number's dark disc fills the wall between the two, so they look joined. The tap picks "slice 3 opening 4", as the picker shows, and the wire gives "From slice 3 opening 4: hole E, slice 2 opening 3." That's another worm's tunnel, and the wire can't be taken back. With Enlarge on, tapping the "2" picks opening 2.
+- **Level slices too:** in `?cheese=mature-16&slices=80.90.0_65.90.0_50.90.0_35.90.0_20.90.0`, mark slice 2 opening 2. Its number joins Alfie's oval to Dot's, and looks like a small opening between them. Here the tap is right.
+- **How often:** this counts rounds with at least one such number, in Mature and Pungent Nos. 1 to 200, cut at those five Slides, at that window size.
+
+| Of 400 rounds | A number touches two worms' ovals | A tap on a number picks another oval |
+|-|-|-|
+| Level, every oval marked | 61 | 9 |
+| Tilt 45, every oval marked | 184 | 144 |
+| Level, no marks | 0 | 0 |
+| Tilt 45, no marks | 0 | 2 |
+
+### For the owner to decide
+
+- **A number that stands beside its oval may not answer a tap.** In Pungent No. 116, cut level at those Slides, mark slice 2 opening 4. After Tap to pick, a tap on its "4" picks nothing. It was 1 to 3 numbers in 100 with every oval marked.
+- **The flat slice's pins can't be tapped,** though they look like the frame's, and the hint says "Tap a pin or an oval". On slice 1 of Pungent No. 9999, level at 80, pin D picked nothing, and pin 2 gave Alfie no exit.
+
+### Tried, with nothing wrong
+
+- 219,647 wires, from every opening of 7,200 rounds of 1,800 cheeses, against a walk from ball to ball by README.md's rule. All agreed, and none found nothing. The walk used the page's own stretches.
+- 55,668 slant hints on level and slanted slices. 98 in 100 were within 15°, where README.md promises 95. Alfie's exits were spread about evenly over 1 to 5.
+- Double clicks on Enlarge where Melt the cheese takes its place, and double taps on Got it where Cut a slice does. None melted or cut.
+- 18 screen sizes from 320 by 568 to 2560 by 1300, with the knife, wires, the result, Enlarge and both dialogs. No control was covered or out of reach.
+- About 10,000 random clicks, keys, drags, pinches, resizes and reloads, by mouse and by touch. There was no error, and no saved slice, wire or melt was lost.
+- Shortcuts with Caps Lock, Shift, Ctrl and Alt, and with a slider in focus. A drag that ends off the canvas. Storage that's blocked, where play goes on with a warning, and a diary that's cut short, which starts afresh and keeps the old text aside.
