@@ -126,6 +126,11 @@ fn open_saved(entry: Entry) -> BrowserTab {
   tab
 }
 
+// All that a tab's browser has saved, by key.
+pub fn storage_of(tab: BrowserTab) -> Map<Text, Text> {
+  Map.of(tab.stored_keys(:local), key => (key, tab.stored(:local, key) else ""))
+}
+
 const six_levels: List<Position> = [80, 68, 56, 44, 32, 20]
 
 // The round that wires are tried in. Its true exits are 1, 5, 3, 2 and 4.
