@@ -1,7 +1,8 @@
 // Tabs that save at the same instant. A browser gives each tab a copy of the storage, and passes
 // on its writes a moment later. Here each tab has a browser to itself, and the test passes them on.
+import random
 import test_tabs { BrowserTab, css, open_blank_tab }
-import ../player { pair_all, storage_of }
+import ../player { answer, pair_all, storage_of }
 
 with test_tabs
 
@@ -58,4 +59,55 @@ test "a link that's loading doesn't undo a melt, of another cheese or its own" {
   result = "You traced 3 of 5 worms with 0 slices."
   expect one.is_visible(result)
   expect if link == mature_link { slices(two) == 5 } else { two.is_visible(result) }
+}
+
+type Deed = cut | link | pair | melt
+
+fn perform(tab: BrowserTab, deed: Deed, number: Int) {
+  match deed {
+    :cut => tab.click("Cut a slice")
+    :link => tab.visit("/?cheese=mild-{number}&slices=20.90.0_70.90.0")
+    :pair => tab.click("Alfie to exit 3")
+    :melt => tab.click("Melt the cheese")
+  }
+}
+
+data Seen { slices: Int, answer: Text, result: List<Text> }
+
+fn seen_in(tab: BrowserTab) -> Seen {
+  Seen { slices: slices(tab), answer: answer(tab), result: tab.texts(css(".result p")) }
+}
+
+// At each instant, three tabs each make any move in either of two fresh rounds.
+test "a round ends up as a tab that moved in it left it, and melted if any did" {
+  set_time_limit(4m)
+  var rng = random.new(each(1, 2))
+  tabs = ["one", "two", "three"].map(browser => open_blank_tab(browser: browser))
+  var allowed = Map<Int, List<Seen>>()
+  for instant in 0..5 {
+    numbers = tabs.map(_ => 2 * instant + 1 + rng.below(2))
+    for number in Set.of(numbers) {
+      tabs[0].visit("/?cheese=mild-{number}")
+      pass_on(writes_of(tabs[0], () => pair_all(tabs[0], [1, 2, 3, 4, 5])), tabs)
+    }
+
+    var writes = List<Write>()
+    for i, tab in tabs {
+      tab.visit("/?cheese=mild-{numbers[i]}")
+      deed = Deed.all[rng.below(Deed.all.size)]
+      writes += writes_of(tab, () => perform(tab, deed, numbers[i]))
+      tab.reload()
+      allowed.get_or_insert(numbers[i], []).push(seen_in(tab))
+    }
+
+    rng.shuffle(edit writes)
+    pass_on(writes, tabs)
+  }
+
+  for number, outcomes in allowed {
+    tabs[0].visit("/?cheese=mild-{number}")
+    seen = seen_in(tabs[0])
+    expect outcomes.has(seen)
+    expect outcomes.all(outcome => outcome.result.is_empty()) == seen.result.is_empty()
+  }
 }
