@@ -11,8 +11,6 @@ It's a web page that draws on a 2D canvas, written in Stet. Stet's pages are exp
 
 ## Questions for the owner
 
-What should a link with slices do for someone who has already cut that cheese differently, or melted it? Showing just the link's slices would take back their slices, marks, wires or result, or else give them slices beyond the limit. So for now their own round is kept, and the page says so. They can see the link's slices in a private window.
-
 Should the flat slice number its ovals from the first cut? It still does so only once wires are offered, so two players who share fewer slices have the same "opening 4", but can't see its number yet.
 
 ## How to play
@@ -55,13 +53,28 @@ These must always hold:
 - Opening a link takes back no slice, mark, pair, wire or melt, and gives no slice beyond the limit.
 - A plain link only opens its cheese, and Challenge a friend copies a plain link.
 
+## Saving, and several tabs
+
+Each round is saved by itself, so moves in different rounds are all kept, however close together they come. **If two tabs change the same round at the same instant, one move may give way,** without a message, and both tabs then show the same round. A link's slices count as one move. A melt gives way only to another melt.
+
+"New cheese" offers to go back to unfinished rounds. A round that can't be read starts afresh, and its text is kept aside.
+
+Earlier versions saved all the rounds under one key, which is still read, and never written. A tab that has stayed open with such a version doesn't see newer moves. Its own count only in rounds that this version hasn't saved, except that its melt gives way only to another melt.
+
+These must always hold:
+
+- No move in one tab erases a move that's saved in another round, and a melted cheese stays melted.
+- A round that an earlier version saved opens as it was, with the same record.
+
 ## What the owner has settled
 
 - Slices alone needn't be enough to be sure of the answer.
 - The ovals keep today's order, though in about one slice in 120 it depends on which way a worm went.
 - A browser that's killed may lose its last minute of moves.
 - A wire always runs on by at least one ball.
-- A wire that couldn't be saved may be lost.
+- A wire that couldn't be saved may be lost. With full storage, a reload may lose any moves that the page has warned aren't saved.
+- A link to a cheese that the player has cut differently, or melted, leaves their own round as it is.
+- In a narrow window, warnings may cover the cheese's edge.
 
 ## The rules that it keeps
 
@@ -69,7 +82,7 @@ A tunnel is a chain of overlapping balls at whole-number points. The generator o
 
 **Proved**, in site/src/rules. Two gaps are shared by several rules:
 
-- The proofs cover one tab's own copy of a round, and of the diary that holds all the saved rounds. Keeping the diary in the browser is only tested, and **it has a known bug**: when two tabs save at nearly the same moment, as when a link with slices is opening, one can erase what the other saved, even a melt. REVIEWS.md has the steps.
+- The proofs cover a round, the diary that lists all the rounds, and the keys that it's kept under. Reading and writing those keys in the browser, and hearing other tabs, are only tested.
 - They assume that the work finishes: making a cheese, tracing a slice, finding what its ovals lay open, and writing and reading a link.
 
 | The rule | Where its proof stops |
@@ -85,8 +98,9 @@ A tunnel is a chain of overlapping balls at whole-number points. The generator o
 | Only melting melts the cheese, and it does so exactly when every worm has an exit. It keeps the slices, wires, marks and pairs, and no move changes anything afterward. The score is the number of right pairs. | Showing them is only tested. |
 | The page's round is of the cheese that its label names, with that label's limit on slices. A label's code reads back as that label. A new cheese is the first one that's neither played nor in hand, or else No. 9999. | That the address picks the label is only tested, and so is that a label's cheese stays the same from one version to the next. |
 | A link tells nothing but its cheese and its cuts. Cuts that are written for a link read back the same, in order. A link's slices are read all or not at all, and never as too many or as one plane twice. | Putting the cheese and the written cuts into the address, and copying it, are only tested. So is refusing a number that's missing, extra, not whole or beyond its slider. |
-| Opening a link gives a round just the link's slices, in order, if it's unmelted and its own slices are the link's first ones. Otherwise it changes nothing. It never changes that round's earlier slices, marks, pairs, wires or melt. | Saving the result can erase another tab's move, by the bug above. Whether two settings give one slice with the same numbers on its ovals is only tested. So are laying slice 1 flat, the messages and the plain address. |
+| Opening a link gives a round just the link's slices, in order, if it's unmelted and its own slices are the link's first ones. Otherwise it changes nothing. It never changes that round's earlier slices, marks, pairs, wires or melt. | A move that another tab makes in that round at the same instant may give way to it. Whether two settings give one slice with the same numbers on its ovals is only tested. So are laying slice 1 flat, the messages and the plain address. |
 | A saved round comes back with the same slices, wires, marks and pairs, and a melted one comes back melted. Writing one round in the diary changes no other, and the diary reads back as it was written. | Clearing the browser's storage starts every cheese afresh, and a browser that's killed may lose its last minute of moves. |
+| Whatever a tab saves, and however out of date it is, that changes no other round. The move is kept unless the cheese has melted, and a melt gives way only to another melt. Rounds that were saved under one key read as they did. | It takes a browser to write each key whole, and to keep the last write. The order of the rounds is only tested, and so is that tabs end up agreeing. |
 | If storage is full, a move waits to be saved, and changes no other round. It's dropped if another tab has saved other moves in the same round, but a melt is dropped only for another melt. | That waiting moves are kept, and saved in order with the next move once there's room, is only tested. A reload before then loses them, though the page warns that they aren't saved. |
 | Until the melt, a round gives no score, no true exit, no tunnel and no oval's worm. | The next paragraph covers the rest of the page. Finding an oval's worm after the melt is only tested. |
 

@@ -13,6 +13,7 @@ import ./rules/label { Label }
 import ./rules/outline { Spot }
 import ./rules/round { Round }
 import ./rules/samples { level_cuts }
+import ./rules/shelf { Leaf, Shelf }
 import ./rules/space { Vector, outward, place_of }
 
 pub const stage = css("#stage")
@@ -129,6 +130,27 @@ fn open_saved(entry: Entry) -> BrowserTab {
 // All that a tab's browser has saved, by key.
 pub fn storage_of(tab: BrowserTab) -> Map<Text, Text> {
   Map.of(tab.stored_keys(:local), key => (key, tab.stored(:local, key) else ""))
+}
+
+pub fn clear_storage(tab: BrowserTab) {
+  for key in tab.stored_keys(:local) { tab.store(:local, key, none) }
+}
+
+fn shelf_in(tab: BrowserTab) -> Shelf {
+  var found = Shelf(json.try_decode<Diary>(tab.stored(:local, "diary") else "") else Diary {})
+  for _, text in storage_of(tab) {
+    if json.try_decode<Leaf>(text) is some(leaf) { found.put(leaf) }
+  }
+
+  found
+}
+
+pub fn saved_diary(tab: BrowserTab) -> Diary { shelf_in(tab).diary() }
+
+// Saves a round as another tab would, while this one is frozen.
+pub fn save_unheard(tab: BrowserTab, entry: Entry) {
+  leaf = shelf_in(tab).next_leaf(entry)
+  tab.store(:local, leaf.key(), json.encode(leaf), is_heard: false)
 }
 
 const six_levels: List<Position> = [80, 68, 56, 44, 32, 20]

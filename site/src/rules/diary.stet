@@ -42,7 +42,7 @@ spec fn lists_pairing(pairs: [Pair], pairing: Pairing) -> Bool {
   }
 }
 
-spec fn are_one_to_one(pairs: [Pair]) -> Bool {
+fn are_one_to_one(pairs: [Pair]) -> Bool {
   every later, pair in pairs {
     every earlier in 0..later {
       pairs[earlier].worm != pair.worm and pairs[earlier].exit != pair.exit
@@ -50,10 +50,17 @@ spec fn are_one_to_one(pairs: [Pair]) -> Bool {
   }
 }
 
+// A damaged entry may have a score without an exit for every worm, and comes back unmelted.
+pub fn Entry.is_melted(self) -> Bool {
+  @score is not none
+    and are_one_to_one(@pairs)
+    and Worm.all.all(worm => @pairs.any(pair => pair.worm == worm))
+}
+
 pub fn Entry.of(label: Label, round: Round) -> Entry {
   claim result.label == label
   claim if round.slice_limit == label.ripeness.slices { result.describes(round) }
-  claim result.score == round.score()
+  claim result.score == round.score() and result.is_melted() == round.is_melted
 
   Entry {
     label,

@@ -1,13 +1,11 @@
 // The round that's being played, and what the player has in hand.
 import router
-import storage
 import widgets/toasts
 import ../draw/camera { Camera }
 import ../draw/look { Look }
-import ../rules/change { Change, with_changes }
+import ../rules/change { Change }
 import ../rules/cheese { Exit, Worm }
 import ../rules/cut { Cut }
-import ../rules/diary { Diary }
 import ../rules/label { Label }
 import ../rules/link
 import ../rules/opening { Opening }
@@ -15,13 +13,11 @@ import ../rules/round { OvalId }
 import ../rules/serving { Move, Serving }
 import ../rules/wire { Wire }
 import ./effects
+import ./saving { saved_rounds }
 import ./viewpoint
 
-// A slot whose save has failed stops hearing other tabs. So one slot reads, and another writes.
-live saved = storage.slot("diary", Diary {}, on.outside_change: catch_up())
-live writer = storage.slot("diary", Diary {})
-var unsaved = List<Change>()
-pub live diary = with_changes(@saved.value, @unsaved)
+live saved = saved_rounds(on.outside_change: refresh())
+pub live diary = @saved.diary
 
 var in_hand = Serving.open(label_in_address() else @diary.latest(), @diary)
 pub live label = @in_hand.label
@@ -118,20 +114,9 @@ fn warn(text: Str) { toasts.show(text, kind: :warning, duration: 15s) }
 fn play(move: Move) -> ignorable Bool {
   refresh()
   if not @in_hand.play(move) { return false }
-  save(Change { from: @diary.entry_for(@label), to: @in_hand.entry() })
+  @saved.save(Change { from: @diary.entry_for(@label), to: @in_hand.entry() })
+  catch_up()
   true
-}
-
-// If there's no room, the change waits to be saved with the next.
-fn save(change: Change) {
-  @unsaved.push(change)
-
-  // A cut takes long enough for another tab to have saved meanwhile.
-  @saved.read_again()
-  @writer.set(@diary)
-  if @writer.has_failed { return }
-  @saved.read_again()
-  @unsaved.clear()
 }
 
 // A tab that was frozen may not have heard of another's moves.

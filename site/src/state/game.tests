@@ -1,8 +1,8 @@
 import json
 import random
 import test_tabs { BrowserTab, css, open_blank_tab, open_tab, wait }
-import ../player { answer, cut_at, pair_all }
-import ../rules/diary { Entry }
+import ../player { answer, clear_storage, cut_at, pair_all, save_unheard, saved_diary, storage_of }
+import ../rules/diary { Diary, Entry }
 import ../rules/round { Mark }
 
 with test_tabs
@@ -76,7 +76,49 @@ test "a diary that can't be read gives a fresh start" {
   tab.visit("/")
   cut_at(tab, 50)
   expect tab.texts(css(".supply")) == ["5 slices left"]
-  expect tab.stored(:local, "diary.unread") == `{"entries":[{"label":7}]}`
+  expect tab.stored(:local, "diary") == `{"entries":[{"label":7}]}`
+}
+
+test "a round that can't be read gets a fresh start, and costs no other" {
+  tab = open_tab("/?cheese=mild-2")
+  tab.click("Bea to exit 4")
+  damaged = each(`{"entry":{"label":7}}`, storage_of(tab).values()[0])
+  tab.store(:local, "diary/unmelted/mild-1", damaged)
+  tab.visit("/?cheese=mild-1")
+  tab.click("Alfie to exit 1")
+  tab.reload()
+  expect answer(tab) == "1----" and tab.stored(:local, "diary/unmelted/mild-1.unread") == damaged
+  tab.visit("/?cheese=mild-2")
+  expect answer(tab) == "-4---"
+}
+
+// The page wrote this when the whole diary had one key.
+const earlier_diary = `{"entries":[{"label":{"ripeness":"mild","number":1},"cuts":[],"wires":[],`
+  + `"marks":[],"pairs":[{"worm":"alfie","exit":5},{"worm":"bea","exit":1},`
+  + `{"worm":"cleo","exit":2},{"worm":"dot","exit":3},{"worm":"ezra","exit":4}],"score":5},`
+  + `{"label":{"ripeness":"mild","number":9},"pairs":[{"worm":"bea","exit":4}]},`
+  + `{"label":{"ripeness":"mild","number":3},"pairs":[{"worm":"dot","exit":2}]},`
+  + `{"label":{"ripeness":"mild","number":7},"cuts":[{"turn":0,"tilt":90,"position":80}]}]}`
+
+test "rounds that were saved under one key keep their moves, order and record, and play on" {
+  tab = open_blank_tab()
+  tab.store(:local, "diary", earlier_diary)
+  tab.visit("/")
+  expect tab.is_visible("Mild No. 7") and tab.texts(css(".supply")) == ["5 slices left"]
+  tab.visit("/?cheese=mild-9")
+  tab.click("Cleo to exit 1")
+  tab.visit("/")
+  expect tab.is_visible("Mild No. 9") and answer(tab) == "-41--"
+  tab.click("New cheese")
+  expect tab.texts(css(".unfinished button")) == ["Mild No. 7", "Mild No. 3"]
+  expect tab.texts(css(".record"))[0] == "Solved 1 of 1, at best with 0 slices"
+}
+
+test "a melt counts though its tab still has the page that saved under one key" {
+  tab = open_tab("/")
+  tab.click("Bea to exit 4")
+  tab.store(:local, "diary", earlier_diary)
+  expect tab.is_visible("You traced 5 of 5 worms with 0 slices.")
 }
 
 test "a round can be played when nothing can be saved" {
@@ -91,7 +133,7 @@ test "the page carries on if its diary is cleared elsewhere" {
   tab = open_tab("/")
   cut_at(tab, 50)
   cut_at(tab, 60)
-  tab.store(:local, "diary", none)
+  clear_storage(tab)
   wait(1s)
   expect tab.texts(css(".supply")) == ["6 slices left"]
 }
@@ -99,9 +141,8 @@ test "the page carries on if its diary is cleared elsewhere" {
 test "a tab that missed another's melt can't undo it" {
   tab = open_tab("/")
   pair_all(tab, [1, 5, 2, 3, 4])
-  var elsewhere = json.decode<Diary>(tab.stored(:local, "diary") else "")
-  elsewhere.entries[0].score = 3
-  tab.store(:local, "diary", json.encode(elsewhere), is_heard: false)
+  elsewhere = Entry { ..saved_diary(tab).entries[0], score: 3 }
+  save_unheard(tab, elsewhere)
   tab.click("Alfie to exit 5")
   tab.reload()
   expect tab.is_visible("You traced 3 of 5 worms with 0 slices.")
@@ -136,12 +177,11 @@ test "a melt that couldn't be saved isn't undone by another tab's move" {
 test "a tab whose last save failed can't undo a melt that it missed" {
   tab = open_tab("/")
   pair_all(tab, [1, 5, 2, 3, 4])
-  var elsewhere = json.decode<Diary>(tab.stored(:local, "diary") else "")
-  elsewhere.entries[0].score = 3
+  elsewhere = Entry { ..saved_diary(tab).entries[0], score: 3 }
   tab.set_storage_full(true)
   cut_at(tab, 50)
   tab.set_storage_full(false)
-  tab.store(:local, "diary", json.encode(elsewhere), is_heard: false)
+  save_unheard(tab, elsewhere)
   tab.click("Alfie to exit 5")
   tab.reload()
   expect tab.is_visible("You traced 3 of 5 worms with 0 slices.")
@@ -150,7 +190,7 @@ test "a tab whose last save failed can't undo a melt that it missed" {
 test "a tab that missed a round of another cheese doesn't lose it" {
   tab = open_tab("/")
   other = Entry { label: Label { ripeness: :mature, number: 7 }, cuts: [Cut {}] }
-  tab.store(:local, "diary", json.encode(Diary { entries: [other] }), is_heard: false)
+  save_unheard(tab, other)
   tab.click("Bea to exit 4")
   tab.visit("/?cheese=mature-7")
   expect tab.texts(css(".supply")) == ["4 slices left"]
@@ -169,8 +209,7 @@ test "saving starts again once there's room, even if another tab saved first" {
 }
 
 fn exit_in_storage(tab: BrowserTab, number: Int) -> Exit? {
-  text = try tab.stored(:local, "diary")
-  json.decode<Diary>(text).entry_for(Label { ripeness: :mild, number }).pairs.first()?.exit
+  saved_diary(tab).entry_for(Label { ripeness: :mild, number }).pairs.first()?.exit
 }
 
 // Three tabs each play a cheese of their own, while the room in the storage comes and goes.

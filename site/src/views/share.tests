@@ -1,7 +1,8 @@
-import json
 import test_tabs { BrowserTab, css, open_tab }
-import ../player { answer, cut_at, melt, open_cut, open_the_round, pair_all, push_wire, wires }
-import ../rules/diary { Diary }
+import ../player {
+  answer, cut_at, melt, open_cut, open_the_round, pair_all, push_wire, saved_diary, storage_of,
+  wires,
+}
 
 with test_tabs
 
@@ -90,7 +91,7 @@ test "a friend gets just the link's slices, in the frame, and plays on" {
   expect tab.attribute("Frame", "aria-pressed") == "true" and notices(tab).is_empty()
   expect supply(tab) == "3 slices left" and tab.is_visible("0 of 5 paired")
   expect tab.address() == "/?cheese=mild-7" and openings(tab) == [2, 4, 4]
-  expect json.decode<Diary>(tab.stored(:local, "diary") else "").entries[0].marks.is_empty()
+  expect saved_diary(tab).entries[0].marks.is_empty()
   cut_at(tab, 44)
   tab.reload()
   expect openings(tab).size == 4 and supply(tab) == "2 slices left"
@@ -190,10 +191,10 @@ test "a link takes nothing back from a round with other slices, or more" {
 
   tab = open_the_round()
   push_wire(tab, "exit 5")
-  saved = tab.stored(:local, "diary")
+  saved = storage_of(tab)
   tab.visit("/?cheese=mild-7&slices={slices}")
   expect notices(tab) == [notice] and tab.address() == "/?cheese=mild-7"
-  expect tab.is_visible("No slices left, 1 wire used") and tab.stored(:local, "diary") == saved
+  expect tab.is_visible("No slices left, 1 wire used") and storage_of(tab) == saved
 }
 
 test "a link doesn't give a melted cheese more slices, or a second guess" {

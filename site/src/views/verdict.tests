@@ -47,9 +47,10 @@ test "two swapped exits are shown beside the true ones" {
 
 // All that a mild cheese's page says, marks and saves, apart from the cheese's number.
 fn all_that_shows(tab: BrowserTab, number: Int) -> List<Text> {
+  saved = player.storage_of(tab).map((key, text) => "{key} {text}").join(" ")
   var found: List<Text> = [
     tab.screen().replace("No. {number}", "").replace("mild-{number}", ""),
-    (tab.stored(:local, "diary") else "").replace(`"number":` + "{number}", ""),
+    saved.replace(`"number":` + "{number}", "").replace("mild-{number}", ""),
   ]
 
   for worm in Worm.all {

@@ -1,10 +1,9 @@
-import json
 import test_tabs { BoundingBox, BrowserTab, css, open_blank_tab, open_tab, role, wait }
 import ../player {
   answer, click_plate, click_stage, pin_head, plate, spot_on_plate, the_round, cut_at, melt,
-  open_cut, open_fully_wired, open_the_round, pair_all, push_wire, wires,
+  open_cut, open_fully_wired, open_the_round, pair_all, push_wire, wires, clear_storage,
+  save_unheard, saved_diary,
 }
-import ../rules/diary { Diary }
 
 with test_tabs
 
@@ -295,9 +294,9 @@ test "a tab that missed a change of slices doesn't spend a wire on another oval"
   set_time_limit(2m)
   tab = open_the_round()
   tab.type("Opening to wire", "slice 1 opening 1")
-  var elsewhere = json.decode<Diary>(tab.stored(:local, "diary") else "")
-  elsewhere.entries[0].cuts.reverse()
-  tab.store(:local, "diary", json.encode(elsewhere), is_heard: false)
+  var elsewhere = copy saved_diary(tab).entries[0]
+  elsewhere.cuts.reverse()
+  save_unheard(tab, elsewhere)
   tab.click("Push the wire")
   expect wires(tab).is_empty() and tab.is_disabled("Push the wire")
 }
@@ -307,7 +306,7 @@ test "random play with wires breaks nothing" {
   tab = open_the_round()
   push_wire(tab, "slice 2 opening 4")
   for control in ["Nearby only", "Enlarge", "Tap to pick"] { tab.click(control) }
-  if each(false, true) { tab.store(:local, "diary", none) }
+  if each(false, true) { clear_storage(tab) }
   tab.run_random_steps(40)
 }
 
