@@ -30,7 +30,7 @@ const pin_radius = 10.5
 const letter_radius = 7.0
 
 // A lens that looks squarely at the slice, and fits it into a canvas of this size.
-pub fn lens_for(slice: Slice, size: Spot) -> Lens {
+fn lens_for(slice: Slice, size: Spot) -> Lens {
   unfitted = Lens { bearing: slice.cut.bearing(), middle: vec2(0.0, 0.0), scale: 1.0 }
   spots = slice.edge.map(corner => unfitted.project(corner))
   var low = spots[0], high = spots[0]
@@ -42,7 +42,7 @@ pub fn lens_for(slice: Slice, size: Spot) -> Lens {
   Lens { ..unfitted, middle: size / 2.0 - (low + high) * (scale / 2.0), scale }
 }
 
-pub fn draw(painter: Painter, round: Round, look: Look) {
+pub fn draw(painter: Painter, round: Round, look: Look, layout: Layout) {
   slice = round.slices[look.shown]
   neighbors = Neighbors.of(round.slices, look.shown)
   sheet.draw(painter, round, look.shown, look)
@@ -67,40 +67,58 @@ pub fn draw(painter: Painter, round: Round, look: Look) {
     painter.write(name.face.name, name.middle, 11.0, colors.caption)
   }
 
-  for tag in tags(round, painter.lens, look) { draw_tag(painter, tag, look) }
+  for tag in layout.tags { draw_tag(painter, tag, look) }
 }
 
-type Sign = pin(Pin) | letter(worm: Worm, is_ringed: Bool) | number(Int)
+pub type Sign = pin(Pin) | letter(worm: Worm, is_ringed: Bool) | number(Int)
 
 // A sign on the slice, and the room that it takes up.
-data Tag { sign: Sign, disc: Disc }
+pub data Tag { opening: Opening, sign: Sign, disc: Disc }
+
+// Where things are on a canvas. What's drawn and what's tapped both go by it.
+pub data Layout { shown: Size, lens: Lens, tags: List<Tag> }
+
+pub fn Layout.of(round: Round, look: Look, size: Spot) -> Layout? {
+  lens = lens_for(try round.slices.get(look.shown), size)
+  Layout { shown: look.shown, lens, tags: tags(round, lens, look) }
+}
 
 fn tags(round: Round, lens: Lens, look: Look) -> List<Tag> {
   slice = round.slices[look.shown]
   var all = List<Tag>()
   for pin in holes.pins(round, lens, look).filter_map(pin => pin_beside(slice, pin, lens, look)) {
-    add_clear(edit all, :pin(pin), pin.disc(lens))
+    add_clear(edit all, :hole(pin.name), :pin(pin), pin.disc(lens))
   }
 
   for i, oval in slice.ovals {
     wanted = Disc { middle: lens.project(oval.middle), radius: letter_radius }
     id = OvalId { slice: look.shown, oval: i }
     if look.worm_of(round, id) is some(worm) {
-      add_clear(edit all, :letter(worm, look.rings(:oval(id))), wanted)
+      add_clear(edit all, :oval(id), :letter(worm, look.rings(:oval(id))), wanted)
     }
 
     // Wires name ovals by number. It stands beside a graze, which it would cover.
     if round.offers_wires() or not round.wires.is_empty() {
       is_graze = oval.edge.all(place => distance(place, oval.middle) < 90.0)
-      add_clear(edit all, :number(i + 1), wanted, if is_graze { [wanted] } else { [] })
+      add_clear(edit all, :oval(id), :number(i + 1), wanted, if is_graze { [wanted] } else { [] })
     }
   }
 
   all
 }
 
-fn add_clear(edit all: List<Tag>, sign: Sign, wanted: Disc, also_avoid: [Disc] = []) {
-  all.push(Tag { sign, disc: room.clear_of(wanted, all.map(tag => tag.disc) + also_avoid) })
+fn add_clear(
+  edit all: List<Tag>,
+  opening: Opening,
+  sign: Sign,
+  wanted: Disc,
+  also_avoid: [Disc] = [],
+) {
+  all.push(Tag {
+    opening,
+    sign,
+    disc: room.clear_of(wanted, all.map(tag => tag.disc) + also_avoid),
+  })
 }
 
 fn draw_tag(painter: Painter, tag: Tag, look: Look) {

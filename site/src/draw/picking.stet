@@ -1,11 +1,12 @@
 // Finds what the pointer is on.
 import ../rules/cube { Face }
-import ../rules/opening { HoleName }
+import ../rules/opening { HoleName, Opening }
 import ../rules/outline { Spot }
 import ../rules/round { OvalId, Round }
 import ../rules/space { Vector, place_of }
 import ./block
 import ./camera { Lens }
+import ./flat { Layout }
 import ./holes
 import ./knife
 import ./look { Look }
@@ -13,8 +14,14 @@ import ./look { Look }
 // A finger may miss by this many pixels.
 const slack = 8.0
 
+// Which opening a spot on the flat slice means.
+pub fn opening_on_plate(spot: Spot, layout: Layout, round: Round) -> Opening? {
+  on_plate = round.oval_ids().filter(id => id.slice == layout.shown)
+  :oval(try oval_at(spot, layout.lens, round, on_plate))
+}
+
 // Which of these ovals is under a spot. On a tie, the earliest wins.
-pub fn oval_at(spot: Spot, lens: Lens, round: Round, ovals: [OvalId]) -> OvalId? {
+fn oval_at(spot: Spot, lens: Lens, round: Round, ovals: [OvalId]) -> OvalId? {
   var best: OvalId? = none, least_gap = slack
   for id in ovals {
     gap = gap_to(round.slices[id.slice].ovals[id.oval].edge, spot, lens)

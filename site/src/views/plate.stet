@@ -4,7 +4,7 @@ import icons { Icon }
 import vectors { vec2 }
 import widgets/tabs
 import ../draw/camera { Camera }
-import ../draw/flat
+import ../draw/flat { Layout }
 import ../draw/painter { Painter, size_of }
 import ../draw/picking
 import ../rules/neighbors { Neighbors }
@@ -21,11 +21,11 @@ var is_enlarged = false
 
 pub live is_large = @is_enlarged and not game.round.slices.is_empty()
 
-live lens = game.round.slices.get(game.shown).map(slice => flat.lens_for(slice, @size))
+live layout = Layout.of(game.round, game.look, @size)
 
 fn oval_under(event: PointerEvent) -> OvalId? {
-  on_plate = game.round.oval_ids().filter(id => id.slice == game.shown)
-  picking.oval_at(vec2(event.x, event.y), try @lens, game.round, on_plate)
+  opening = picking.opening_on_plate(vec2(event.x, event.y), try @layout, game.round)
+  if opening is some(:oval(id)) { id } else { none }
 }
 
 fn face(slice: Slice) {
@@ -109,12 +109,12 @@ view Legend() {
 
 view Picture(slice: Slice) {
   task paint {
-    restart on @lens, game.round, game.look
+    restart on @size, game.round, game.look
 
     await next_draw()
-    fitted = @lens else return
-    painter = Painter.begin(document.element("canvas#plate"), @size, fitted) else return
-    flat.draw(painter, game.round, game.look)
+    laid_out = @layout else return
+    painter = Painter.begin(document.element("canvas#plate"), @size, laid_out.lens) else return
+    flat.draw(painter, game.round, game.look, laid_out)
   }
 
   <div class="picture" role="group" aria-label="Slice {game.shown + 1}, laid flat">
@@ -135,11 +135,11 @@ view Picture(slice: Slice) {
 
 // These lie unseen on the ovals, for the keyboard.
 view OvalButtons(slice: Slice) {
-  fitted = @lens else return
+  laid_out = @layout else return
 
   for i, oval in slice.ovals key i {
     id = OvalId { slice: game.shown, oval: i }
-    spot = fitted.project(oval.middle)
+    spot = laid_out.lens.project(oval.middle)
     <button
       class="plain oval"
       aria-label={oval_name(id)}
