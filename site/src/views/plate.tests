@@ -1,0 +1,98 @@
+import test_tabs { BrowserTab, css, open_blank_tab }
+import ../draw/colors
+import ../draw/flat { Sign }
+import ../draw/holes
+import ../draw/look { Look }
+import ../player { is_like, plate, saved_diary, wires }
+import ../rules/dairy
+import ../rules/outline { Spot }
+import ../rules/round { Round }
+
+with test_tabs
+
+const five_levels = "slices=80.90.0_65.90.0_50.90.0_35.90.0_20.90.0"
+
+fn open_link(code: Str, slices: Str, shown: Int) -> BrowserTab {
+  tab = open_blank_tab()
+  tab.resize(1366, 768)
+  tab.visit("/?cheese={code}&{slices}")
+  tab.set_frame_rate(4)
+  tab.click("Slice {shown}")
+  tab
+}
+
+fn round_in(tab: BrowserTab) -> Round {
+  entry = saved_diary(tab).entries[0]
+  entry.replay(dairy.make(entry.label))
+}
+
+// Where the signs should be, while no opening is ringed.
+fn layout_in(tab: BrowserTab) -> Layout {
+  (round, box) = (round_in(tab), tab.bounding_box(plate))
+  number = tab.texts(css("[role=tab][aria-selected=true]"))[0].trim_prefix("Slice").trim().to_int()
+  look = Look {
+    ..holes.at_rest,
+    shown: (number else panic("a slice is shown")) - 1,
+    melt: if round.is_melted { 1.0 } else { 0.0 },
+  }
+
+  Layout.of(round, look, vec2(box.width.round(), box.height.round())) else panic("it's been cut")
+}
+
+// Finds an oval's number, and checks that its dark disc is drawn there.
+fn number_spot(tab: BrowserTab, number: Int) -> Spot {
+  tag = layout_in(tab).tags.first_where(tag => tag.sign == Sign.number(number))
+    else panic("opening {number} has no number")
+  expect is_like(tab.color_at(plate, tag.disc.middle.x - 5.3, tag.disc.middle.y), colors.ink)
+  tag.disc.middle
+}
+
+fn tap_at(tab: BrowserTab, spot: Spot) {
+  tab.point_at(plate, spot.x, spot.y)
+  tab.pointer_down()
+  tab.pointer_up()
+}
+
+fn mark_as_alfies(tab: BrowserTab, opening: Int) {
+  tab.click("Alfie")
+  tab.press_in("Opening {opening}", "enter")
+}
+
+fn touches(tab: BrowserTab, number: Spot, opening: Int) -> Bool {
+  laid_out = layout_in(tab)
+  edge = round_in(tab).slices[laid_out.shown].ovals[opening - 1].edge
+  edge.any(place => (laid_out.lens.project(place) - number).length() < 8.0)
+}
+
+test "a marked oval's number keeps off its neighbor, and wires its own tunnel" {
+  set_time_limit(2m)
+  tab = open_link("mature-35", "slices=80.45.0_65.45.0_50.45.0_35.45.0_20.45.0", 3)
+  mark_as_alfies(tab, 2)
+  two = number_spot(tab, 2)
+  expect not touches(tab, two, 4)
+  tab.click("Tap to pick")
+  tap_at(tab, two)
+  tab.click("Push the wire")
+  expect wires(tab) == ["From slice 3 opening 2: hole A, exit 2."]
+}
+
+test "a number doesn't join two ovals of a level slice" {
+  set_time_limit(2m)
+  tab = open_link("mature-16", five_levels, 2)
+  mark_as_alfies(tab, 2)
+  expect not touches(tab, number_spot(tab, 2), 4)
+}
+
+test "a number beside its oval can be pointed at, and tapped" {
+  set_time_limit(2m)
+  tab = open_link("pungent-116", five_levels, 2)
+  mark_as_alfies(tab, 4)
+  reading = tab.texts(css(".reading"))
+  tab.click("Tap to pick")
+  four = number_spot(tab, 4)
+  expect tab.texts(css(".reading")) != reading
+  tab.point_at(plate, four.x, four.y)
+  expect tab.texts(css(".reading")) == reading
+  tap_at(tab, four)
+  expect tab.value("Opening to wire") == "slice 2 opening 4"
+}
