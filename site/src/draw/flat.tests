@@ -2,8 +2,10 @@ import ../player
 import ../rules/cut { Cut }
 import ../rules/dairy
 import ../rules/label { Label }
+import ../rules/opening { HoleName }
 import ../rules/space { half, vector }
 import ./camera { Camera }
+import ./picking
 
 const plate_size = vec2(360.0, 400.0)
 
@@ -117,3 +119,112 @@ test "once wires are offered, each oval has its number in it or beside it" {
       and (tag.disc.middle - lens.project(ovals[i].middle)).length() < 24.0
   }
 }
+
+type Width = Int where 280 <= it <= 600
+type Height = Int where 176 <= it <= 580
+
+// A slice of any cheese, on a canvas of any size that the page gives it.
+data Scene {
+  label: Label,
+  cut: Cut,
+  width: Width,
+  height: Height,
+  // Each bit stands for an oval.
+  unmarked: u8,
+  picked: HoleName?,
+}
+
+fn Scene.size(self) -> Spot { vec2(F64(@width), F64(@height)) }
+
+fn Scene.lay_out(self) -> (Round, Layout) {
+  var round = Round(dairy.make(@label), 1)
+  round.slice(@cut)
+  for id in round.oval_ids() {
+    if (Int(@unmarked) >> id.oval) & 1 == 0 { round.toggle_mark(id, :bea) }
+  }
+
+  look = Look { ..holes.at_rest, picked: @picked.map(name => Opening.hole(name)) }
+  (round, Layout.of(round, look, @size()) else panic("it's been cut"))
+}
+
+// How far a spot is from an oval, which is zero if the oval's edge winds round it.
+fn pixels_to(oval: Oval, spot: Spot, lens: Lens) -> F64 {
+  ways = oval.edge.map(place => lens.project(place) - spot)
+  var winding = 0.0, least = F64.infinity()
+  for i, way in ways {
+    next = ways[(i + 1) % ways.size]
+    winding += way.cross(next).atan2(way.dot(next))
+    steps = (next - way).length().to_int_clamped() + 1
+    for step in 0..steps {
+      least = min(least, way.mix(next, F64(step) / F64(steps)).length())
+    }
+  }
+
+  if winding.abs() > 3.0 { 0.0 } else { least }
+}
+
+// How far a sign is from its own oval, and from the nearest other.
+fn gaps(disc: Disc, id: OvalId, round: Round, lens: Lens) -> (F64, F64) {
+  var all = round.slices[0].ovals.map(oval => pixels_to(oval, disc.middle, lens) - disc.radius)
+  own = all.remove(id.oval)
+  (own, all.sorted().first() else F64.infinity())
+}
+
+// How far a sign is from the other signs, the faces' names and the canvas's edge.
+fn room_round(disc: Disc, others: [Tag], slice: Slice, lens: Lens, size: Spot) -> F64 {
+  (x, y) = (disc.middle.x, disc.middle.y)
+  to_signs = others.map(other => (other.disc.middle - disc.middle).length() - other.disc.radius)
+  to_names = names(slice, lens).map(name => {
+    corner = vec2(3.5 * F64(name.face.name.size), 4.0)
+    ((name.middle - disc.middle).abs() - corner).max(vec2(0.0, 0.0)).length()
+  })
+
+  (to_signs + to_names + [x, y, size.x - x, size.y - y]).sorted()[0] - disc.radius
+}
+
+fn expect_plain_signs(scene: Scene) {
+  (round, layout) = scene.lay_out()
+  (slice, lens) = (round.slices[0], layout.lens)
+  for tag in layout.tags {
+    :oval(id) = tag.opening else continue
+    others = layout.tags.filter(other => other != tag)
+    (own, nearest_other) = gaps(tag.disc, id, round, lens)
+    expect nearest_other > 1.0 and room_round(tag.disc, others, slice, lens, scene.size()) > -0.1
+    if own < 14.5 and own < nearest_other { continue }
+
+    // It isn't plainly beside its oval, so there mustn't be room for it anywhere that is.
+    for x in -40..=40 by 2 {
+      for y in -40..=40 by 2 {
+        tried = Disc {
+          ..tag.disc,
+          middle: lens.project(slice.ovals[id.oval].middle) + vec2(F64(x), F64(y)),
+        }
+
+        if room_round(tried, others, slice, lens, scene.size()) < 4.0 { continue }
+        (to_own, to_other) = gaps(tried, id, round, lens)
+        expect not (to_own < 12.0 and to_other > max(to_own, 0.0) + 4.0)
+      }
+    }
+  }
+}
+
+test "a number or a letter is by its own oval if there's room, and touches nothing else" (
+  scene: Scene,
+) {
+  expect_plain_signs(scene)
+}
+
+fn expect_right_taps(scene: Scene) {
+  (round, layout) = scene.lay_out()
+  for tag in layout.tags.filter(tag => tag.opening is :oval(_)) {
+    for degrees in 0..360 by 30 {
+      angle = F64(degrees).to_radians()
+      for reach in [0.0, 0.5, 0.99] {
+        spot = tag.disc.middle + vec2(angle.cos(), angle.sin()) * (reach * tag.disc.radius)
+        expect picking.opening_on_plate(spot, layout, round) == tag.opening
+      }
+    }
+  }
+}
+
+test "a tap anywhere on a sign means its own opening" (scene: Scene) { expect_right_taps(scene) }
