@@ -23,6 +23,16 @@ Should the flat slice number its ovals from the first cut? It still does so only
 
 "How to play" on the page lists the keys. The address names the cheese, so a friend who opens your link gets the same one, and Share slices copies a link that has your cuts too. Rounds are saved in the browser, and a melted cheese stays melted. The bottom has no holes, and each other face has two.
 
+## The flat slice
+
+An oval's number, and its worm's letter if it has one, each stand on the oval or plainly beside it: within 14 pixels, and nearer to it than to any other. They touch no other oval, and keep clear of pins, letters, numbers and the faces' names. A number stands beside a graze if it can, so as not to hide it.
+
+**Where there's no such place, a number or letter goes to the nearest place that touches nothing.** It may then be nearer to another oval, so a thin line joins it to its own. One that's more than 4 pixels from its oval has that line too. The line may cross an oval or pass under a sign, and can't be tapped. The dashed outlines of other slices aren't avoided.
+
+This must always hold:
+
+- Pointing at a number or a letter, or tapping it, means its own oval and no other.
+
 ## Wires
 
 An opening is a hole or a slice's oval. After the last slice and before the melt, wires take the place of the knife. Pick an opening from the list, or press Tap to pick and then tap it, and confirm with Push the wire. No stray tap or held key spends one. Tap to pick lasts for one wire, and while it's on, taps leave your notes alone.
@@ -113,7 +123,8 @@ A tunnel is a chain of overlapping balls at whole-number points. The generator o
 - A label gives the cheese that it always has. The tests pin every ball of 60 cheeses, 20 of each ripeness, and the order of the ovals in seven slices, which saved marks rely on.
 - The holes and slices don't give the answer away. A slice is the same whoever dug its tunnels, an oval is the same whichever way its tunnel was dug, and the exits are shuffled. Two cheeses with different answers get the same pins, threads, text and saved diary until they melt.
 - Nor do wires give away more than their finds. They join the same places whoever dug the tunnels, and whichever way.
-- From any side, no pin covers another pin, its hole or its worm's head, and no pin covers an oval's letter on the flat slice. Once the melt begins, an exit's pin is blank until the cheese sinks to its worm, and then takes that worm's color.
+- From any side, no pin covers another pin, its hole or its worm's head. Once the melt begins, an exit's pin is blank until the cheese sinks to its worm, and then takes that worm's color.
+- Where the flat slice's numbers and letters go, and what a tap on one means. The tests draw cheeses, cuts, marks and sizes, and search for room that was missed.
 - A slice shows each tunnel that the plane goes through, once and in the right place. A graze of less than 2% of a tunnel's width is left out on purpose.
 - When a slant is hinted, it's within 15° of the truth at least 19 times in 20. It's worked out from the oval alone, so a sharp bend can fool it.
 - The threads, the controls, and what the canvases show, which the tests sample pixel by pixel.

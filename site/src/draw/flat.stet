@@ -12,6 +12,7 @@ import ../rules/slice { Oval, Slice }
 import ../rules/space { Vector, distance, outward, place_of }
 import ./camera { Lens }
 import ./colors
+import ./ground { Ground, Stand }
 import ./holes { Pin }
 import ./look { Look }
 import ./painter { Painter }
@@ -28,6 +29,8 @@ const nearby = 200.0
 // In pixels. A larger pin would reach the names of the faces.
 const pin_radius = 10.5
 const letter_radius = 7.0
+const two_digit_radius = 9.0
+const graze_radius = 5.0
 
 // A lens that looks squarely at the slice, and fits it into a canvas of this size.
 fn lens_for(slice: Slice, size: Spot) -> Lens {
@@ -67,58 +70,85 @@ pub fn draw(painter: Painter, round: Round, look: Look, layout: Layout) {
     painter.write(name.face.name, name.middle, 11.0, colors.caption)
   }
 
+  for tag in layout.tags { draw_tether(painter, tag) }
   for tag in layout.tags { draw_tag(painter, tag, look) }
 }
 
-pub type Sign = pin(Pin) | letter(worm: Worm, is_ringed: Bool) | number(Int)
+// A letter needs a disc behind it to stand out from a ring, or from the panel.
+pub type Sign = pin(Pin) | letter(worm: Worm, has_disc: Bool) | number(Int)
 
-// A sign on the slice, and the room that it takes up.
-pub data Tag { opening: Opening, sign: Sign, disc: Disc }
+// A sign on the slice, and the room that it takes up. A line joins it to its `tether`.
+pub data Tag { opening: Opening, sign: Sign, disc: Disc, tether: Spot? = none }
 
 // Where things are on a canvas. What's drawn and what's tapped both go by it.
 pub data Layout { shown: Size, lens: Lens, tags: List<Tag> }
 
 pub fn Layout.of(round: Round, look: Look, size: Spot) -> Layout? {
-  lens = lens_for(try round.slices.get(look.shown), size)
-  Layout { shown: look.shown, lens, tags: tags(round, lens, look) }
+  slice = try round.slices.get(look.shown)
+  lens = lens_for(slice, size)
+  pins = pin_tags(round, lens, look)
+  taken = pins.map(tag => tag.disc) + names(slice, lens).flat_map(name => name.discs())
+  var ground = Ground(slice, lens, size, taken)
+  letters = letter_tags(round, look, edit ground)
+  Layout {
+    shown: look.shown,
+    lens,
+    tags: pins + letters + number_tags(round, lens, look, edit ground),
+  }
 }
 
-fn tags(round: Round, lens: Lens, look: Look) -> List<Tag> {
-  slice = round.slices[look.shown]
+fn pin_tags(round: Round, lens: Lens, look: Look) -> List<Tag> {
   var all = List<Tag>()
-  for pin in holes.pins(round, lens, look).filter_map(pin => pin_beside(slice, pin, lens, look)) {
-    add_clear(edit all, :hole(pin.name), :pin(pin), pin.disc(lens))
-  }
-
-  for i, oval in slice.ovals {
-    wanted = Disc { middle: lens.project(oval.middle), radius: letter_radius }
-    id = OvalId { slice: look.shown, oval: i }
-    if look.worm_of(round, id) is some(worm) {
-      add_clear(edit all, :oval(id), :letter(worm, look.rings(:oval(id))), wanted)
-    }
-
-    // Wires name ovals by number. It stands beside a graze, which it would cover.
-    if round.offers_wires() or not round.wires.is_empty() {
-      is_graze = oval.edge.all(place => distance(place, oval.middle) < 90.0)
-      add_clear(edit all, :oval(id), :number(i + 1), wanted, if is_graze { [wanted] } else { [] })
-    }
+  for in_frame in holes.pins(round, lens, look) {
+    pin = pin_beside(round.slices[look.shown], in_frame, lens, look) else continue
+    disc = room.clear_of(pin.disc(lens), all.map(tag => tag.disc))
+    all.push(Tag { opening: :hole(pin.name), sign: :pin(pin), disc })
   }
 
   all
 }
 
-fn add_clear(
-  edit all: List<Tag>,
-  opening: Opening,
-  sign: Sign,
-  wanted: Disc,
-  also_avoid: [Disc] = [],
-) {
-  all.push(Tag {
-    opening,
-    sign,
-    disc: room.clear_of(wanted, all.map(tag => tag.disc) + also_avoid),
-  })
+fn letter_tags(round: Round, look: Look, edit ground: Ground) -> List<Tag> {
+  var all = List<Tag>()
+  for oval in 0..round.slices[look.shown].ovals.size {
+    id = OvalId { slice: look.shown, oval }
+    worm = look.worm_of(round, id) else continue
+    Stand { disc, tether } = ground.take_room(oval, letter_radius)
+    has_disc = look.rings(:oval(id)) or not ground.is_on_cheese(disc)
+    all.push(Tag { opening: :oval(id), sign: :letter(worm, has_disc), disc, tether })
+  }
+
+  all
+}
+
+fn number_tags(round: Round, lens: Lens, look: Look, edit ground: Ground) -> List<Tag> {
+  var all = List<Tag>()
+
+  // Wires name ovals by number.
+  if not round.offers_wires() and round.wires.is_empty() { return all }
+  for i, oval in round.slices[look.shown].ovals {
+    // A number stands beside a graze, which it would cover.
+    is_graze = oval.edge.all(place => distance(place, oval.middle) < 90.0)
+    spared = if is_graze {
+      some(Disc { middle: lens.project(oval.middle), radius: graze_radius })
+    } else {
+      none
+    }
+
+    radius = if i + 1 < 10 { letter_radius } else { two_digit_radius }
+    Stand { disc, tether } = ground.take_room(i, radius, spared: spared)
+    id = OvalId { slice: look.shown, oval: i }
+    all.push(Tag { opening: :oval(id), sign: :number(i + 1), disc, tether })
+  }
+
+  all
+}
+
+fn draw_tether(painter: Painter, tag: Tag) {
+  tether = tag.tether else return
+  from = tag.disc.middle + (tether - tag.disc.middle).normalize_or_zero() * tag.disc.radius
+  painter.tie(from, tether, colors.ink, 3.0)
+  painter.stroke_path(colors.cream, 1.2)
 }
 
 fn draw_tag(painter: Painter, tag: Tag, look: Look) {
@@ -130,8 +160,8 @@ fn draw_tag(painter: Painter, tag: Tag, look: Look) {
       wires.draw_ring(painter, halo, :hole(pin.name), look)
       holes.draw_head(painter, Pin { ..pin, head })
     }
-    :letter(worm, is_ringed) => {
-      if is_ringed { painter.dot(spot, tag.disc.radius, colors.of_worm(worm)) }
+    :letter(worm, has_disc) => {
+      if has_disc { painter.dot(spot, tag.disc.radius, colors.of_worm(worm)) }
       painter.write(worm.letter, spot, 13.0, colors.ink)
     }
     :number(number) => {
@@ -167,6 +197,15 @@ fn side_on(face: Face, slice: Slice) -> [Vector; 2]? {
 
 // A face's name, which is written beside the slice's edge on that face.
 data Name { face: Face, middle: Spot }
+
+// The room that a name takes up, a letter at a time.
+fn Name.discs(self) -> List<Disc> {
+  count = @face.name.size
+  List.filled_by(count, i => Disc {
+    middle: @middle + vec2(3.5 * F64(2 * i + 1 - count), 0.0),
+    radius: 5.5,
+  })
+}
 
 fn names(slice: Slice, lens: Lens) -> List<Name> {
   Face.all.filter_map(face => name_of(face, slice, lens))

@@ -81,6 +81,10 @@ test "every slice that all but touches a corner pins the right holes" {
   }
 }
 
+fn tags_of(round: Round, look: Look, size: Spot) -> List<Tag> {
+  Layout.of(round, look, size)?.tags else panic("it's been cut")
+}
+
 // The letters on a slice of Mild No. 7 that nothing covers once it has melted, and how many ovals
 // it has.
 fn clear_letters(cut: Cut, size: Spot) -> (Text, Size) {
@@ -88,7 +92,7 @@ fn clear_letters(cut: Cut, size: Spot) -> (Text, Size) {
   round.slice(cut)
   for worm in Worm.all { round.toggle_pair(worm, Int(worm) + 1) }
   round.melt()
-  all = tags(round, lens_for(round.slices[0], size), Look { ..holes.at_rest, melt: 1.0 })
+  all = tags_of(round, Look { ..holes.at_rest, melt: 1.0 }, size)
   var letters = ""
   for tag in all {
     :letter(worm, _) = tag.sign else continue
@@ -112,7 +116,8 @@ test "nothing covers an oval's letter" (cut: Cut) {
 test "once wires are offered, each oval has its number in it or beside it" {
   (round, shown) = (player.the_round(), each(0..6))
   (ovals, lens) = (round.slices[shown].ovals, lens_for(round.slices[shown], plate_size))
-  numbers = tags(round, lens, Look { ..holes.at_rest, shown }).filter(tag => tag.sign is :number(_))
+  numbers = tags_of(round, Look { ..holes.at_rest, shown }, plate_size)
+    .filter(tag => tag.sign is :number(_))
   expect numbers.size == ovals.size
   for i, tag in numbers {
     expect tag.sign == :number(i + 1)
@@ -192,7 +197,9 @@ fn expect_plain_signs(scene: Scene) {
     expect nearest_other > 1.0 and room_round(tag.disc, others, slice, lens, scene.size()) > -0.1
     if own < 14.5 and own < nearest_other { continue }
 
-    // It isn't plainly beside its oval, so there mustn't be room for it anywhere that is.
+    // It isn't plainly beside its oval, so it has a line to it, and there's no room anywhere that
+    // is.
+    expect tag.tether is some(end) and pixels_to(slice.ovals[id.oval], end, lens) < 1.0
     for x in -40..=40 by 2 {
       for y in -40..=40 by 2 {
         tried = Disc {
@@ -228,3 +235,22 @@ fn expect_right_taps(scene: Scene) {
 }
 
 test "a tap anywhere on a sign means its own opening" (scene: Scene) { expect_right_taps(scene) }
+
+// Drawn slices are seldom this crowded.
+test "a number that has no room by its oval stands further off, and has a line to it" {
+  scene = Scene {
+    label: Label { ripeness: :pungent, number: 260 },
+    cut: Cut { tilt: 45 },
+    width: 280,
+    height: 176,
+    unmarked: 255,
+    picked: none,
+  }
+
+  (round, layout) = scene.lay_out()
+  expect layout.tags.any(
+    tag => tag.opening is :oval(id) and gaps(tag.disc, id, round, layout.lens).0 > 14.5
+  )
+  expect_plain_signs(scene)
+  expect_right_taps(scene)
+}

@@ -73,6 +73,12 @@ pub fn Painter.line(self, places: [Vector], color: Color, width: F64) {
   @stroke_path(color, width)
 }
 
+pub fn Painter.tie(self, from: Spot, to: Spot, color: Color, width: F64) {
+  @pen.begin_path()
+  for spot in [from, to] { @pen.line_to(spot.x, spot.y) }
+  @stroke_path(color, width)
+}
+
 pub fn Painter.dot(self, spot: Spot, radius: F64, color: Color) {
   @pen.begin_path()
   @pen.arc(spot.x, spot.y, radius, 0, tau)

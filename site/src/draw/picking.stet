@@ -3,49 +3,42 @@ import ../rules/cube { Face }
 import ../rules/opening { HoleName, Opening }
 import ../rules/outline { Spot }
 import ../rules/round { OvalId, Round }
-import ../rules/space { Vector, place_of }
+import ../rules/space { place_of }
 import ./block
 import ./camera { Lens }
 import ./flat { Layout }
+import ./ground
 import ./holes
 import ./knife
 import ./look { Look }
+import ./patch { Patch }
 
 // A finger may miss by this many pixels.
 const slack = 8.0
 
-// Which opening a spot on the flat slice means.
+// Which opening a spot on the flat slice means. A sign comes before the oval that it covers, and a
+// miss goes to whichever is nearest.
 pub fn opening_on_plate(spot: Spot, layout: Layout, round: Round) -> Opening? {
+  signs = layout.tags
+    .filter(tag => tag.opening is :oval(_))
+    .map(tag => (tag.opening, (tag.disc.middle - spot).length() - tag.disc.radius))
+
+  // A sign's outline reaches a little beyond its disc.
+  if nearest(signs, ground.wall / 2.0) is some(opening) { return opening }
   on_plate = round.oval_ids().filter(id => id.slice == layout.shown)
-  :oval(try oval_at(spot, layout.lens, round, on_plate))
+  ovals = on_plate.map(id => (Opening.oval(id), gap_to_oval(spot, layout.lens, round, id)))
+  nearest(ovals + signs, slack)
 }
 
-// Which of these ovals is under a spot. On a tie, the earliest wins.
-fn oval_at(spot: Spot, lens: Lens, round: Round, ovals: [OvalId]) -> OvalId? {
-  var best: OvalId? = none, least_gap = slack
-  for id in ovals {
-    gap = gap_to(round.slices[id.slice].ovals[id.oval].edge, spot, lens)
-    if gap < least_gap { (best, least_gap) = (some(id), gap) }
-  }
-
-  best
+// Of things and their gaps, the nearest that's within reach. On a tie, the earliest wins.
+fn nearest<T: Copy + Owned>(gaps: [(T, F64)], reach: F64) -> T? {
+  (thing, gap) = try gaps.min_by(((_, gap)) => gap)
+  if gap < reach { thing } else { none }
 }
 
-// It's zero inside the shape, where a line from the spot to the right crosses its edge an odd
-// number of times.
-fn gap_to(shape: [Vector], spot: Spot, lens: Lens) -> F64 {
-  edge = shape.map(place => lens.project(place) - spot)
-  var is_inside = false, gap = F64.infinity()
-  for i, a in edge {
-    b = edge[(i + 1) % edge.size]
-    if (a.y > 0.0) != (b.y > 0.0) and a.mix(b, a.y / (a.y - b.y)).x > 0.0 {
-      is_inside = not is_inside
-    }
-
-    gap = min(gap, a.length())
-  }
-
-  if is_inside { 0.0 } else { gap }
+// It's zero anywhere inside the oval.
+fn gap_to_oval(spot: Spot, lens: Lens, round: Round, id: OvalId) -> F64 {
+  max(Patch.of(round.slices[id.slice].ovals[id.oval].edge, lens).gap_to(spot), 0.0)
 }
 
 pub type Target = grip | hole(HoleName) | oval(OvalId) | nothing
@@ -60,14 +53,15 @@ pub fn target_at(spot: Spot, lens: Lens, round: Round, look: Look) -> Target {
   if look.solidity > 0.5 { return :nothing }
   seen = round.oval_ids().filter(id => look.hangs(round, id.slice) or look.rings(:oval(id)))
   shown_first = seen.sorted_by(id => id.slice != look.shown)
-  :oval(oval_at(spot, lens, round, shown_first) else return :nothing)
+  gaps = shown_first.map(id => (Target.oval(id), gap_to_oval(spot, lens, round, id)))
+  nearest(gaps, slack) else :nothing
 }
 
 // In the frame, every pin's head can be tapped. A solid cheese covers some of those on its far
 // side, but the holes on its near side can be tapped too.
 fn pin_at(spot: Spot, lens: Lens, round: Round, look: Look) -> HoleName? {
   is_solid = look.solidity > 0.5 and not round.is_melted
-  is_on_cheese = is_solid and Face.all.any(face => gap_to(block.corners(face), spot, lens) == 0.0)
+  is_on_cheese = is_solid and Face.all.any(face => Patch.of(block.corners(face), lens).holds(spot))
   for pin in holes.pins(round, lens, look).reversed() {
     if is_on_cheese and not pin.is_facing(lens) { continue }
     reach = pin.radius(lens) + 3.0
