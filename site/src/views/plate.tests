@@ -42,9 +42,14 @@ fn layout_in(tab: BrowserTab) -> Layout {
 // Finds an oval's number, and checks that its dark disc is drawn there.
 fn number_spot(tab: BrowserTab, number: Int) -> Spot {
   tag = layout_in(tab).tags.first_where(tag => tag.sign == Sign.number(number))
-    else panic("opening {number} has no number")
+    else panic("the opening has no number")
   expect is_like(tab.color_at(plate, tag.disc.middle.x - 5.3, tag.disc.middle.y), colors.ink)
   tag.disc.middle
+}
+
+fn pin_spot(tab: BrowserTab, title: Str) -> Spot {
+  layout_in(tab).tags.first_where(tag => tag.opening.title() == title)?.disc.middle
+    else panic("the hole has no pin")
 }
 
 fn tap_at(tab: BrowserTab, spot: Spot) {
@@ -95,4 +100,30 @@ test "a number beside its oval can be pointed at, and tapped" {
   expect tab.texts(css(".reading")) == reading
   tap_at(tab, four)
   expect tab.value("Opening to wire") == "slice 2 opening 4"
+}
+
+test "ovals are numbered with slices left, and the same after the melt" {
+  set_time_limit(2m)
+  tab = open_link("mild-7", "slices=80.90.0_68.90.0_56.90.0", 3)
+  expect tab.texts(css(".supply")) == ["3 slices left"]
+  before = List.filled_by(4, i => number_spot(tab, i + 1))
+  expect round_in(tab).slices[2].ovals[3].edge.any(place => place.x > 999.0)
+  player.pair_all(tab, [1, 5, 3, 2, 4])
+  player.melt(tab)
+  for number in 1..=4 {
+    spot = number_spot(tab, number)
+    expect touches(tab, spot, number) and (spot - before[number - 1]).length() < 20.0
+  }
+}
+
+test "an opening that's too small to see has a number, which marks it" {
+  set_time_limit(2m)
+  tab = open_link("mild-135", "slices=30.38.68", 1)
+  expect tab.has_text(css(".reading"), "2 openings.")
+  _ = number_spot(tab, 1)
+  (two, pin) = (number_spot(tab, 2), pin_spot(tab, "exit 4"))
+  expect 19.0 < (two - pin).length() < 26.0
+  tab.click("Alfie")
+  tap_at(tab, two)
+  expect tab.is_visible("Opening 2, marked as Alfie's") and tab.is_visible("0 of 5 paired")
 }
