@@ -128,10 +128,13 @@ test "once wires are offered, each oval has its number in it or beside it" {
 type Width = Int where 280 <= it <= 600
 type Height = Int where 176 <= it <= 580
 
-// A slice of any cheese, on a canvas of any size that the page gives it.
+type Stage = slices_left | wires_offered | wired | melting | melted
+
+// A slice of any cheese, at any stage, on a canvas of any size that the page gives it.
 data Scene {
   label: Label,
   cut: Cut,
+  stage: Stage,
   width: Width,
   height: Height,
   // Each bit stands for an oval.
@@ -142,14 +145,35 @@ data Scene {
 fn Scene.size(self) -> Spot { vec2(F64(@width), F64(@height)) }
 
 fn Scene.lay_out(self) -> (Round, Layout) {
-  var round = Round(dairy.make(@label), 1)
+  var round = Round(dairy.make(@label), if @stage is :wires_offered | :wired { 1 } else { 2 })
   round.slice(@cut)
   for id in round.oval_ids() {
     if (Int(@unmarked) >> id.oval) & 1 == 0 { round.toggle_mark(id, :bea) }
   }
 
-  look = Look { ..holes.at_rest, picked: @picked.map(name => Opening.hole(name)) }
+  if @stage == :wired { round.push_wires([:hole(:exit(1))]) }
+  if @stage is :melting | :melted {
+    for worm in Worm.all { round.toggle_pair(worm, Int(worm) + 1) }
+    round.melt()
+  }
+
+  melt = match @stage {
+    :melting => 0.5
+    :melted => 1.0
+    else => 0.0
+  }
+
+  look = Look { ..holes.at_rest, melt, picked: @picked.map(name => Opening.hole(name)) }
   (round, Layout.of(round, look, @size()) else panic("it's been cut"))
+}
+
+test "every opening has its own number, once, at every stage" (scene: Scene) {
+  (round, layout) = scene.lay_out()
+  numbers = layout.tags.filter(tag => tag.sign is :number(_))
+  expect numbers.map(tag => tag.opening) == round.oval_ids().map(id => Opening.oval(id))
+  for tag in numbers {
+    expect tag.sign is :number(number) and tag.opening.title() == "slice 1 opening {number}"
+  }
 }
 
 // How far a spot is from an oval, which is zero if the oval's edge winds round it.
@@ -241,6 +265,7 @@ test "a number that has no room by its oval stands further off, and has a line t
   scene = Scene {
     label: Label { ripeness: :pungent, number: 260 },
     cut: Cut { tilt: 45 },
+    stage: :wires_offered,
     width: 280,
     height: 176,
     unmarked: 255,
