@@ -9,10 +9,6 @@ It's a web page that draws on a 2D canvas, written in Stet. Stet's pages are exp
     stet prove          # proves the claims
     stet release        # writes the site to site/dist
 
-## Questions for the owner
-
-Should the flat slice number its ovals from the first cut? It still does so only once wires are offered, so two players who share fewer slices have the same "opening 4", but can't see its number yet.
-
 ## How to play
 
 1. **Cut.** Drag the cheese to turn it. Place the knife by its grip or the sliders, and cut. You get six slices of a mild cheese, and five of a mature or pungent one.
@@ -25,7 +21,7 @@ Should the flat slice number its ovals from the first cut? It still does so only
 
 ## The flat slice
 
-An oval's number, and its worm's letter if it has one, each stand on the oval or plainly beside it: within 14 pixels, and nearer to it than to any other. They touch no other oval, and keep clear of pins, letters, numbers and the faces' names. A number stands beside a graze if it can, so as not to hide it.
+Every opening of the flat slice has its number, from the first cut on and after the melt, even if it's too small to see. An oval's number, and its worm's letter if it has one, each stand on the oval or plainly beside it: within 14 pixels, and nearer to it than to any other. They touch no other oval, and keep clear of pins, letters, numbers and the faces' names. A number stands beside a graze if it can, so as not to hide it.
 
 **Where there's no such place, a number or letter goes to the nearest place that touches nothing.** It may then be nearer to another oval, so a thin line joins it to its own. One that's more than 4 pixels from its oval has that line too. The line may cross an oval or pass under a sign, and can't be tapped. The dashed outlines of other slices aren't avoided.
 
@@ -38,7 +34,7 @@ This must always hold:
 An opening is a hole or a slice's oval. After the last slice and before the melt, wires take the place of the knife. Pick an opening from the list, or press Tap to pick and then tap it, and confirm with Push the wire. No stray tap or held key spends one. Tap to pick lasts for one wire, and while it's on, taps leave your notes alone.
 
 - **What it finds.** An oval lays open a stretch of tunnel, or rarely several, and a hole is the tunnel's very end. A wire fills all that its opening lays open, runs on from each end, and stops as soon as it's in another opening. It finds every other opening that it touches, including those that share its stretch and those tied at a stop. It always runs on by at least one of the tunnel's balls, or two ovals that end together would stop each other's wires short of the exit.
-- **What's shown.** Wires are listed as they were pushed, and stay listed after the melt, under the heading "Wires". Finds go entrance first, then exit, then by slice and opening. The frame joins the opening to each find by a straight line in no worm's color. The frame and the flat slice ring the openings of the entry that you choose, and the flat slice numbers its ovals.
+- **What's shown.** Wires are listed as they were pushed, and stay listed after the melt, under the heading "Wires". Finds go entrance first, then exit, then by slice and opening. The frame joins the opening to each find by a straight line in no worm's color. The frame and the flat slice ring the openings of the entry that you choose.
 - **Notes.** If openings that wires join, directly or in a chain, carry different worms by a letter, a mark or a chosen exit, a warning names those worms until it's put right or the cheese melts. Warnings never shrink the flat slice: where it's over the pairs, two or more stand beside their panel. Wires never change marks or pairs, or block the melt.
 - **Cost.** There's no limit, but each wire counts and can't be taken back. Choosing its opening again shows it for free. The score is still the number of right pairs. The result and the challenge count the wires, the record says how many solves used any, and "at best" leaves those out.
 - **Saving.** Wires are saved like other moves, and a round that was saved before there were wires has none.

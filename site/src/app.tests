@@ -6,10 +6,11 @@ import ./draw/knife
 import ./player {
   click_plate, click_stage, crossings, first_cheese, color_on_plate, plate, spot_on_plate,
   color_on_stage, cut_at, drag, is_cheese, is_like, knife_settings, melt, pair_all, stage,
-  stage_lens,
+  stage_lens, layout_in,
 }
 import ./rules/cheese { Worm }
 import ./rules/cut { Cut }
+import ./rules/outline { Disc }
 import ./rules/plane { ring }
 import ./rules/space { Vector, distance, place_of, vector }
 
@@ -79,13 +80,26 @@ test "a touch that's interrupted lets go of the grip" {
   expect knife_settings(tab) == ["5%", "90°", "0°"]
 }
 
-// Compares the plate, at a grid of places, with how far each of them is from the nearest bite.
+fn is_under(discs: [Disc], tab: BrowserTab, place: Vector) -> Bool {
+  spot = spot_on_plate(tab, place)
+  discs.any(disc => (disc.middle - spot).length() < disc.radius + 1.0)
+}
+
+// Compares the plate, at a grid of places, with how far each of them is from the nearest bite. A
+// number hides what's under it, so each crossing is also tried 75 away on either side.
 fn expect_level_slice(tab: BrowserTab, height: Int) {
   bites = Worm.all.flat_map(worm => first_cheese.tunnel(worm).bites).map(place_of)
-  for place in crossings(height) { expect is_like(color_on_plate(tab, place), colors.hollow) }
+  numbers = layout_in(tab).tags.filter(tag => tag.sign is :number(_)).map(tag => tag.disc)
+  around =
+    crossings(height).flat_map(place => [-75.0, 0.0, 75.0].map(x => place + vector(x, 0.0, 0.0)))
+  showing = around.filter(place => not is_under(numbers, tab, place))
+  expect showing.size >= crossings(height).size
+  for place in showing { expect is_like(color_on_plate(tab, place), colors.hollow) }
+
   for x in -900..=900 by 200 {
     for z in -900..=900 by 200 {
       place = vector(F64(x), F64(height), F64(z))
+      if is_under(numbers, tab, place) { continue }
       gap = bites.map(bite => distance(bite, place)).sorted()[0]
       if gap < 80.0 { expect is_like(color_on_plate(tab, place), colors.hollow) }
       if gap > 120.0 { expect is_cheese(color_on_plate(tab, place)) }

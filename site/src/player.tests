@@ -4,6 +4,9 @@ import test_tabs { BrowserTab, TestColor, css, open_blank_tab, wait }
 import vectors { vec2 }
 import ./draw/camera { Camera, Lens }
 import ./draw/colors { Color }
+import ./draw/flat { Layout }
+import ./draw/holes
+import ./draw/look { Look }
 import ./rules/cheese { Worm }
 import ./rules/cube { Hole }
 import ./rules/cut { Position }
@@ -151,6 +154,24 @@ pub fn saved_diary(tab: BrowserTab) -> Diary { shelf_in(tab).diary() }
 pub fn save_unheard(tab: BrowserTab, entry: Entry) {
   leaf = shelf_in(tab).next_leaf(entry)
   tab.store(:local, leaf.key(), json.encode(leaf), is_heard: false)
+}
+
+pub fn round_in(tab: BrowserTab) -> Round {
+  entry = saved_diary(tab).entries.last() else panic("a round is saved")
+  entry.replay(dairy.make(entry.label))
+}
+
+// Where the plate's signs should be, while no opening is ringed.
+pub fn layout_in(tab: BrowserTab) -> Layout {
+  (round, box) = (round_in(tab), tab.bounding_box(plate))
+  number = tab.texts(css("[role=tab][aria-selected=true]"))[0].trim_prefix("Slice").trim().to_int()
+  look = Look {
+    ..holes.at_rest,
+    shown: (number else panic("a slice is shown")) - 1,
+    melt: if round.is_melted { 1.0 } else { 0.0 },
+  }
+
+  Layout.of(round, look, vec2(box.width.round(), box.height.round())) else panic("it's been cut")
 }
 
 const six_levels: List<Position> = [80, 68, 56, 44, 32, 20]

@@ -123,9 +123,6 @@ fn letter_tags(round: Round, look: Look, edit ground: Ground) -> List<Tag> {
 
 fn number_tags(round: Round, lens: Lens, look: Look, edit ground: Ground) -> List<Tag> {
   var all = List<Tag>()
-
-  // Wires name ovals by number.
-  if not round.offers_wires() and round.wires.is_empty() { return all }
   for i, oval in round.slices[look.shown].ovals {
     // A number stands beside a graze, which it would cover.
     is_graze = oval.edge.all(place => distance(place, oval.middle) < 90.0)

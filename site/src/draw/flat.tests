@@ -113,7 +113,7 @@ test "nothing covers an oval's letter" (cut: Cut) {
   expect letters.size == ovals
 }
 
-test "once wires are offered, each oval has its number in it or beside it" {
+test "each oval has its number in it or beside it" {
   (round, shown) = (player.the_round(), each(0..6))
   (ovals, lens) = (round.slices[shown].ovals, lens_for(round.slices[shown], plate_size))
   numbers = tags_of(round, Look { ..holes.at_rest, shown }, plate_size)

@@ -66,7 +66,13 @@ fn Ground.beside(self, oval: Size, radius: F64, spared: Disc?) -> Spot? {
 
 // Goes outward a pixel at a time. Of places that are as near, it prefers one on the cheese, and
 // then one that's well away from the other ovals.
-fn Ground.nearest_clear(self, oval: Size, radius: F64, limit: F64, suits: fn(Disc) -> Bool) -> Spot? {
+fn Ground.nearest_clear(
+  self,
+  oval: Size,
+  radius: F64,
+  limit: F64,
+  suits: fn(Disc) -> Bool,
+) -> Spot? {
   for pixels in 0..=limit.to_int_clamped() {
     free = circle(@plots[oval].bounds.middle, pixels)
       .map(middle => Disc { middle, radius })

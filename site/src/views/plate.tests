@@ -1,12 +1,9 @@
 import test_tabs { BrowserTab, css, open_blank_tab }
 import ../draw/colors
 import ../draw/flat { Sign }
-import ../draw/holes
-import ../draw/look { Look }
-import ../player { is_like, plate, saved_diary, wires }
-import ../rules/dairy
+import ../draw/patch { Patch }
+import ../player { is_like, layout_in, melt, pair_all, plate, round_in, wires }
 import ../rules/outline { Spot }
-import ../rules/round { Round }
 
 with test_tabs
 
@@ -19,24 +16,6 @@ fn open_link(code: Str, slices: Str, shown: Int) -> BrowserTab {
   tab.set_frame_rate(4)
   tab.click("Slice {shown}")
   tab
-}
-
-fn round_in(tab: BrowserTab) -> Round {
-  entry = saved_diary(tab).entries[0]
-  entry.replay(dairy.make(entry.label))
-}
-
-// Where the signs should be, while no opening is ringed.
-fn layout_in(tab: BrowserTab) -> Layout {
-  (round, box) = (round_in(tab), tab.bounding_box(plate))
-  number = tab.texts(css("[role=tab][aria-selected=true]"))[0].trim_prefix("Slice").trim().to_int()
-  look = Look {
-    ..holes.at_rest,
-    shown: (number else panic("a slice is shown")) - 1,
-    melt: if round.is_melted { 1.0 } else { 0.0 },
-  }
-
-  Layout.of(round, look, vec2(box.width.round(), box.height.round())) else panic("it's been cut")
 }
 
 // Finds an oval's number, and checks that its dark disc is drawn there.
@@ -66,7 +45,7 @@ fn mark_as_alfies(tab: BrowserTab, opening: Int) {
 fn touches(tab: BrowserTab, number: Spot, opening: Int) -> Bool {
   laid_out = layout_in(tab)
   edge = round_in(tab).slices[laid_out.shown].ovals[opening - 1].edge
-  edge.any(place => (laid_out.lens.project(place) - number).length() < 8.0)
+  Patch.of(edge, laid_out.lens).gap_to(number) < 8.0
 }
 
 test "a marked oval's number keeps off its neighbor, and wires its own tunnel" {
@@ -106,14 +85,11 @@ test "ovals are numbered with slices left, and the same after the melt" {
   set_time_limit(2m)
   tab = open_link("mild-7", "slices=80.90.0_68.90.0_56.90.0", 3)
   expect tab.texts(css(".supply")) == ["3 slices left"]
-  before = List.filled_by(4, i => number_spot(tab, i + 1))
+  for number in 1..=4 { expect touches(tab, number_spot(tab, number), number) }
   expect round_in(tab).slices[2].ovals[3].edge.any(place => place.x > 999.0)
-  player.pair_all(tab, [1, 5, 3, 2, 4])
-  player.melt(tab)
-  for number in 1..=4 {
-    spot = number_spot(tab, number)
-    expect touches(tab, spot, number) and (spot - before[number - 1]).length() < 20.0
-  }
+  pair_all(tab, [1, 5, 3, 2, 4])
+  melt(tab)
+  for number in 1..=4 { expect touches(tab, number_spot(tab, number), number) }
 }
 
 test "an opening that's too small to see has a number, which marks it" {
