@@ -2,7 +2,7 @@ import test_tabs { BrowserTab, css, open_blank_tab }
 import ../draw/colors
 import ../draw/flat { Sign }
 import ../draw/patch { Patch }
-import ../player { is_like, layout_in, melt, pair_all, plate, round_in, wires }
+import ../player { answer, is_like, layout_in, melt, pair_all, plate, round_in, wires }
 import ../rules/outline { Spot }
 
 with test_tabs
@@ -102,4 +102,47 @@ test "an opening that's too small to see has a number, which marks it" {
   tab.click("Alfie")
   tap_at(tab, two)
   expect tab.is_visible("Opening 2, marked as Alfie's") and tab.is_visible("0 of 5 paired")
+}
+
+test "the flat slice's pins choose a worm, give it an exit, and pick a hole for a wire" {
+  set_time_limit(2m)
+  tab = open_link("pungent-9999", five_levels, 1)
+  tap_at(tab, pin_spot(tab, "hole D"))
+  expect tab.attribute("Dot", "aria-pressed") == "true"
+  tap_at(tab, pin_spot(tab, "exit 2"))
+  expect answer(tab) == "---2-" and round_in(tab).marks.is_empty()
+  tab.click("Tap to pick")
+  tap_at(tab, number_spot(tab, 7))
+  expect tab.value("Opening to wire") == "slice 1 opening 7"
+  pin = pin_spot(tab, "hole D")
+  tab.finger_down(plate, pin.x, pin.y)
+  tab.finger_up()
+  expect tab.value("Opening to wire") == "hole D"
+  tab.click("Push the wire")
+  expect wires(tab) == ["From hole D: slice 1 opening 7."]
+}
+
+test "a pin comes before the oval under it, and shows that it can be tapped" {
+  set_time_limit(2m)
+  tab = open_link("pungent-9999", five_levels, 1)
+  over_oval = pin_spot(tab, "hole D") - vec2(9.0, 0.0)
+  oval = Patch.of(round_in(tab).slices[0].ovals[6].edge, layout_in(tab).lens)
+  expect oval.holds(over_oval) and tab.count(css("#plate.pointing")) == 0
+  tap_at(tab, over_oval)
+  expect tab.attribute("Dot", "aria-pressed") == "true" and tab.count(css("#plate.pointing")) == 1
+  expect tab.has_text(css(".reading"), "7 openings.")
+  tab.hover("Face it")
+  expect tab.count(css("#plate.pointing")) == 0
+}
+
+// Bea really comes out at exit 2.
+test "after the melt, a flat slice's pin picks out the worm that's really there" {
+  set_time_limit(2m)
+  tab = open_link("pungent-9999", five_levels, 1)
+  pair_all(tab, [2, 1, 3, 4, 5])
+  melt(tab)
+  for (pin, worm) in [("exit 2", "Bea"), ("hole E", "Ezra")] {
+    tap_at(tab, pin_spot(tab, pin))
+    expect tab.attribute(worm, "aria-pressed") == "true"
+  }
 }
