@@ -247,7 +247,7 @@ test "a number or a letter is by its own oval if there's room, and touches nothi
 
 fn expect_right_taps(scene: Scene) {
   (round, layout) = scene.lay_out()
-  for tag in layout.tags.filter(tag => tag.opening is :oval(_)) {
+  for tag in layout.tags {
     for degrees in 0..360 by 30 {
       angle = F64(degrees).to_radians()
       for reach in [0.0, 0.5, 0.99] {
@@ -256,9 +256,20 @@ fn expect_right_taps(scene: Scene) {
       }
     }
   }
+
+  for id in round.oval_ids() {
+    oval = round.slices[0].ovals[id.oval]
+    for spot in oval.edge.chunks(10).map(places => layout.lens.project(places[0])) {
+      if layout.tags.all(tag => (tag.disc.middle - spot).length() > tag.disc.radius + 1.5) {
+        expect picking.opening_on_plate(spot, layout, round) == Opening.oval(id)
+      }
+    }
+  }
 }
 
-test "a tap anywhere on a sign means its own opening" (scene: Scene) { expect_right_taps(scene) }
+test "a tap on any sign, or on an oval where it shows, means its own opening" (scene: Scene) {
+  expect_right_taps(scene)
+}
 
 // Drawn slices are seldom this crowded.
 test "a number that has no room by its oval stands further off, and has a line to it" {
