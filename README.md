@@ -25,9 +25,11 @@ Every opening of the flat slice has its number, from the first cut on and after 
 
 **Where there's no such place, a number or letter goes to the nearest place that touches nothing.** It may then be nearer to another oval, so a thin line joins it to its own. One that's more than 4 pixels from its oval has that line too. The line may cross an oval or pass under a sign, and can't be tapped. The dashed outlines of other slices aren't avoided.
 
+A hole that's near the slice's edge has a pin there, which does whatever the same pin does in the frame. Where a pin covers part of an oval, a tap on it means the pin. A tap that misses everything by less than 8 pixels goes to whatever is nearest.
+
 This must always hold:
 
-- Pointing at a number or a letter, or tapping it, means its own oval and no other.
+- Pointing at a number, a letter or a pin, or tapping it, means its own opening and no other.
 
 ## Wires
 
@@ -120,7 +122,7 @@ A tunnel is a chain of overlapping balls at whole-number points. The generator o
 - The holes and slices don't give the answer away. A slice is the same whoever dug its tunnels, an oval is the same whichever way its tunnel was dug, and the exits are shuffled. Two cheeses with different answers get the same pins, threads, text and saved diary until they melt.
 - Nor do wires give away more than their finds. They join the same places whoever dug the tunnels, and whichever way.
 - From any side, no pin covers another pin, its hole or its worm's head. Once the melt begins, an exit's pin is blank until the cheese sinks to its worm, and then takes that worm's color.
-- Where the flat slice's numbers and letters go, and what a tap on one means. The tests draw cheeses, cuts, marks and sizes, and search for room that was missed.
+- Where the flat slice's numbers and letters go, and what a tap on one, or on a pin, means. The tests draw cheeses, cuts, marks and sizes, and search for room that was missed.
 - A slice shows each tunnel that the plane goes through, once and in the right place. A graze of less than 2% of a tunnel's width is left out on purpose.
 - When a slant is hinted, it's within 15° of the truth at least 19 times in 20. It's worked out from the oval alone, so a sharp bend can fool it.
 - The threads, the controls, and what the canvases show, which the tests sample pixel by pixel.

@@ -19,9 +19,7 @@ const slack = 8.0
 // Which opening a spot on the flat slice means. A sign comes before the oval that it covers, and a
 // miss goes to whichever is nearest.
 pub fn opening_on_plate(spot: Spot, layout: Layout, round: Round) -> Opening? {
-  signs = layout.tags
-    .filter(tag => tag.opening is :oval(_))
-    .map(tag => (tag.opening, (tag.disc.middle - spot).length() - tag.disc.radius))
+  signs = layout.tags.map(tag => (tag.opening, (tag.disc.middle - spot).length() - tag.disc.radius))
 
   // A sign's outline reaches a little beyond its disc.
   if nearest(signs, ground.wall / 2.0) is some(opening) { return opening }

@@ -8,6 +8,7 @@ import ../draw/flat { Layout }
 import ../draw/painter { Painter, size_of }
 import ../draw/picking
 import ../rules/neighbors { Neighbors }
+import ../rules/opening { Opening }
 import ../rules/reading { Reading }
 import ../rules/round { OvalId }
 import ../rules/slice { Slice }
@@ -18,14 +19,24 @@ import ./primer { Primer }
 
 var size = vec2(0.0, 0.0)
 var is_enlarged = false
+var is_on_pin = false
 
 pub live is_large = @is_enlarged and not game.round.slices.is_empty()
 
 live layout = Layout.of(game.round, game.look, @size)
 
-fn oval_under(event: PointerEvent) -> OvalId? {
-  opening = picking.opening_on_plate(vec2(event.x, event.y), try @layout, game.round)
-  if opening is some(:oval(id)) { id } else { none }
+fn opening_under(event: PointerEvent) -> Opening? {
+  picking.opening_on_plate(vec2(event.x, event.y), try @layout, game.round)
+}
+
+fn hover(opening: Opening?) {
+  @is_on_pin = opening is some(:hole(_))
+  game.point_at(if opening is some(:oval(id)) { id } else { none })
+}
+
+fn tap(opening: Opening?) {
+  hover(opening)
+  if opening is some(tapped) { game.tap(tapped) }
 }
 
 fn face(slice: Slice) {
@@ -121,13 +132,11 @@ view Picture(slice: Slice) {
     <canvas
       id="plate"
       role="presentation"
-      class.pointing={game.pointed is not none}
+      class.pointing={game.pointed is not none or @is_on_pin}
       on.mount={ResizeObserver(_ => @size = size_of(element)).observe(element)}
-      on.pointermove={game.point_at(oval_under(event))}
-      on.pointerleave={if not event.touch { game.point_at(none) }}
-      on.click={
-        if oval_under(event) is some(id) { game.tap(:oval(id)) } else { game.point_at(none) }
-      }
+      on.pointermove={hover(opening_under(event))}
+      on.pointerleave={if not event.touch { hover(none) }}
+      on.click={tap(opening_under(event))}
     ></canvas>
     <OvalButtons slice={slice}/>
   </div>
