@@ -1,5 +1,8 @@
-import test_tabs { BrowserTab, css, open_tab, wait }
+import json
+import test_tabs { BrowserTab, css, open_blank_tab, open_tab, wait }
 import ../player { answer, color_on_stage, cut_at, is_cheese, knife_settings, melt, pair_all }
+import ../rules/cut { Cut }
+import ../rules/diary { Diary, Entry }
 import ../rules/space { vector }
 
 with test_tabs
@@ -81,4 +84,51 @@ test "a double click on Next cheese doesn't spend a slice of the new one" {
   }
 
   expect tab.texts(css(".supply")) == ["6 slices left"]
+}
+
+fn offered(tab: BrowserTab) -> List<Text> { tab.texts(css(".unfinished button")) }
+
+test "every unfinished round but the one in hand is offered, latest first" {
+  set_time_limit(2m)
+  tab = open_blank_tab()
+  for number in 1..=5 { tab.visit("/?cheese=mild-{number}&slices=50.90.0") }
+  tab.click("New cheese")
+  expect offered(tab) == ["Mild No. 4", "Mild No. 3", "Mild No. 2", "Mild No. 1"]
+  tab.click("Mild No. 1")
+  expect tab.texts(css(".supply")) == ["5 slices left"]
+  tab.click("Bea to exit 4")
+  tab.visit("/?cheese=mild-3")
+  tab.click("New cheese")
+  expect offered(tab) == ["Mild No. 1", "Mild No. 5", "Mild No. 4", "Mild No. 2"]
+}
+
+fn is_in_reach(tab: BrowserTab, target: Str, height: Int) -> Bool {
+  dialog_box = tab.bounding_box(css("dialog"))
+  (top, bottom) = (max(dialog_box.y, 0.0), min(dialog_box.y + dialog_box.height, F64(height)))
+  tab.bounding_boxes(target).all(box => box.y >= top - 1.0 and box.y + box.height <= bottom + 1.0)
+}
+
+test "with 40 unfinished rounds, each can be reached, and the other choices stay in sight" {
+  set_time_limit(3m)
+  (width, height) = each((390, 800), (1366, 640))
+  entries = List.filled_by(40, i => Entry {
+    label: Label { ripeness: :pungent, number: 9960 + i },
+    cuts: [Cut {}],
+  })
+
+  tab = open_blank_tab()
+  tab.resize(width, height)
+  tab.store(:local, "diary", json.encode(Diary { entries }))
+  tab.visit("/?cheese=mild-1")
+  tab.click("New cheese")
+  expect offered(tab) == entries.reversed().map(entry => entry.label.title())
+  expect not tab.overflows_horizontally(css("dialog, dialog div"))
+  for title in offered(tab) {
+    tab.hover(title)
+    expect is_in_reach(tab, title, height)
+  }
+
+  expect is_in_reach(tab, css(".choice"), height) and is_in_reach(tab, "Keep this one", height)
+  tab.click("Pungent No. 9960")
+  expect tab.texts(css(".label, .supply")) == ["Pungent No. 9960", "4 slices left"]
 }
