@@ -65,7 +65,7 @@ These must always hold:
 
 Each round is saved by itself, so moves in different rounds are all kept, however close together they come. **If two tabs change the same round at the same instant, one move may give way,** without a message, and both tabs then show the same round. A link's slices count as one move. A melt gives way only to another melt.
 
-"New cheese" offers to go back to unfinished rounds. A round that can't be read starts afresh, and its text is kept aside.
+"New cheese" offers to go back to every unfinished round but the one in hand, and the one with the latest move comes first. A round that can't be read starts afresh, and its text is kept aside.
 
 Earlier versions saved all the rounds under one key, which is still read, and never written. A tab that has stayed open with such a version doesn't see newer moves. Its own count only in rounds that this version hasn't saved, except that its melt gives way only to another melt.
 
@@ -104,7 +104,7 @@ A tunnel is a chain of overlapping balls at whole-number points. The generator o
 | A wire finds only openings that are there, in its own tunnel. Wiring an entrance, and then everything that's found, reaches its true exit, whatever was cut. | An oval's tunnel is taken to be the one nearest its middle. That this is right, which stretch the oval lays open, where a wire stops, and the order of the finds are only tested. |
 | A wire is pushed exactly when every slice is cut, the cheese is unmelted, and its opening is there and has no wire yet. It changes nothing else, and no move changes it or takes it back. The record's "at best" is always a solve without wires. | Picking and confirming, the warning, the record's counts, and that "at best" is the fewest slices are only tested. |
 | Only melting melts the cheese, and it does so exactly when every worm has an exit. It keeps the slices, wires, marks and pairs, and no move changes anything afterward. The score is the number of right pairs. | Showing them is only tested. |
-| The page's round is of the cheese that its label names, with that label's limit on slices. A label's code reads back as that label. A new cheese is the first one that's neither played nor in hand, or else No. 9999. | That the address picks the label is only tested, and so is that a label's cheese stays the same from one version to the next. |
+| The page's round is of the cheese that its label names, with that label's limit on slices. A label's code reads back as that label. A new cheese is the first one that's neither played nor in hand, or else No. 9999. The rounds to go back to are just the unmelted ones, but for the one in hand. | That the address picks the label is only tested. So are the order of the rounds to go back to, showing them, and that a label's cheese stays the same from one version to the next. |
 | A link tells nothing but its cheese and its cuts. Cuts that are written for a link read back the same, in order. A link's slices are read all or not at all, and never as too many or as one plane twice. | Putting the cheese and the written cuts into the address, and copying it, are only tested. So is refusing a number that's missing, extra, not whole or beyond its slider. |
 | Opening a link gives a round just the link's slices, in order, if it's unmelted and its own slices are the link's first ones. Otherwise it changes nothing. It never changes that round's earlier slices, marks, pairs, wires or melt. | A move that another tab makes in that round at the same instant may give way to it. Whether two settings give one slice with the same numbers on its ovals is only tested. So are laying slice 1 flat, the messages and the plain address. |
 | A saved round comes back with the same slices, wires, marks and pairs, and a melted one comes back melted. Writing one round in the diary changes no other, and the diary reads back as it was written. | Clearing the browser's storage starts every cheese afresh, and a browser that's killed may lose its last minute of moves. |

@@ -182,7 +182,7 @@ spec fn Diary.has_served(self, label: Label, in_hand: Label) -> Bool {
   label == in_hand or @entries.any(entry => entry.label == label)
 }
 
-// The last three cheeses that were left unmelted, latest first, apart from the one in hand.
+// The cheeses that were left unmelted, latest first, apart from the one in hand.
 pub fn Diary.unfinished(self, in_hand: Label) -> List<Label> {
   // No round is out of reach, and none is offered that has melted.
   claim every label: Label {
@@ -190,8 +190,7 @@ pub fn Diary.unfinished(self, in_hand: Label) -> List<Label> {
     result.has(label) == (is_unmelted and label != in_hand)
   }
 
-  var left = @entries.filter(entry => entry.score is none and entry.label != in_hand).reversed()
-  left.truncate(3)
+  left = @entries.filter(entry => entry.score is none and entry.label != in_hand).reversed()
   left.map(entry => entry.label)
 }
 

@@ -26,7 +26,7 @@ pub view Counter(on.close) {
 
   unfinished = game.diary.unfinished(game.label)
 
-  <dialog.Dialog aria-labelledby="counter-title" on.close={on.close()}>
+  <dialog.Dialog aria-labelledby="counter-title" class="counter" on.close={on.close()}>
     <h2 id="counter-title">"Choose a cheese"</h2>
     <div class="choices">
       for ripeness in Ripeness.all {
@@ -34,8 +34,8 @@ pub view Counter(on.close) {
       }
     </div>
     if not unfinished.is_empty() {
-      <div class="row unfinished">
-        <span class="muted">"Or go back to"</span>
+      <p id="go-back" class="muted">"Or go back to"</p>
+      <div class="unfinished" role="group" aria-labelledby="go-back">
         for label in unfinished key label.code() {
           <button class="small" on.click={choose(label)}>{label.title()}</button>
         }
