@@ -21,11 +21,11 @@ It's a web page that draws on a 2D canvas, written in Stet. Stet's pages are exp
 
 ## The flat slice
 
-Every opening of the flat slice has its number, from the first cut on and after the melt, even if it's too small to see. An oval's number, and its worm's letter if it has one, each stand on the oval or plainly beside it: within 14 pixels, and nearer to it than to any other. They touch no other oval, and keep clear of pins, letters, numbers and the faces' names. A number stands beside a graze if it can, so as not to hide it.
+Every opening of the flat slice has its number, from the first cut on and after the melt, even if it's too small to see. An oval's number, and its worm's letter if it has one, each stand on the oval or plainly beside it: within 14 pixels, and nearer to it than to any other. They touch no other oval, and keep clear of pins, letters, numbers and the faces' names. A number stands beside a graze if it can, so as not to hide it. On a small, slanted slice it may still cover most of its own oval, which Enlarge shows better.
 
 **Where there's no such place, a number or letter goes to the nearest place that touches nothing.** It may then be nearer to another oval, so a thin line joins it to its own. One that's more than 4 pixels from its oval has that line too. The line may cross an oval or pass under a sign, and can't be tapped. The dashed outlines of other slices aren't avoided.
 
-A hole that's near the slice's edge has a pin there, which does whatever the same pin does in the frame. Where a pin covers part of an oval, a tap on it means the pin. A tap that misses everything by less than 8 pixels goes to whatever is nearest.
+A hole that's near the slice's edge has a pin there, which does whatever the same pin does in the frame. Where a pin covers part of an oval, a tap on it means the pin. A tap that misses goes to the nearest oval or sign within 8 pixels.
 
 This must always hold:
 
@@ -67,7 +67,7 @@ Each round is saved by itself, so moves in different rounds are all kept, howeve
 
 "New cheese" offers to go back to every unfinished round but the one in hand, and the one with the latest move comes first. A round that can't be read starts afresh, and its text is kept aside.
 
-Earlier versions saved all the rounds under one key, which is still read, and never written. A tab that has stayed open with such a version doesn't see newer moves. Its own count only in rounds that this version hasn't saved, except that its melt gives way only to another melt.
+Earlier versions saved all the rounds under one key, which is still read, and never written. A tab that has stayed open with such a version doesn't see newer moves. Its own moves count only in rounds that this version hasn't saved, but its melt gives way only to another melt.
 
 These must always hold:
 
@@ -104,10 +104,10 @@ A tunnel is a chain of overlapping balls at whole-number points. The generator o
 | A wire finds only openings that are there, in its own tunnel. Wiring an entrance, and then everything that's found, reaches its true exit, whatever was cut. | An oval's tunnel is taken to be the one nearest its middle. That this is right, which stretch the oval lays open, where a wire stops, and the order of the finds are only tested. |
 | A wire is pushed exactly when every slice is cut, the cheese is unmelted, and its opening is there and has no wire yet. It changes nothing else, and no move changes it or takes it back. The record's "at best" is always a solve without wires. | Picking and confirming, the warning, the record's counts, and that "at best" is the fewest slices are only tested. |
 | Only melting melts the cheese, and it does so exactly when every worm has an exit. It keeps the slices, wires, marks and pairs, and no move changes anything afterward. The score is the number of right pairs. | Showing them is only tested. |
-| The page's round is of the cheese that its label names, with that label's limit on slices. A label's code reads back as that label. A new cheese is the first one that's neither played nor in hand, or else No. 9999. The rounds to go back to are just the unmelted ones, but for the one in hand. | That the address picks the label is only tested. So are the order of the rounds to go back to, showing them, and that a label's cheese stays the same from one version to the next. |
+| The page's round is of the cheese that its label names, with that label's limit on slices. A label's code reads back as that label. A new cheese is the first one that's neither played nor in hand, or else No. 9999. The rounds to go back to are just the saved ones that have no score, but for the one in hand. | That the address picks the label is only tested. So are the order of the rounds to go back to, showing them, and that a label's cheese stays the same from one version to the next. |
 | A link tells nothing but its cheese and its cuts. Cuts that are written for a link read back the same, in order. A link's slices are read all or not at all, and never as too many or as one plane twice. | Putting the cheese and the written cuts into the address, and copying it, are only tested. So is refusing a number that's missing, extra, not whole or beyond its slider. |
 | Opening a link gives a round just the link's slices, in order, if it's unmelted and its own slices are the link's first ones. Otherwise it changes nothing. It never changes that round's earlier slices, marks, pairs, wires or melt. | A move that another tab makes in that round at the same instant may give way to it. Whether two settings give one slice with the same numbers on its ovals is only tested. So are laying slice 1 flat, the messages and the plain address. |
-| A saved round comes back with the same slices, wires, marks and pairs, and a melted one comes back melted. Writing one round in the diary changes no other, and the diary reads back as it was written. | Clearing the browser's storage starts every cheese afresh, and a browser that's killed may lose its last minute of moves. |
+| A saved round comes back with the same slices, wires, marks and pairs, and a melted one comes back melted. Writing one round in the diary changes no other, and what's written reads back the same. | Clearing the browser's storage starts every cheese afresh, and a browser that's killed may lose its last minute of moves. |
 | Whatever a tab saves, and however out of date it is, that changes no other round. The move is kept unless the cheese has melted, and a melt gives way only to another melt. Rounds that were saved under one key read as they did. | It takes a browser to write each key whole, and to keep the last write. The order of the rounds is only tested, and so is that tabs end up agreeing. |
 | If storage is full, a move waits to be saved, and changes no other round. It's dropped if another tab has saved other moves in the same round, but a melt is dropped only for another melt. | That waiting moves are kept, and saved in order with the next move once there's room, is only tested. A reload before then loses them, though the page warns that they aren't saved. |
 | Until the melt, a round gives no score, no true exit, no tunnel and no oval's worm. | The next paragraph covers the rest of the page. Finding an oval's worm after the melt is only tested. |

@@ -30,6 +30,8 @@ const nearby = 200.0
 const pin_radius = 10.5
 const letter_radius = 7.0
 const two_digit_radius = 9.0
+
+// A graze's number keeps this far from its middle.
 const graze_radius = 5.0
 
 // A lens that looks squarely at the slice, and fits it into a canvas of this size.
