@@ -116,6 +116,18 @@ pub fn melt(tab: BrowserTab) {
   wait(7s)
 }
 
+// Opens an address with nothing saved, at 1366 by 768.
+pub fn open_on_laptop(address: Str) -> BrowserTab {
+  tab = open_blank_tab()
+  tab.resize(1366, 768)
+  tab.visit(address)
+  tab.set_frame_rate(4)
+  tab
+}
+
+// A link's slices that use up a mature or a pungent cheese's.
+pub const five_levels = "slices=80.90.0_65.90.0_50.90.0_35.90.0_20.90.0"
+
 // Opens a cheese that was saved with these level slices, which is quicker than cutting them.
 pub fn open_cut(code: Str, positions: [Position]) -> BrowserTab {
   label = Label.parse(code) else panic("it's a label")

@@ -1,7 +1,9 @@
 import json
 import random
 import test_tabs { BrowserTab, css, open_blank_tab, open_tab, wait }
-import ../player { answer, clear_storage, cut_at, pair_all, save_unheard, saved_diary, storage_of }
+import ../player {
+  answer, clear_storage, cut_at, open_on_laptop, pair_all, save_unheard, saved_diary, storage_of,
+}
 import ../rules/diary { Diary, Entry }
 import ../rules/round { Mark }
 
@@ -278,4 +280,37 @@ test "a round can be played on though some of its saved moves couldn't be made" 
   pair_all(tab, [2, 1])
   tab.reload()
   expect answer(tab) == "21---" and tab.texts(css(".supply")) == ["5 slices left"]
+}
+
+// The page writes this today, and has to go on reading it.
+const saved_round = `{"entry":{"label":{"ripeness":"mild","number":7},`
+  + `"cuts":[{"turn":0,"tilt":90,"position":80}],"wires":[],`
+  + `"marks":[{"id":{"slice":0,"oval":1},"worm":"bea"}],"pairs":[{"worm":"bea","exit":5}]},`
+  + `"order":3}`
+
+test "a round that's saved under its own key opens when the address names no cheese" {
+  tab = open_blank_tab()
+  tab.resize(1366, 768)
+  tab.store(:local, "diary/unmelted/mild-7", saved_round)
+  tab.visit("/")
+  expect tab.texts(css(".label, .supply")) == ["Mild No. 7", "5 slices left"]
+  expect tab.is_visible("1 of 5 paired") and answer(tab) == "-5---"
+  expect tab.is_visible("Opening 2, marked as Bea's")
+}
+
+test "the warning of full storage comes back with each move, and goes once there's room" {
+  warning = "Your changes couldn't be saved on this device."
+  tab = open_on_laptop("/?cheese=mild-1")
+  tab.set_storage_full(true)
+  tab.click("Bea to exit 4")
+  expect tab.is_visible(warning)
+  tab.click("OK")
+  expect not tab.is_visible(warning)
+  tab.click("Cleo to exit 1")
+  expect tab.is_visible(warning)
+  tab.set_storage_full(false)
+  tab.click("Dot to exit 2")
+  expect not tab.is_visible(warning)
+  tab.reload()
+  expect tab.is_visible("3 of 5 paired") and answer(tab) == "-412-"
 }

@@ -1,19 +1,16 @@
-import test_tabs { BrowserTab, css, open_blank_tab }
+import test_tabs { BrowserTab, css }
 import ../draw/colors
 import ../draw/flat { Sign }
 import ../draw/patch { Patch }
-import ../player { answer, is_like, layout_in, melt, pair_all, plate, round_in, wires }
+import ../player {
+  answer, five_levels, is_like, layout_in, melt, open_on_laptop, pair_all, plate, round_in, wires,
+}
 import ../rules/outline { Spot }
 
 with test_tabs
 
-const five_levels = "slices=80.90.0_65.90.0_50.90.0_35.90.0_20.90.0"
-
 fn open_link(code: Str, slices: Str, shown: Int) -> BrowserTab {
-  tab = open_blank_tab()
-  tab.resize(1366, 768)
-  tab.visit("/?cheese={code}&{slices}")
-  tab.set_frame_rate(4)
+  tab = open_on_laptop("/?cheese={code}&{slices}")
   tab.click("Slice {shown}")
   tab
 }
@@ -144,5 +141,20 @@ test "after the melt, a flat slice's pin picks out the worm that's really there"
   for (pin, worm) in [("exit 2", "Bea"), ("hole E", "Ezra")] {
     tap_at(tab, pin_spot(tab, pin))
     expect tab.attribute(worm, "aria-pressed") == "true"
+  }
+}
+
+test "an opening that gives no slant says why" {
+  set_time_limit(2m)
+  tab = open_link("pungent-9999", five_levels, 1)
+  for (slice, opening, sentence) in [
+    (1, 1, "It runs off the edge, so the knife went through one of the holes."),
+    (1, 3, "Very long: the tunnel runs almost along the slice here."),
+    (2, 1, "Narrower than a tunnel, so the knife only grazed this one."),
+  ] {
+    tab.click("Slice {slice}")
+    spot = number_spot(tab, opening)
+    tab.point_at(plate, spot.x, spot.y)
+    expect tab.texts(css(".reading")) == [sentence]
   }
 }

@@ -4,8 +4,8 @@ import ../draw/colors
 import ../draw/holes
 import ../draw/look { Look }
 import ../player {
-  color_on_plate, color_on_stage, cut_at, first_cheese, is_cheese, is_like, melt, stage_lens,
-  pair_all, stage_lens,
+  color_on_plate, color_on_stage, cut_at, first_cheese, is_cheese, is_like, five_levels, melt,
+  open_on_laptop, pair_all, stage_lens,
 }
 import ../rules/cheese { Worm }
 import ../rules/dairy
@@ -191,4 +191,48 @@ test "no worm hides a pin, as Dot's head hid exit 3's" {
     beside_symbol = pin.head + lens.bearing.right * 52.0
     expect is_like(color_on_stage(tab, beside_symbol, camera: after_melt), colors.of_worm(worm))
   }
+}
+
+fn melt_with_two_right() -> BrowserTab {
+  tab = open_on_laptop("/?cheese=mild-1")
+  pair_all(tab, [5, 1, 3, 4, 2])
+  melt(tab)
+  tab
+}
+
+test "two right pairs get their own headline, and the page says when they've been copied" {
+  tab = melt_with_two_right()
+  expect tab.is_visible("Slippery customers.")
+  expect tab.is_visible("You traced 2 of 5 worms with 0 slices.")
+  tab.click("Challenge a friend")
+  expect tab.is_visible("Copied your score, and a link to this cheese.")
+}
+
+test "a cheese that melted uncut has no slice to show with its worms" {
+  tab = melt_with_two_right()
+  expect tab.is_disabled("With slice")
+  tab.press("f")
+  expect tab.attribute("Worms", "aria-pressed") == "true"
+}
+
+test "a slice can be shown with the worms once the cheese has gone" {
+  tab = open_on_laptop("/?cheese=mild-1&slices=50.90.0")
+  pair_all(tab, [1, 5, 2, 3, 4])
+  tab.click("Melt the cheese")
+  wait(1s)
+  expect tab.is_visible("Melting…") and tab.is_disabled("With slice")
+  wait(6s)
+  expect tab.is_visible("So close!") and tab.attribute("With slice", "aria-pressed") == "false"
+  tab.press("f")
+  expect tab.attribute("With slice", "aria-pressed") == "true"
+}
+
+test "after the last number, Next cheese opens the first that hasn't been played" {
+  set_time_limit(2m)
+  tab = open_on_laptop("/?cheese=pungent-9999&{five_levels}")
+  pair_all(tab, [3, 2, 5, 1, 4])
+  melt(tab)
+  tab.click("Next cheese")
+  expect tab.texts(css(".label, .supply")) == ["Pungent No. 1", "5 slices left"]
+  expect tab.address() == "/?cheese=pungent-1"
 }
