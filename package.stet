@@ -6,9 +6,9 @@ limits site
 
   // Nothing may peek at the answer by making a second round or cheese, and playing that.
   only site/src/state/game may use site/src/rules/serving.stet
-  only site/src/rules/serving may use site/src/rules/dairy.make, site/src/rules/diary.Entry.replay
-  only site/src/rules/serving, site/src/rules/diary may use site/src/rules/round.Round.slice
-  only site/src/rules/serving, site/src/rules/diary may use site/src/rules/round.Round.push_wires
-  only site/src/rules/serving, site/src/rules/diary may use site/src/rules/round.Round.melt
+  only site/src/rules/serving may use site/src/rules/dairy.make, site/src/rules/entry.Entry.replay
+  only site/src/rules/serving, site/src/rules/entry may use site/src/rules/round.Round.slice
+  only site/src/rules/serving, site/src/rules/entry may use site/src/rules/round.Round.push_wires
+  only site/src/rules/serving, site/src/rules/entry may use site/src/rules/round.Round.melt
 
 ui site/

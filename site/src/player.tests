@@ -11,7 +11,8 @@ import ./rules/cheese { Worm }
 import ./rules/cube { Hole }
 import ./rules/cut { Position }
 import ./rules/dairy
-import ./rules/diary { Diary, Entry }
+import ./rules/diary { Diary }
+import ./rules/entry { Entry }
 import ./rules/label { Label }
 import ./rules/outline { Spot }
 import ./rules/round { Round }

@@ -1,5 +1,6 @@
 // A move that hasn't been saved yet. Other tabs may save theirs while it waits.
-import ./diary { Diary, Entry }
+import ./diary { Diary }
+import ./entry { Entry }
 import ./label { Label }
 
 // A round's entry, before and after the move.
@@ -24,7 +25,7 @@ pub fn Change.apply_to(self, edit diary: Diary) {
   claim if found.score is not none and @from.score is none { diary.entry_for(@to.label) == found }
 
   saved = diary.entry_for(@to.label)
-  if saved == @from or (@to.score is not none and saved.score is none) { diary.write(@to) }
+  if saved == @from or (@to.has_score() and not saved.has_score()) { diary.write(@to) }
 }
 
 pub fn with_changes(take diary: Diary, changes: [Change]) -> Diary {

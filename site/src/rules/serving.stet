@@ -3,7 +3,8 @@
 import ./cheese { Exit, Worm }
 import ./cut { Cut }
 import ./dairy
-import ./diary { Diary, Entry }
+import ./diary { Diary }
+import ./entry { Entry }
 import ./label { Label }
 import ./link
 import ./opening { Opening }

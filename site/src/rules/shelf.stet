@@ -2,7 +2,8 @@
 // that another has only just written. Each round therefore has a key of its own, and another for
 // its melt, which no other move writes.
 import json { Json }
-import ./diary { Diary, Entry }
+import ./diary { Diary }
+import ./entry { Entry }
 import ./label { Label }
 
 // What's kept under one key. A round that was played later has a higher `order`.
@@ -15,7 +16,7 @@ pub fn key_for(label: Label, is_melted: Bool) -> Text {
   "{key_prefix}{if is_melted { "melted" } else { "unmelted" }}/{label.code()}"
 }
 
-pub fn Leaf.key(self) -> Text { key_for(@entry.label, @entry.is_melted()) }
+pub fn Leaf.key(self) -> Text { key_for(@entry.label, @entry.replays_as_melted()) }
 
 // `earlier` has the rounds that were saved when the whole diary had one key.
 pub type Shelf { earlier: Map<Label, Leaf>, leaves: Map<Text, Leaf> = Map() }
@@ -40,7 +41,11 @@ pub fn Shelf.put(edit self, leaf: Leaf) {
 
   // A move is kept, unless the cheese has melted. A melt gives way only to another melt.
   claim @entry_for(label)
-    == if found.is_melted() and not leaf.entry.is_melted() { found } else { leaf.entry }
+    == if found.replays_as_melted() and not leaf.entry.replays_as_melted() {
+      found
+    } else {
+      leaf.entry
+    }
 
   // No other round changes, and nobody gets a second guess.
   claim every other: Label {
@@ -48,7 +53,9 @@ pub fn Shelf.put(edit self, leaf: Leaf) {
   }
 
   claim every any_round: Label {
-    if (old self).entry_for(any_round).is_melted() { @entry_for(any_round).is_melted() }
+    if (old self).entry_for(any_round).replays_as_melted() {
+      @entry_for(any_round).replays_as_melted()
+    }
   }
 
   @leaves[leaf.key()] = leaf
@@ -62,7 +69,7 @@ fn Shelf.leaf_for(self, label: Label) -> read Leaf? {
   if @leaves.get(key_for(label, true)) is some(melted) { return melted }
 
   // A tab that still has the earlier page may have melted it since.
-  if @earlier.get(label) is some(earlier) and earlier.entry.is_melted() { return earlier }
+  if @earlier.get(label) is some(earlier) and earlier.entry.replays_as_melted() { return earlier }
   if @leaves.get(key_for(label, false)) is some(unmelted) { return unmelted }
   @earlier.get(label)
 }

@@ -1,6 +1,6 @@
 import ./cheese { Worm }
 import ./cut { Cut }
-import ./diary { Pair }
+import ./entry { Pair }
 
 type Few = Int where 1 <= it <= 4
 

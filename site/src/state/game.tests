@@ -4,7 +4,8 @@ import test_tabs { BrowserTab, css, open_blank_tab, open_tab, wait }
 import ../player {
   answer, clear_storage, cut_at, open_on_laptop, pair_all, save_unheard, saved_diary, storage_of,
 }
-import ../rules/diary { Diary, Entry }
+import ../rules/diary { Diary }
+import ../rules/entry { Entry }
 import ../rules/round { Mark }
 
 with test_tabs

@@ -3,7 +3,8 @@ import json
 import storage
 import widgets/toasts
 import ../rules/change { Change, with_changes }
-import ../rules/diary { Diary, Entry }
+import ../rules/diary { Diary }
+import ../rules/entry { Entry }
 import ../rules/shelf { Leaf, Shelf, key_for, key_prefix }
 
 fn stored_texts() -> Map<Text, Text> {
@@ -73,7 +74,7 @@ pub helper saved_rounds(on.outside_change) {
     @texts[key] = text
 
     // Nothing reads the unmelted round again, so its room is given back.
-    if entry.is_melted() { _ = Storage.set(:local, key_for(entry.label, false), none) }
+    if entry.replays_as_melted() { _ = Storage.set(:local, key_for(entry.label, false), none) }
     true
   }
 }

@@ -2,7 +2,8 @@ import json
 import test_tabs { BrowserTab, css, open_blank_tab, open_tab, wait }
 import ../player { answer, color_on_stage, cut_at, is_cheese, knife_settings, melt, pair_all }
 import ../rules/cut { Cut }
-import ../rules/diary { Diary, Entry }
+import ../rules/diary { Diary }
+import ../rules/entry { Entry }
 import ../rules/space { vector }
 
 with test_tabs
