@@ -14,6 +14,7 @@ import ./rules/dairy
 import ./rules/diary { Diary }
 import ./rules/entry { Entry }
 import ./rules/label { Label }
+import ./rules/old_diary { OldDiary }
 import ./rules/outline { Spot }
 import ./rules/round { Round }
 import ./rules/samples { level_cuts }
@@ -137,7 +138,7 @@ pub fn open_cut(code: Str, positions: [Position]) -> BrowserTab {
 
 fn open_saved(entry: Entry) -> BrowserTab {
   tab = open_blank_tab()
-  tab.store(:local, "diary", json.encode(Diary { entries: [entry] }))
+  tab.store(:local, "diary", json.encode(OldDiary { entries: [entry] }))
   tab.visit("/?cheese={entry.label.code()}")
   tab.set_frame_rate(4)
   tab
@@ -153,7 +154,7 @@ pub fn clear_storage(tab: BrowserTab) {
 }
 
 fn shelf_in(tab: BrowserTab) -> Shelf {
-  var found = Shelf(json.try_decode<Diary>(tab.stored(:local, "diary") else "") else Diary {})
+  var found = Shelf(json.try_decode<OldDiary>(tab.stored(:local, "diary") else "") else OldDiary {})
   for _, text in storage_of(tab) {
     if json.try_decode<Leaf>(text) is some(leaf) { found.put(leaf) }
   }

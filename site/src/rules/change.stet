@@ -7,7 +7,8 @@ import ./label { Label }
 pub data Change { from: Entry, to: Entry }
 
 // If another tab has saved other moves in this round, the change gives way to them. But a melt only
-// gives way to another melt, since its player has seen the truth.
+// gives way to another melt, since its player has seen the truth. Once a melt is stored, it's
+// `Shelf.leaf_for` that keeps it from being undone.
 pub fn Change.apply_to(self, edit diary: Diary) {
   spec found = (old diary).entry_for(@to.label)
   claim if found == @from or (@to.score is not none and found.score is none) {
@@ -25,7 +26,8 @@ pub fn Change.apply_to(self, edit diary: Diary) {
   claim if found.score is not none and @from.score is none { diary.entry_for(@to.label) == found }
 
   saved = diary.entry_for(@to.label)
-  if saved == @from or (@to.has_score() and not saved.has_score()) { diary.write(@to) }
+  is_first_melt = @to.has_score() and not saved.has_score()
+  if saved == @from or is_first_melt { diary.write(@to) }
 }
 
 pub fn with_changes(take diary: Diary, changes: [Change]) -> Diary {

@@ -1,16 +1,11 @@
-// The latest entry of every round that has been played, and what "New cheese" makes of them.
-import json { Json }
+// The latest entry of every round that has been played, and what "New cheese" makes of them. It's
+// only kept in memory, and is read afresh from the shelf.
 import ./cheese { worm_count }
 import ./entry { Entry }
 import ./label { Label, Ripeness, last_number }
 
 // The round that was played most recently comes last.
 pub data Diary { entries: List<Entry> = [] }
-pub Diary is Json
-
-pub proof fn a_diary_reads_back(diary: Diary) {
-  claim json.try_decode<Diary>(json.encode(diary)) == diary
-}
 
 pub fn Diary.entry_for(self, label: Label) -> Entry {
   claim result.label == label

@@ -1,10 +1,11 @@
-// How the diary is kept in the browser. Tabs can't lock the storage, so a tab may write over a key
-// that another has only just written. Each round therefore has a key of its own, and another for
-// its melt, which no other move writes.
+// What's in the browser's storage. Tabs can't lock it, so a tab may write over a key that another
+// has only just written. Each round therefore has a key of its own, and another for its melt, which
+// no other move writes.
 import json { Json }
 import ./diary { Diary }
 import ./entry { Entry }
 import ./label { Label }
+import ./old_diary { OldDiary }
 
 // What's kept under one key. A round that was played later has a higher `order`.
 pub data Leaf { entry: Entry, order: Int }
@@ -18,14 +19,17 @@ pub fn key_for(label: Label, is_melted: Bool) -> Text {
 
 pub fn Leaf.key(self) -> Text { key_for(@entry.label, @entry.replays_as_melted()) }
 
-// `earlier` has the rounds that were saved when the whole diary had one key.
+// `leaves` has what's under today's keys, and `earlier` the rounds of the old diary.
 pub type Shelf { earlier: Map<Label, Leaf>, leaves: Map<Text, Leaf> = Map() }
   claim every label, leaf in @earlier { leaf.entry.label == label }
   claim every key, leaf in @leaves { leaf.key() == key }
 
-pub fn Shelf.new(earlier: Diary) -> Shelf {
-  claim every label: Label { result.entry_for(label) == earlier.entry_for(label) }
+pub fn Shelf.new(earlier: OldDiary) -> Shelf {
+  spec listed = Diary { entries: earlier.entries }
+  claim every label: Label { result.entry_for(label) == listed.entry_for(label) }
 
+  // `next_leaf` counts up from 1, so negative orders put all of these before the rounds that have
+  // keys of their own, and keep them in their old order.
   var leaves = Map<Label, Leaf>()
   for i, entry in earlier.entries {
     leaves[entry.label] = Leaf { entry, order: i - earlier.entries.size }
@@ -63,6 +67,8 @@ pub fn Shelf.put(edit self, leaf: Leaf) {
 
 pub fn Shelf.entry_for(self, label: Label) -> Entry { @leaf_for(label)?.entry else Entry { label } }
 
+// Of the leaves that are stored for a round, a melted one wins, whichever was written last.
+// `Change.apply_to` does the same for a melt that hasn't been stored yet.
 fn Shelf.leaf_for(self, label: Label) -> read Leaf? {
   claim if result is some(leaf) { leaf.entry.label == label }
 

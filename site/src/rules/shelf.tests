@@ -22,7 +22,7 @@ test "a shelf lists its rounds as one diary would, with the latest last" (
 ) {
   var plain = Diary {}
   for sketch in earlier { plain.write(entry_of(sketch)) }
-  var kept = Shelf(plain)
+  var kept = Shelf(OldDiary { entries: plain.entries })
   for entry in later.map(entry_of) {
     kept.put(kept.next_leaf(entry))
     if entry.score is not none or plain.entry_for(entry.label).score is none { plain.write(entry) }

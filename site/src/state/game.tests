@@ -4,8 +4,8 @@ import test_tabs { BrowserTab, css, open_blank_tab, open_tab, wait }
 import ../player {
   answer, clear_storage, cut_at, open_on_laptop, pair_all, save_unheard, saved_diary, storage_of,
 }
-import ../rules/diary { Diary }
 import ../rules/entry { Entry }
+import ../rules/old_diary { OldDiary }
 import ../rules/round { Mark }
 
 with test_tabs
@@ -276,7 +276,7 @@ test "a round can be played on though some of its saved moves couldn't be made" 
   )
 
   tab = open_blank_tab()
-  tab.store(:local, "diary", json.encode(Diary { entries: [damaged] }))
+  tab.store(:local, "diary", json.encode(OldDiary { entries: [damaged] }))
   tab.visit("/")
   pair_all(tab, [2, 1])
   tab.reload()

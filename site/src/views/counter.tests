@@ -2,8 +2,8 @@ import json
 import test_tabs { BrowserTab, css, open_blank_tab, open_tab, wait }
 import ../player { answer, color_on_stage, cut_at, is_cheese, knife_settings, melt, pair_all }
 import ../rules/cut { Cut }
-import ../rules/diary { Diary }
 import ../rules/entry { Entry }
+import ../rules/old_diary { OldDiary }
 import ../rules/space { vector }
 
 with test_tabs
@@ -119,7 +119,7 @@ test "with 40 unfinished rounds, each can be reached, and the other choices stay
 
   tab = open_blank_tab()
   tab.resize(width, height)
-  tab.store(:local, "diary", json.encode(Diary { entries }))
+  tab.store(:local, "diary", json.encode(OldDiary { entries }))
   tab.visit("/?cheese=mild-1")
   tab.click("New cheese")
   expect offered(tab) == entries.reversed().map(entry => entry.label.title())
