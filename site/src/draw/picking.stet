@@ -39,7 +39,8 @@ fn gap_to_oval(spot: Spot, lens: Lens, round: Round, id: OvalId) -> F64 {
   max(Patch.of(round.slices[id.slice].ovals[id.oval].edge, lens).gap_to(spot), 0.0)
 }
 
-pub type Target = grip | hole(HoleName) | oval(OvalId) | nothing
+// What a spot on the stage means.
+pub type Target = grip | opening(Opening) | nothing
 
 pub fn target_at(spot: Spot, lens: Lens, round: Round, look: Look) -> Target {
   if look.knife is some(cut)
@@ -47,11 +48,11 @@ pub fn target_at(spot: Spot, lens: Lens, round: Round, look: Look) -> Target {
     return :grip
   }
 
-  if pin_at(spot, lens, round, look) is some(name) { return :hole(name) }
+  if pin_at(spot, lens, round, look) is some(name) { return :opening(:hole(name)) }
   if look.solidity > 0.5 { return :nothing }
   seen = round.oval_ids().filter(id => look.hangs(round, id.slice) or look.rings(:oval(id)))
   shown_first = seen.sorted_by(id => id.slice != look.shown)
-  gaps = shown_first.map(id => (Target.oval(id), gap_to_oval(spot, lens, round, id)))
+  gaps = shown_first.map(id => (Target.opening(:oval(id)), gap_to_oval(spot, lens, round, id)))
   nearest(gaps, slack) else :nothing
 }
 

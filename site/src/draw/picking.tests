@@ -19,7 +19,7 @@ test "on a solid cheese, a pin can be tapped just when it can be seen" (turn: i1
   pins = holes.pins(whole, lens, holes.at_rest)
   for pin in pins {
     spot = lens.project(pin.head)
-    is_tapped = target_at(spot, lens, whole, holes.at_rest) == :hole(pin.name)
+    is_tapped = target_at(spot, lens, whole, holes.at_rest) == :opening(:hole(pin.name))
     is_crowded = pins
       .filter(other => other != pin)
       .flat_map(other => [other.head, place_of(other.hole.middle())])

@@ -27,16 +27,11 @@ fn target_at(spot: Spot) -> Target { picking.target_at(spot, @lens, game.round, 
 
 fn hover(target: Target) {
   @hovered = target
-  game.point_at(if target is :oval(id) { id } else { none })
+  game.point_at(if target is :opening(:oval(id)) { id } else { none })
 }
 
 fn tap(target: Target) {
-  match target {
-    :hole(name) => game.tap(:hole(name))
-    :oval(id) => game.tap(:oval(id))
-    :grip | :nothing => {}
-  }
-
+  if target is :opening(tapped) { game.tap(tapped) }
   hover(target)
 }
 
