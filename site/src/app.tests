@@ -89,7 +89,7 @@ fn is_under(discs: [Disc], tab: BrowserTab, place: Vector) -> Bool {
 // number hides what's under it, so each crossing is also tried 75 away on either side.
 fn expect_level_slice(tab: BrowserTab, height: Int) {
   bites = Worm.all.flat_map(worm => first_cheese.tunnel(worm).bites).map(place_of)
-  numbers = layout_in(tab).tags.filter(tag => tag.sign is :number(_)).map(tag => tag.disc)
+  numbers = layout_in(tab).signs.filter(sign => sign.symbol is :number(_)).map(sign => sign.disc)
   around =
     crossings(height).flat_map(place => [-75.0, 0.0, 75.0].map(x => place + vector(x, 0.0, 0.0)))
   showing = around.filter(place => not is_under(numbers, tab, place))

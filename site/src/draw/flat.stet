@@ -12,11 +12,11 @@ import ../rules/slice { Oval, Slice }
 import ../rules/space { Vector, distance, outward, place_of }
 import ./camera { Lens }
 import ./colors
-import ./ground { Ground, Stand }
+import ./ground { Ground }
 import ./holes { Pin }
 import ./look { Look }
 import ./painter { Painter }
-import ./room
+import ./nudge
 import ./sheet
 import ./wires
 
@@ -29,10 +29,15 @@ const nearby = 200.0
 // In pixels. A larger pin would reach the names of the faces.
 const pin_radius = 10.5
 const letter_radius = 7.0
+const one_digit_radius = 7.0
 const two_digit_radius = 9.0
 
-// A graze's number keeps this far from its middle.
-const graze_radius = 5.0
+// An oval is small if all of its edge is within this distance of its middle, in the cheese's units.
+// That's a little less than a tunnel's radius.
+const small_oval_reach = 90.0
+
+// A small oval's number keeps this many pixels from its middle.
+const spared_radius = 5.0
 
 // A lens that looks squarely at the slice, and fits it into a canvas of this size.
 fn lens_for(slice: Slice, size: Spot) -> Lens {
@@ -72,99 +77,102 @@ pub fn draw(painter: Painter, round: Round, look: Look, layout: Layout) {
     painter.write(name.face.name, name.middle, 11.0, colors.caption)
   }
 
-  for tag in layout.tags { draw_tether(painter, tag) }
-  for tag in layout.tags { draw_tag(painter, tag, look) }
+  for sign in layout.signs { draw_tether(painter, sign) }
+  for sign in layout.signs { draw_sign(painter, sign, look) }
 }
 
-// A letter needs a disc behind it to stand out from a ring, or from the panel.
-pub type Sign = pin(Pin) | letter(worm: Worm, has_disc: Bool) | number(Int)
+// What a sign shows. A letter needs a disc behind it to stand out from a ring, or from the panel.
+pub type Symbol = pin(Pin) | letter(worm: Worm, has_disc: Bool) | number(Int)
 
-// A sign on the slice, and the room that it takes up. A line joins it to its `tether`.
-pub data Tag { opening: Opening, sign: Sign, disc: Disc, tether: Spot? = none }
+// A sign stands for an opening, and takes up the room of its `disc`. If it isn't plain which oval
+// that is, a line joins it to `tether`, a spot on the oval's edge.
+pub data Sign { opening: Opening, symbol: Symbol, disc: Disc, tether: Spot? = none }
 
 // Where things are on a canvas. What's drawn and what's tapped both go by it.
-pub data Layout { shown: Size, lens: Lens, tags: List<Tag> }
+pub data Layout { shown: Size, lens: Lens, signs: List<Sign> }
 
 pub fn Layout.of(round: Round, look: Look, size: Spot) -> Layout? {
   slice = try round.slices.get(look.shown)
   lens = lens_for(slice, size)
-  pins = pin_tags(round, lens, look)
-  taken = pins.map(tag => tag.disc) + names(slice, lens).flat_map(name => name.discs())
+  pins = pin_signs(round, lens, look)
+  taken = pins.map(sign => sign.disc) + names(slice, lens).flat_map(name => name.discs())
   var ground = Ground(slice, lens, size, taken)
-  letters = letter_tags(round, look, edit ground)
+  letters = letter_signs(round, look, edit ground)
   Layout {
     shown: look.shown,
     lens,
-    tags: pins + letters + number_tags(round, lens, look, edit ground),
+    signs: pins + letters + number_signs(round, lens, look, edit ground),
   }
 }
 
-fn pin_tags(round: Round, lens: Lens, look: Look) -> List<Tag> {
-  var all = List<Tag>()
+fn pin_signs(round: Round, lens: Lens, look: Look) -> List<Sign> {
+  var all = List<Sign>()
   for in_frame in holes.pins(round, lens, look) {
     pin = pin_beside(round.slices[look.shown], in_frame, lens, look) else continue
-    disc = room.clear_of(pin.disc(lens), all.map(tag => tag.disc))
-    all.push(Tag { opening: :hole(pin.name), sign: :pin(pin), disc })
+    disc = nudge.clear_of(pin.disc(lens), all.map(sign => sign.disc))
+    all.push(Sign { opening: :hole(pin.name), symbol: :pin(pin), disc })
   }
 
   all
 }
 
-fn letter_tags(round: Round, look: Look, edit ground: Ground) -> List<Tag> {
-  var all = List<Tag>()
+fn letter_signs(round: Round, look: Look, edit ground: Ground) -> List<Sign> {
+  var all = List<Sign>()
   for oval in 0..round.slices[look.shown].ovals.size {
     id = OvalId { slice: look.shown, oval }
     worm = look.worm_of(round, id) else continue
-    Stand { disc, tether } = ground.take_room(oval, letter_radius)
+    (disc, tether) = ground.place(oval, letter_radius)
     has_disc = look.rings(:oval(id)) or not ground.is_on_cheese(disc)
-    all.push(Tag { opening: :oval(id), sign: :letter(worm, has_disc), disc, tether })
+    all.push(Sign { opening: :oval(id), symbol: :letter(worm, has_disc), disc, tether })
   }
 
   all
 }
 
-fn number_tags(round: Round, lens: Lens, look: Look, edit ground: Ground) -> List<Tag> {
-  var all = List<Tag>()
+fn number_signs(round: Round, lens: Lens, look: Look, edit ground: Ground) -> List<Sign> {
+  var all = List<Sign>()
   for i, oval in round.slices[look.shown].ovals {
-    // A number stands beside a graze, which it would cover.
-    is_graze = oval.edge.all(place => distance(place, oval.middle) < 90.0)
-    spared = if is_graze {
-      some(Disc { middle: lens.project(oval.middle), radius: graze_radius })
-    } else {
-      none
-    }
-
-    radius = if i + 1 < 10 { letter_radius } else { two_digit_radius }
-    Stand { disc, tether } = ground.take_room(i, radius, spared: spared)
+    radius = if i + 1 < 10 { one_digit_radius } else { two_digit_radius }
+    (disc, tether) = ground.place(i, radius, spared: part_to_spare(oval, lens))
     id = OvalId { slice: look.shown, oval: i }
-    all.push(Tag { opening: :oval(id), sign: :number(i + 1), disc, tether })
+    all.push(Sign { opening: :oval(id), symbol: :number(i + 1), disc, tether })
   }
 
   all
 }
 
-fn draw_tether(painter: Painter, tag: Tag) {
-  tether = tag.tether else return
-  from = tag.disc.middle + (tether - tag.disc.middle).normalize_or_zero() * tag.disc.radius
+// A number would hide a small oval, so it stands beside one if it can.
+fn part_to_spare(oval: Oval, lens: Lens) -> Disc? {
+  is_small = oval.edge.all(place => distance(place, oval.middle) < small_oval_reach)
+  if is_small {
+    Disc { middle: lens.project(oval.middle), radius: spared_radius }
+  } else {
+    none
+  }
+}
+
+fn draw_tether(painter: Painter, sign: Sign) {
+  tether = sign.tether else return
+  from = sign.disc.middle + (tether - sign.disc.middle).normalize_or_zero() * sign.disc.radius
   painter.tie(from, tether, colors.ink, 3.0)
   painter.stroke_path(colors.cream, 1.2)
 }
 
-fn draw_tag(painter: Painter, tag: Tag, look: Look) {
-  (lens, spot) = (painter.lens, tag.disc.middle)
-  match tag.sign {
+fn draw_sign(painter: Painter, sign: Sign, look: Look) {
+  (lens, spot) = (painter.lens, sign.disc.middle)
+  match sign.symbol {
     :pin(pin) => {
       head = lens.place_at(spot, pin.head)
-      halo = ring(head, lens.bearing.toward, (tag.disc.radius + 2.0) / lens.scale_at(head))
+      halo = ring(head, lens.bearing.toward, (sign.disc.radius + 2.0) / lens.scale_at(head))
       wires.draw_ring(painter, halo, :hole(pin.name), look)
       holes.draw_head(painter, Pin { ..pin, head })
     }
     :letter(worm, has_disc) => {
-      if has_disc { painter.dot(spot, tag.disc.radius, colors.of_worm(worm)) }
+      if has_disc { painter.dot(spot, sign.disc.radius, colors.of_worm(worm)) }
       painter.write(worm.letter, spot, 13.0, colors.ink)
     }
     :number(number) => {
-      painter.dot(spot, tag.disc.radius, colors.ink)
+      painter.dot(spot, sign.disc.radius, colors.ink)
       painter.write("{number}", spot, 11.0, colors.cream)
     }
   }

@@ -81,8 +81,8 @@ test "every slice that all but touches a corner pins the right holes" {
   }
 }
 
-fn tags_of(round: Round, look: Look, size: Spot) -> List<Tag> {
-  Layout.of(round, look, size)?.tags else panic("it's been cut")
+fn signs_of(round: Round, look: Look, size: Spot) -> List<Sign> {
+  Layout.of(round, look, size)?.signs else panic("it's been cut")
 }
 
 // The letters on a slice of Mild No. 7 that nothing covers once it has melted, and how many ovals
@@ -92,12 +92,12 @@ fn clear_letters(cut: Cut, size: Spot) -> (Text, Size) {
   round.slice(cut)
   for worm in Worm.all { round.toggle_pair(worm, Int(worm) + 1) }
   round.melt()
-  all = tags_of(round, Look { ..holes.at_rest, melt: 1.0 }, size)
+  all = signs_of(round, Look { ..holes.at_rest, melt: 1.0 }, size)
   var letters = ""
-  for tag in all {
-    :letter(worm, _) = tag.sign else continue
+  for sign in all {
+    :letter(worm, _) = sign.symbol else continue
     covers =
-      all.count(other => (other.disc.middle - tag.disc.middle).length() < other.disc.radius + 6.5)
+      all.count(other => (other.disc.middle - sign.disc.middle).length() < other.disc.radius + 6.5)
     if covers == 1 { letters.add(worm.letter) }
   }
 
@@ -116,12 +116,12 @@ test "nothing covers an oval's letter" (cut: Cut) {
 test "each oval has its number in it or beside it" {
   (round, shown) = (player.the_round(), each(0..6))
   (ovals, lens) = (round.slices[shown].ovals, lens_for(round.slices[shown], plate_size))
-  numbers = tags_of(round, Look { ..holes.at_rest, shown }, plate_size)
-    .filter(tag => tag.sign is :number(_))
+  numbers = signs_of(round, Look { ..holes.at_rest, shown }, plate_size)
+    .filter(sign => sign.symbol is :number(_))
   expect numbers.size == ovals.size
-  for i, tag in numbers {
-    expect tag.sign == :number(i + 1)
-      and (tag.disc.middle - lens.project(ovals[i].middle)).length() < 24.0
+  for i, sign in numbers {
+    expect sign.symbol == :number(i + 1)
+      and (sign.disc.middle - lens.project(ovals[i].middle)).length() < 24.0
   }
 }
 
@@ -169,10 +169,10 @@ fn Scene.lay_out(self) -> (Round, Layout) {
 
 test "every opening has its own number, once, at every stage" (scene: Scene) {
   (round, layout) = scene.lay_out()
-  numbers = layout.tags.filter(tag => tag.sign is :number(_))
-  expect numbers.map(tag => tag.opening) == round.oval_ids().map(id => Opening.oval(id))
-  for tag in numbers {
-    expect tag.sign is :number(number) and tag.opening.title() == "slice 1 opening {number}"
+  numbers = layout.signs.filter(sign => sign.symbol is :number(_))
+  expect numbers.map(sign => sign.opening) == round.oval_ids().map(id => Opening.oval(id))
+  for sign in numbers {
+    expect sign.symbol is :number(number) and sign.opening.title() == "slice 1 opening {number}"
   }
 }
 
@@ -200,7 +200,7 @@ fn gaps(disc: Disc, id: OvalId, round: Round, lens: Lens) -> (F64, F64) {
 }
 
 // How far a sign is from the other signs, the faces' names and the canvas's edge.
-fn room_round(disc: Disc, others: [Tag], slice: Slice, lens: Lens, size: Spot) -> F64 {
+fn room_round(disc: Disc, others: [Sign], slice: Slice, lens: Lens, size: Spot) -> F64 {
   (x, y) = (disc.middle.x, disc.middle.y)
   to_signs = others.map(other => (other.disc.middle - disc.middle).length() - other.disc.radius)
   to_names = names(slice, lens).map(name => {
@@ -214,20 +214,20 @@ fn room_round(disc: Disc, others: [Tag], slice: Slice, lens: Lens, size: Spot) -
 fn expect_plain_signs(scene: Scene) {
   (round, layout) = scene.lay_out()
   (slice, lens) = (round.slices[0], layout.lens)
-  for tag in layout.tags {
-    :oval(id) = tag.opening else continue
-    others = layout.tags.filter(other => other != tag)
-    (own, nearest_other) = gaps(tag.disc, id, round, lens)
-    expect nearest_other > 1.0 and room_round(tag.disc, others, slice, lens, scene.size()) > -0.1
+  for sign in layout.signs {
+    :oval(id) = sign.opening else continue
+    others = layout.signs.filter(other => other != sign)
+    (own, nearest_other) = gaps(sign.disc, id, round, lens)
+    expect nearest_other > 1.0 and room_round(sign.disc, others, slice, lens, scene.size()) > -0.1
     if own < 14.5 and own < nearest_other { continue }
 
     // It isn't plainly beside its oval, so it has a line to it, and there's no room anywhere that
     // is.
-    expect tag.tether is some(end) and pixels_to(slice.ovals[id.oval], end, lens) < 1.0
+    expect sign.tether is some(end) and pixels_to(slice.ovals[id.oval], end, lens) < 1.0
     for x in -40..=40 by 2 {
       for y in -40..=40 by 2 {
         tried = Disc {
-          ..tag.disc,
+          ..sign.disc,
           middle: lens.project(slice.ovals[id.oval].middle) + vec2(F64(x), F64(y)),
         }
 
@@ -247,12 +247,12 @@ test "a number or a letter is by its own oval if there's room, and touches nothi
 
 fn expect_right_taps(scene: Scene) {
   (round, layout) = scene.lay_out()
-  for tag in layout.tags {
+  for sign in layout.signs {
     for degrees in 0..360 by 30 {
       angle = F64(degrees).to_radians()
       for reach in [0.0, 0.5, 0.99] {
-        spot = tag.disc.middle + vec2(angle.cos(), angle.sin()) * (reach * tag.disc.radius)
-        expect picking.opening_on_plate(spot, layout, round) == tag.opening
+        spot = sign.disc.middle + vec2(angle.cos(), angle.sin()) * (reach * sign.disc.radius)
+        expect picking.opening_on_plate(spot, layout, round) == sign.opening
       }
     }
   }
@@ -260,7 +260,7 @@ fn expect_right_taps(scene: Scene) {
   for id in round.oval_ids() {
     oval = round.slices[0].ovals[id.oval]
     for spot in oval.edge.chunks(10).map(places => layout.lens.project(places[0])) {
-      if layout.tags.all(tag => (tag.disc.middle - spot).length() > tag.disc.radius + 1.5) {
+      if layout.signs.all(sign => (sign.disc.middle - spot).length() > sign.disc.radius + 1.5) {
         expect picking.opening_on_plate(spot, layout, round) == Opening.oval(id)
       }
     }
@@ -284,8 +284,8 @@ test "a number that has no room by its oval stands further off, and has a line t
   }
 
   (round, layout) = scene.lay_out()
-  expect layout.tags.any(
-    tag => tag.opening is :oval(id) and gaps(tag.disc, id, round, layout.lens).0 > 14.5
+  expect layout.signs.any(
+    sign => sign.opening is :oval(id) and gaps(sign.disc, id, round, layout.lens).0 > 14.5
   )
   expect_plain_signs(scene)
   expect_right_taps(scene)

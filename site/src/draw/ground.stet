@@ -16,29 +16,28 @@ const reach = 14.0
 const close = 4.0
 
 // An oval, and a disc round its middle that holds all of it.
-data Plot { patch: Patch, bounds: Disc }
+data FlatOval { patch: Patch, bounds: Disc }
 
-pub type Ground { size: Spot, cheese: Patch, plots: List<Plot>, taken: List<Disc> }
-
-// Where a sign stands, and the spot on its oval that a line joins it to.
-pub data Stand { disc: Disc, tether: Spot? = none }
+// The slice on its canvas, and the room that has been taken on it so far.
+pub type Ground { size: Spot, cheese: Patch, ovals: List<FlatOval>, taken: List<Disc> }
 
 // The signs will keep off `taken`, and inside a canvas of this size.
 pub fn Ground.new(slice: Slice, lens: Lens, size: Spot, taken: [Disc]) -> Ground {
-  plots = slice.ovals.map(oval => {
+  ovals = slice.ovals.map(oval => {
     (patch, middle) = (Patch.of(oval.edge, lens), lens.project(oval.middle))
     var radius = 0.0
     for spot in patch.edge { radius = max(radius, (spot - middle).length()) }
-    Plot { patch, bounds: Disc { middle, radius } }
+    FlatOval { patch, bounds: Disc { middle, radius } }
   })
 
-  Ground { size, cheese: Patch.of(slice.edge, lens), plots, taken }
+  Ground { size, cheese: Patch.of(slice.edge, lens), ovals, taken }
 }
 
 // Takes the clear place that's nearest the oval's middle, on the oval or plainly beside it, and off
-// `spared` if it can. Failing that, it takes the nearest clear place of all.
-pub fn Ground.take_room(edit self, oval: Size, radius: F64, spared: Disc? = none) -> Stand {
-  own = @plots[oval]
+// `spared` if it can. Failing that, it takes the nearest clear place of all. Returns the sign's
+// disc, and its tether if it needs one.
+pub fn Ground.place(edit self, oval: Size, radius: F64, spared: Disc? = none) -> (Disc, Spot?) {
+  own = @ovals[oval]
   beside = @beside(oval, radius, spared) else @beside(oval, radius, none)
   found = beside else @nearest_clear(oval, radius, @size.length(), _ => true)
 
@@ -47,7 +46,7 @@ pub fn Ground.take_room(edit self, oval: Size, radius: F64, spared: Disc? = none
   is_plain = beside is not none and own.patch.gap_to(disc.middle) <= radius + close
   tether = if is_plain { none } else { some(own.patch.nearest_on_edge(disc.middle)) }
   @taken.push(disc)
-  Stand { disc, tether }
+  (disc, tether)
 }
 
 // Whether most of a sign has cheese behind it, and not the panel.
@@ -56,7 +55,7 @@ pub fn Ground.is_on_cheese(self, disc: Disc) -> Bool {
 }
 
 fn Ground.beside(self, oval: Size, radius: F64, spared: Disc?) -> Spot? {
-  own = @plots[oval]
+  own = @ovals[oval]
   @nearest_clear(oval, radius, own.bounds.radius + radius + reach, disc => {
     if spared is some(other) and not is_clear_of(disc, other) { return false }
     gap = own.patch.gap_to(disc.middle) - radius
@@ -74,7 +73,7 @@ fn Ground.nearest_clear(
   suits: fn(Disc) -> Bool,
 ) -> Spot? {
   for pixels in 0..=limit.to_int_clamped() {
-    free = circle(@plots[oval].bounds.middle, pixels)
+    free = circle(@ovals[oval].bounds.middle, pixels)
       .map(middle => Disc { middle, radius })
       .filter(disc => @is_free(disc) and @gap_to_others(oval, disc) >= wall and suits(disc))
     best = free.min_by(disc => (not @is_on_cheese(disc), -@gap_to_others(oval, disc)))
@@ -106,9 +105,11 @@ fn is_clear_of(disc: Disc, other: Disc) -> Bool {
 // Ovals that are out of reach make no difference, so they aren't measured.
 fn Ground.gap_to_others(self, oval: Size, disc: Disc) -> F64 {
   var gap = reach + wall
-  for i, plot in @plots {
-    at_least = (plot.bounds.middle - disc.middle).length() - plot.bounds.radius - disc.radius
-    if i != oval and at_least < gap { gap = min(gap, plot.patch.gap_to(disc.middle) - disc.radius) }
+  for i, other in @ovals {
+    at_least = (other.bounds.middle - disc.middle).length() - other.bounds.radius - disc.radius
+    if i != oval and at_least < gap {
+      gap = min(gap, other.patch.gap_to(disc.middle) - disc.radius)
+    }
   }
 
   gap

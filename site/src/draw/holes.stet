@@ -13,7 +13,7 @@ import ./colors { Color }
 import ./look { Look }
 import ./lump
 import ./painter { Painter }
-import ./room
+import ./nudge
 
 const pin_length = 250.0
 
@@ -41,7 +41,7 @@ fn spread(upright: [Pin], lens: Lens, look: Look) -> List<Pin> {
   var placed = List<Pin>()
   for pin in upright.sorted_by(pin => not pin.is_facing(lens)) {
     mouths = upright.map(other => mouth_to_avoid(pin, other, lens, look))
-    clear = room.clear_of(pin.disc(lens), mouths + placed.map(other => other.disc(lens)))
+    clear = nudge.clear_of(pin.disc(lens), mouths + placed.map(other => other.disc(lens)))
     head = if clear == pin.disc(lens) { pin.head } else { lens.place_at(clear.middle, pin.head) }
     placed.push(Pin { ..pin, head })
   }

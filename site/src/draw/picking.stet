@@ -19,7 +19,8 @@ const slack = 8.0
 // Which opening a spot on the flat slice means. A sign comes before the oval that it covers, and a
 // miss goes to whichever is nearest.
 pub fn opening_on_plate(spot: Spot, layout: Layout, round: Round) -> Opening? {
-  signs = layout.tags.map(tag => (tag.opening, (tag.disc.middle - spot).length() - tag.disc.radius))
+  signs =
+    layout.signs.map(sign => (sign.opening, (sign.disc.middle - spot).length() - sign.disc.radius))
 
   // A sign's outline reaches a little beyond its disc.
   if nearest(signs, ground.wall / 2.0) is some(opening) { return opening }

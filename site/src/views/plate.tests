@@ -1,6 +1,6 @@
 import test_tabs { BrowserTab, css }
 import ../draw/colors
-import ../draw/flat { Sign }
+import ../draw/flat { Symbol }
 import ../draw/patch { Patch }
 import ../player {
   answer, five_levels, is_like, layout_in, melt, open_on_laptop, pair_all, plate, round_in, wires,
@@ -17,14 +17,14 @@ fn open_link(code: Str, slices: Str, shown: Int) -> BrowserTab {
 
 // Finds an oval's number, and checks that its dark disc is drawn there.
 fn number_spot(tab: BrowserTab, number: Int) -> Spot {
-  tag = layout_in(tab).tags.first_where(tag => tag.sign == Sign.number(number))
+  sign = layout_in(tab).signs.first_where(sign => sign.symbol == Symbol.number(number))
     else panic("the opening has no number")
-  expect is_like(tab.color_at(plate, tag.disc.middle.x - 5.3, tag.disc.middle.y), colors.ink)
-  tag.disc.middle
+  expect is_like(tab.color_at(plate, sign.disc.middle.x - 5.3, sign.disc.middle.y), colors.ink)
+  sign.disc.middle
 }
 
 fn pin_spot(tab: BrowserTab, title: Str) -> Spot {
-  layout_in(tab).tags.first_where(tag => tag.opening.title() == title)?.disc.middle
+  layout_in(tab).signs.first_where(sign => sign.opening.title() == title)?.disc.middle
     else panic("the hole has no pin")
 }
 

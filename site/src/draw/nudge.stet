@@ -1,4 +1,4 @@
-// Keeps pins and labels from hiding things. The discs here are on a canvas, in pixels.
+// Nudges a pin aside, so that it hides nothing. The discs here are on a canvas, in pixels.
 import vectors { vec2 }
 import ../rules/outline { Disc, Spot }
 
