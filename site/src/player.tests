@@ -4,7 +4,7 @@ import test_tabs { BrowserTab, TestColor, css, open_blank_tab, wait }
 import vectors { vec2 }
 import ./draw/camera { Camera, Lens }
 import ./draw/colors { Color }
-import ./draw/flat { Layout }
+import ./draw/flat/layout { Layout }
 import ./draw/holes
 import ./draw/look { Look }
 import ./rules/cheese { Worm }

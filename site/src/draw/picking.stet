@@ -6,8 +6,8 @@ import ../rules/round { OvalId, Round }
 import ../rules/space { place_of }
 import ./block
 import ./camera { Lens }
-import ./flat { Layout }
-import ./ground
+import ./flat/ground
+import ./flat/layout { Layout }
 import ./holes
 import ./knife
 import ./look { Look }

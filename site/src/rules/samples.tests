@@ -4,6 +4,7 @@ import ./cube { Hole, Point }
 import ./cut { Cut, Position }
 import ./opening { Opening }
 import ./round { OvalId }
+import ./slice { Slice }
 import ./space { nearest_point, vector }
 import ./tunnel { Tunnel }
 
@@ -46,6 +47,8 @@ pub fn twin_of_five_shafts() -> Cheese {
 pub fn level_cuts(positions: [Position]) -> List<Cut> {
   positions.map(position => Cut { position })
 }
+
+pub fn blank_slice(cut: Cut) -> Slice { Slice { cut, edge: cut.plane().section(), ovals: [] } }
 
 // An oval, by the numbers that the page gives it.
 pub fn oval(slice_number: Int, number: Int) -> Opening {

@@ -4,7 +4,8 @@ import icons { Icon }
 import vectors { vec2 }
 import widgets/tabs
 import ../draw/camera { Camera }
-import ../draw/flat { Layout }
+import ../draw/flat/layout { Layout }
+import ../draw/flat/picture
 import ../draw/painter { Painter, size_of }
 import ../draw/picking
 import ../rules/neighbors { Neighbors }
@@ -125,7 +126,7 @@ view Picture(slice: Slice) {
     await next_draw()
     laid_out = @layout else return
     painter = Painter.begin(document.element("canvas#plate"), @size, laid_out.lens) else return
-    flat.draw(painter, game.round, game.look, laid_out)
+    picture.draw(painter, game.round, game.look, laid_out)
   }
 
   <div class="picture" role="group" aria-label="Slice {game.shown + 1}, laid flat">

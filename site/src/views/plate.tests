@@ -1,6 +1,6 @@
 import test_tabs { BrowserTab, css }
 import ../draw/colors
-import ../draw/flat { Symbol }
+import ../draw/flat/sign { Symbol }
 import ../draw/patch { Patch }
 import ../player {
   answer, five_levels, is_like, layout_in, melt, open_on_laptop, pair_all, plate, round_in, wires,

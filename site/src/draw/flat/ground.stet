@@ -1,10 +1,10 @@
 // Finds room on the flat slice for the ovals' numbers and letters. Everything here is in pixels.
 import math { tau }
 import vectors { vec2 }
-import ../rules/outline { Disc, Spot }
-import ../rules/slice { Slice }
-import ./camera { Lens }
-import ./patch { Patch }
+import ../../rules/outline { Disc, Spot }
+import ../../rules/slice { Slice }
+import ../camera { Lens }
+import ../patch { Patch }
 
 // This much cheese shows between a sign and its neighbors, so that they don't look joined.
 pub const wall = 2.0

@@ -1,85 +1,16 @@
-import ../player
-import ../rules/cut { Cut }
-import ../rules/dairy
-import ../rules/label { Label }
-import ../rules/opening { HoleName }
-import ../rules/space { half, vector }
-import ./camera { Camera }
-import ./picking
-
-const plate_size = vec2(360.0, 400.0)
-
-fn blank_slice(cut: Cut) -> Slice { Slice { cut, edge: cut.plane().section(), ovals: [] } }
-
-test "a camera that faces a slice sees it just as the plate does" (cut: Cut) {
-  expect Camera.facing(cut).lens(plate_size).bearing
-    == lens_for(blank_slice(cut), plate_size).bearing
-}
-
-// A letter is about 7 pixels wide, and 11 high.
-fn overlap(one: Name, other: Name) -> Bool {
-  apart = (one.middle - other.middle).abs()
-  apart.x < 3.5 * F64(one.face.name.size + other.face.name.size) and apart.y < 11.0
-}
-
-fn legible(all: [Name]) -> List<Face> {
-  all.filter(name => all.count(other => overlap(name, other)) == 1).map(name => name.face)
-}
-
-test "a slice through two of the cube's edges has six legible names" {
-  slice = blank_slice(Cut { tilt: 45 })
-  expect legible(names(slice, lens_for(slice, plate_size))) == Face.all
-}
-
-// Few drawn cuts go through the cube's edges, so each is also tried at a multiple of 45 degrees.
-test "every name on the plate is legible" (cut: Cut) {
-  for tried in [cut, Cut { turn: cut.turn / 31 * 45, tilt: cut.tilt / 31 * 45 }] {
-    slice = blank_slice(tried)
-    for size in [vec2(280.0, 176.0), plate_size, vec2(850.0, 700.0)] {
-      all = names(slice, lens_for(slice, size))
-      expect legible(all).size == all.size and all.size >= 2
-      expect all.all(name => 0.0 < name.middle.x < size.x and 0.0 < name.middle.y < size.y)
-    }
-  }
-}
-
-test "a slice that only just clips a corner of the cube pins the hole that it goes through" {
-  (cut, hole) = (Cut { turn: 8, tilt: 17, position: 69 }, Hole { face: :left, u: 698, v: 0 })
-  expect cut.plane().height_of(place_of(hole.middle())).abs() < 10.0
-  expect place_beside(blank_slice(cut), hole) is not none
-}
-
-// A hole that the knife goes through has a pin, and one that's far from it has none.
-fn expect_right_pins(cut: Cut) {
-  (slice, plane) = (blank_slice(cut), cut.plane())
-  for face in Face.all {
-    // The sine of the angle between the plane and the face.
-    steepness = plane.normal.cross(outward(face)).length()
-    for u in -700..=700 by 175 {
-      for v in -700..=700 by 175 {
-        hole = Hole { face, u, v }
-        height = plane.height_of(place_of(hole.middle())).abs()
-        if height < 100.0 * steepness { expect place_beside(slice, hole) is not none }
-        if height > 201.0 * steepness { expect place_beside(slice, hole) is none }
-      }
-    }
-  }
-}
-
-test "a slice pins the holes that it goes through" (cut: Cut) { expect_right_pins(cut) }
-
-// These cuts are too rare to be drawn.
-test "every slice that all but touches a corner pins the right holes" {
-  corner = vector(half, half, half)
-  for turn in -90..=90 {
-    for tilt in -90..=90 {
-      through_middle = Cut { turn, tilt }
-      notches = through_middle.plane().height_of(corner) / through_middle.notch()
-      cut = through_middle.slid_by(notches.round().to_int_clamped(-50, 50))
-      if cut.plane().height_of(corner).abs() < 0.05 { expect_right_pins(cut) }
-    }
-  }
-}
+import vectors { vec2 }
+import ../../player
+import ../../rules/cheese { Worm }
+import ../../rules/cut { Cut }
+import ../../rules/dairy
+import ../../rules/label { Label }
+import ../../rules/opening { HoleName, Opening }
+import ../../rules/outline { Disc }
+import ../../rules/round { OvalId }
+import ../../rules/slice { Oval, Slice }
+import ../holes
+import ../picking
+import ./fitting { plate_size }
 
 fn signs_of(round: Round, look: Look, size: Spot) -> List<Sign> {
   Layout.of(round, look, size)?.signs else panic("it's been cut")
@@ -203,7 +134,7 @@ fn gaps(disc: Disc, id: OvalId, round: Round, lens: Lens) -> (F64, F64) {
 fn room_round(disc: Disc, others: [Sign], slice: Slice, lens: Lens, size: Spot) -> F64 {
   (x, y) = (disc.middle.x, disc.middle.y)
   to_signs = others.map(other => (other.disc.middle - disc.middle).length() - other.disc.radius)
-  to_names = names(slice, lens).map(name => {
+  to_names = faces.names(slice, lens).map(name => {
     corner = vec2(3.5 * F64(name.face.name.size), 4.0)
     ((name.middle - disc.middle).abs() - corner).max(vec2(0.0, 0.0)).length()
   })
