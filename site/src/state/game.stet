@@ -8,13 +8,14 @@ import ../rules/cheese { Exit, Worm }
 import ../rules/cut { Cut }
 import ../rules/label { Label }
 import ../rules/link
-import ../rules/opening { Opening }
 import ../rules/round { OvalId }
 import ../rules/serving { Move, Serving }
 import ../rules/wire { Wire }
 import ./effects
 import ./saving { saved_rounds }
+import ./study
 import ./viewpoint
+import ./wiring
 
 live saved = saved_rounds(on.outside_change: refresh())
 pub live diary = @saved.diary
@@ -24,23 +25,11 @@ pub live label = @in_hand.label
 pub live round = @in_hand.round
 
 pub var knife = Cut {}
-pub var shown: Size = 0
-pub var pointed: OvalId? = none
-pub var is_nearby_only = false
 
-// The worm that the player is following.
-pub var worm: Worm? = none
-
-// While this is set, a tap picks an opening for a wire, and leaves the notes alone.
-pub var is_picking = false
-
-// The opening that the next wire would start from, once the player confirms it.
-pub var picked: Opening? = none
-pub live can_push = @picked is some(from) and @round.wire_from(from) is none
+pub live can_push = wiring.picked is some(from) and @round.wire_from(from) is none
 
 // The wire that's chosen in the list.
-var wire_start: Opening? = none
-pub live wire: Wire? = if @wire_start is some(from) { @round.wire_from(from) } else { none }
+pub live wire: Wire? = if wiring.chosen_start is some(from) { @round.wire_from(from) } else { none }
 
 pub live has_knife = @round.slices_left() > 0 and not @round.is_melted
 
@@ -51,12 +40,12 @@ pub live can_see_through = not @round.is_melted or (@is_revealed and not @round.
 
 pub live look = Look {
   knife: if @has_knife { @knife } else { none },
-  shown: @shown,
-  pointed: @pointed,
-  worm: @worm,
+  shown: study.shown,
+  pointed: study.pointed,
+  worm: study.worm,
   wire: @wire,
-  picked: @picked,
-  is_nearby_only: @is_nearby_only,
+  picked: wiring.picked,
+  is_nearby_only: study.is_nearby_only,
   solidity: effects.solidity,
   sweep: effects.sweep,
   melt: if @round.is_melted { effects.melt } else { 0.0 },
@@ -86,10 +75,8 @@ fn open(next: Label, slices: Str) {
   if not slices.is_empty() { follow_link(slices) }
 
   @knife = Cut {}
-  @is_nearby_only = false
-  @worm = none
-  put_wires_down()
-  show(0)
+  study.start_over()
+  wiring.start_over()
   effects.start_over(@round.slices.is_empty() or @round.is_melted)
   viewpoint.start_over()
 }
@@ -131,113 +118,35 @@ fn catch_up() {
   if not @in_hand.catch_up(@diary) { return }
 
   // With other slices, an opening's name would mean another oval.
-  if @in_hand.entry().cuts != cuts or @round.is_melted { put_wires_down() }
-  show(if @shown < @round.slices.size { @shown } else { 0 })
+  if @in_hand.entry().cuts != cuts or @round.is_melted { wiring.start_over() }
+  study.show(if study.shown < @round.slices.size { study.shown } else { 0 })
 }
 
 pub fn place_knife(cut: Cut) { @knife = cut }
 
 pub fn slice() {
   if not play(:slice(@knife)) { return }
-  show(@round.slices.size - 1)
+  study.show(@round.slices.size - 1)
   effects.make_solid(false)
   effects.sweep_knife()
 }
 
-pub fn show(slice: Size) {
-  @shown = slice
-  @pointed = none
-}
-
-pub fn toggle_nearby_only() {
-  @is_nearby_only = not @is_nearby_only
-  effects.make_solid(false)
-}
-
-pub fn point_at(oval: OvalId?) { @pointed = oval }
-
-pub fn toggle_worm(chosen: Worm) {
-  @worm = if @worm == chosen { none } else { chosen }
-  stop_picking()
-}
-
 pub fn toggle_pair(chosen: Worm, exit: Exit) { play(:pair(chosen, exit)) }
 
-pub fn tap(opening: Opening) {
-  if @is_picking { return pick(opening) }
-  match opening {
-    :hole(:entrance(entering)) => toggle_worm(entering)
-    :hole(:exit(exit)) => tap_exit(exit)
-    :oval(id) => tap_oval(id)
-  }
-}
-
-// A tap on an exit's pin gives it to the worm that's being followed. After the melt, it picks out
-// the worm that's really there.
-fn tap_exit(exit: Exit) {
-  if @round.true_worm_leaving(exit) is some(leaving) {
-    toggle_worm(leaving)
-  } else if @worm is some(chosen) {
-    toggle_pair(chosen, exit)
-  } else {
-    toasts.show("Choose a lettered entrance first, and then its exit.")
-  }
-}
-
-// A tap on an oval puts its slice on the plate, and marks it for the worm that's being followed.
-fn tap_oval(id: OvalId) {
-  @shown = id.slice
-  @pointed = id
-  if @worm is some(chosen) { play(:mark(id, chosen)) }
-}
-
-pub fn toggle_picking() {
-  if @is_picking { return stop_picking() }
-  @is_picking = true
-  @worm = none
-}
-
-fn stop_picking() {
-  @is_picking = false
-  @picked = none
-}
-
-// An opening that has a wire already shows it, for free.
-pub fn pick(opening: Opening?) {
-  @picked = opening
-  from = opening else return
-  if @round.wire_from(from) is some(pushed) { return show_wire(pushed) }
-  if from is :oval(id) { show(id.slice) }
-  effects.make_solid(false)
-}
+pub fn toggle_mark(id: OvalId, chosen: Worm) { play(:mark(id, chosen)) }
 
 pub fn push_wire() {
   refresh()
-  from = @picked else return
+  from = wiring.picked else return
   play(:wire(from))
-  stop_picking()
-  if @round.wire_from(from) is some(pushed) { show_wire(pushed) }
-}
-
-pub fn toggle_wire(chosen: Wire) {
-  if @wire == chosen { @wire_start = none } else { show_wire(chosen) }
-}
-
-fn show_wire(chosen: Wire) {
-  @wire_start = chosen.from
-  if chosen.ovals().first() is some(id) { show(id.slice) }
-  if not @round.is_melted { effects.make_solid(false) }
-}
-
-fn put_wires_down() {
-  stop_picking()
-  @wire_start = none
+  wiring.stop_picking()
+  if @round.wire_from(from) is some(pushed) { wiring.choose(pushed, @round) }
 }
 
 pub fn melt() {
   if not play(:melt) { return }
-  @worm = none
-  put_wires_down()
+  study.follow(none)
+  wiring.start_over()
   effects.heat()
   viewpoint.glide_to(Camera { turn: viewpoint.camera.turn + 50.0 }, duration: 5500ms)
 }

@@ -3,6 +3,7 @@ import widgets/shortcuts { Command }
 import ../rules/cheese { Exit, Worm, worm_count }
 import ./effects
 import ./game
+import ./taps
 
 pub type Shortcut = slice | slide(Int) | see_through | follow(Worm) | give(Exit)
 
@@ -35,7 +36,7 @@ pub fn press(event: KeyEvent) {
     :slice => game.slice()
     :slide(notches) => if game.has_knife { game.place_knife(game.knife.slid_by(notches)) }
     :see_through => if game.can_see_through { effects.make_solid(not effects.is_solid) }
-    :follow(worm) => game.tap(:hole(:entrance(worm)))
-    :give(exit) => game.tap(:hole(:exit(exit)))
+    :follow(worm) => taps.tap(:hole(:entrance(worm)))
+    :give(exit) => taps.tap(:hole(:exit(exit)))
   }
 }

@@ -3,6 +3,8 @@ import icons { Icon }
 import ../rules/cheese { Exit, Worm, worm_count }
 import ../rules/clash { clashes }
 import ../state/game
+import ../state/study
+import ../state/taps
 
 fn warning(worms: [Worm]) -> Text {
   names = worms.map(worm => worm.title)
@@ -43,12 +45,12 @@ view Warnings() {
 }
 
 view Row(worm: Worm) {
-  <li class="worm-{worm.name}" class.chosen={game.worm == worm}>
+  <li class="worm-{worm.name}" class.chosen={study.worm == worm}>
     <button
       class="plain name"
       aria-label={worm.title}
-      aria-pressed={game.worm == worm}
-      on.click={game.toggle_worm(worm)}
+      aria-pressed={study.worm == worm}
+      on.click={taps.toggle_worm(worm)}
     >
       <span class="letter">{worm.letter}</span>
       {worm.title}

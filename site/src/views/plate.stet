@@ -15,6 +15,8 @@ import ../rules/round { OvalId }
 import ../rules/slice { Slice }
 import ../state/effects
 import ../state/game
+import ../state/study
+import ../state/taps
 import ../state/viewpoint
 import ./primer { Primer }
 
@@ -32,12 +34,12 @@ fn opening_under(event: PointerEvent) -> Opening? {
 
 fn hover(opening: Opening?) {
   @is_on_pin = opening is some(:hole(_))
-  game.point_at(if opening is some(:oval(id)) { id } else { none })
+  study.point_at(if opening is some(:oval(id)) { id } else { none })
 }
 
 fn tap(opening: Opening?) {
   hover(opening)
-  if opening is some(tapped) { game.tap(tapped) }
+  if opening is some(tapped) { taps.tap(tapped) }
 }
 
 fn face(slice: Slice) {
@@ -51,7 +53,7 @@ fn toggle_size() {
 }
 
 fn caption(slice: Slice) -> Text {
-  if game.pointed is some(id) and game.round.oval(id) is some(oval) {
+  if study.pointed is some(id) and game.round.oval(id) is some(oval) {
     return Reading.of(oval, game.round.slices[id.slice].cut.plane().normal).sentence()
   }
 
@@ -78,19 +80,19 @@ pub view Plate() {
           id="slices"
           aria-label="Slices"
           items={indexes}
-          selected={game.shown}
-          on.select={game.show(value)}
+          selected={study.shown}
+          on.select={study.show(value)}
         >
           view label(index) { <span class="sr-only">"Slice "</span> "{index + 1}" }
         </tabs.Tabs>
       }
     </header>
-    if game.round.slices.get(game.shown) is some(slice) {
+    if game.round.slices.get(study.shown) is some(slice) {
       <tabs.Panel id="slices" class="study">
         <Picture slice={slice}/>
         <div class="under">
           <p class="reading" aria-live="polite">
-            {caption(slice)} if game.pointed is none { <Legend/> }
+            {caption(slice)} if study.pointed is none { <Legend/> }
           </p>
           <div class="buttons">
             <button
@@ -111,7 +113,7 @@ pub view Plate() {
 }
 
 view Legend() {
-  neighbors = Neighbors.of(game.round.slices, game.shown)
+  neighbors = Neighbors.of(game.round.slices, study.shown)
 
   <span class="legend">
     if neighbors.over is some(index) { <span class="dashed">"Slice {index + 1}, over it"</span> }
@@ -129,11 +131,11 @@ view Picture(slice: Slice) {
     picture.draw(painter, game.round, game.look, laid_out)
   }
 
-  <div class="picture" role="group" aria-label="Slice {game.shown + 1}, laid flat">
+  <div class="picture" role="group" aria-label="Slice {study.shown + 1}, laid flat">
     <canvas
       id="plate"
       role="presentation"
-      class.pointing={game.pointed is not none or @is_on_pin}
+      class.pointing={study.pointed is not none or @is_on_pin}
       on.mount={ResizeObserver(_ => @size = size_of(element)).observe(element)}
       on.pointermove={hover(opening_under(event))}
       on.pointerleave={if not event.touch { hover(none) }}
@@ -148,16 +150,16 @@ view OvalButtons(slice: Slice) {
   laid_out = @layout else return
 
   for i, oval in slice.ovals key i {
-    id = OvalId { slice: game.shown, oval: i }
+    id = OvalId { slice: study.shown, oval: i }
     spot = laid_out.lens.project(oval.middle)
     <button
       class="plain oval"
       aria-label={oval_name(id)}
       style.left="{spot.x}px"
       style.top="{spot.y}px"
-      on.focus={game.point_at(id)}
-      on.click={game.tap(:oval(id))}
-      on.blur={game.point_at(none)}
+      on.focus={study.point_at(id)}
+      on.click={taps.tap(:oval(id))}
+      on.blur={study.point_at(none)}
     ></button>
   }
 }

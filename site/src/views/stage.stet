@@ -11,7 +11,10 @@ import ../rules/cut { Cut }
 import ../rules/outline { Spot }
 import ../state/effects
 import ../state/game
+import ../state/study
+import ../state/taps
 import ../state/viewpoint
+import ../state/wiring
 
 // A pointer has hold of the knife's grip. This is where they both were when it took hold.
 data Hold { pointer: Int, start: Spot, cut: Cut }
@@ -27,11 +30,11 @@ fn target_at(spot: Spot) -> Target { picking.target_at(spot, @lens, game.round, 
 
 fn hover(target: Target) {
   @hovered = target
-  game.point_at(if target is :opening(:oval(id)) { id } else { none })
+  study.point_at(if target is :opening(:oval(id)) { id } else { none })
 }
 
 fn tap(target: Target) {
-  if target is :opening(tapped) { game.tap(tapped) }
+  if target is :opening(tapped) { taps.tap(tapped) }
   hover(target)
 }
 
@@ -76,8 +79,8 @@ fn press_key(event: KeyEvent) {
 fn hint() -> Text {
   if game.round.is_melted { return "Tap a pin to pick out one worm." }
   if game.round.slices.is_empty() { return "Drag the cheese to look round it, then cut a slice." }
-  if game.is_picking { return "Tap a pin or an oval, then push the wire." }
-  worm = game.worm else return "Tap a lettered pin to follow its worm."
+  if wiring.is_picking { return "Tap a pin or an oval, then push the wire." }
+  worm = study.worm else return "Tap a lettered pin to follow its worm."
   "Tap the openings that you think are {worm.title}'s, then a numbered exit."
 }
 
@@ -113,12 +116,12 @@ pub view Stage() {
 
 view Switches() {
   <div class="switches">
-    if (game.round.slices.size > 1 or game.is_nearby_only) and not game.round.is_melted {
+    if (game.round.slices.size > 1 or study.is_nearby_only) and not game.round.is_melted {
       <button
         class="small toggle"
         title="Show only the chosen slice, its parallel neighbors and the chosen wire"
-        aria-pressed={game.is_nearby_only}
-        on.click={game.toggle_nearby_only()}
+        aria-pressed={study.is_nearby_only}
+        on.click={study.toggle_nearby_only()}
       >
         <Icon name={icons.layers_2}/>"Nearby only"
       </button>

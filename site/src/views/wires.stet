@@ -1,6 +1,7 @@
 // The controls that push a wire, which take the place of the spent knife's.
 import icons { Icon }
 import ../state/game
+import ../state/wiring
 
 live chosen_index = game.round.wires.find_where(wire => game.wire == wire)
 
@@ -41,13 +42,13 @@ pub view Wires() {
 view Picker() {
   openings = game.round.openings()
 
-  <button class="toggle" aria-pressed={game.is_picking} on.click={game.toggle_picking()}>
+  <button class="toggle" aria-pressed={wiring.is_picking} on.click={wiring.toggle_picking()}>
     <Icon name={icons.pointer}/>"Tap to pick"
   </button>
   <select
     aria-label="Opening to wire"
-    value={game.picked.map(opening => opening.title()) else ""}
-    on.change={game.pick(openings.first_where(opening => opening.title() == value))}
+    value={wiring.picked.map(opening => opening.title()) else ""}
+    on.change={wiring.pick(openings.first_where(opening => opening.title() == value), game.round)}
   >
     <option value="">"Pick an opening"</option>
     for title in openings.map(opening => opening.title()) { <option value={title}>{title}</option> }
@@ -78,7 +79,7 @@ view WireList() {
           id="wire-{i}"
           class="plain"
           aria-pressed={game.wire == wire}
-          on.click={game.toggle_wire(wire)}
+          on.click={wiring.toggle_chosen(wire, game.round)}
         >
           {wire.sentence()}
         </button>
