@@ -5,7 +5,9 @@ limits site
   may connect to self
 
   // Nothing may peek at the answer by making a second round or cheese, and playing that.
-  only site/src/state/game may use site/src/rules/serving.stet
+  only site/src/state/links may use site/src/state/game.open
+  only site/src/state/game may use site/src/state/in_hand.stet
+  only site/src/state/in_hand may use site/src/rules/serving.stet
   only site/src/rules/serving may use site/src/rules/dairy.make, site/src/rules/entry.Entry.replay
   only site/src/rules/serving, site/src/rules/entry may use site/src/rules/round.Round.slice
   only site/src/rules/serving, site/src/rules/entry may use site/src/rules/round.Round.push_wires

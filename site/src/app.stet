@@ -7,6 +7,7 @@ import ./rules/round { Round }
 import ./rules/serving { Serving }
 import ./state/game
 import ./state/keys
+import ./state/links  // Its task starts with the page.
 import ./views/bench { Bench }
 import ./views/counter { Counter }
 import ./views/help { Help }

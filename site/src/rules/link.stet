@@ -1,11 +1,15 @@
-// The slices in a link, such as "80.90.0_68.90.0". Each is its Slide, Tilt and Turn.
+// How a link ends, as in "?cheese=mild-7&slices=80.90.0_68.90.0". Each slice is its Slide, Tilt and
+// Turn.
 import ./cut { Cut, Position, Tilt, Turn }
 import ./label { Label }
 import ./round { Round }
 
+// A plain link only names its cheese.
+pub fn plain_query(label: Label) -> Href { "?cheese={label.code()}" }
+
 // How a link to this round's slices ends.
 pub fn query_for(label: Label, round: Round) -> Text {
-  "?cheese={label.code()}&slices={code_of(round.slices.map(slice => slice.cut))}"
+  "{plain_query(label)}&slices={code_of(round.slices.map(slice => slice.cut))}"
 }
 
 // So a link tells nothing of marks, pairs, wires, the melt or the tunnels.

@@ -1,28 +1,20 @@
-// The round that's being played, and what the player has in hand.
-import router
-import widgets/toasts
+// The round as the views see it, and the player's moves in it.
 import ../draw/camera { Camera }
 import ../draw/look { Look }
-import ../rules/change { Change }
 import ../rules/cheese { Exit, Worm }
 import ../rules/cut { Cut }
 import ../rules/label { Label }
-import ../rules/link
 import ../rules/round { OvalId }
-import ../rules/serving { Move, Serving }
 import ../rules/wire { Wire }
 import ./effects
-import ./saving { saved_rounds }
+import ./in_hand
 import ./study
 import ./viewpoint
 import ./wiring
 
-live saved = saved_rounds(on.outside_change: refresh())
-pub live diary = @saved.diary
-
-var in_hand = Serving.open(label_in_address() else @diary.latest(), @diary)
-pub live label = @in_hand.label
-pub live round = @in_hand.round
+pub live diary = in_hand.diary
+pub live label = in_hand.label
+pub live round = in_hand.round
 
 pub var knife = Cut {}
 
@@ -51,28 +43,10 @@ pub live look = Look {
   melt: if @round.is_melted { effects.melt } else { 0.0 },
 }
 
-fn label_in_address() -> Label? { Label.parse(try router.query("cheese")) }
-
-// The address always names the cheese, so it can be shared, and Back returns to the one before.
-task follow_address {
-  restart on router.url
-
-  slices = router.query("slices")
-  if label_in_address() is some(named) {
-    open(named, slices else "")
-    if slices is none { return }
-  } else if router.query("cheese") is not none or (slices else "") != "" {
-    toasts.show("That link doesn't name a cheese, so here's {@label.title()}.")
-  }
-
-  router.replace("?cheese={@label.code()}")
-}
-
-pub fn go_to(next: Label) { router.push("?cheese={next.code()}") }
-
-fn open(next: Label, slices: Str) {
-  if next != @label { @in_hand = Serving.open(next, @diary) }
-  if not slices.is_empty() { follow_link(slices) }
+// Takes up a cheese, and makes those of a link's cuts that it lacks, if they fit.
+pub fn open(next: Label, cuts: [Cut]) {
+  in_hand.take_up(next)
+  if not cuts.is_empty() { in_hand.play(:follow_link(cuts)) }
 
   @knife = Cut {}
   study.start_over()
@@ -81,70 +55,31 @@ fn open(next: Label, slices: Str) {
   viewpoint.start_over()
 }
 
-fn follow_link(slices: Str) {
-  cuts = link.read_cuts(slices, @round.slice_limit)
-    else return warn("That link's slices couldn't be read.")
-
-  play(:follow_link(cuts))
-  match link.fit(cuts, @round) {
-    :fits => {}
-    :more_slices => toasts.show("You have that link's slices already, and your later ones too.")
-    :other_slices => warn("You've cut this cheese differently, so that link's slices weren't used.")
-    :melted => warn("You've melted this cheese already, so that link's slices weren't used.")
-  }
-}
-
-// It stays up for longer than most, since the player has only just arrived.
-fn warn(text: Str) { toasts.show(text, kind: :warning, duration: 15s) }
-
-// Makes a move and saves it. Returns false if the move changed nothing.
-fn play(move: Move) -> ignorable Bool {
-  refresh()
-  if not @in_hand.play(move) { return false }
-  @saved.save(Change { from: @diary.entry_for(@label), to: @in_hand.entry() })
-  catch_up()
-  true
-}
-
-// A tab that was frozen may not have heard of another's moves.
-fn refresh() {
-  @saved.read_again()
-  catch_up()
-}
-
-// Another tab may have made a move in this round.
-fn catch_up() {
-  cuts = @in_hand.entry().cuts
-  if not @in_hand.catch_up(@diary) { return }
-
-  // With other slices, an opening's name would mean another oval.
-  if @in_hand.entry().cuts != cuts or @round.is_melted { wiring.start_over() }
-  study.show(if study.shown < @round.slices.size { study.shown } else { 0 })
-}
-
 pub fn place_knife(cut: Cut) { @knife = cut }
 
 pub fn slice() {
-  if not play(:slice(@knife)) { return }
+  if not in_hand.play(:slice(@knife)) { return }
   study.show(@round.slices.size - 1)
   effects.make_solid(false)
   effects.sweep_knife()
 }
 
-pub fn toggle_pair(chosen: Worm, exit: Exit) { play(:pair(chosen, exit)) }
+pub fn toggle_pair(chosen: Worm, exit: Exit) { in_hand.play(:pair(chosen, exit)) }
 
-pub fn toggle_mark(id: OvalId, chosen: Worm) { play(:mark(id, chosen)) }
+pub fn toggle_mark(id: OvalId, chosen: Worm) { in_hand.play(:mark(id, chosen)) }
 
 pub fn push_wire() {
-  refresh()
+  // `play` would catch up too, but only after the pick had been read. If another tab has changed
+  // the slices, catching up drops the pick, so that no wire is spent on an oval that wasn't meant.
+  in_hand.refresh()
   from = wiring.picked else return
-  play(:wire(from))
+  in_hand.play(:wire(from))
   wiring.stop_picking()
   if @round.wire_from(from) is some(pushed) { wiring.choose(pushed, @round) }
 }
 
 pub fn melt() {
-  if not play(:melt) { return }
+  if not in_hand.play(:melt) { return }
   study.follow(none)
   wiring.start_over()
   effects.heat()

@@ -2,6 +2,7 @@
 import widgets/dialog
 import ../rules/diary { Record }
 import ../rules/label { Label, Ripeness }
+import ../state/address
 import ../state/game
 
 table description(ripeness: Ripeness) -> Str {
@@ -20,7 +21,7 @@ fn summary(record: Record) -> Text {
 
 pub view Counter(on.close) {
   fn choose(label: Label) {
-    game.go_to(label)
+    address.go_to(label)
     on.close()
   }
 

@@ -3,6 +3,7 @@ import browser
 import icons { Icon }
 import widgets/toasts
 import ../rules/cheese { worm_count }
+import ../state/address
 import ../state/game
 import ./wires { UsedWires }
 
@@ -46,7 +47,7 @@ pub view Verdict() {
         <div class="row">
           <button
             class="primary"
-            on.click={game.go_to(game.diary.fresh(game.label.ripeness, game.label))}
+            on.click={address.go_to(game.diary.fresh(game.label.ripeness, game.label))}
           >
             "Next cheese"
           </button>
