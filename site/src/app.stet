@@ -5,6 +5,7 @@ import widgets/toasts
 import ./rules/cheese { Cheese }
 import ./rules/round { Round }
 import ./rules/serving { Serving }
+import ./state/copying { BrowserCopier, Copier }
 import ./state/game
 import ./state/keys
 import ./state/links  // Its task starts with the page.
@@ -13,7 +14,7 @@ import ./views/counter { Counter }
 import ./views/help { Help }
 import ./views/pairs { Pairs }
 import ./views/plate { Plate }
-import ./views/share { BrowserCopier, Copier, Share }
+import ./views/share { Share }
 import ./views/stage { Stage }
 import ./views/verdict { Verdict }
 import ./views/wires { Wires }

@@ -3,6 +3,7 @@ import ../player {
   answer, cut_at, melt, open_cut, open_the_round, pair_all, push_wire, saved_diary, storage_of,
   wires,
 }
+import ../state/copying { Copier, Refusing }
 
 with test_tabs
 
@@ -46,12 +47,6 @@ test "a link leaves out whatever else is in the address" {
   tab = open_tab("/?from=mail&cheese=mild-7#top")
   cut_at(tab, 5)
   expect share(tab) == "/?cheese=mild-7&slices=5.90.0"
-}
-
-type Refusing {}
-
-Refusing is Copier {
-  fn copy_text(self, _text: Str) -> Copier.copy_text { :refused }
 }
 
 test "the page says when the browser wouldn't copy the link" with Copier = Refusing {} {

@@ -1,9 +1,9 @@
 // How the round went. This takes the place of the knife's controls.
 import browser
 import icons { Icon }
-import widgets/toasts
 import ../rules/cheese { worm_count }
 import ../state/address
+import ../state/copying { copy_and_tell }
 import ../state/game
 import ./wires { UsedWires }
 
@@ -25,11 +25,11 @@ action copy_challenge(score: Size) {
   skip if running
 
   challenge = "Worms in the Cheese, {game.label.title()}: I {feat(score)} {window.location.href}"
-  if await Clipboard.write(challenge) {
-    toasts.show("Copied your score, and a link to this cheese.", kind: :success)
-  } else {
-    toasts.show("This browser wouldn't copy it. Send the page's address instead.", kind: :error)
-  }
+  await copy_and_tell(
+    challenge,
+    "Copied your score, and a link to this cheese.",
+    "This browser wouldn't copy it. Send the page's address instead.",
+  )
 }
 
 pub view Verdict() {

@@ -12,6 +12,7 @@ import ../rules/dairy
 import ../rules/label { Label }
 import ../rules/round { Round }
 import ../rules/space { Vector, place_of, vector }
+import ../state/copying { Copier, Refusing }
 
 with test_tabs
 
@@ -206,6 +207,13 @@ test "two right pairs get their own headline, and the page says when they've bee
   expect tab.is_visible("You traced 2 of 5 worms with 0 slices.")
   tab.click("Challenge a friend")
   expect tab.is_visible("Copied your score, and a link to this cheese.")
+}
+
+test "the page says when the browser wouldn't copy the challenge" with Copier = Refusing {} {
+  tab = melt_with_two_right()
+  tab.click("Challenge a friend")
+  expect tab.is_visible("This browser wouldn't copy it. Send the page's address instead.")
+  expect tab.copied() is none
 }
 
 test "a cheese that melted uncut has no slice to show with its worms" {
