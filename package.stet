@@ -8,7 +8,7 @@ limits site
   only site/src/state/links may use site/src/state/game.open
   only site/src/state/game may use site/src/state/in_hand.stet
   only site/src/state/in_hand may use site/src/rules/serving.stet
-  only site/src/rules/serving may use site/src/rules/dairy.make, site/src/rules/entry.Entry.replay
+  only site/src/rules/serving may use site/src/rules/generator.make, site/src/rules/entry.Entry.replay
   only site/src/rules/serving, site/src/rules/entry may use site/src/rules/round.Round.slice
   only site/src/rules/serving, site/src/rules/entry may use site/src/rules/round.Round.push_wires
   only site/src/rules/serving, site/src/rules/entry may use site/src/rules/round.Round.melt

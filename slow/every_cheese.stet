@@ -3,8 +3,8 @@
 //
 //     stet build slow/every_cheese.stet && tmp/every_cheese
 import parallel
-import /site/src/rules/dairy
 import /site/src/rules/fingerprint { fingerprint }
+import /site/src/rules/generator
 import /site/src/rules/label { Label, Ripeness }
 
 table expected(ripeness: Ripeness) -> u32 {
@@ -15,7 +15,7 @@ table expected(ripeness: Ripeness) -> u32 {
 
 fn fingerprint_all(ripeness: Ripeness) -> u32 {
   var sum: u32 = 0
-  for cheese in parallel.filled_by(9999, i => dairy.make(Label { ripeness, number: i + 1 })) {
+  for cheese in parallel.filled_by(9999, i => generator.make(Label { ripeness, number: i + 1 })) {
     sum = fingerprint(cheese, earlier: sum)
   }
 

@@ -10,9 +10,9 @@ import ./draw/look { Look }
 import ./rules/cheese { Worm }
 import ./rules/cube { Hole }
 import ./rules/cut { Position }
-import ./rules/dairy
 import ./rules/diary { Diary }
 import ./rules/entry { Entry }
+import ./rules/generator
 import ./rules/label { Label }
 import ./rules/old_diary { OldDiary }
 import ./rules/outline { Spot }
@@ -23,7 +23,7 @@ import ./rules/space { Vector, outward, place_of }
 
 pub const stage = css("#stage")
 
-pub const first_cheese = dairy.make(Label { ripeness: :mild, number: 1 })
+pub const first_cheese = generator.make(Label { ripeness: :mild, number: 1 })
 
 // Where the tunnels pass through a height. This goes by the bites, and not by a Slice.
 pub fn crossings(height: Int) -> List<Vector> {
@@ -172,7 +172,7 @@ pub fn save_unheard(tab: BrowserTab, entry: Entry) {
 
 pub fn round_in(tab: BrowserTab) -> Round {
   entry = saved_diary(tab).entries.last() else panic("a round is saved")
-  entry.replay(dairy.make(entry.label))
+  entry.replay(generator.make(entry.label))
 }
 
 // Where the plate's signs should be, while no opening is ringed.
@@ -193,7 +193,7 @@ const six_levels: List<Position> = [80, 68, 56, 44, 32, 20]
 // The round that wires are tried in. Its true exits are 1, 5, 3, 2 and 4.
 pub fn the_round() -> Round {
   label = Label { ripeness: :mild, number: 7 }
-  Entry { label, cuts: level_cuts(six_levels) }.replay(dairy.make(label))
+  Entry { label, cuts: level_cuts(six_levels) }.replay(generator.make(label))
 }
 
 pub fn open_the_round() -> BrowserTab { open_cut("mild-7", six_levels) }
@@ -202,7 +202,7 @@ pub fn open_the_round() -> BrowserTab { open_cut("mild-7", six_levels) }
 pub fn open_fully_wired() -> BrowserTab {
   label = Label { ripeness: :pungent, number: 9999 }
   cut = Entry { label, cuts: level_cuts([80, 65, 50, 35, 20]) }
-  open_saved(Entry { ..cut, wires: cut.replay(dairy.make(label)).openings() })
+  open_saved(Entry { ..cut, wires: cut.replay(generator.make(label)).openings() })
 }
 
 pub fn push_wire(tab: BrowserTab, from: Str) {

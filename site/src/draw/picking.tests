@@ -1,11 +1,11 @@
 import vectors { vec2 }
 import ../rules/cut { Tilt }
-import ../rules/dairy
+import ../rules/generator
 import ../rules/label { Label }
 import ../rules/space { Vector, half }
 import ./camera { Camera }
 
-const whole = Round(dairy.make(Label { ripeness: :mild, number: 1 }), 6)
+const whole = Round(generator.make(Label { ripeness: :mild, number: 1 }), 6)
 
 // Walks from a place toward the eye, and gives how near that comes to the cube. It's negative if
 // the cube is in the way.

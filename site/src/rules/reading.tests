@@ -1,6 +1,6 @@
 import ./cheese { Cheese }
 import ./cut { Cut }
-import ./dairy
+import ./generator
 import ./label { Label }
 import ./samples { five_shafts }
 import ./slice { Slice }
@@ -34,7 +34,7 @@ fn true_direction(cheese: Cheese, place: Vector) -> Vector {
 test "nineteen times in twenty, one of the two hinted directions is within 15° of the truth" {
   var errors = List<F64>()
   for number in 1..=20 {
-    cheese = dairy.make(Label { ripeness: :mature, number })
+    cheese = generator.make(Label { ripeness: :mature, number })
     for position in 20..=80 by 10 {
       cut = Cut { turn: 4 * number, tilt: position, position }
       for oval in Slice.of(cheese, cut).ovals {

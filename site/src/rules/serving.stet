@@ -2,9 +2,9 @@
 // in one value, so no handler can get them out of step.
 import ./cheese { Exit, Worm }
 import ./cut { Cut }
-import ./dairy
 import ./diary { Diary }
 import ./entry { Entry }
+import ./generator
 import ./label { Label }
 import ./link
 import ./opening { Opening }
@@ -20,7 +20,7 @@ pub type Move =
   | melt
 
 pub type Serving { pub readonly label: Label, pub readonly round: Round }
-  claim identical(@round.cheese, dairy.make(@label))
+  claim identical(@round.cheese, generator.make(@label))
   claim @round.slice_limit == @label.ripeness.slices
   claim every method { @label == old @label }
 
@@ -28,7 +28,7 @@ pub type Serving { pub readonly label: Label, pub readonly round: Round }
 pub fn Serving.open(label: Label, diary: Diary) -> Serving {
   claim result.label == label and result.is_as_saved_in(diary)
 
-  Serving { label, round: diary.entry_for(label).replay(dairy.make(label)) }
+  Serving { label, round: diary.entry_for(label).replay(generator.make(label)) }
 }
 
 // Takes in the moves that another tab has saved. Returns false if there were none.

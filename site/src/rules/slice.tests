@@ -1,5 +1,5 @@
 import random
-import ./dairy
+import ./generator
 import ./label { Label }
 import ./samples { five_shafts, shaft }
 import ./space { distance, nearest_point, vector }
@@ -35,7 +35,7 @@ expect Slice.of(five_shafts(), Cut { turn: 45, tilt: 35 }).edge.size == 6
 type SampleNumber = Int where 0 <= it < 4
 
 fn sample_cheese(sample: SampleNumber) -> Cheese {
-  dairy.make(Label { ripeness: :mild, number: sample + 1 })
+  generator.make(Label { ripeness: :mild, number: sample + 1 })
 }
 
 // The plain way to find what's at a place, which is to look at every bite.

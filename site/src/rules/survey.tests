@@ -1,5 +1,5 @@
 import ./cut { Cut }
-import ./dairy
+import ./generator
 import ./label { Label }
 import ./samples { five_shafts, level_cuts, oval }
 import ./slice { Slice, dealt_again, dug_backward, surrounds }
@@ -10,7 +10,7 @@ fn surveyed(cheese: Cheese, cuts: [Cut]) -> Survey {
 }
 
 fn survey_of(code: Str, cuts: [Cut]) -> Survey {
-  surveyed(dairy.make(Label.parse(code) else panic("it's a label")), cuts)
+  surveyed(generator.make(Label.parse(code) else panic("it's a label")), cuts)
 }
 
 fn Survey.finds(self, from: Opening) -> List<Opening> {
@@ -96,7 +96,7 @@ fn place_in_list(opening: Opening) -> (Int, Int, Int) {
 }
 
 test "a wire lists, in order, what one that's pushed by hand feels" (label: Label, cuts: [Cut; 4]) {
-  cheese = dairy.make(label)
+  cheese = generator.make(label)
   survey = surveyed(cheese, cuts)
   for from, _ in survey.stretches {
     expect survey.finds(from) == felt_by_hand(survey, from).keys().sorted_by(place_in_list)
@@ -107,7 +107,7 @@ test "following wires from an entrance reaches its tunnel's openings, and no oth
   label: Label,
   cuts: [Cut; 5],
 ) {
-  cheese = dairy.make(label)
+  cheese = generator.make(label)
   (survey, slices) = (surveyed(cheese, cuts), cuts.map(cut => Slice.of(cheese, cut)))
   for worm in Worm.all {
     var reached: List<Opening> = [:hole(:entrance(worm))], done = 0
@@ -131,7 +131,7 @@ test "a bite is laid open by the one oval that it's in, if the knife goes throug
   label: Label,
   cut: Cut,
 ) {
-  cheese = dairy.make(label)
+  cheese = generator.make(label)
   (ovals, stretches) = (Slice.of(cheese, cut).ovals, slice.stretches(cheese, Slice.of(cheese, cut)))
   plane = cut.plane()
   for worm in Worm.all {
@@ -171,7 +171,7 @@ test "wires join the same places whoever dug the tunnels, and whichever way" (
   cuts: [Cut; 2],
   seed: u32,
 ) {
-  cheese = dairy.make(label)
+  cheese = generator.make(label)
 
   // Bites are most often tied in a slice that's square to the cube.
   all = level_cuts([cuts[0].position]) + cuts

@@ -8,7 +8,7 @@ import ../player {
   open_on_laptop, pair_all, stage_lens,
 }
 import ../rules/cheese { Worm }
-import ../rules/dairy
+import ../rules/generator
 import ../rules/label { Label }
 import ../rules/round { Round }
 import ../rules/space { Vector, place_of, vector }
@@ -182,7 +182,7 @@ test "no worm hides a pin, as Dot's head hid exit 3's" {
   pair_all(tab, [1, 5, 3, 2, 4])
   melt(tab)
   (seventh, lens) =
-    (dairy.make(Label { ripeness: :mild, number: 7 }), stage_lens(tab, camera: after_melt))
+    (generator.make(Label { ripeness: :mild, number: 7 }), stage_lens(tab, camera: after_melt))
   for pin in holes.pins(Round(seventh, 6), lens, Look { ..holes.at_rest, melt: 1.0 }) {
     worm = match pin.name {
       :entrance(entering) => entering

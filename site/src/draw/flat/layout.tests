@@ -2,7 +2,7 @@ import vectors { vec2 }
 import ../../player
 import ../../rules/cheese { Worm }
 import ../../rules/cut { Cut }
-import ../../rules/dairy
+import ../../rules/generator
 import ../../rules/label { Label }
 import ../../rules/opening { HoleName, Opening }
 import ../../rules/outline { Disc }
@@ -19,7 +19,7 @@ fn signs_of(round: Round, look: Look, size: Spot) -> List<Sign> {
 // The letters on a slice of Mild No. 7 that nothing covers once it has melted, and how many ovals
 // it has.
 fn clear_letters(cut: Cut, size: Spot) -> (Text, Size) {
-  var round = Round(dairy.make(Label { ripeness: :mild, number: 7 }), 1)
+  var round = Round(generator.make(Label { ripeness: :mild, number: 7 }), 1)
   round.slice(cut)
   for worm in Worm.all { round.toggle_pair(worm, Int(worm) + 1) }
   round.melt()
@@ -76,7 +76,7 @@ data Scene {
 fn Scene.size(self) -> Spot { vec2(F64(@width), F64(@height)) }
 
 fn Scene.lay_out(self) -> (Round, Layout) {
-  var round = Round(dairy.make(@label), if @stage is :wires_offered | :wired { 1 } else { 2 })
+  var round = Round(generator.make(@label), if @stage is :wires_offered | :wired { 1 } else { 2 })
   round.slice(@cut)
   for id in round.oval_ids() {
     if (Int(@unmarked) >> id.oval) & 1 == 0 { round.toggle_mark(id, :bea) }
