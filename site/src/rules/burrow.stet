@@ -3,7 +3,7 @@
 import random { Rng }
 import ./cube { Face, FaceCoordinate, Hole, Point }
 import ./space { Vector, distance, half, nearest_point, outward, place_of, vector }
-import ./tunnel { Tunnel, buried_depth, clearance, longest_step }
+import ./tunnel { Tunnel, buried_depth, clearance, longest_step, near_steps }
 
 const step = 25
 
@@ -18,9 +18,6 @@ const roaming_range = 650
 
 // The last leg makes for the exit's side, and has to leave no longer a straight run than this.
 const longest_way_out = 450.0
-
-// A worm keeps clear of its own tunnel too, apart from these latest bites.
-const bites_just_behind = 14
 
 type Burrow { bites: List<Point>, head: Vector, heading: Vector }
 
@@ -101,7 +98,7 @@ fn Burrow.step_toward(edit self, direction: Vector) -> Point {
 // Returns false if the bite would be too close to another tunnel, or to an earlier part of this
 // one.
 fn Burrow.eat(edit self, bite: Point, others: [Tunnel]) -> Bool {
-  earlier = @bites[..max(@bites.size - bites_just_behind, 0)]
+  earlier = @bites[..max(@bites.size - near_steps, 0)]
   if others.any(other => not is_clear(bite, other.bites)) or not is_clear(bite, earlier) {
     return false
   }

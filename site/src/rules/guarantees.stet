@@ -144,7 +144,7 @@ proof fn opens_only_at_hole(hole: Hole, bite: Point, point: Point) {
   bite_fits_its_box(bite, point)
 }
 
-// Every two steps of a stretch are aligned, so a run of steps is aligned with any later step.
+// Any two of 14 steps in a row are aligned, so a run of them is aligned with any later one.
 proof fn run_is_aligned_with_step(tunnel: Tunnel, first: Size, middle: Size, last: Size) {
   require first < middle < last < tunnel.bites.size and last <= first + 14
 

@@ -166,7 +166,7 @@ pub fn Round.push_wires(edit self, openings: [Opening]) {
   if not @offers_wires() or openings.is_empty() { return }
   survey = Survey.of(@cheese, @slices)
   prove every opening: Opening {
-    survey.stretches.has(opening) == has_opening(@slices, opening)
+    survey.passages.has(opening) == has_opening(@slices, opening)
   }
 
   for done, from in openings {

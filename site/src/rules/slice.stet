@@ -26,10 +26,10 @@ pub fn Slice.of(cheese: Cheese, cut: Cut) -> Slice {
 
 // The part of a worm's tunnel that an opening lays open, as the indexes of its bites. Rarely, it's
 // in several pieces.
-pub data Stretch { worm: Worm, bites: List<Size> }
+pub data Passage { worm: Worm, bites: List<Size> }
 
 // What each of a slice's ovals lays open. This is kept out of the slice, which the page can read.
-pub fn stretches(cheese: Cheese, slice: Slice) -> List<Stretch> {
+pub fn passages(cheese: Cheese, slice: Slice) -> List<Passage> {
   claim result.size == slice.ovals.size
   claim every i, oval in slice.ovals {
     result[i].worm == cheese.worm_nearest(nearest_point(oval.middle))
@@ -38,7 +38,7 @@ pub fn stretches(cheese: Cheese, slice: Slice) -> List<Stretch> {
   blots = traced(cheese, slice.cut).map(((_, blot)) => blot)
   List.filled_by(slice.ovals.size, i => {
     worm = cheese.worm_nearest(nearest_point(slice.ovals[i].middle))
-    Stretch { worm, bites: indexes_in(blots[i], cheese.tunnel(worm).bites, slice.cut) }
+    Passage { worm, bites: indexes_in(blots[i], cheese.tunnel(worm).bites, slice.cut) }
   })
 }
 

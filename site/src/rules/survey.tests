@@ -28,7 +28,7 @@ test "a wire stops at the next opening each way" {
   expect survey.wire_from(oval(1, 3)) is none and survey.wire_from(oval(7, 1)) is none
 }
 
-test "a wire finds the slices that cross inside its stretch" {
+test "a wire finds the slices that cross inside its passage" {
   upright: List<Cut> = [Cut { tilt: 0 }, Cut { turn: 90, tilt: 0 }]
   survey = survey_of("mature-42", level_cuts([50]) + upright + level_cuts([70, 30]))
   expect survey.says(oval(2, 4))
@@ -46,7 +46,7 @@ test "a wire goes right through a tunnel that every slice missed" {
 fn one_tunnel(ovals: [List<Size>]) -> Survey {
   var survey = surveyed(five_shafts(), [])
   for i, bites in ovals {
-    survey.stretches[oval(i + 1, 1)] = Stretch { worm: :alfie, bites }
+    survey.passages[oval(i + 1, 1)] = Passage { worm: :alfie, bites }
   }
 
   survey
@@ -59,22 +59,22 @@ test "two ovals that end together are tied at a stop, and don't stop each other'
   expect survey.finds(oval(2, 1)) == [:hole(:exit(3)), oval(1, 1)]
 }
 
-test "a wire runs on from each of an oval's stretches" {
+test "a wire runs on from each of an oval's passages" {
   survey = one_tunnel([[10, 20], [12], [15], [18], [30]])
   expect survey.finds(oval(1, 1)) == [:hole(:entrance(:alfie)), oval(2, 1), oval(4, 1), oval(5, 1)]
 }
 
 // The plain way to push a wire, which is a bite at a time.
 fn felt_by_hand(survey: Survey, from: Opening) -> Set<Opening> {
-  filled = survey.stretches[from]
+  filled = survey.passages[from]
   var felt = Set<Opening>()
   for start in filled.bites {
     for step in [-1, 1] {
       var at: Int = start
       while 0 <= at < 400 {
-        here = survey.stretches.keys().filter(other => {
-          stretch = survey.stretches[other]
-          other != from and stretch.worm == filled.worm and stretch.bites.has(at)
+        here = survey.passages.keys().filter(other => {
+          passage = survey.passages[other]
+          other != from and passage.worm == filled.worm and passage.bites.has(at)
         })
 
         for other in here { felt.add(other) }
@@ -98,7 +98,7 @@ fn place_in_list(opening: Opening) -> (Int, Int, Int) {
 test "a wire lists, in order, what one that's pushed by hand feels" (label: Label, cuts: [Cut; 4]) {
   cheese = generator.make(label)
   survey = surveyed(cheese, cuts)
-  for from, _ in survey.stretches {
+  for from, _ in survey.passages {
     expect survey.finds(from) == felt_by_hand(survey, from).keys().sorted_by(place_in_list)
   }
 }
@@ -132,13 +132,13 @@ test "a bite is laid open by the one oval that it's in, if the knife goes throug
   cut: Cut,
 ) {
   cheese = generator.make(label)
-  (ovals, stretches) = (Slice.of(cheese, cut).ovals, slice.stretches(cheese, Slice.of(cheese, cut)))
+  (ovals, passages) = (Slice.of(cheese, cut).ovals, slice.passages(cheese, Slice.of(cheese, cut)))
   plane = cut.plane()
   for worm in Worm.all {
     for at, bite in cheese.tunnel(worm).bites {
       (height, foot) = (plane.height_of(place_of(bite)).abs(), plane.foot_of(place_of(bite)))
-      for i, stretch in stretches {
-        is_open = stretch.worm == worm and stretch.bites.has(at)
+      for i, passage in passages {
+        is_open = passage.worm == worm and passage.bites.has(at)
         if height > 97.0 { expect not is_open }
         if height < 95.0 and foot.max_abs_component() < 990.0 {
           expect is_open == surrounds(ovals[i], foot, plane.normal)
@@ -151,7 +151,7 @@ test "a bite is laid open by the one oval that it's in, if the knife goes throug
 // What each oval's wire finds, with each opening given by its place, since its name may differ.
 fn joined_places(cheese: Cheese, cuts: [Cut]) -> List<List<Int>> {
   (survey, slices) = (surveyed(cheese, cuts), cuts.map(cut => Slice.of(cheese, cut)))
-  survey.stretches.keys()
+  survey.passages.keys()
     .flat_map(from => survey.finds(from).map(find => {
       [from, find].flat_map(opening => {
         point = match opening {

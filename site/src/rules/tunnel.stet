@@ -14,8 +14,9 @@ pub const wall = 60
 pub const clearance = 2 * radius + wall
 pub const buried_depth = radius + wall
 
-// Bites that are up to this many steps apart are in one stretch of their tunnel.
-const stretch = 14
+// Bites of one tunnel that are up to this many steps apart are near each other, so they need no
+// wall between them.
+pub const near_steps = 14
 
 pub type Tunnel {
   pub readonly entrance: Hole,
@@ -51,12 +52,12 @@ fn joins(bites: [Point], entrance: Hole, exit: Hole) -> Bool {
 
 fn is_one_step(a: Point, b: Point) -> Bool { distance_squared(a, b) <= longest_step * longest_step }
 
-// Within one stretch, a tunnel turns by less than a right angle. Beyond that, it leaves a whole
+// Within `near_steps`, a tunnel turns by less than a right angle. Beyond that, it leaves a whole
 // wall between itself and where it has been.
 fn leaves_behind(bites: [Point], earlier: Int, later: Int) -> Bool {
   require 0 <= earlier < later < bites.size
 
-  if later - earlier > stretch { return are_clear(bites[earlier], bites[later]) }
+  if later - earlier > near_steps { return are_clear(bites[earlier], bites[later]) }
   alignment(bites[earlier], bites[earlier + 1], bites[later - 1], bites[later]) > 0
 }
 
