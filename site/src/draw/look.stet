@@ -1,8 +1,8 @@
 import ../rules/cheese { Worm }
 import ../rules/cut { Cut }
 import ../rules/neighbors { with_neighbors }
-import ../rules/opening { Opening }
-import ../rules/round { OvalId, Round }
+import ../rules/opening { Opening, OvalId }
+import ../rules/round { Round }
 import ../rules/wire { Wire }
 
 // How a round is being shown. Each F64 runs from 0 to 1.

@@ -1,8 +1,8 @@
 // Finds what the pointer is on.
 import ../rules/cube { Face }
-import ../rules/opening { HoleName, Opening }
+import ../rules/opening { HoleName, Opening, OvalId }
 import ../rules/outline { Spot }
-import ../rules/round { OvalId, Round }
+import ../rules/round { Round }
 import ../rules/space { place_of }
 import ./block
 import ./camera { Lens }

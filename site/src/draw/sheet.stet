@@ -1,6 +1,7 @@
 // One slice, as a thin sheet of cheese.
+import ../rules/opening { OvalId }
 import ../rules/reading { Reading }
-import ../rules/round { OvalId, Round }
+import ../rules/round { Round }
 import ../rules/slice { Slice }
 import ./block
 import ./colors

@@ -1,4 +1,4 @@
-import ./round { OvalId }
+import ./opening { OvalId }
 import ./samples { five_shafts, level_cuts }
 
 // Each shaft has an oval in each slice, numbered as its worm is.

@@ -1,5 +1,4 @@
-import ./opening { HoleName }
-import ./round { OvalId }
+import ./opening { HoleName, OvalId }
 import ./samples { five_shafts }
 
 type Few = Int where 0 <= it < 3

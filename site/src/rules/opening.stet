@@ -1,7 +1,6 @@
 // The places where a tunnel can be seen, by the names that the player knows them by.
 import json { Json }
 import ./cheese { Exit, Worm }
-import ./round { OvalId }
 
 pub type HoleName = entrance(Worm) | exit(Exit)
 pub HoleName is Json
@@ -12,6 +11,10 @@ pub fn HoleName.symbol(self) -> Text {
     :exit(exit) => "{exit}"
   }
 }
+
+// An oval, by its slice's place in the round and its own place in the slice.
+pub data OvalId { slice: Size, oval: Size }
+pub OvalId is Json
 
 pub type Opening = hole(HoleName) | oval(OvalId)
 pub Opening is Json

@@ -3,7 +3,7 @@ import json { Json }
 import ./cheese { Cheese, Exit, Worm, worm_count }
 import ./cube { Hole }
 import ./cut { Cut }
-import ./opening { HoleName, Opening }
+import ./opening { HoleName, Opening, OvalId }
 import ./pairing { Pairing }
 import ./slice { Oval, Slice }
 import ./space { nearest_point }
@@ -12,10 +12,6 @@ import ./tunnel { Tunnel }
 import ./wire { Wire }
 
 pub type Refusal = melted | out_of_slices | already_cut
-
-// An oval, by its slice's place in the round and its own place in the slice.
-pub data OvalId { slice: Size, oval: Size }
-pub OvalId is Json
 
 // The player's guess that an oval is part of a worm's tunnel.
 pub data Mark { id: OvalId, worm: Worm }

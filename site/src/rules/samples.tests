@@ -2,8 +2,7 @@
 import ./cheese { Cheese }
 import ./cube { Hole, Point }
 import ./cut { Cut, Position }
-import ./opening { Opening }
-import ./round { OvalId }
+import ./opening { Opening, OvalId }
 import ./slice { Slice }
 import ./space { nearest_point, vector }
 import ./tunnel { Tunnel }

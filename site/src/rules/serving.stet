@@ -7,8 +7,8 @@ import ./entry { Entry }
 import ./generator
 import ./label { Label }
 import ./link
-import ./opening { Opening }
-import ./round { Mark, OvalId, Round, has_opening }
+import ./opening { Opening, OvalId }
+import ./round { Mark, Round, has_opening }
 import ./slice { Slice }
 
 pub type Move =

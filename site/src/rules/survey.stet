@@ -1,7 +1,6 @@
 // Where each opening lies along its tunnel, and so what a wire finds. This has the answer in it.
 import ./cheese { Cheese, Exit, Worm, worm_count }
-import ./opening { Opening }
-import ./round { OvalId }
+import ./opening { Opening, OvalId }
 import ./slice { Passage, Slice }
 import ./space { nearest_point }
 import ./wire { Wire }

@@ -1,5 +1,5 @@
 import ./cut { Cut }
-import ./round { OvalId }
+import ./opening { OvalId }
 import ./samples { five_shafts, twin_of_five_shafts }
 import ./space { vector }
 

@@ -1,6 +1,5 @@
 // What a wire tells the player. It holds only the names of openings, so it can't give away more.
-import ./opening { Opening }
-import ./round { OvalId }
+import ./opening { Opening, OvalId }
 
 pub data Wire { from: Opening, finds: List<Opening> }
 

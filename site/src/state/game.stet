@@ -4,7 +4,7 @@ import ../draw/look { Look }
 import ../rules/cheese { Exit, Worm }
 import ../rules/cut { Cut }
 import ../rules/label { Label }
-import ../rules/round { OvalId }
+import ../rules/opening { OvalId }
 import ../rules/wire { Wire }
 import ./effects
 import ./in_hand

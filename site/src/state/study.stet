@@ -1,6 +1,6 @@
 // What the player is looking at.
 import ../rules/cheese { Worm }
-import ../rules/round { OvalId }
+import ../rules/opening { OvalId }
 import ./effects
 
 // The slice that lies flat, and the oval that the pointer is on.

@@ -1,8 +1,7 @@
 // What a tap on an opening does, whether it's in the frame or on the flat slice, or made by a key.
 import widgets/toasts
 import ../rules/cheese { Exit, Worm }
-import ../rules/opening { Opening }
-import ../rules/round { OvalId }
+import ../rules/opening { Opening, OvalId }
 import ./game
 import ./study
 import ./wiring

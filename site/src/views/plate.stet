@@ -9,9 +9,8 @@ import ../draw/flat/picture
 import ../draw/painter { Painter, size_of }
 import ../draw/picking
 import ../rules/neighbors { Neighbors }
-import ../rules/opening { Opening }
+import ../rules/opening { Opening, OvalId }
 import ../rules/reading { Reading }
-import ../rules/round { OvalId }
 import ../rules/slice { Slice }
 import ../state/effects
 import ../state/game

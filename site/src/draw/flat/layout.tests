@@ -4,9 +4,8 @@ import ../../rules/cheese { Worm }
 import ../../rules/cut { Cut }
 import ../../rules/generator
 import ../../rules/label { Label }
-import ../../rules/opening { HoleName, Opening }
+import ../../rules/opening { HoleName, Opening, OvalId }
 import ../../rules/outline { Disc }
-import ../../rules/round { OvalId }
 import ../../rules/slice { Oval, Slice }
 import ../holes
 import ../picking

@@ -1,6 +1,7 @@
 // Gives each oval of the flat slice its number, and its worm's letter if it has one.
+import ../../rules/opening { OvalId }
 import ../../rules/outline { Disc }
-import ../../rules/round { OvalId, Round }
+import ../../rules/round { Round }
 import ../../rules/slice { Oval }
 import ../../rules/space { distance }
 import ../camera { Lens }

@@ -1,8 +1,8 @@
 // Paints one slice, laid flat, with its signs where the layout has put them.
 import ../../rules/neighbors { Neighbors, with_neighbors }
-import ../../rules/opening { Opening }
+import ../../rules/opening { Opening, OvalId }
 import ../../rules/plane { ring }
-import ../../rules/round { OvalId, Round }
+import ../../rules/round { Round }
 import ../../rules/slice { Oval, Slice }
 import ../../rules/space { Vector }
 import ../colors
