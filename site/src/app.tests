@@ -3,16 +3,15 @@ import vectors { vec2 }
 import ./draw/camera { Camera }
 import ./draw/colors
 import ./draw/knife
-import ./player {
-  click_plate, click_stage, crossings, first_cheese, color_on_plate, plate, spot_on_plate,
-  color_on_stage, cut_at, drag, is_cheese, is_like, knife_settings, melt, pair_all, stage,
-  stage_lens, layout_in,
-}
 import ./rules/cheese { Worm }
 import ./rules/cut { Cut }
 import ./rules/outline { Disc }
 import ./rules/plane { ring }
 import ./rules/space { Vector, distance, place_of, vector }
+import ./testing/pixels { color_on_plate, color_on_stage, is_cheese, is_like, layout_in, plate, spot_on_plate, stage, stage_lens }
+import ./testing/player { click_plate, click_stage, cut_at, drag, melt, pair_all }
+import ./testing/rounds { crossings, first_cheese }
+import ./testing/words { knife_settings, supply }
 
 with test_tabs
 
@@ -40,14 +39,14 @@ test "a slice hangs where it was cut, open where the tunnels are, and turns with
 test "the slices are counted down, and one place can't be cut twice" {
   set_time_limit(2m)
   tab = open_tab("/")
-  expect tab.texts(css(".supply")) == ["6 slices left"]
+  expect supply(tab) == "6 slices left"
   tab.double_click("Cut a slice")
-  expect tab.texts(css(".supply")) == ["5 slices left"]
+  expect supply(tab) == "5 slices left"
   expect tab.is_disabled("Turn")
   tab.type("Tilt", "-90")
   expect tab.is_disabled("Move the knife")
   for position in [10, 20, 30, 40] { cut_at(tab, position) }
-  expect tab.texts(css(".supply")) == ["1 slice left"] and tab.count(css(".wedge.used")) == 5
+  expect supply(tab) == "1 slice left" and tab.count(css(".wedge.used")) == 5
   cut_at(tab, 95)
   expect tab.is_visible("No slices left, 0 wires used") and not tab.is_visible("Cut a slice")
 }

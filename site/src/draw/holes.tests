@@ -1,18 +1,9 @@
 import vectors { vec2 }
-import ../player { first_cheese }
 import ../rules/cut { Tilt }
 import ../rules/samples { five_shafts, twin_of_five_shafts }
+import ../testing/pixels { at_rest }
+import ../testing/rounds { first_cheese }
 import ./camera { Camera }
-
-pub const at_rest = Look {
-  knife: none,
-  shown: 0,
-  pointed: none,
-  worm: none,
-  solidity: 1.0,
-  sweep: 1.0,
-  melt: 0.0,
-}
 
 test "each pin has its own hole's letter or number" {
   all = pins(Round(five_shafts(), 6), Camera {}.lens(vec2(600.0, 600.0)), at_rest)

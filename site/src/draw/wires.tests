@@ -1,9 +1,9 @@
 import test_tabs { BrowserTab, TestColor, wait }
-import ../player {
-  click_stage, color_on_plate, color_on_stage, is_like, open_the_round, push_wire, the_round,
-}
 import ../rules/samples { oval }
 import ../rules/space { vector }
+import ../testing/pixels { color_on_plate, color_on_stage, is_like }
+import ../testing/player { click_stage, mark, melt, pair_all, push_wire }
+import ../testing/rounds { open_sliced_mild_7, sliced_mild_7 }
 import ./camera { Camera }
 
 with test_tabs
@@ -17,31 +17,31 @@ fn is_wire_on_plate(tab: BrowserTab, places: [Vector]) -> Bool {
 }
 
 fn between(from: Opening, to: Opening) -> List<Vector> {
-  round = the_round()
+  round = sliced_mild_7()
   List.filled_by(12, i => middle(round, from).mix(middle(round, to), 0.2 + 0.05 * F64(i)))
 }
 
 fn around(opening: Opening) -> List<Vector> {
-  places = edge(the_round(), opening)
+  places = edge(sliced_mild_7(), opening)
   List.filled_by(12, i => places[i * places.size / 12])
 }
 
 test "the frame joins an opening straight to each find, before the melt and after" {
   set_time_limit(2m)
-  tab = open_the_round()
+  tab = open_sliced_mild_7()
   lines = [between(oval(2, 4), :hole(:entrance(:alfie))), between(oval(2, 4), oval(2, 3))]
   expect not lines.any(line => is_wire_on_stage(tab, line))
   push_wire(tab, "slice 2 opening 4")
   expect lines.all(line => is_wire_on_stage(tab, line))
-  player.pair_all(tab, [1, 5, 3, 2, 4])
-  player.melt(tab)
+  pair_all(tab, [1, 5, 3, 2, 4])
+  melt(tab)
   tab.click("From slice 2 opening 4: hole A, slice 2 opening 3.")
   expect lines.all(line => is_wire_on_stage(tab, line, camera: Camera { turn: 82.0 }))
 }
 
 test "the flat slice and the frame ring the openings of the chosen entry, and no others" {
   set_time_limit(2m)
-  tab = open_the_round()
+  tab = open_sliced_mild_7()
   for from in ["exit 5", "slice 3 opening 4"] { push_wire(tab, from) }
   expect is_wire_on_plate(tab, around(oval(3, 4))) and not is_wire_on_plate(tab, around(oval(3, 1)))
   expect not is_wire_on_stage(tab, around(oval(1, 2)))
@@ -54,12 +54,12 @@ test "the flat slice and the frame ring the openings of the chosen entry, and no
 
 // The color at each slice's front left corner, which sticks out past the others.
 fn corners(tab: BrowserTab) -> List<TestColor> {
-  the_round().slices.map(slice => color_on_stage(tab, vector(-990.0, slice.edge[0].y, 990.0)))
+  sliced_mild_7().slices.map(slice => color_on_stage(tab, vector(-990.0, slice.edge[0].y, 990.0)))
 }
 
 test "Nearby only leaves a slice, its neighbors and the chosen wire's openings" {
   set_time_limit(2m)
-  tab = open_the_round()
+  tab = open_sliced_mild_7()
   for from in ["slice 2 opening 4", "exit 5"] { push_wire(tab, from) }
   tab.click("Slice 4")
   all = corners(tab)
@@ -68,9 +68,9 @@ test "Nearby only leaves a slice, its neighbors and the chosen wire's openings" 
   expect is_wire_on_stage(tab, around(oval(1, 2)))
 
   // Of the first slice, only the wire's opening is there to be tapped.
-  click_stage(tab, middle(the_round(), oval(1, 1)))
+  click_stage(tab, middle(sliced_mild_7(), oval(1, 1)))
   expect tab.attribute("Slice 4", "aria-selected") == "true"
-  click_stage(tab, middle(the_round(), oval(1, 2)))
+  click_stage(tab, middle(sliced_mild_7(), oval(1, 2)))
   expect tab.attribute("Slice 1", "aria-selected") == "true"
   tab.click("Slice 4")
   tab.click("Nearby only")
@@ -79,13 +79,12 @@ test "Nearby only leaves a slice, its neighbors and the chosen wire's openings" 
 
 test "a wire's opening keeps its mark's color when its slice is left out" {
   set_time_limit(2m)
-  tab = open_the_round()
+  tab = open_sliced_mild_7()
   push_wire(tab, "slice 2 opening 4")
-  tab.click("Cleo")
-  tab.press_in("Opening 3", "enter")
+  mark(tab, "Cleo", 3)
   for control in ["Cleo", "Slice 6", "Nearby only", "Face it"] { tab.click(control) }
   wait(1s)
-  inside = around(oval(2, 3)).map(place => place.mix(middle(the_round(), oval(2, 3)), 0.5))
+  inside = around(oval(2, 3)).map(place => place.mix(middle(sliced_mild_7(), oval(2, 3)), 0.5))
   seen = inside.map(place => color_on_stage(tab, place, camera: Camera { turn: 0.0, tilt: 90.0 }))
   expect seen.count(color => is_like(color, colors.of_worm(:cleo))) >= 6
 }

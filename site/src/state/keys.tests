@@ -1,12 +1,13 @@
 import test_tabs { css, open_tab }
-import ../player { answer, knife_settings, melt, pair_all }
+import ../testing/player { melt, pair_all }
+import ../testing/words { answer, knife_settings, supply }
 
 with test_tabs
 
 test "a round can be played by its shortcuts" {
   tab = open_tab("/")
   for key in ["j", "j", "s", "k", "s", "b", "4", "e", "1", "f"] { tab.press(key) }
-  expect knife_settings(tab)[0] == "45%" and tab.texts(css(".supply")) == ["4 slices left"]
+  expect knife_settings(tab)[0] == "45%" and supply(tab) == "4 slices left"
   expect answer(tab) == "-4--1" and tab.attribute("Solid", "aria-pressed") == "true"
 }
 
@@ -15,7 +16,7 @@ test "the shortcuts do nothing behind the help" {
   tab.click("How to play")
   tab.press("s")
   tab.click("Got it")
-  expect tab.texts(css(".supply")) == ["6 slices left"]
+  expect supply(tab) == "6 slices left"
 }
 
 test "the shortcuts can't mend an answer after the melt" {

@@ -2,7 +2,9 @@
 // on its writes a moment later. Here each tab has a browser to itself, and the test passes them on.
 import random
 import test_tabs { BrowserTab, css, open_blank_tab }
-import ../player { answer, pair_all, storage_of }
+import ../testing/player { pair_all }
+import ../testing/saves { storage_of }
+import ../testing/words { answer }
 
 with test_tabs
 

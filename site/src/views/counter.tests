@@ -1,10 +1,12 @@
 import json
 import test_tabs { BrowserTab, css, open_blank_tab, open_tab, wait }
-import ../player { answer, color_on_stage, cut_at, is_cheese, knife_settings, melt, pair_all }
 import ../rules/cut { Cut }
 import ../rules/entry { Entry }
 import ../rules/old_diary { OldDiary }
 import ../rules/space { vector }
+import ../testing/pixels { color_on_stage, is_cheese }
+import ../testing/player { cut_at, melt, pair_all }
+import ../testing/words { answer, knife_settings, supply }
 
 with test_tabs
 
@@ -30,7 +32,7 @@ test "a new cheese starts whole, and the one that was left can be gone back to" 
     tab.click("Mild No. 1")
   }
 
-  expect answer(tab) == "--1--" and tab.texts(css(".supply")) == ["4 slices left"]
+  expect answer(tab) == "--1--" and supply(tab) == "4 slices left"
 }
 
 test "a cheese that's chosen is the one that its link opens" {
@@ -84,7 +86,7 @@ test "a double click on Next cheese doesn't spend a slice of the new one" {
     tab.pointer_up()
   }
 
-  expect tab.texts(css(".supply")) == ["6 slices left"]
+  expect supply(tab) == "6 slices left"
 }
 
 fn offered(tab: BrowserTab) -> List<Text> { tab.texts(css(".unfinished button")) }
@@ -96,7 +98,7 @@ test "every unfinished round but the one in hand is offered, latest first" {
   tab.click("New cheese")
   expect offered(tab) == ["Mild No. 4", "Mild No. 3", "Mild No. 2", "Mild No. 1"]
   tab.click("Mild No. 1")
-  expect tab.texts(css(".supply")) == ["5 slices left"]
+  expect supply(tab) == "5 slices left"
   tab.click("Bea to exit 4")
   tab.visit("/?cheese=mild-3")
   tab.click("New cheese")
@@ -131,5 +133,5 @@ test "with 40 unfinished rounds, each can be reached, and the other choices stay
 
   expect is_in_reach(tab, css(".choice"), height) and is_in_reach(tab, "Keep this one", height)
   tab.click("Pungent No. 9960")
-  expect tab.texts(css(".label, .supply")) == ["Pungent No. 9960", "4 slices left"]
+  expect tab.texts(css(".label")) == ["Pungent No. 9960"] and supply(tab) == "4 slices left"
 }

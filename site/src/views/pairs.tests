@@ -2,9 +2,10 @@ import test_tabs { css, open_tab, wait }
 import vectors { vec2 }
 import ../draw/camera { Camera }
 import ../draw/colors
-import ../player {
-  answer, click_stage, drag, first_cheese, is_like, pin_color, pin_head, stage_lens,
-}
+import ../testing/pixels { is_like, pin_color, pin_head, stage_lens }
+import ../testing/player { click_stage, drag }
+import ../testing/rounds { first_cheese }
+import ../testing/words { answer }
 
 with test_tabs
 

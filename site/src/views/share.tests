@@ -1,9 +1,9 @@
 import test_tabs { BrowserTab, css, open_tab }
-import ../player {
-  answer, cut_at, melt, open_cut, open_the_round, pair_all, push_wire, saved_diary, storage_of,
-  wires,
-}
 import ../state/copying { Copier, Refusing }
+import ../testing/player { cut_at, mark, melt, pair_all, push_wire }
+import ../testing/rounds { open_cut, open_sliced_mild_7 }
+import ../testing/saves { saved_diary, storage_of }
+import ../testing/words { answer, supply, wires }
 
 with test_tabs
 
@@ -24,8 +24,7 @@ test "slices can be shared from the first cut on, which leaves the address alone
   expect tab.is_visible("Copied a link to these slices.")
   for position in [68, 56] { cut_at(tab, position) }
   tab.click("Slice 2")
-  tab.click("Alfie")
-  tab.press_in("Opening 3", "enter")
+  mark(tab, "Alfie", 3)
   tab.click("Alfie to exit 1")
   expect tab.is_visible("Opening 3, marked as Alfie's")
   expect share(tab) == "/?cheese=mild-7&slices=80.90.0_68.90.0_56.90.0"
@@ -34,7 +33,7 @@ test "slices can be shared from the first cut on, which leaves the address alone
 
 test "a link tells of no pair, wire or result, before the melt or after" {
   set_time_limit(2m)
-  tab = open_the_round()
+  tab = open_sliced_mild_7()
   plain = share(tab)
   push_wire(tab, "exit 5")
   pair_all(tab, [1, 5, 3, 2, 4])
@@ -71,8 +70,6 @@ fn openings(tab: BrowserTab) -> List<Int> {
     tab.count(css(".oval"))
   })
 }
-
-fn supply(tab: BrowserTab) -> Text { tab.texts(css(".supply")).join("") }
 
 // Each toast ends with the cross that dismisses it.
 fn notices(tab: BrowserTab) -> List<Text> {
@@ -168,8 +165,7 @@ test "a link leaves another cheese's round to go back to" {
 test "a link that's sent back adds its new slices in every tab, and keeps the notes" {
   set_time_limit(2m)
   tab = open_cut("mild-7", [80])
-  tab.click("Bea")
-  tab.press_in("Opening 2", "enter")
+  mark(tab, "Bea", 2)
   tab.click("Bea to exit 5")
   for other in [open_tab(three_slices), open_tab(three_slices), tab] {
     expect other.is_visible("Opening 2, marked as Bea's") and answer(other) == "-5---"
@@ -184,7 +180,7 @@ test "a link takes nothing back from a round with other slices, or more" {
     ("80.90.0_68.90.0", "You have that link's slices already, and your later ones too."),
   )
 
-  tab = open_the_round()
+  tab = open_sliced_mild_7()
   push_wire(tab, "exit 5")
   saved = storage_of(tab)
   tab.visit("/?cheese=mild-7&slices={slices}")

@@ -1,5 +1,8 @@
 import test_tabs { BrowserTab, css }
-import ../player { cut_at, five_levels, knife_settings, melt, open_on_laptop, pair_all, stage }
+import ../testing/pixels { stage }
+import ../testing/player { cut_at, melt, open_on_laptop, pair_all }
+import ../testing/rounds { five_levels }
+import ../testing/words { knife_settings }
 
 with test_tabs
 

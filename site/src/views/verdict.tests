@@ -3,16 +3,17 @@ import ../draw/camera { Camera, Lens }
 import ../draw/colors
 import ../draw/holes
 import ../draw/look { Look }
-import ../player {
-  color_on_plate, color_on_stage, cut_at, first_cheese, is_cheese, is_like, five_levels, melt,
-  open_on_laptop, pair_all, stage_lens,
-}
 import ../rules/cheese { Worm }
 import ../rules/generator
 import ../rules/label { Label }
 import ../rules/round { Round }
 import ../rules/space { Vector, place_of, vector }
 import ../state/copying { Copier, Refusing }
+import ../testing/pixels { at_rest, color_on_plate, color_on_stage, is_cheese, is_like, stage_lens }
+import ../testing/player { cut_at, mark, melt, open_on_laptop, pair_all }
+import ../testing/rounds { first_cheese, five_levels }
+import ../testing/saves { storage_of }
+import ../testing/words { supply }
 
 with test_tabs
 
@@ -48,7 +49,7 @@ test "two swapped exits are shown beside the true ones" {
 
 // All that a mild cheese's page says, marks and saves, apart from the cheese's number.
 fn all_that_shows(tab: BrowserTab, number: Int) -> List<Text> {
-  saved = player.storage_of(tab).map((key, text) => "{key} {text}").join(" ")
+  saved = storage_of(tab).map((key, text) => "{key} {text}").join(" ")
   var found: List<Text> = [
     tab.screen().replace("No. {number}", "").replace("mild-{number}", ""),
     saved.replace(`"number":` + "{number}", "").replace("mild-{number}", ""),
@@ -70,8 +71,7 @@ test "two cheeses with different answers read alike until they have melted" {
   expect all_that_shows(right, 4) == all_that_shows(wrong, 6)
   for tab in [right, wrong] {
     cut_at(tab, 95)
-    tab.click("Bea")
-    tab.press_in("Opening 1", "enter")
+    mark(tab, "Bea", 1)
   }
 
   expect all_that_shows(right, 4) == all_that_shows(wrong, 6)
@@ -143,8 +143,7 @@ test "an exit picks out its true worm only after the melt" {
 test "the melt puts a wrong mark right" {
   tab = open_tab("/")
   cut_at(tab, 95)
-  tab.click("Bea")
-  tab.press_in("Opening 1", "enter")
+  mark(tab, "Bea", 1)
   place = place_of(first_cheese.tunnel(:ezra).entrance.point_at(50)) + vector(65.0, 0.0, 0.0)
   expect is_like(color_on_plate(tab, place), colors.of_worm(:bea))
   pair_all(tab, [1, 2, 3, 4, 5])
@@ -183,7 +182,7 @@ test "no worm hides a pin, as Dot's head hid exit 3's" {
   melt(tab)
   (seventh, lens) =
     (generator.make(Label { ripeness: :mild, number: 7 }), stage_lens(tab, camera: after_melt))
-  for pin in holes.pins(Round(seventh, 6), lens, Look { ..holes.at_rest, melt: 1.0 }) {
+  for pin in holes.pins(Round(seventh, 6), lens, Look { ..at_rest, melt: 1.0 }) {
     worm = match pin.name {
       :entrance(entering) => entering
       :exit(exit) => seventh.worm_leaving(exit)
@@ -241,6 +240,6 @@ test "after the last number, Next cheese opens the first that hasn't been played
   pair_all(tab, [3, 2, 5, 1, 4])
   melt(tab)
   tab.click("Next cheese")
-  expect tab.texts(css(".label, .supply")) == ["Pungent No. 1", "5 slices left"]
+  expect tab.texts(css(".label")) == ["Pungent No. 1"] and supply(tab) == "5 slices left"
   expect tab.address() == "/?cheese=pungent-1"
 }

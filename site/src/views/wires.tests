@@ -1,9 +1,9 @@
 import test_tabs { BoundingBox, BrowserTab, css, open_blank_tab, open_tab, role, wait }
-import ../player {
-  answer, click_plate, click_stage, pin_head, plate, spot_on_plate, the_round, cut_at, melt,
-  open_cut, open_fully_wired, open_the_round, pair_all, push_wire, wires, clear_storage,
-  save_unheard, saved_diary,
-}
+import ../testing/pixels { pin_head, plate, spot_on_plate }
+import ../testing/player { click_plate, click_stage, cut_at, mark, melt, pair_all, push_wire }
+import ../testing/rounds { open_cut, open_fully_wired, open_sliced_mild_7, sliced_mild_7 }
+import ../testing/saves { clear_storage, save_unheard, saved_diary }
+import ../testing/words { answer, wires }
 
 with test_tabs
 
@@ -27,7 +27,7 @@ test "wires are offered after the last slice, and listed as pushed in every tab"
 
 test "choosing an opening again shows its wire for free" {
   set_time_limit(2m)
-  tab = open_the_round()
+  tab = open_sliced_mild_7()
   for from in ["slice 2 opening 4", "exit 5"] { push_wire(tab, from) }
   tab.type("Opening to wire", "slice 2 opening 4")
   expect tab.is_disabled("Push the wire") and tab.is_visible("No slices left, 2 wires used")
@@ -38,7 +38,7 @@ test "choosing an opening again shows its wire for free" {
 
 test "two tabs that have each picked an opening lose no wire, and pay once for the same one" {
   set_time_limit(2m)
-  (one, two) = (open_the_round(), open_tab("/?cheese=mild-7"))
+  (one, two) = (open_sliced_mild_7(), open_tab("/?cheese=mild-7"))
   two.type("Opening to wire", "exit 4")
   push_wire(one, "exit 5")
   two.click("Push the wire")
@@ -50,7 +50,7 @@ test "two tabs that have each picked an opening lose no wire, and pay once for t
 
 test "a key that's already held doesn't push a wire, but a fresh press does" {
   set_time_limit(2m)
-  tab = open_the_round()
+  tab = open_sliced_mild_7()
   key = each("enter", "space")
   tab.type("Opening to wire", "exit 5")
   tab.focus("Frame")
@@ -95,7 +95,7 @@ fn mild_record(tab: BrowserTab) -> Text {
 
 test "wires count in the result, the challenge and the record, and stay listed" {
   set_time_limit(2m)
-  tab = open_the_round()
+  tab = open_sliced_mild_7()
   for from in ["slice 2 opening 4", "slice 3 opening 4"] { push_wire(tab, from) }
   listed = wires(tab)
   pair_all(tab, [1, 5, 3, 2, 4])
@@ -116,23 +116,19 @@ test "wires count in the result, the challenge and the record, and stay listed" 
 
 fn warnings(tab: BrowserTab) -> List<Text> { tab.texts(css(".warnings p")) }
 
-fn mark(tab: BrowserTab, worm: Str, slice: Int, opening: Int) {
-  tab.click("Slice {slice}")
-  tab.click(worm)
-  tab.press_in("Opening {opening}", "enter")
-}
-
 test "a warning names the worms that a chain of wires joins" {
   set_time_limit(2m)
-  tab = open_the_round()
+  tab = open_sliced_mild_7()
   for from in ["slice 2 opening 4", "slice 3 opening 4"] { push_wire(tab, from) }
   expect answer(tab) == "-----" and warnings(tab).is_empty()
   tab.click("Bea to exit 1")
   expect warnings(tab) == ["Wires put Alfie and Bea in one tunnel."]
   tab.click("Bea to exit 1")
-  mark(tab, "Dot", 1, 1)
+  tab.click("Slice 1")
+  mark(tab, "Dot", 1)
   expect tab.is_visible("Opening 1, marked as Dot's") and warnings(tab).is_empty()
-  mark(tab, "Cleo", 2, 3)
+  tab.click("Slice 2")
+  mark(tab, "Cleo", 3)
   expect warnings(tab) == ["Wires put Alfie and Cleo in one tunnel."]
   tab.click("Bea to exit 1")
   expect warnings(tab) == ["Wires put Alfie, Bea and Cleo in one tunnel."]
@@ -152,7 +148,7 @@ test "a warning doesn't stop the melt, and goes with it" {
 
 test "an opening is picked by mouse, touch or key, which spends nothing and changes no note" {
   set_time_limit(2m)
-  (tab, round) = (open_the_round(), the_round())
+  (tab, round) = (open_sliced_mild_7(), sliced_mild_7())
   tab.click("Bea")
   tab.click("Tap to pick")
   click_stage(tab, pin_head(round.exit_hole(1)))
@@ -174,7 +170,7 @@ test "an opening is picked by mouse, touch or key, which spends nothing and chan
 
 test "a tap that wasn't meant for a wire doesn't make one ready" {
   set_time_limit(2m)
-  tab = open_the_round()
+  tab = open_sliced_mild_7()
   tab.press_in("Opening 1", "enter")
   expect tab.is_disabled("Push the wire")
   for way_out in ["Tap to pick", "Bea"] {
@@ -191,7 +187,7 @@ test "a tap that wasn't meant for a wire doesn't make one ready" {
 
 test "the wires and a warning fit a laptop, before the melt and after" {
   set_time_limit(2m)
-  tab = open_the_round()
+  tab = open_sliced_mild_7()
   for from in ["exit 5", "exit 4", "slice 2 opening 4", "slice 3 opening 4"] {
     push_wire(tab, from)
   }
@@ -267,7 +263,7 @@ test "after the melt the wires are headed, fill their panel in whole lines, and 
 
 test "after a wired round too, a double click on Next cheese can't land on Cut a slice" {
   set_time_limit(2m)
-  tab = open_the_round()
+  tab = open_sliced_mild_7()
   push_wire(tab, "exit 5")
   pair_all(tab, [1, 5, 3, 2, 4])
   melt(tab)
@@ -292,7 +288,7 @@ test "How to play explains wires" {
 
 test "a tab that missed a change of slices doesn't spend a wire on another oval" {
   set_time_limit(2m)
-  tab = open_the_round()
+  tab = open_sliced_mild_7()
   tab.type("Opening to wire", "slice 1 opening 1")
   var elsewhere = copy saved_diary(tab).entries[0]
   elsewhere.cuts.reverse()
@@ -303,7 +299,7 @@ test "a tab that missed a change of slices doesn't spend a wire on another oval"
 
 test "random play with wires breaks nothing" {
   set_time_limit(3m)
-  tab = open_the_round()
+  tab = open_sliced_mild_7()
   push_wire(tab, "slice 2 opening 4")
   for control in ["Nearby only", "Enlarge", "Tap to pick"] { tab.click(control) }
   if each(false, true) { clear_storage(tab) }
@@ -312,7 +308,7 @@ test "random play with wires breaks nothing" {
 
 test "typing an opening's name in the picker isn't taken for shortcuts" {
   set_time_limit(2m)
-  tab = open_the_round()
+  tab = open_sliced_mild_7()
   for key in ["e", "1"] { tab.press_in("Opening to wire", key) }
   expect answer(tab) == "-----" and tab.count(css(".chosen")) == 0
 }

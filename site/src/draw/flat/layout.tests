@@ -1,5 +1,4 @@
 import vectors { vec2 }
-import ../../player
 import ../../rules/cheese { Worm }
 import ../../rules/cut { Cut }
 import ../../rules/generator
@@ -7,7 +6,8 @@ import ../../rules/label { Label }
 import ../../rules/opening { HoleName, Opening, OvalId }
 import ../../rules/outline { Disc }
 import ../../rules/slice { Oval, Slice }
-import ../holes
+import ../../testing/pixels { at_rest }
+import ../../testing/rounds { sliced_mild_7 }
 import ../picking
 import ./fitting { plate_size }
 
@@ -22,7 +22,7 @@ fn clear_letters(cut: Cut, size: Spot) -> (Text, Size) {
   round.slice(cut)
   for worm in Worm.all { round.toggle_pair(worm, Int(worm) + 1) }
   round.melt()
-  all = signs_of(round, Look { ..holes.at_rest, melt: 1.0 }, size)
+  all = signs_of(round, Look { ..at_rest, melt: 1.0 }, size)
   var letters = ""
   for sign in all {
     :letter(worm, _) = sign.symbol else continue
@@ -44,10 +44,10 @@ test "nothing covers an oval's letter" (cut: Cut) {
 }
 
 test "each oval has its number in it or beside it" {
-  (round, shown) = (player.the_round(), each(0..6))
+  (round, shown) = (sliced_mild_7(), each(0..6))
   (ovals, lens) = (round.slices[shown].ovals, lens_for(round.slices[shown], plate_size))
-  numbers = signs_of(round, Look { ..holes.at_rest, shown }, plate_size)
-    .filter(sign => sign.symbol is :number(_))
+  numbers =
+    signs_of(round, Look { ..at_rest, shown }, plate_size).filter(sign => sign.symbol is :number(_))
   expect numbers.size == ovals.size
   for i, sign in numbers {
     expect sign.symbol == :number(i + 1)
@@ -93,7 +93,7 @@ fn Scene.lay_out(self) -> (Round, Layout) {
     else => 0.0
   }
 
-  look = Look { ..holes.at_rest, melt, picked: @picked.map(name => Opening.hole(name)) }
+  look = Look { ..at_rest, melt, picked: @picked.map(name => Opening.hole(name)) }
   (round, Layout.of(round, look, @size()) else panic("it's been cut"))
 }
 

@@ -1,20 +1,19 @@
-import json
 import random
 import test_tabs { BrowserTab, css, open_blank_tab, open_tab, wait }
-import ../player {
-  answer, clear_storage, cut_at, open_on_laptop, pair_all, save_unheard, saved_diary, storage_of,
-}
-import ../rules/entry { Entry }
-import ../rules/old_diary { OldDiary }
+import ../rules/cheese { Exit }
+import ../rules/cut { Cut }
+import ../rules/opening { OvalId }
 import ../rules/round { Mark }
+import ../testing/player { cut_at, mark, melt, open_on_laptop, pair_all }
+import ../testing/saves { clear_storage, save_unheard, saved_diary, storage_of }
+import ../testing/words { answer, supply }
 
 with test_tabs
 
 test "a reload keeps the slices, the marks and the pairs" {
   tab = open_tab("/")
   cut_at(tab, 95)
-  tab.click("Dot")
-  tab.press_in("Opening 2", "enter")
+  mark(tab, "Dot", 2)
   tab.reload()
   expect tab.is_visible("Opening 2, marked as Dot's")
   tab.click("Bea to exit 4")
@@ -22,7 +21,7 @@ test "a reload keeps the slices, the marks and the pairs" {
   expect answer(tab) == "-4---"
   cut_at(tab, 20)
   tab.reload()
-  expect tab.texts(css(".supply")) == ["4 slices left"]
+  expect supply(tab) == "4 slices left"
 }
 
 test "a reload in the middle of the melt doesn't give a second guess" {
@@ -38,7 +37,7 @@ test "a link opens its cheese, and leaves the last one as it was" {
   expect tab.address() == "/?cheese=mild-1"
   tab.click("Bea to exit 4")
   tab.visit("/?cheese=mature-7")
-  expect answer(tab) == "-----" and tab.texts(css(".supply")) == ["5 slices left"]
+  expect answer(tab) == "-----" and supply(tab) == "5 slices left"
   tab.visit("/")
   expect answer(tab) == "-4---"
 }
@@ -53,7 +52,7 @@ test "a link to a riper cheese opens the one that it always has" {
   tab = open_tab("/?cheese={code}")
   expect tab.texts(css(".name small")).join(" ") == faces
   pair_all(tab, exits)
-  player.melt(tab)
+  melt(tab)
   expect tab.is_visible("You traced 5 of 5 worms with 0 slices.")
 }
 
@@ -68,8 +67,8 @@ test "two tabs take turns at one round, and neither undoes the other" {
   cut_at(two, 70)
   pair_all(one, [5, 1, 2, 3])
   two.click("Ezra to exit 4")
-  expect answer(one) == "51234" and one.texts(css(".supply")) == ["4 slices left"]
-  player.melt(one)
+  expect answer(one) == "51234" and supply(one) == "4 slices left"
+  melt(one)
   expect two.is_visible("You traced 5 of 5 worms with 2 slices.")
 }
 
@@ -78,7 +77,7 @@ test "a diary that can't be read gives a fresh start" {
   tab.store(:local, "diary", `{"entries":[{"label":7}]}`)
   tab.visit("/")
   cut_at(tab, 50)
-  expect tab.texts(css(".supply")) == ["5 slices left"]
+  expect supply(tab) == "5 slices left"
   expect tab.stored(:local, "diary") == `{"entries":[{"label":7}]}`
 }
 
@@ -107,7 +106,7 @@ test "rounds that were saved under one key keep their moves, order and record, a
   tab = open_blank_tab()
   tab.store(:local, "diary", earlier_diary)
   tab.visit("/")
-  expect tab.is_visible("Mild No. 7") and tab.texts(css(".supply")) == ["5 slices left"]
+  expect tab.is_visible("Mild No. 7") and supply(tab) == "5 slices left"
   tab.visit("/?cheese=mild-9")
   tab.click("Cleo to exit 1")
   tab.visit("/")
@@ -129,7 +128,7 @@ test "a round can be played when nothing can be saved" {
   tab.set_storage_full(true)
   cut_at(tab, 50)
   cut_at(tab, 60)
-  expect tab.texts(css(".supply")) == ["4 slices left"]
+  expect supply(tab) == "4 slices left"
 }
 
 test "the page carries on if its diary is cleared elsewhere" {
@@ -138,7 +137,7 @@ test "the page carries on if its diary is cleared elsewhere" {
   cut_at(tab, 60)
   clear_storage(tab)
   wait(1s)
-  expect tab.texts(css(".supply")) == ["6 slices left"]
+  expect supply(tab) == "6 slices left"
 }
 
 test "a tab that missed another's melt can't undo it" {
@@ -155,7 +154,7 @@ fn melted_but_not_saved() -> BrowserTab {
   tab = open_tab("/")
   pair_all(tab, [1, 5, 2, 3, 4])
   tab.set_storage_full(true)
-  player.melt(tab)
+  melt(tab)
   tab.set_storage_full(false)
   tab
 }
@@ -196,7 +195,7 @@ test "a tab that missed a round of another cheese doesn't lose it" {
   save_unheard(tab, other)
   tab.click("Bea to exit 4")
   tab.visit("/?cheese=mature-7")
-  expect tab.texts(css(".supply")) == ["4 slices left"]
+  expect supply(tab) == "4 slices left"
 }
 
 test "saving starts again once there's room, even if another tab saved first" {
@@ -208,7 +207,7 @@ test "saving starts again once there's room, even if another tab saved first" {
   cut_at(tab, 60)
   cut_at(tab, 70)
   tab.reload()
-  expect tab.texts(css(".supply")) == ["3 slices left"]
+  expect supply(tab) == "3 slices left"
 }
 
 fn exit_in_storage(tab: BrowserTab, number: Int) -> Exit? {
@@ -243,7 +242,7 @@ test "a tab whose last save failed still shows another tab's melt" {
   one.set_storage_full(true)
   cut_at(one, 50)
   one.set_storage_full(false)
-  player.melt(two)
+  melt(two)
   expect one.is_visible("You traced 3 of 5 worms with 0 slices.")
 }
 
@@ -280,7 +279,7 @@ test "a round can be played on though some of its saved moves couldn't be made" 
   tab.visit("/")
   pair_all(tab, [2, 1])
   tab.reload()
-  expect answer(tab) == "21---" and tab.texts(css(".supply")) == ["5 slices left"]
+  expect answer(tab) == "21---" and supply(tab) == "5 slices left"
 }
 
 // The page writes this today, and has to go on reading it.
@@ -294,7 +293,7 @@ test "a round that's saved under its own key opens when the address names no che
   tab.resize(1366, 768)
   tab.store(:local, "diary/unmelted/mild-7", saved_round)
   tab.visit("/")
-  expect tab.texts(css(".label, .supply")) == ["Mild No. 7", "5 slices left"]
+  expect tab.texts(css(".label")) == ["Mild No. 7"] and supply(tab) == "5 slices left"
   expect tab.is_visible("1 of 5 paired") and answer(tab) == "-5---"
   expect tab.is_visible("Opening 2, marked as Bea's")
 }
