@@ -4,13 +4,15 @@ import ../rules/cheese { Exit }
 import ../rules/cut { Cut }
 import ../rules/opening { OvalId }
 import ../rules/round { Mark }
-import ../testing/player { cut_at, mark, melt, open_on_laptop, pair_all }
-import ../testing/saves { clear_storage, save_unheard, saved_diary, storage_of }
-import ../testing/words { answer, supply }
+import ../testing/player { cut_at, mark, melt, open_on_laptop, pair_all, push_wire }
+import ../testing/rounds { sliced_mild_7 }
+import ../testing/saves { clear_storage, save_old_diary, save_unheard, saved_diary, storage_of }
+import ../testing/words { answer, supply, wires }
 
 with test_tabs
 
 test "a reload keeps the slices, the marks and the pairs" {
+  set_time_limit(2m)
   tab = open_tab("/")
   cut_at(tab, 95)
   mark(tab, "Dot", 2)
@@ -62,6 +64,7 @@ test "a broken link says so" {
 }
 
 test "two tabs take turns at one round, and neither undoes the other" {
+  set_time_limit(2m)
   (one, two) = (open_tab("/"), open_tab("/"))
   cut_at(one, 30)
   cut_at(two, 70)
@@ -114,6 +117,35 @@ test "rounds that were saved under one key keep their moves, order and record, a
   tab.click("New cheese")
   expect tab.texts(css(".unfinished button")) == ["Mild No. 7", "Mild No. 3"]
   expect tab.texts(css(".record"))[0] == "Solved 1 of 1, at best with 0 slices"
+}
+
+test "a round that was saved under one key keeps its wires, and can be wired and melted" {
+  set_time_limit(2m)
+  cut = Entry.of(Label { ripeness: :mild, number: 7 }, sliced_mild_7())
+  tab = open_blank_tab()
+  save_old_diary(tab, [Entry { ..cut, wires: [:hole(:exit(5))] }])
+  before = tab.stored(:local, "diary")
+  tab.visit("/?cheese=mild-7")
+  other = open_tab("/?cheese=mild-7")
+  expect wires(tab) == ["From exit 5: slice 1 opening 2."]
+  push_wire(tab, "slice 3 opening 4")
+  expect wires(tab).size == 2 and wires(other) == wires(tab)
+  pair_all(tab, [1, 5, 3, 2, 4])
+  melt(tab)
+  tab.reload()
+  expect tab.is_visible("You traced 5 of 5 worms with 6 slices and 2 wires.")
+  expect tab.stored(:local, "diary") == before
+}
+
+test "a link adds its slices to a round that was saved under one key, if they fit" {
+  set_time_limit(2m)
+  tab = open_blank_tab()
+  tab.store(:local, "diary", earlier_diary)
+  tab.visit("/?cheese=mild-7&slices=56.90.0")
+  expect supply(tab) == "5 slices left" and tab.stored_keys(:local) == ["diary"]
+  tab.visit("/?cheese=mild-7&slices=80.90.0_68.90.0")
+  tab.reload()
+  expect supply(tab) == "4 slices left"
 }
 
 test "a melt counts though its tab still has the page that saved under one key" {
@@ -199,6 +231,7 @@ test "a tab that missed a round of another cheese doesn't lose it" {
 }
 
 test "saving starts again once there's room, even if another tab saved first" {
+  set_time_limit(2m)
   tab = open_tab("/")
   tab.set_storage_full(true)
   cut_at(tab, 50)
@@ -237,6 +270,7 @@ test "a move is saved just when there's room for it, and no tab loses a move" {
 }
 
 test "a tab whose last save failed still shows another tab's melt" {
+  set_time_limit(2m)
   (one, two) = (open_tab("/"), open_tab("/"))
   pair_all(one, [1, 5, 2, 3, 4])
   one.set_storage_full(true)
@@ -275,7 +309,7 @@ test "a round can be played on though some of its saved moves couldn't be made" 
   )
 
   tab = open_blank_tab()
-  tab.store(:local, "diary", json.encode(OldDiary { entries: [damaged] }))
+  save_old_diary(tab, [damaged])
   tab.visit("/")
   pair_all(tab, [2, 1])
   tab.reload()

@@ -40,9 +40,15 @@ pub fn save_unheard(tab: BrowserTab, entry: Entry) {
   tab.store(:local, leaf.key(), json.encode(leaf), is_heard: false)
 }
 
+// Puts these rounds under the retired key "diary", as an earlier version would have.
+pub fn save_old_diary(tab: BrowserTab, entries: [Entry]) {
+  tab.store(:local, "diary", json.encode(OldDiary { entries }))
+}
+
+// Opens a round that's been saved under its own key, with nothing else saved.
 pub fn open_saved(entry: Entry) -> BrowserTab {
   tab = open_blank_tab()
-  tab.store(:local, "diary", json.encode(OldDiary { entries: [entry] }))
+  save_unheard(tab, entry)
   tab.visit("/?cheese={entry.label.code()}")
   tab.set_frame_rate(4)
   tab

@@ -1,11 +1,10 @@
-import json
 import test_tabs { BrowserTab, css, open_blank_tab, open_tab, wait }
 import ../rules/cut { Cut }
 import ../rules/entry { Entry }
-import ../rules/old_diary { OldDiary }
 import ../rules/space { vector }
 import ../testing/pixels { color_on_stage, is_cheese }
 import ../testing/player { cut_at, melt, pair_all }
+import ../testing/saves { save_old_diary }
 import ../testing/words { answer, knife_settings, supply }
 
 with test_tabs
@@ -121,7 +120,7 @@ test "with 40 unfinished rounds, each can be reached, and the other choices stay
 
   tab = open_blank_tab()
   tab.resize(width, height)
-  tab.store(:local, "diary", json.encode(OldDiary { entries }))
+  save_old_diary(tab, entries)
   tab.visit("/?cheese=mild-1")
   tab.click("New cheese")
   expect offered(tab) == entries.reversed().map(entry => entry.label.title())
