@@ -1,13 +1,18 @@
-import test_tabs { BrowserTab, css }
+import test_tabs { BrowserTab, css, open_tab, wait }
 import ../draw/colors
 import ../draw/flat/sign { Symbol }
 import ../draw/patch { Patch }
-import ../rules/outline { Spot }
-import ../testing/pixels { is_like, layout_in, plate }
-import ../testing/player { click_plate_at, mark, melt, open_on_laptop, pair_all }
-import ../testing/rounds { five_levels }
+import ../rules/cheese { Worm }
+import ../rules/outline { Disc, Spot }
+import ../rules/plane { ring }
+import ../rules/space { Vector, distance, place_of, vector }
+import ../testing/pixels { color_on_plate, is_cheese, is_like, layout_in, plate, spot_on_plate }
+import ../testing/player {
+  click_plate, click_plate_at, cut_at, mark, melt, open_on_laptop, pair_all,
+}
+import ../testing/rounds { crossings, first_cheese, five_levels }
 import ../testing/saves { round_in }
-import ../testing/words { answer, supply, wires }
+import ../testing/words { answer, knife_settings, supply, wires }
 
 with test_tabs
 
@@ -148,4 +153,142 @@ test "an opening that gives no slant says why" {
     tab.point_at(plate, spot.x, spot.y)
     expect tab.texts(css(".reading")) == [sentence]
   }
+}
+
+fn is_under(discs: [Disc], tab: BrowserTab, place: Vector) -> Bool {
+  spot = spot_on_plate(tab, place)
+  discs.any(disc => (disc.middle - spot).length() < disc.radius + 1.0)
+}
+
+// Compares the plate, at a grid of places, with how far each of them is from the nearest bite. A
+// number hides what's under it, so each crossing is also tried 75 away on either side.
+fn expect_level_slice(tab: BrowserTab, height: Int) {
+  bites = Worm.all.flat_map(worm => first_cheese.tunnel(worm).bites).map(place_of)
+  numbers = layout_in(tab).signs.filter(sign => sign.symbol is :number(_)).map(sign => sign.disc)
+  around =
+    crossings(height).flat_map(place => [-75.0, 0.0, 75.0].map(x => place + vector(x, 0.0, 0.0)))
+  showing = around.filter(place => not is_under(numbers, tab, place))
+  expect showing.size >= crossings(height).size
+  for place in showing { expect is_like(color_on_plate(tab, place), colors.hollow) }
+
+  for x in -900..=900 by 200 {
+    for z in -900..=900 by 200 {
+      place = vector(F64(x), F64(height), F64(z))
+      if is_under(numbers, tab, place) { continue }
+      gap = bites.map(bite => distance(bite, place)).sorted()[0]
+      if gap < 80.0 { expect is_like(color_on_plate(tab, place), colors.hollow) }
+      if gap > 120.0 { expect is_cheese(color_on_plate(tab, place)) }
+    }
+  }
+}
+
+test "the plate shows the newest slice, and an earlier one is just as it was" {
+  set_time_limit(2m)
+  tab = open_tab("/")
+  (position, height) = each((45, -100), (75, 500))
+  tab.click("Front")
+  cut_at(tab, 50)
+  tab.click("Level")
+  cut_at(tab, position)
+  expect_level_slice(tab, height)
+  tab.click("Side")
+  cut_at(tab, 50)
+  tab.click("Slice 2")
+  expect_level_slice(tab, height)
+}
+
+test "an opening is read by pointer or by keyboard" {
+  tab = open_tab("/")
+
+  // Just under the top, there are only the two tunnels that go straight up to it.
+  cut_at(tab, 95)
+  expect tab.has_text(css(".reading"), "2 openings.")
+  spot = spot_on_plate(tab, place_of(first_cheese.tunnel(:ezra).entrance.middle()))
+  tab.point_at(plate, spot.x, spot.y)
+  expect tab.texts(css(".reading")) == ["Round: the tunnel goes almost straight through."]
+  tab.hover("Level")
+  expect tab.has_text(css(".reading"), "2 openings.")
+  tab.focus("Opening 2")
+  expect tab.has_text(css(".reading"), "Round:")
+}
+
+test "Face it turns the frame squarely to the slice" {
+  tab = open_tab("/")
+  tab.type("Tilt", "-20")
+  tab.type("Turn", "70")
+  cut_at(tab, 50)
+  tab.click("Level")
+  tab.click("Face it")
+  wait(1s)
+  tab.click("Facing me")
+  expect knife_settings(tab) == ["50%", "-20°", "70°"]
+}
+
+test "Face it shows a level slice the same way up as the plate does" {
+  tab = open_tab("/")
+  tab.click("Side")
+  tab.type("Tilt", "90")
+  cut_at(tab, 45)
+  tab.click("Face it")
+  wait(1s)
+  tab.click("Facing me")
+  expect knife_settings(tab) == ["45%", "90°", "0°"]
+}
+
+test "an opening takes the color of the worm that's being followed, until it's tapped again" {
+  tab = open_tab("/")
+  cut_at(tab, 95)
+  place = place_of(first_cheese.tunnel(:ezra).entrance.point_at(50)) + vector(65.0, 0.0, 0.0)
+  click_plate(tab, place)
+  expect is_like(color_on_plate(tab, place), colors.hollow)
+  tab.click("Cleo")
+  click_plate(tab, place)
+  expect is_like(color_on_plate(tab, place), colors.of_worm(:cleo))
+  tab.press_in("Opening 1, marked as Cleo's", "enter")
+  expect is_like(color_on_plate(tab, place), colors.hollow)
+}
+
+test "the plate traces the openings of the next parallel slice" {
+  tab = open_tab("/")
+  cut_at(tab, 5)
+  ezras_hole = place_of(first_cheese.tunnel(:ezra).entrance.middle())
+  rim = ring(ezras_hole, vector(0.0, 1.0, 0.0), 100.0)
+  expect rim.all(place => is_cheese(color_on_plate(tab, place)))
+  cut_at(tab, 95)
+  expect tab.texts(css(".legend")) == ["Slice 1, under it"]
+  tab.click("Slice 1")
+  expect tab.texts(css(".legend")) == ["Slice 2, over it"]
+
+  // The line is dashed.
+  expect rim.count(place => not is_cheese(color_on_plate(tab, place))) >= 10
+}
+
+test "a hole is pinned to the plate's edge only if the slice passes near it" {
+  tab = open_tab("/")
+
+  // Alfie goes in on the right, 90 above the middle. This is beside the letter on his pin.
+  pin = place_of(first_cheese.tunnel(:alfie).entrance.middle()) + vector(100.0, 0.0, -20.0)
+  cut_at(tab, 50)
+  expect is_like(color_on_plate(tab, pin), colors.of_worm(:alfie))
+  cut_at(tab, 40)
+  expect not is_like(color_on_plate(tab, pin), colors.of_worm(:alfie))
+}
+
+test "a laptop's flat slice can be enlarged to 480 pixels, and tapped there" {
+  set_time_limit(2m)
+  tab = open_tab("/")
+  (width, height) = each((1000, 640), (1280, 640), (1440, 790))
+  tab.resize(width, height)
+  cut_at(tab, 95)
+  small = tab.bounding_box(plate).width
+  tab.click("Enlarge")
+  (left, right) = (vector(-980.0, 900.0, 0.0), vector(980.0, 900.0, 0.0))
+  expect spot_on_plate(tab, right).x - spot_on_plate(tab, left).x >= 470.0
+  expect is_cheese(color_on_plate(tab, left)) and is_cheese(color_on_plate(tab, right))
+  expect not tab.overflows_horizontally(css("html, .panel"))
+  tab.press("c")
+  click_plate(tab, place_of(first_cheese.tunnel(:ezra).entrance.middle()))
+  expect tab.is_visible("Opening 1, marked as Cleo's")
+  tab.click("Enlarge")
+  expect tab.bounding_box(plate).width == small
 }
