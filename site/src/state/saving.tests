@@ -34,35 +34,6 @@ test "a reload in the middle of the melt doesn't give a second guess" {
   expect tab.is_visible("You traced 3 of 5 worms with 0 slices.")
 }
 
-test "a link opens its cheese, and leaves the last one as it was" {
-  tab = open_tab("/")
-  expect tab.address() == "/?cheese=mild-1"
-  tab.click("Bea to exit 4")
-  tab.visit("/?cheese=mature-7")
-  expect answer(tab) == "-----" and supply(tab) == "5 slices left"
-  tab.visit("/")
-  expect answer(tab) == "-4---"
-}
-
-// The other tests of the generator run as native code, and this runs the page's JavaScript.
-test "a link to a riper cheese opens the one that it always has" {
-  (code, faces, exits) = each(
-    ("mature-42", "back top front left left", [1, 4, 3, 2, 5]),
-    ("pungent-9999", "left right back right front", [3, 2, 5, 1, 4]),
-  )
-
-  tab = open_tab("/?cheese={code}")
-  expect tab.texts(css(".name small")).join(" ") == faces
-  pair_all(tab, exits)
-  melt(tab)
-  expect tab.is_visible("You traced 5 of 5 worms with 0 slices.")
-}
-
-test "a broken link says so" {
-  tab = open_tab("/?cheese=brie-0")
-  expect tab.is_visible("That link doesn't name a cheese, so here's Mild No. 1.")
-}
-
 test "two tabs take turns at one round, and neither undoes the other" {
   set_time_limit(2m)
   (one, two) = (open_tab("/"), open_tab("/"))

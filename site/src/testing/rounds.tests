@@ -19,6 +19,9 @@ pub fn crossings(height: Int) -> List<Vector> {
   bites.filter(bite => (bite.y - height).abs() <= 12 and bite.depth() > 200).map(place_of)
 }
 
+// A link to Mild No. 7, with the first three of its six levels.
+pub const three_slices = "/?cheese=mild-7&slices=80.90.0_68.90.0_56.90.0"
+
 // A link's slices that use up a mature or a pungent cheese's.
 pub const five_levels = "slices=80.90.0_65.90.0_50.90.0_35.90.0_20.90.0"
 

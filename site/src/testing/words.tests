@@ -16,3 +16,16 @@ pub fn answer(tab: BrowserTab) -> Text {
 }
 
 pub fn wires(tab: BrowserTab) -> List<Text> { tab.texts(css(".pushed li")) }
+
+// How many openings each slice has.
+pub fn openings(tab: BrowserTab) -> List<Int> {
+  List.filled_by(tab.count(css("[role=tab]")), i => {
+    tab.click("Slice {i + 1}")
+    tab.count(css(".oval"))
+  })
+}
+
+// Each toast ends with the cross that dismisses it.
+pub fn notices(tab: BrowserTab) -> List<Text> {
+  tab.texts(css(".toasts [data-kind]")).map(text => Text(text.trim_suffix(" ×")))
+}
