@@ -11,52 +11,8 @@ import ../../testing/rounds { sliced_mild_7 }
 import ../picking
 import ./fitting { plate_size }
 
-fn signs_of(round: Round, look: Look, size: Spot) -> List<Sign> {
-  Layout.of(round, look, size)?.signs else panic("it's been cut")
-}
-
-// The letters on a slice of Mild No. 7 that nothing covers once it has melted, and how many ovals
-// it has.
-fn clear_letters(cut: Cut, size: Spot) -> (Text, Size) {
-  var round = Round(generator.make(Label { ripeness: :mild, number: 7 }), 1)
-  round.slice(cut)
-  for worm in Worm.all { round.toggle_pair(worm, Int(worm) + 1) }
-  round.melt()
-  all = signs_of(round, Look { ..at_rest, melt: 1.0 }, size)
-  var letters = ""
-  for sign in all {
-    :letter(worm, _) = sign.symbol else continue
-    covers =
-      all.count(other => (other.disc.middle - sign.disc.middle).length() < other.disc.radius + 6.5)
-    if covers == 1 { letters.add(worm.letter) }
-  }
-
-  (letters, round.slices[0].ovals.size)
-}
-
-test "the pins of B and E don't cover the letters of their ovals" {
-  expect clear_letters(Cut { position: 32 }, plate_size) == ("BECD", 4)
-}
-
-test "nothing covers an oval's letter" (cut: Cut) {
-  (letters, ovals) = clear_letters(cut, each(vec2(280.0, 176.0), vec2(850.0, 700.0)))
-  expect letters.size == ovals
-}
-
-test "each oval has its number in it or beside it" {
-  (round, shown) = (sliced_mild_7(), each(0..6))
-  (ovals, lens) = (round.slices[shown].ovals, lens_for(round.slices[shown], plate_size))
-  numbers =
-    signs_of(round, Look { ..at_rest, shown }, plate_size).filter(sign => sign.symbol is :number(_))
-  expect numbers.size == ovals.size
-  for i, sign in numbers {
-    expect sign.symbol == :number(i + 1)
-      and (sign.disc.middle - lens.project(ovals[i].middle)).length() < 24.0
-  }
-}
-
-type Width = Int where 280 <= it <= 600
-type Height = Int where 176 <= it <= 580
+type Width = Int where 280 <= it <= 850
+type Height = Int where 176 <= it <= 700
 
 type Stage = slices_left | wires_offered | wired | melting | melted
 
@@ -104,6 +60,20 @@ test "every opening has its own number, once, at every stage" (scene: Scene) {
   for sign in numbers {
     expect sign.symbol is :number(number) and sign.opening.title() == "slice 1 opening {number}"
   }
+}
+
+fn letters_in(layout: Layout) -> List<(Opening, Worm)> {
+  layout.signs.filter_map(sign => {
+    if sign.symbol is :letter(worm, _) { some((sign.opening, worm)) } else { none }
+  })
+}
+
+test "an oval has its mark's letter, and after the melt every oval has its worm's" (scene: Scene) {
+  (round, layout) = scene.lay_out()
+  expect letters_in(layout) == round.oval_ids().filter_map(id => {
+    worm = if scene.stage == :melted { round.true_worm(id) } else { round.mark_on(id) }
+    worm.map(it => (Opening.oval(id), it))
+  })
 }
 
 // How far a spot is from an oval, which is zero if the oval's edge winds round it.
@@ -219,4 +189,30 @@ test "a number that has no room by its oval stands further off, and has a line t
   )
   expect_plain_signs(scene)
   expect_right_taps(scene)
+}
+
+test "the pins of B and E don't cover the letters of their ovals" {
+  scene = Scene {
+    label: Label { ripeness: :mild, number: 7 },
+    cut: Cut { position: 32 },
+    stage: :melted,
+    width: 360,
+    height: 400,
+    unmarked: 255,
+    picked: none,
+  }
+
+  expect letters_in(scene.lay_out().1).map(((_, worm)) => worm.letter).join("") == "BECD"
+  expect_plain_signs(scene)
+}
+
+// A scene has only one slice, and its numbers may stand anywhere along their ovals.
+test "a number that has room stays near its oval's middle, whichever slice is shown" {
+  (round, shown) = (sliced_mild_7(), each(0..6))
+  layout = Layout.of(round, Look { ..at_rest, shown }, plate_size) else panic("it's been cut")
+  for i, oval in round.slices[shown].ovals {
+    [number] = layout.signs.filter(sign => sign.symbol == :number(i + 1))
+      else panic("an oval has one number")
+    expect (number.disc.middle - layout.lens.project(oval.middle)).length() < 24.0
+  }
 }
