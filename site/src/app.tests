@@ -1,9 +1,30 @@
 // Tests of the page as a whole. Each part's own are beside it, and the helpers are in testing/.
 import test_tabs { css, open_tab }
 import ./testing/pixels { stage }
-import ./testing/player { cut_at, melt, pair_all }
+import ./testing/player { cut_at, mark, melt, open_on_laptop, pair_all, push_wire }
+import ./testing/words { wires }
 
 with test_tabs
+
+test "the round in README.md plays as it's written there" {
+  set_time_limit(2m)
+  tab = open_on_laptop("/?cheese=mild-7")
+  for position in [80, 68, 56] { cut_at(tab, position) }
+  expect tab.attribute("Slice 3", "aria-selected") == "true"
+  expect tab.has_text(css(".reading"), "4 openings.")
+  mark(tab, "Alfie", 4)
+  expect tab.is_visible("Opening 4, marked as Alfie's")
+  for position in [44, 32, 20] { cut_at(tab, position) }
+  for from in ["slice 2 opening 4", "slice 3 opening 4"] { push_wire(tab, from) }
+  expect wires(tab) == [
+    "From slice 2 opening 4: hole A, slice 2 opening 3.",
+    "From slice 3 opening 4: exit 1, slice 2 opening 3.",
+  ]
+
+  pair_all(tab, [1, 5, 3, 2, 4])
+  melt(tab)
+  expect tab.is_visible("You traced 5 of 5 worms with 6 slices and 2 wires.")
+}
 
 test "a whole round fits a phone" {
   tab = open_tab("/")
